@@ -1,0 +1,18 @@
+# Notes
+
+## Open questions
+SPEC.md doesn't settle these. Each has the answer that the package gives today.
+- **Does a child keep its parent alive?** No. A parent counts its children, and a child's pointer
+  back is weak. A child that's held from outside survives its dead gallery, and has no parent
+  afterward. A browser's DOM would keep the whole tree.
+- **May a wrapper with no added properties be dropped and made again?** No, since its identity
+  would change. So a panel that has a wrapper is only ever freed by a collection.
+
+## Rules that must always hold
+1. Nothing that the app can still reach is freed or changed by a collection.
+2. A panel with a count that no known link explains is kept, with everything it reaches.
+3. One collection frees everything else, on both sides, whatever cycles it's in.
+4. The condensed graph says that one boundary object reaches another exactly when it does in the
+   script heap.
+5. A wrapper keeps its identity and its added properties as long as its panel lives.
+6. A handle to something that was freed is refused, and never leads to what took its place.
