@@ -1,0 +1,80 @@
+// Hands out the slots of a heap, and tells a handle to a slot's tenant from one to an earlier
+// tenant. Each heap keeps its own data in lists that the slots index.
+
+// Stands for no slot in a field of 32 bits, where an optional would take twice the room.
+pub const no_slot: u32 = 0xffff_ffff
+
+// A slot that reaches this generation is retired, since starting over would revive its old handles.
+const last_generation: u32 = 0xffff_fffe
+
+pub data Handle { slot: u32, generation: u32 }
+
+// A slot's generation goes up when it's taken and again when it's freed, so it's odd while in use.
+pub type Slots { generations: List<u32>, vacant: List<u32>, pub readonly used_count: Size }
+  claim every slot in @vacant {
+    slot < @generations.size
+      and @generations[slot] % 2 == 0
+      and @generations[slot] < last_generation
+  }
+  claim every j in 0..@vacant.size {
+    every i in 0..j { @vacant[i] != @vacant[j] }
+  }
+
+pub fn Slots.new() -> Slots { Slots { generations: [], vacant: [], used_count: 0 } }
+
+// Every slot, whether it's in use or not, is below this.
+pub fn Slots.end(self) -> Size { @generations.size }
+
+pub fn Slots.is_used(self, slot: Size) -> Bool { @generations[slot] % 2 == 1 }
+
+// The handle of a slot that's in use.
+pub fn Slots.handle(self, slot: u32) -> Handle { Handle { slot, generation: @generations[slot] } }
+
+pub fn Slots.has(self, handle: Handle) -> Bool {
+  @generations.get(handle.slot) == handle.generation and handle.generation % 2 == 1
+}
+
+// Takes a vacant slot if there is one, and otherwise the new slot at the end.
+pub fn Slots.acquire(edit self) -> u32 {
+  claim @has(@handle(result)) and not (old self).has(@handle(result))
+  claim every other: Handle {
+    if (old self).has(other) { @has(other) }
+  }
+
+  claim every other: Handle {
+    if (old self).has_expired(other) { @has_expired(other) }
+  }
+
+  slot = @vacant.pop() else {
+    if @generations.size >= no_slot { panic("a heap has run out of 32-bit addresses") }
+    @generations.push(0)
+    u32(@generations.size - 1)
+  }
+
+  @generations[slot] += 1
+  @used_count += 1
+  slot
+}
+
+pub fn Slots.free(edit self, slot: u32) {
+  require @is_used(slot)
+  claim @has_expired((old self).handle(slot))
+  claim every other: Handle {
+    if other.slot != slot { @has(other) == (old self).has(other) }
+  }
+
+  claim every other: Handle {
+    if (old self).has_expired(other) { @has_expired(other) }
+  }
+
+  @generations[slot] += 1
+  @used_count -= 1
+  if @generations[slot] < last_generation { @vacant.push(slot) }
+}
+
+// Whether a handle's tenant has been freed. No method undoes this.
+pub spec fn Slots.has_expired(self, handle: Handle) -> Bool {
+  claim if result { not @has(handle) }
+
+  handle.slot < @generations.size and handle.generation < @generations[handle.slot]
+}
