@@ -6,6 +6,7 @@
 
 pub module
 
+import ./heaps/panels { PanelHeap }
 import ./heaps/script { ScriptHeap }
 import ./store/slots { Handle }
 
@@ -14,11 +15,19 @@ pub type Object { handle: Handle }
 
 pub Object is Equal
 
+// Refers to a panel. Use it only with the Heaps that it came from.
+pub type Panel { handle: Handle }
+
+pub Panel is Equal
+
 // What a property holds.
 pub type Value = number(Int) | text(Text) | object(Object)
 
 pub table Problem | message: Str {
   freed_object    | "the script object has been freed"
+  freed_panel     | "the panel has been freed"
+  not_retained    | "the panel has been released as often as it was retained"
+  inside_itself   | "a panel can't be put inside itself"
   not_rooted      | "the script object isn't a root"
 }
 
@@ -26,9 +35,9 @@ Problem is Shown {
   fn text(self) -> Text { @message }
 }
 
-pub type Heaps { script: ScriptHeap }
+pub type Heaps { script: ScriptHeap, panels: PanelHeap }
 
-pub fn Heaps.new() -> Heaps { Heaps { script: ScriptHeap.new() } }
+pub fn Heaps.new() -> Heaps { Heaps { script: ScriptHeap.new(), panels: PanelHeap.new() } }
 
 // Script objects
 
@@ -75,6 +84,66 @@ pub fn Heaps.property_names(self, object: Object) -> List<Text> fails Problem {
   @script.properties.names(@object_slot(object))
 }
 
+// Panels
+
+// Makes a panel that the caller has retained once. Release it once something else holds it.
+pub fn Heaps.new_panel(edit self) -> Panel { @panel_at(@panels.allocate()) }
+
+pub fn Heaps.has_panel(self, panel: Panel) -> Bool { @panels.slots.has(panel.handle) }
+
+pub fn Heaps.panel_count(self) -> Size { @panels.slots.used_count }
+
+// How many references a panel has, of all kinds.
+pub fn Heaps.reference_count(self, panel: Panel) -> Size fails Problem {
+  @panels.count(@panel_slot(panel))
+}
+
+// Adds a count that the collector has no link for, as a window or a running animation would.
+pub fn Heaps.retain(edit self, panel: Panel) fails Problem { @panels.retain(@panel_slot(panel)) }
+
+// Undoes a `retain`, or the one that `new_panel` makes. A panel is freed as soon as its count is
+// zero.
+pub fn Heaps.release(edit self, panel: Panel) fails Problem {
+  if not @panels.release(@panel_slot(panel)) { fail :not_retained }
+}
+
+// Makes a panel the last child of another, and takes it from the parent that it had. A parent holds
+// its children, and they don't hold it.
+pub fn Heaps.append_child(edit self, parent: Panel, child: Panel) fails Problem {
+  if not @panels.append_child(@panel_slot(parent), @panel_slot(child)) { fail :inside_itself }
+}
+
+// Takes a panel from its parent, and returns whether it had one.
+pub fn Heaps.detach(edit self, panel: Panel) -> ignorable Bool fails Problem {
+  @panels.detach(@panel_slot(panel))
+}
+
+pub fn Heaps.parent(self, panel: Panel) -> Panel? fails Problem {
+  @panel_at(try @panels.parent(@panel_slot(panel)))
+}
+
+pub fn Heaps.children(self, panel: Panel) -> List<Panel> fails Problem {
+  var children = List<Panel>()
+  @panels.each_child(@panel_slot(panel), child => children.push(@panel_at(child)))
+  children
+}
+
+// Makes a panel hold another that needn't be its child, such as its delegate. The collector knows
+// of the link.
+pub fn Heaps.add_link(edit self, panel: Panel, target: Panel) fails Problem {
+  @panels.add_link(@panel_slot(panel), @panel_slot(target))
+}
+
+// Removes a panel's newest link to the target, and returns whether it had one.
+pub fn Heaps.remove_link(edit self, panel: Panel, target: Panel) -> ignorable Bool fails Problem {
+  @panels.remove_link(@panel_slot(panel), @panel_slot(target))
+}
+
+// The panels that a panel links to, oldest link first.
+pub fn Heaps.links(self, panel: Panel) -> List<Panel> fails Problem {
+  @panels.links(@panel_slot(panel)).map(target => @panel_at(target))
+}
+
 // Collecting
 
 // Runs the script heap's own collector.
@@ -85,4 +154,11 @@ fn Heaps.object_at(self, slot: u32) -> Object { Object { handle: @script.slots.h
 fn Heaps.object_slot(self, object: Object) -> u32 {
   if not @has_object(object) { fail Problem.freed_object }
   object.handle.slot
+}
+
+fn Heaps.panel_at(self, slot: u32) -> Panel { Panel { handle: @panels.slots.handle(slot) } }
+
+fn Heaps.panel_slot(self, panel: Panel) -> u32 {
+  if not @has_panel(panel) { fail Problem.freed_panel }
+  panel.handle.slot
 }

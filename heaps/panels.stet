@@ -1,0 +1,162 @@
+// The heap of panels, which counts references and frees a panel when its count reaches zero. It
+// takes slots that are known to be in use.
+
+import ../store/slots { Slots, no_slot }
+
+type Record {
+  // One for the parent, one for each link to this panel, and one for each retain.
+  count: Size = 0,
+  // The part of the count that's the app's. It's only here so that a release too many is refused.
+  retains: Size = 0,
+  // These five are weak, though a parent counts each of its children once.
+  parent: u32 = no_slot,
+  first_child: u32 = no_slot,
+  last_child: u32 = no_slot,
+  previous: u32 = no_slot,
+  next: u32 = no_slot,
+  links: List<u32> = [],
+}
+
+pub type PanelHeap {
+  pub readonly slots: Slots,
+  records: List<Record>,
+  // Panels whose count has reached zero. Freeing from a list lets a tree be of any depth.
+  unheld: List<u32>,
+}
+
+pub fn PanelHeap.new() -> PanelHeap { PanelHeap { slots: Slots.new(), records: [], unheld: [] } }
+
+// Makes a panel that's retained once.
+pub fn PanelHeap.allocate(edit self) -> u32 {
+  panel = @slots.acquire()
+  if panel == @records.size { @records.push(Record {}) }
+  @retain(panel)
+  panel
+}
+
+pub fn PanelHeap.count(self, panel: u32) -> Size { @records[panel].count }
+
+pub fn PanelHeap.retain(edit self, panel: u32) {
+  @records[panel].retains += 1
+  @records[panel].count += 1
+}
+
+// Returns false if the panel isn't retained.
+pub fn PanelHeap.release(edit self, panel: u32) -> Bool {
+  if @records[panel].retains == 0 { return false }
+  @records[panel].retains -= 1
+  @drop_reference(panel)
+  true
+}
+
+// Gives up one of a panel's counts, and frees all that this leaves unheld.
+fn PanelHeap.drop_reference(edit self, panel: u32) {
+  @decrement(panel)
+  @free_unheld()
+}
+
+// The tree
+
+pub fn PanelHeap.parent(self, panel: u32) -> u32? { present(@records[panel].parent) }
+
+pub fn PanelHeap.each_child(self, panel: u32, visit: fn(u32)) {
+  var child = @records[panel].first_child
+  while child != no_slot {
+    visit(child)
+    child = @records[child].next
+  }
+}
+
+// Returns false if that would put the child inside itself.
+pub fn PanelHeap.append_child(edit self, parent: u32, child: u32) -> Bool {
+  if @is_within(parent, child) { return false }
+  if @parent(child) is none { @records[child].count += 1 } else { @leave_parent(child) }
+  last = replace(edit @records[parent].last_child, child)
+  if last == no_slot { @records[parent].first_child = child } else { @records[last].next = child }
+  @records[child].parent = parent
+  @records[child].previous = last
+  true
+}
+
+// Returns false if the panel has no parent.
+pub fn PanelHeap.detach(edit self, panel: u32) -> Bool {
+  if @parent(panel) is none { return false }
+  @leave_parent(panel)
+  @drop_reference(panel)
+  true
+}
+
+fn PanelHeap.is_within(self, panel: u32, top: u32) -> Bool {
+  // Without this, building a deep tree from the top down would take quadratic time.
+  if @records[top].first_child == no_slot { return panel == top }
+  var at = panel
+  while at != top { at = @parent(at) else return false }
+  true
+}
+
+// Takes a child out of its parent's list, and leaves its count to the caller.
+fn PanelHeap.leave_parent(edit self, child: u32) {
+  parent = replace(edit @records[child].parent, no_slot)
+  previous = replace(edit @records[child].previous, no_slot)
+  next = replace(edit @records[child].next, no_slot)
+  if previous == no_slot {
+    @records[parent].first_child = next
+  } else {
+    @records[previous].next = next
+  }
+
+  if next == no_slot {
+    @records[parent].last_child = previous
+  } else {
+    @records[next].previous = previous
+  }
+}
+
+// Links
+
+pub fn PanelHeap.links(self, panel: u32) -> [u32] { @records[panel].links }
+
+pub fn PanelHeap.add_link(edit self, panel: u32, target: u32) {
+  @records[panel].links.push(target)
+  @records[target].count += 1
+}
+
+// Returns false if there's no such link.
+pub fn PanelHeap.remove_link(edit self, panel: u32, target: u32) -> Bool {
+  if not remove_newest(edit @records[panel].links, target) { return false }
+  @drop_reference(target)
+  true
+}
+
+// Freeing
+
+fn PanelHeap.decrement(edit self, panel: u32) {
+  @records[panel].count -= 1
+  if @records[panel].count == 0 { @unheld.push(panel) }
+}
+
+fn PanelHeap.free_unheld(edit self) {
+  while @unheld.pop() is some(panel) {
+    @let_go(panel)
+    @slots.free(panel)
+  }
+}
+
+// Makes a panel give up all that it holds.
+fn PanelHeap.let_go(edit self, panel: u32) {
+  while present(@records[panel].first_child) is some(child) {
+    @leave_parent(child)
+    @decrement(child)
+  }
+
+  for target in @records[panel].links.take() { @decrement(target) }
+}
+
+fn present(slot: u32) -> u32? {
+  if slot == no_slot { none } else { slot }
+}
+
+fn remove_newest(edit items: List<u32>, item: u32) -> Bool {
+  items.remove(items.find_last_where(each => each == item) else return false)
+  true
+}
