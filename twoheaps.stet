@@ -144,10 +144,46 @@ pub fn Heaps.links(self, panel: Panel) -> List<Panel> fails Problem {
   @panels.links(@panel_slot(panel)).map(target => @panel_at(target))
 }
 
+// The boundary
+
+// Makes a panel hold a script object. An object that's added twice is there twice.
+pub fn Heaps.add_listener(edit self, panel: Panel, listener: Object) fails Problem {
+  @panels.add_listener(@panel_slot(panel), @object_slot(listener))
+}
+
+// Undoes the newest `add_listener` of this object to this panel, and returns whether there was one.
+pub fn Heaps.remove_listener(edit self, panel: Panel, listener: Object) -> ignorable Bool
+    fails Problem {
+  @panels.remove_listener(@panel_slot(panel), @object_slot(listener))
+}
+
+// A panel's listeners, oldest first.
+pub fn Heaps.listeners(self, panel: Panel) -> List<Object> fails Problem {
+  @panels.listeners(@panel_slot(panel)).map(listener => @object_at(listener))
+}
+
+// The object by which script holds a panel. The first call makes it, and it's then the same object,
+// with all its properties, for as long as the panel lives.
+pub fn Heaps.wrapper(edit self, panel: Panel) -> Object fails Problem {
+  slot = @panel_slot(panel)
+  if @panels.wrapper(slot) is some(known) { return @object_at(known) }
+  wrapper = @script.allocate_wrapper(slot)
+  @panels.adopt_wrapper(slot, wrapper)
+  @object_at(wrapper)
+}
+
+// The panel that an object wraps, or none if it isn't a wrapper.
+pub fn Heaps.wrapped_panel(self, object: Object) -> Panel? fails Problem {
+  @panel_at(try @script.token(@object_slot(object)))
+}
+
 // Collecting
 
-// Runs the script heap's own collector.
-pub fn Heaps.trace_script(edit self) { @script.trace() }
+// Runs the script heap's own collector. It has to keep whatever any panel holds, so a cycle through
+// a panel survives it.
+pub fn Heaps.trace_script(edit self) {
+  for panel in @script.trace(@panels.held_tokens()) { @panels.drop_reference(panel) }
+}
 
 fn Heaps.object_at(self, slot: u32) -> Object { Object { handle: @script.slots.handle(slot) } }
 

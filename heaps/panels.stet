@@ -1,10 +1,13 @@
 // The heap of panels, which counts references and frees a panel when its count reaches zero. It
 // takes slots that are known to be in use.
+//
+// It can't see inside a script object. A panel has tokens for its listeners and its wrapper, which
+// this module only stores and gives back.
 
-import ../store/slots { Slots, no_slot }
+import ../store/slots { Slots, no_slot, present }
 
 type Record {
-  // One for the parent, one for each link to this panel, and one for each retain.
+  // One for the parent, one for the wrapper, and one for each retain and each link to this panel.
   count: Size = 0,
   // The part of the count that's the app's. It's only here so that a release too many is refused.
   retains: Size = 0,
@@ -14,7 +17,9 @@ type Record {
   last_child: u32 = no_slot,
   previous: u32 = no_slot,
   next: u32 = no_slot,
+  wrapper: u32 = no_slot,
   links: List<u32> = [],
+  listeners: List<u32> = [],
 }
 
 pub type PanelHeap {
@@ -50,7 +55,7 @@ pub fn PanelHeap.release(edit self, panel: u32) -> Bool {
 }
 
 // Gives up one of a panel's counts, and frees all that this leaves unheld.
-fn PanelHeap.drop_reference(edit self, panel: u32) {
+pub fn PanelHeap.drop_reference(edit self, panel: u32) {
   @decrement(panel)
   @free_unheld()
 }
@@ -128,6 +133,41 @@ pub fn PanelHeap.remove_link(edit self, panel: u32, target: u32) -> Bool {
   true
 }
 
+// Script objects
+
+pub fn PanelHeap.listeners(self, panel: u32) -> [u32] { @records[panel].listeners }
+
+pub fn PanelHeap.add_listener(edit self, panel: u32, token: u32) {
+  @records[panel].listeners.push(token)
+}
+
+// Returns false if there's no such listener.
+pub fn PanelHeap.remove_listener(edit self, panel: u32, token: u32) -> Bool {
+  remove_newest(edit @records[panel].listeners, token)
+}
+
+pub fn PanelHeap.wrapper(self, panel: u32) -> u32? { present(@records[panel].wrapper) }
+
+// The panel holds its wrapper from now on, and the wrapper has a count on the panel, which goes
+// back by `drop_reference` once the wrapper is freed.
+pub fn PanelHeap.adopt_wrapper(edit self, panel: u32, token: u32) {
+  require @wrapper(panel) is none
+
+  @records[panel].wrapper = token
+  @records[panel].count += 1
+}
+
+// The tokens of the script objects that panels hold, once for each hold.
+pub fn PanelHeap.held_tokens(self) -> List<u32> {
+  var tokens = List<u32>()
+  for record in @records {
+    if record.wrapper != no_slot { tokens.push(record.wrapper) }
+    tokens.extend(record.listeners)
+  }
+
+  tokens
+}
+
 // Freeing
 
 fn PanelHeap.decrement(edit self, panel: u32) {
@@ -150,10 +190,8 @@ fn PanelHeap.let_go(edit self, panel: u32) {
   }
 
   for target in @records[panel].links.take() { @decrement(target) }
-}
-
-fn present(slot: u32) -> u32? {
-  if slot == no_slot { none } else { slot }
+  @records[panel].listeners = []
+  @records[panel].wrapper = no_slot
 }
 
 fn remove_newest(edit items: List<u32>, item: u32) -> Bool {

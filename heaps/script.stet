@@ -1,24 +1,41 @@
 // The script heap, which traces its objects. It takes slots that are known to be in use.
+//
+// It can't see inside a panel. A wrapper has a token for its panel, which this module only stores
+// and gives back.
 
 import ../store/properties { Properties, Value }
-import ../store/slots { Slots, no_slot }
+import ../store/slots { Slots, no_slot, present }
 
 pub type ScriptHeap {
   pub readonly slots: Slots,
   pub readonly properties: Properties,
   // How many times each root has been rooted.
   roots: Map<u32, Size>,
+  // For each object, its token if it's a wrapper, and otherwise no_slot.
+  tokens: List<u32>,
 }
 
 pub fn ScriptHeap.new() -> ScriptHeap {
-  ScriptHeap { slots: Slots.new(), properties: Properties.new(), roots: Map() }
+  ScriptHeap { slots: Slots.new(), properties: Properties.new(), roots: Map(), tokens: [] }
 }
 
 pub fn ScriptHeap.allocate(edit self) -> u32 {
   object = @slots.acquire()
-  if object == @properties.references.spans.size { @properties.add_object() }
+  if object == @tokens.size {
+    @properties.add_object()
+    @tokens.push(no_slot)
+  }
+
   object
 }
+
+pub fn ScriptHeap.allocate_wrapper(edit self, token: u32) -> u32 {
+  wrapper = @allocate()
+  @tokens[wrapper] = token
+  wrapper
+}
+
+pub fn ScriptHeap.token(self, object: u32) -> u32? { present(@tokens[object]) }
 
 pub fn ScriptHeap.set(edit self, object: u32, name: Str, value: Value) {
   @properties.set(object, name, value)
@@ -38,16 +55,21 @@ pub fn ScriptHeap.unroot(edit self, object: u32) -> Bool {
   true
 }
 
-// Frees every object that no root reaches.
-pub fn ScriptHeap.trace(edit self) {
-  is_marked = @mark(@roots.keys())
+// Frees every object that can't be reached from a root, or from the objects that are held from
+// outside. Returns the tokens of the wrappers that it freed.
+pub fn ScriptHeap.trace(edit self, held: [u32]) -> List<u32> {
+  is_marked = @mark(@roots.keys() + held)
+  var freed_tokens = List<u32>()
 
   // Going down leaves the lowest slots to be reused first, so that new objects are near each other.
   for object in reverse 0..@slots.end() {
     if is_marked[object] or not @slots.is_used(object) { continue }
+    if present(replace(edit @tokens[object], no_slot)) is some(token) { freed_tokens.push(token) }
     @properties.clear(u32(object))
     @slots.free(u32(object))
   }
+
+  freed_tokens
 }
 
 fn ScriptHeap.mark(self, starts: [u32]) -> List<Bool> {

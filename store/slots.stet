@@ -4,6 +4,10 @@
 // Stands for no slot in a field of 32 bits, where an optional would take twice the room.
 pub const no_slot: u32 = 0xffff_ffff
 
+pub fn present(slot: u32) -> u32? {
+  if slot == no_slot { none } else { slot }
+}
+
 // A slot that reaches this generation is retired, since starting over would revive its old handles.
 const last_generation: u32 = 0xffff_fffe
 

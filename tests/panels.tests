@@ -1,12 +1,5 @@
-import twoheaps { Heaps, Panel }
-
-// Makes a panel that only its parent holds.
-pub fn add_child(edit heaps: Heaps, parent: Panel) -> Panel {
-  child = heaps.new_panel()
-  heaps.append_child(parent, child)
-  heaps.release(child)
-  child
-}
+import twoheaps { Heaps }
+import ./helpers { add_child }
 
 test "the last release frees a tree at once, apart from what's held from elsewhere" {
   var heaps = Heaps.new()
