@@ -6,6 +6,7 @@
 
 pub module
 
+import ./collector/join { find_dead_panels }
 import ./heaps/panels { PanelHeap }
 import ./heaps/script { ScriptHeap }
 import ./store/slots { Handle }
@@ -178,6 +179,39 @@ pub fn Heaps.wrapped_panel(self, object: Object) -> Panel? fails Problem {
 }
 
 // Collecting
+
+// What a collection freed, and the size of the condensed graph that it used.
+pub data Collection {
+  freed_panels: List<Panel>,
+  freed_object_count: Size,
+  node_count: Size,
+  link_count: Size,
+}
+
+// Frees everything in both heaps that can't be reached from a script root or a retained panel.
+pub fn Heaps.collect(edit self) -> ignorable Collection {
+  census = @panels.census()
+  summary = @script.summarize(census.holds.targets)
+  dead = find_dead_panels(census, summary)
+  freed_panels = dead.map(panel => @panel_at(panel))
+  objects_before = @object_count()
+  panels_before = @panel_count()
+
+  // Nothing is freed on the collector's word. With the dead panels unlinked, each heap frees what
+  // it then finds unheld, by its own rules.
+  @panels.unlink(dead)
+  @trace_script()
+  if @panel_count() != panels_before - dead.size or freed_panels.any(panel => @has_panel(panel)) {
+    panic("the panels that were freed aren't the ones that were found dead")
+  }
+
+  Collection {
+    freed_panels,
+    freed_object_count: objects_before - @object_count(),
+    node_count: summary.graph.node_count,
+    link_count: summary.graph.targets.size,
+  }
+}
 
 // Runs the script heap's own collector. It has to keep whatever any panel holds, so a cycle through
 // a panel survives it.

@@ -4,6 +4,7 @@
 // It can't see inside a script object. A panel has tokens for its listeners and its wrapper, which
 // this module only stores and gives back.
 
+import graph { Graph }
 import ../store/slots { Slots, no_slot, present }
 
 type Record {
@@ -160,15 +161,48 @@ pub fn PanelHeap.adopt_wrapper(edit self, panel: u32, token: u32) {
 // The tokens of the script objects that panels hold, once for each hold.
 pub fn PanelHeap.held_tokens(self) -> List<u32> {
   var tokens = List<u32>()
-  for record in @records {
-    if record.wrapper != no_slot { tokens.push(record.wrapper) }
-    tokens.extend(record.listeners)
-  }
-
+  for record in @records { record.each_token(token => tokens.push(token)) }
   tokens
 }
 
+fn Record.each_token(self, visit: fn(u32)) {
+  if @wrapper != no_slot { visit(@wrapper) }
+  for listener in @listeners { visit(listener) }
+}
+
+// What the collector is told
+
+// Each part has an entry for every slot, and a vacant slot has a count of zero.
+pub data Census {
+  counts: List<Size>,
+  // The panels that each panel holds, as children or by links.
+  links: Graph,
+  // The tokens that each panel holds. They aren't nodes, so this is only for its rows.
+  holds: Graph,
+}
+
+pub fn PanelHeap.census(self) -> Census {
+  var census = Census { counts: [], links: Graph.new(), holds: Graph.new() }
+  for panel, record in @records {
+    census.counts.push(record.count)
+    @each_child(u32(panel), child => census.links.add(child))
+    for target in record.links { census.links.add(target) }
+    census.links.end_node()
+    record.each_token(token => census.holds.add(token))
+    census.holds.end_node()
+  }
+
+  census
+}
+
 // Freeing
+
+// Makes dead panels give up all that they hold. That frees them, apart from those that have a
+// wrapper, which keep its count until the script heap frees it.
+pub fn PanelHeap.unlink(edit self, dead: [u32]) {
+  for panel in dead { @let_go(panel) }
+  @free_unheld()
+}
 
 fn PanelHeap.decrement(edit self, panel: u32) {
   @records[panel].count -= 1

@@ -3,6 +3,8 @@
 // It can't see inside a panel. A wrapper has a token for its panel, which this module only stores
 // and gives back.
 
+import graph { Graph }
+import ../collector/condense { condense }
 import ../store/properties { Properties, Value }
 import ../store/slots { Slots, no_slot, present }
 
@@ -53,6 +55,41 @@ pub fn ScriptHeap.unroot(edit self, object: u32) -> Bool {
   times -= 1
   if times == 0 { @roots.swap_remove(object) }
   true
+}
+
+pub data Wrapper { node: u32, token: u32 }
+
+// All that the collector is told: the condensed graph, and where the boundary objects are in it.
+pub data Summary {
+  graph: Graph,
+  root_node: Size,
+  // The node of each held object, in the order that they were given.
+  held_nodes: List<u32>,
+  // In order of their nodes.
+  wrappers: List<Wrapper>,
+}
+
+// The boundary objects are the ones that are held from outside, and the wrappers.
+pub fn ScriptHeap.summarize(self, held: [u32]) -> Summary {
+  var boundary = copy held
+  for object, token in @tokens {
+    if token != no_slot { boundary.push(u32(object)) }
+  }
+
+  var condensed = condense(@properties.references, boundary, @roots.keys())
+  var wrappers = List<Wrapper>()
+  for at in held.size..boundary.size {
+    wrappers.push(Wrapper { node: condensed.boundary_nodes[at], token: @tokens[boundary[at]] })
+  }
+
+  wrappers.sort_by_int(wrapper => wrapper.node)
+  condensed.boundary_nodes.truncate(held.size)
+  Summary {
+    root_node: condensed.root_node(),
+    graph: take condensed.graph,
+    held_nodes: take condensed.boundary_nodes,
+    wrappers,
+  }
 }
 
 // Frees every object that can't be reached from a root, or from the objects that are held from
