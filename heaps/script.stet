@@ -5,6 +5,7 @@
 
 import graph { Graph }
 import ../collector/condense { condense }
+import ../collector/shrink { shrink }
 import ../store/properties { Properties, Value }
 import ../store/slots { Slots, no_slot, present }
 
@@ -76,7 +77,7 @@ pub fn ScriptHeap.summarize(self, held: [u32]) -> Summary {
     if token != no_slot { boundary.push(u32(object)) }
   }
 
-  var condensed = condense(@properties.references, boundary, @roots.keys())
+  var condensed = shrink(condense(@properties.references, boundary, @roots.keys()))
   var wrappers = List<Wrapper>()
   for at in held.size..boundary.size {
     wrappers.push(Wrapper { node: condensed.boundary_nodes[at], token: @tokens[boundary[at]] })
