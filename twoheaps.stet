@@ -6,6 +6,7 @@
 
 pub module
 
+import graph { Graph }
 import ./collector/join { find_dead_panels }
 import ./heaps/panels { PanelHeap }
 import ./heaps/script { ScriptHeap }
@@ -29,6 +30,7 @@ pub table Problem | message: Str {
   freed_panel     | "the panel has been freed"
   not_retained    | "the panel has been released as often as it was retained"
   inside_itself   | "a panel can't be put inside itself"
+  not_boundary    | "the script object wasn't a wrapper or a listener when the heap was condensed"
   not_rooted      | "the script object isn't a root"
 }
 
@@ -218,6 +220,44 @@ pub fn Heaps.collect(edit self) -> ignorable Collection {
 pub fn Heaps.trace_script(edit self) {
   for panel in @script.trace(@panels.held_tokens()) { @panels.drop_reference(panel) }
 }
+
+// The condensed graph
+
+// Which boundary objects reached which through the script heap, when it was condensed. A boundary
+// object is a wrapper or a listener. No way through a panel counts here.
+pub type Condensed { graph: Graph, root_node: Size, nodes: Map<Object, u32> }
+
+// Makes the graph that `collect` would use, and changes nothing.
+pub fn Heaps.condense(self) -> Condensed {
+  held = @panels.held_tokens()
+  summary = @script.summarize(held)
+  var nodes = Map<Object, u32>()
+  for at, object in held { nodes[@object_at(object)] = summary.held_nodes[at] }
+  Condensed { root_node: summary.root_node, graph: take summary.graph, nodes }
+}
+
+pub fn Condensed.boundary(self) -> List<Object> { @nodes.keys() }
+
+// The boundary objects that one of them reaches, itself included. Each call searches the graph.
+pub fn Condensed.reached_from(self, object: Object) -> List<Object> fails Problem {
+  @objects_reached(@nodes.get(object) else fail :not_boundary)
+}
+
+// The boundary objects that the script's roots reach.
+pub fn Condensed.reached_from_roots(self) -> List<Object> { @objects_reached(@root_node) }
+
+// There's a node for the roots, one for each group of boundary objects that all reach each other,
+// and one for each junction that several of those share.
+pub fn Condensed.node_count(self) -> Size { @graph.node_count }
+
+pub fn Condensed.link_count(self) -> Size { @graph.targets.size }
+
+fn Condensed.objects_reached(self, start: Size) -> List<Object> {
+  is_reached = @graph.reached([start])
+  @nodes.filter_map((object, node) => if is_reached[node] { object } else { none })
+}
+
+// Handles
 
 fn Heaps.object_at(self, slot: u32) -> Object { Object { handle: @script.slots.handle(slot) } }
 
