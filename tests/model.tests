@@ -1,0 +1,198 @@
+// Makes random calls on the package and on the plain version, and compares all that a caller sees.
+
+import random
+import twoheaps { Heaps, Object, Panel, Value }
+import ./plain { PlainHeaps, PlainObject, PlainPanel }
+
+type Trial {
+  rng: random.Rng,
+  heaps: Heaps = Heaps.new(),
+  plain: PlainHeaps = PlainHeaps {},
+  // Every handle that was ever returned, freed or not.
+  all_objects: List<Object> = [],
+  all_panels: List<Panel> = [],
+}
+
+test "both heaps behave like one plain graph" (seed: u32) {
+  var trial = Trial { rng: random.new(seed) }
+  steps_between_collections = trial.rng.between(5, 100)
+  for step in 1..=300 {
+    trial.change()
+    if step % steps_between_collections == 0 { trial.collect() }
+  }
+
+  // Once the app has let go of everything, nothing may be left.
+  for panel in trial.plain.panels.keys() {
+    for _ in 0..replace(edit trial.plain.panels[panel].retains, 0) { trial.heaps.release(panel) }
+  }
+
+  for object, expected in trial.plain.objects {
+    for _ in 0..expected.roots { trial.heaps.unroot(object) }
+  }
+
+  trial.heaps.collect()
+  expect trial.heaps.panel_count() == 0 and trial.heaps.object_count() == 0
+}
+
+fn Trial.collect(edit self) {
+  @compare()
+  @compare_condensed()
+  if @rng.chance(0.2) {
+    @heaps.trace_script()
+    @plain.trace_script()
+  } else {
+    panels_before = Set.of(@plain.panels.keys())
+    objects_before = @plain.objects.size
+    collection = @heaps.collect()
+    @plain.collect()
+    expect Set.of(collection.freed_panels) == panels_before.difference(Set.of(@plain.panels.keys()))
+    expect collection.freed_object_count == objects_before - @plain.objects.size
+  }
+
+  @compare()
+}
+
+fn Trial.change(edit self) {
+  object = @rng.choice(@plain.objects.keys()) else @add_object(@heaps.new_object(), none)
+  panel = @rng.choice(@plain.panels.keys()) else @add_panel()
+  if @rng.chance(0.5) { @change_object(object) } else { @change_panel(panel, object) }
+}
+
+fn Trial.add_object(edit self, object: Object, wraps: Panel?) -> Object {
+  expect not @all_objects.has(object)
+  @all_objects.push(object)
+  @plain.objects[object] = PlainObject { wraps }
+  object
+}
+
+fn Trial.add_panel(edit self) -> Panel {
+  panel = @heaps.new_panel()
+  expect not @all_panels.has(panel)
+  @all_panels.push(panel)
+  @plain.panels[panel] = PlainPanel {}
+  panel
+}
+
+fn Trial.change_object(edit self, object: Object) {
+  name = "{@rng.below(4)}"
+  other = @rng.choice(@plain.objects.keys()) else object
+  match @rng.below(20) {
+    0..=4 => _ = @add_object(@heaps.new_object(), none)
+    5 => {
+      @heaps.root(object)
+      @plain.objects[object].roots += 1
+    }
+    6 | 7 => if @rng.choice(@plain.roots()) is some(root) {
+      @heaps.unroot(root)
+      @plain.objects[root].roots -= 1
+    }
+    8 => {
+      had = @plain.objects[object].properties.swap_remove(name) is not none
+      expect @heaps.delete(object, name) == had
+    }
+    9 => @set(object, name, :number(@rng.below(100)))
+    10 => @set(object, name, :text("{@rng.below(6)}"))
+    else => @set(object, name, :object(other))
+  }
+}
+
+fn Trial.set(edit self, object: Object, name: Str, value: Value) {
+  @heaps.set(object, name, value)
+  @plain.objects[object].properties[name] = value
+}
+
+fn Trial.change_panel(edit self, panel: Panel, object: Object) {
+  other = @rng.choice(@plain.panels.keys()) else panel
+  match @rng.below(24) {
+    0..=3 => _ = @add_panel()
+    4 => {
+      @heaps.retain(panel)
+      @plain.panels[panel].retains += 1
+    }
+    5..=11 => if @plain.panels[panel].retains == 0 {
+      expect @heaps.release(panel) fails :not_retained
+    } else {
+      @heaps.release(panel)
+      @plain.panels[panel].retains -= 1
+      @plain.free_uncounted()
+    }
+    12..=14 => if @plain.is_within(panel, other) {
+      expect @heaps.append_child(panel, other) fails :inside_itself
+    } else {
+      @heaps.append_child(panel, other)
+      _ = @plain.detach(other)
+      @plain.panels[panel].children.push(other)
+    }
+    15 => {
+      expect @heaps.detach(panel) == @plain.detach(panel)
+      @plain.free_uncounted()
+    }
+    16 => {
+      @heaps.add_link(panel, other)
+      @plain.panels[panel].links.push(other)
+    }
+    17 => {
+      target = @rng.choice(@plain.panels[panel].links) else other
+      expect @heaps.remove_link(panel, target)
+        == remove_last(edit @plain.panels[panel].links, target)
+      @plain.free_uncounted()
+    }
+    18..=20 => {
+      @heaps.add_listener(panel, object)
+      @plain.panels[panel].listeners.push(object)
+    }
+    21 => {
+      listener = @rng.choice(@plain.panels[panel].listeners) else object
+      had = remove_last(edit @plain.panels[panel].listeners, listener)
+      expect @heaps.remove_listener(panel, listener) == had
+    }
+    else => if @plain.panels[panel].wrapper is none {
+      wrapper = @add_object(@heaps.wrapper(panel), panel)
+      @plain.panels[panel].wrapper = wrapper
+    }
+  }
+}
+
+fn remove_last<T: Equal + Plain>(edit items: List<T>, item: T) -> Bool {
+  for at in reverse 0..items.size {
+    if items[at] != item { continue }
+    items.remove(at)
+    return true
+  }
+
+  false
+}
+
+fn Trial.compare(edit self) {
+  expect @heaps.object_count() == @plain.objects.size and @heaps.panel_count() == @plain.panels.size
+  expect @all_objects.all(object => @heaps.has_object(object) == @plain.objects.has(object))
+  expect @all_panels.all(panel => @heaps.has_panel(panel) == @plain.panels.has(panel))
+  for object, expected in @plain.objects {
+    expect @heaps.property_names(object).sorted() == expected.properties.keys().sorted()
+    for name, value in expected.properties { expect @heaps.get(object, name) == value }
+    expect @heaps.wrapped_panel(object) == expected.wraps
+  }
+
+  for panel, expected in @plain.panels {
+    expect @heaps.reference_count(panel) == @plain.count(panel)
+    expect @heaps.parent(panel) == @plain.parent(panel)
+    expect @heaps.children(panel) == expected.children and @heaps.links(panel) == expected.links
+    expect @heaps.listeners(panel) == expected.listeners
+    if expected.wrapper is some(wrapper) { expect @heaps.wrapper(panel) == wrapper }
+  }
+}
+
+fn Trial.compare_condensed(self) {
+  condensed = @heaps.condense()
+  boundary = @plain.boundary()
+  expect Set.of(condensed.boundary()) == Set.of(boundary)
+  expect Set.of(condensed.reached_from_roots()) == @reached_among(boundary, @plain.roots())
+  for object in boundary {
+    expect Set.of(condensed.reached_from(object)) == @reached_among(boundary, [object])
+  }
+}
+
+fn Trial.reached_among(self, boundary: [Object], starts: [Object]) -> Set<Object> {
+  reached = @plain.reached_in_script(starts)
+  Set.of(boundary.filter(object => reached.has(:object(object))))
+}

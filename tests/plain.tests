@@ -1,0 +1,103 @@
+// The plain version: both heaps as one graph that it can see all of. It stores no counts, condenses
+// nothing and never reuses anything. It only uses the package's handles as names.
+
+import twoheaps { Object, Panel, Value }
+
+pub data PlainObject { properties: Map<Text, Value> = Map(), roots: Int = 0, wraps: Panel? = none }
+
+pub data PlainPanel {
+  retains: Int = 1,
+  children: List<Panel> = [],
+  links: List<Panel> = [],
+  listeners: List<Object> = [],
+  wrapper: Object? = none,
+}
+
+pub data PlainHeaps {
+  objects: Map<Object, PlainObject> = Map(),
+  panels: Map<Panel, PlainPanel> = Map(),
+}
+
+pub type Thing = object(Object) | panel(Panel)
+
+pub fn PlainHeaps.parent(self, child: Panel) -> Panel? {
+  @panels.keys().first_where(panel => @panels[panel].children.has(child))
+}
+
+pub fn PlainHeaps.is_within(self, panel: Panel, top: Panel) -> Bool {
+  panel == top or (@parent(panel) is some(parent) and @is_within(parent, top))
+}
+
+pub fn PlainHeaps.detach(edit self, child: Panel) -> Bool {
+  parent = @parent(child) else return false
+  @panels[parent].children.retain(each => each != child)
+  true
+}
+
+pub fn PlainHeaps.count(self, panel: Panel) -> Int {
+  var count = @panels[panel].retains + @objects.count((_, object) => object.wraps == panel)
+  for _, holder in @panels {
+    count += (holder.children + holder.links).count(held => held == panel)
+  }
+
+  count
+}
+
+pub fn PlainHeaps.free_uncounted(edit self) {
+  while @panels.keys().filter(panel => @count(panel) == 0).first() is some(panel) {
+    @panels.swap_remove(panel)
+  }
+}
+
+// The wrappers and the listeners.
+pub fn PlainHeaps.boundary(self) -> List<Object> {
+  @objects.keys().filter(object => {
+    @objects[object].wraps is not none or @panels.any((_, panel) => panel.listeners.has(object))
+  })
+}
+
+pub fn PlainHeaps.roots(self) -> List<Object> {
+  @objects.keys().filter(object => @objects[object].roots > 0)
+}
+
+pub fn PlainHeaps.reached_in_script(self, starts: [Object]) -> Set<Thing> {
+  @reached(starts.map(object => Thing.object(object)), crosses: false)
+}
+
+pub fn PlainHeaps.trace_script(edit self) {
+  live = @reached_in_script(@roots() + @boundary())
+  @objects.retain((object, _) => live.has(:object(object)))
+}
+
+pub fn PlainHeaps.collect(edit self) {
+  retained = @panels.keys().filter(panel => @panels[panel].retains > 0)
+  starts = @roots().map(object => Thing.object(object)) + retained.map(panel => Thing.panel(panel))
+  live = @reached(starts)
+  @objects.retain((object, _) => live.has(:object(object)))
+  @panels.retain((panel, _) => live.has(:panel(panel)))
+}
+
+fn PlainHeaps.reached(self, starts: [Thing], crosses: Bool = true) -> Set<Thing> {
+  var reached = Set<Thing>(), waiting = copy starts
+  while waiting.pop() is some(thing) {
+    if reached.has(thing) { continue }
+    reached.add(thing)
+    match thing {
+      :object(object) => {
+        for _, value in @objects[object].properties {
+          if value is :object(target) { waiting.push(:object(target)) }
+        }
+
+        if crosses and @objects[object].wraps is some(panel) { waiting.push(:panel(panel)) }
+      }
+      :panel(panel) => {
+        holder = @panels[panel]
+        for held in holder.children + holder.links { waiting.push(:panel(held)) }
+        for listener in holder.listeners { waiting.push(:object(listener)) }
+        if holder.wrapper is some(wrapper) { waiting.push(:object(wrapper)) }
+      }
+    }
+  }
+
+  reached
+}
