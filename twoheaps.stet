@@ -253,7 +253,7 @@ pub fn Condensed.node_count(self) -> Size { @graph.node_count }
 pub fn Condensed.link_count(self) -> Size { @graph.targets.size }
 
 fn Condensed.objects_reached(self, start: Size) -> List<Object> {
-  is_reached = @graph.reached([start])
+  is_reached = @graph.reached([start])  // allow(slow-guard): there is one start
   @nodes.filter_map((object, node) => if is_reached[node] { object } else { none })
 }
 

@@ -48,7 +48,7 @@ fn joint_graph(census: Census, summary: Summary) -> Graph {
 fn find_live(joint: Graph, counts: [Size], root: Size) -> List<Bool> {
   var starts = unexplained_panels(joint.targets, counts)
   starts.push(root)
-  joint.reached(starts)
+  joint.reached(starts)  // allow(slow-guard): the search visits each start anyway
 }
 
 // The panels that have more counts than there are edges to them.
