@@ -107,6 +107,13 @@ inline fn Search.enter(edit self, heap: References, object: u32) -> Frame {
   has_boundary = replace(edit @states[object], state) == unseen_boundary
   @open.push(object)
   span = heap.spans[object]
+
+  // The first few references would otherwise miss the cache one after another.
+  for target in heap.targets[span.start..span.end].first_items(4) {
+    @states.prefetch(target)
+    heap.spans.prefetch(target)
+  }
+
   Frame {
     next: span.start,
     end: span.end,

@@ -111,14 +111,23 @@ pub fn ScriptHeap.trace(edit self, held: [u32]) -> List<u32> {
 }
 
 fn ScriptHeap.mark(self, starts: [u32]) -> List<Bool> {
-  var is_marked = List.filled(@slots.end(), false), unscanned = copy starts
-  for object in starts { is_marked[object] = true }
-  while unscanned.pop() is some(object) {
-    for target in @properties.references.of(object) {
+  heap = @properties.references
+  var is_marked = List.filled(@slots.end(), false), queue = List<u32>(), next = 0
+  for object in starts {
+    if not replace(edit is_marked[object], true) { queue.push(object) }
+  }
+
+  // Going breadth first tells which objects are coming, so their cache misses can overlap.
+  while next < queue.size {
+    if queue.get(next + 16) is some(later) { heap.spans.prefetch(later) }
+    if queue.get(next + 8) is some(soon) { heap.targets.prefetch(heap.spans[soon].start) }
+    for target in heap.of(queue[next]) {
       if target == no_slot or is_marked[target] { continue }
       is_marked[target] = true
-      unscanned.push(target)
+      queue.push(target)
     }
+
+    next += 1
   }
 
   is_marked
