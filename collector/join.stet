@@ -46,15 +46,66 @@ fn joint_graph(census: Census, summary: Summary) -> Graph {
 
 // Flags the nodes that are reached from the root, or from a panel with an unexplained count.
 fn find_live(joint: Graph, counts: [Size], root: Size) -> List<Bool> {
+  require counts.size <= root < joint.node_count
+  claim keeps_enough(joint, counts, root, result)
+
+  // No dead cycle is kept: whatever else would be enough to keep has all of these nodes too.
+  claim every other: List<Bool> {
+    if keeps_enough(joint, counts, root, other) {
+      every node in 0..joint.node_count {
+        if result[node] { other[node] }
+      }
+    }
+  }
+
+  // No count is left dangling: all of a dead panel's counts come from edges, and those can only be
+  // from dead nodes.
+  claim every panel, count in counts {
+    if not result[panel] { count == joint.targets.count(target => target == panel) }
+  }
+
   var starts = unexplained_panels(joint.targets, counts)
   starts.push(root)
-  joint.reached(starts)  // allow(slow-guard): the search visits each start anyway
+  var is_live = List.filled(joint.node_count, false)
+
+  // allow(slow-guard): the search visits each start anyway
+  _ = joint.mark_reached(edit is_live, starts, (_, _) => true)
+  is_live
+}
+
+// The flags have the root, each panel with an unexplained count, and all that a flagged node holds.
+spec fn keeps_enough(joint: Graph, counts: [Size], root: Size, is_kept: [Bool]) -> Bool {
+  is_kept.size == joint.node_count
+    and counts.size <= root < is_kept.size
+    and is_kept[root]
+    and (every panel, count in counts {
+      if count > joint.targets.count(target => target == panel) { is_kept[panel] }
+    })
+    and every node in 0..joint.node_count {
+      if is_kept[node] {
+        every edge in joint.first_edge(node)..joint.first_edge(node + 1) {
+          joint.targets[edge] < is_kept.size and is_kept[joint.targets[edge]]
+        }
+      }
+    }
 }
 
 // The panels that have more counts than there are edges to them.
 fn unexplained_panels(targets: [u32], counts: [Size]) -> List<Int> {
+  claim every panel in result {
+    0 <= panel < counts.size and counts[panel] > targets.count(target => target == panel)
+  }
+
+  claim every panel, count in counts {
+    result.has(panel) or count == targets.count(target => target == panel)
+  }
+
   var known = List.filled(counts.size, u32(0))
-  for target in targets {
+  for at, target in targets {
+    invariant every panel in 0..counts.size {
+      known[panel] == targets[..at].count(each => each == panel)
+    }
+
     if target < counts.size { known[target] += 1 }
   }
 
