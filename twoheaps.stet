@@ -39,6 +39,13 @@ Problem is Shown {
 }
 
 pub type Heaps { script: ScriptHeap, panels: PanelHeap }
+  // A call that's refused changes nothing.
+  claim every pub method {
+    if fails { identical(self, old self) }
+  }
+  // What has been freed never comes back.
+  claim every pub method { @script.slots.follows((old self).script.slots) }
+  claim every pub method { @panels.slots.follows((old self).panels.slots) }
 
 pub fn Heaps.new() -> Heaps { Heaps { script: ScriptHeap.new(), panels: PanelHeap.new() } }
 

@@ -45,9 +45,7 @@ pub fn Slots.acquire(edit self) -> u32 {
     if (old self).has(other) { @has(other) }
   }
 
-  claim every other: Handle {
-    if (old self).has_expired(other) { @has_expired(other) }
-  }
+  claim @follows(old self)
 
   slot = @vacant.pop() else {
     if @generations.size >= no_slot { panic("a heap has run out of 32-bit addresses") }
@@ -62,23 +60,26 @@ pub fn Slots.acquire(edit self) -> u32 {
 
 pub fn Slots.free(edit self, slot: u32) {
   require @is_used(slot)
-  claim @has_expired((old self).handle(slot))
+  claim not @has((old self).handle(slot))
   claim every other: Handle {
     if other.slot != slot { @has(other) == (old self).has(other) }
   }
 
-  claim every other: Handle {
-    if (old self).has_expired(other) { @has_expired(other) }
-  }
+  claim @follows(old self)
 
   @generations[slot] += 1
   @used_count -= 1
   if @generations[slot] < last_generation { @vacant.push(slot) }
 }
 
-// Whether a handle's tenant has been freed. No method undoes this.
-pub spec fn Slots.has_expired(self, handle: Handle) -> Bool {
-  claim if result { not @has(handle) }
+// Whether these slots can be a later state of others: no generation has gone back.
+pub spec fn Slots.follows(self, earlier: Slots) -> Bool {
+  @generations.size >= earlier.generations.size
+    and every slot, generation in earlier.generations { @generations[slot] >= generation }
+}
 
-  handle.slot < @generations.size and handle.generation < @generations[handle.slot]
+pub proof fn freed_stays_freed(handle: Handle, before: Slots, after: Slots, later: Slots) {
+  require after.follows(before), later.follows(after)
+  claim later.follows(before)
+  claim if before.has(handle) and not after.has(handle) { not later.has(handle) }
 }
