@@ -1,0 +1,42 @@
+import twoheaps { Heaps, Problem }
+import ./helpers { open_gallery }
+
+test "every call refuses a collected gallery, after a new one has taken its slots" {
+  var heaps = Heaps.new()
+  gone = open_gallery(edit heaps)
+  heaps.release(gone.panel)
+  heaps.collect()
+  fresh = open_gallery(edit heaps)
+
+  expect heaps.root(gone.listener) fails :freed_object
+  expect heaps.unroot(gone.listener) fails :freed_object
+  expect heaps.set(gone.listener, "zoom", :number(2)) fails :freed_object
+  expect heaps.set(fresh.listener, "next", :object(gone.listener)) fails :freed_object
+  expect heaps.get(gone.listener, "gallery") fails :freed_object
+  expect heaps.delete(gone.listener, "gallery") fails :freed_object
+  expect heaps.property_names(gone.listener) fails :freed_object
+  expect heaps.wrapped_panel(gone.listener) fails :freed_object
+  expect heaps.add_listener(fresh.panel, gone.listener) fails :freed_object
+  expect heaps.remove_listener(fresh.panel, gone.listener) fails :freed_object
+  expect heaps.condense().reached_from(gone.listener) fails :not_boundary
+
+  expect heaps.reference_count(gone.panel) fails :freed_panel
+  expect heaps.retain(gone.panel) fails :freed_panel
+  expect heaps.release(gone.panel) fails :freed_panel
+  expect heaps.append_child(gone.panel, fresh.photo) fails :freed_panel
+  expect heaps.append_child(fresh.panel, gone.photo) fails :freed_panel
+  expect heaps.detach(gone.photo) fails :freed_panel
+  expect heaps.parent(gone.photo) fails :freed_panel
+  expect heaps.children(gone.panel) fails :freed_panel
+  expect heaps.add_link(gone.panel, fresh.panel) fails :freed_panel
+  expect heaps.add_link(fresh.panel, gone.panel) fails :freed_panel
+  expect heaps.remove_link(gone.panel, fresh.panel) fails :freed_panel
+  expect heaps.remove_link(fresh.panel, gone.panel) fails :freed_panel
+  expect heaps.links(gone.panel) fails :freed_panel
+  expect heaps.add_listener(gone.panel, fresh.listener) fails :freed_panel
+  expect heaps.remove_listener(gone.panel, fresh.listener) fails :freed_panel
+  expect heaps.listeners(gone.panel) fails :freed_panel
+  expect heaps.wrapper(gone.panel) fails :freed_panel
+}
+
+expect "{Problem.freed_panel}" == "the panel has been freed"
