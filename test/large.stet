@@ -63,7 +63,7 @@ fn long_chain(edit heaps: Heaps, window: Panel, size: Int) {
 // Every listener reaches every wrapper.
 fn shared_store(edit heaps: Heaps, window: Panel, size: Int) {
   store = heaps.new_object()
-  for n in 0..size / 2 {
+  for n in 0..size.ceil_div(2) {
     panel = add_child(edit heaps, window)
     wrapper = heaps.wrapper(panel)
     heaps.set(store, "panel {n}", :object(wrapper))
