@@ -16,3 +16,14 @@ SPEC.md doesn't settle these. Each has the answer that the package gives today.
    script heap.
 5. A wrapper keeps its identity and its added properties as long as its panel lives.
 6. A handle to something that was freed is refused, and never leads to what took its place.
+
+## Other rules
+- Nothing is traced or collected until the caller asks, so an unrooted object is safe until then.
+- Roots and retains are counted. An `unroot` or a `release` too many is refused, so the app can't
+  take away a count that a parent, a link or a wrapper owns.
+- A panel can't be appended inside itself. Appending one that has a parent moves it.
+- A listener or a link that's added twice is there twice, and removing it takes the newest.
+- Any script object can be a listener, even a wrapper.
+- A boundary object reaches itself, and a way may pass through other boundary objects.
+- A `Condensed` is a snapshot, and later changes to the heaps don't show in it.
+- The heaps reuse freed room, but don't give it back until they're dropped.
