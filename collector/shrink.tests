@@ -54,3 +54,11 @@ test "a shrunk graph is exact, and no larger than its heap or its boundary's pai
   expect link_count <= shape.edges.sum(targets => targets.size) + shape.roots.size
   expect shrunk.graph.node_count <= boundary_count + 1 + link_count / 2
 }
+
+test "each junction that's left has at least two links in" (seed: u32) {
+  shrunk = shrink(random_shape(seed, 200, 60).condensed())
+  for node in 0..shrunk.root_node() {
+    expect shrunk.boundary_nodes.has(u32(node))
+      or shrunk.graph.targets.count(target => target == node) >= 2
+  }
+}

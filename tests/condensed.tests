@@ -1,4 +1,4 @@
-import twoheaps { Heaps }
+import twoheaps { Heaps, Object }
 import ./helpers { open_gallery }
 
 test "the condensed graph has the ways through script, and none through a panel" {
@@ -27,4 +27,52 @@ test "a thousand objects between a listener and a wrapper become one link" {
   expect heaps.condense().node_count() == 3 and heaps.condense().link_count() == 1
   collection = heaps.collect()
   expect collection.node_count == 3 and collection.link_count == 1
+}
+
+// Makes a list of orders, each of which refers to the next and to one of the wrappers in turn.
+// Every order is a junction until the graph is shrunk.
+fn add_orders(edit heaps: Heaps, count: Int, wrappers: [Object]) -> List<Object> {
+  orders = List.filled_by(count, _ => heaps.new_object())
+  for at, order in orders {
+    heaps.set(order, "panel", :object(wrappers[at % wrappers.size]))
+    if orders.get(at + 1) is some(next) { heaps.set(order, "next", :object(next)) }
+  }
+
+  orders
+}
+
+fn add_wrappers(edit heaps: Heaps, count: Int) -> List<Object> {
+  List.filled_by(count, _ => heaps.wrapper(heaps.new_panel()))
+}
+
+// Checks the size of the graph that `condense` shows, and of the one that `collect` uses.
+fn expect_graph(edit heaps: Heaps, node_count: Int, link_count: Int) {
+  condensed = heaps.condense()
+  expect condensed.node_count() == node_count and condensed.link_count() == link_count
+  collection = heaps.collect()
+  expect collection.node_count == node_count and collection.link_count == link_count
+}
+
+test "a list that two listeners share becomes direct links, however long it is" {
+  var heaps = Heaps.new()
+  wrappers = add_wrappers(edit heaps, 3)
+  orders = add_orders(edit heaps, each(30, 1000), wrappers)
+  for at in 2..orders.size { heaps.set(orders[at - 2], "after_next", :object(orders[at])) }
+  panel = heaps.new_panel()
+  for order in orders[..2] {
+    listener = heaps.new_object()
+    heaps.set(listener, "orders", :object(order))
+    heaps.add_listener(panel, listener)
+  }
+
+  expect_graph(edit heaps, node_count: 3 + 2 + 1, link_count: 3 * 2)
+}
+
+// With this many wrappers, the graph is within its limit on links even before it's shrunk.
+test "a list that one listener owns is merged into that listener" {
+  var heaps = Heaps.new()
+  wrappers = add_wrappers(edit heaps, 40)
+  orders = add_orders(edit heaps, 100, wrappers)
+  heaps.add_listener(heaps.new_panel(), orders[0])
+  expect_graph(edit heaps, node_count: 40 + 1 + 1, link_count: 40)
 }

@@ -43,7 +43,10 @@ fn Trial.collect(edit self) {
   } else {
     panels_before = Set.of(@plain.panels.keys())
     objects_before = @plain.objects.size
+    condensed = @heaps.condense()
     collection = @heaps.collect()
+    expect collection.node_count == condensed.node_count()
+    expect collection.link_count == condensed.link_count()
     @plain.collect()
     expect Set.of(collection.freed_panels) == panels_before.difference(Set.of(@plain.panels.keys()))
     expect collection.freed_object_count == objects_before - @plain.objects.size
@@ -186,6 +189,7 @@ fn Trial.compare_condensed(self) {
   condensed = @heaps.condense()
   boundary = @plain.boundary()
   expect Set.of(condensed.boundary()) == Set.of(boundary)
+  expect condensed.link_count() <= boundary.size * (boundary.size + 1) / 2
   expect Set.of(condensed.reached_from_roots()) == @reached_among(boundary, @plain.roots())
   for object in boundary {
     expect Set.of(condensed.reached_from(object)) == @reached_among(boundary, [object])
