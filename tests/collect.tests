@@ -94,3 +94,24 @@ test "one collection frees a ring that crosses the boundary many times" {
   heaps.release(galleries[0].panel)
   expect heaps.collect().freed_panels.size == 100 and heaps.object_count() == 0
 }
+
+test "a gallery is kept by any one of an object's properties, however many it has" {
+  size = each(1, 8, 9, 16, 17, 70)
+  var heaps = Heaps.new()
+  catalog = heaps.new_object()
+  heaps.root(catalog)
+  for n in 0..size {
+    gallery = open_gallery(edit heaps)
+    entry = heaps.new_object()
+    heaps.set(entry, "open", :object(gallery.listener))
+    heaps.set(catalog, "{n}", :object(entry))
+    heaps.release(gallery.panel)
+  }
+
+  for left in reverse 1..=size {
+    heaps.trace_script()
+    heaps.collect()
+    expect heaps.panel_count() == 2 * left and heaps.object_count() == 1 + 3 * left
+    heaps.delete(catalog, "{size - left}")
+  }
+}

@@ -6,6 +6,9 @@ import ./plain { PlainHeaps, PlainObject, PlainPanel }
 
 type Trial {
   rng: random.Rng,
+  // How many property names there are. With more than eight, objects get large enough to be
+  // indexed.
+  name_count: Int,
   heaps: Heaps = Heaps.new(),
   plain: PlainHeaps = PlainHeaps {},
   // Every handle that was ever returned, freed or not.
@@ -14,7 +17,7 @@ type Trial {
 }
 
 test "both heaps behave like one plain graph" (seed: u32) {
-  var trial = Trial { rng: random.new(seed) }
+  var trial = Trial { rng: random.new(seed), name_count: each(4, 20) }
   steps_between_collections = trial.rng.between(5, 100)
   for step in 1..=300 {
     trial.change()
@@ -77,7 +80,7 @@ fn Trial.add_panel(edit self) -> Panel {
 }
 
 fn Trial.change_object(edit self, object: Object) {
-  name = "{@rng.below(4)}"
+  name = "{@rng.below(@name_count)}"
   other = @rng.choice(@plain.objects.keys()) else object
   match @rng.below(20) {
     0..=4 => _ = @add_object(@heaps.new_object(), none)
@@ -95,7 +98,21 @@ fn Trial.change_object(edit self, object: Object) {
     }
     9 => @set(object, name, :number(@rng.below(100)))
     10 => @set(object, name, :text("{@rng.below(6)}"))
+    11 => @fill(object)
     else => @set(object, name, :object(other))
+  }
+}
+
+// Sets many properties at once, each of which is the only way to a new object or to a number.
+fn Trial.fill(edit self, object: Object) {
+  for name in 0..@rng.between(1, @name_count) {
+    value: Value = if @rng.chance(0.7) {
+      :number(name)
+    } else {
+      :object(@add_object(@heaps.new_object(), none))
+    }
+
+    @set(object, "{name}", value)
   }
 }
 
