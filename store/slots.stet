@@ -23,6 +23,12 @@ pub type Slots { generations: List<u32>, vacant: List<u32>, pub readonly used_co
   claim every j in 0..@vacant.size {
     every i in 0..j { @vacant[i] != @vacant[j] }
   }
+  // No slot is lost: each is in use, vacant or retired.
+  claim every slot, generation in @generations {
+    generation % 2 == 1 or generation >= last_generation or @vacant.has(u32.wrap(slot))
+  }
+  claim @generations.size <= no_slot
+  claim @used_count == @generations.count(generation => generation % 2 == 1)
 
 pub fn Slots.new() -> Slots { Slots { generations: [], vacant: [], used_count: 0 } }
 
@@ -46,6 +52,11 @@ pub fn Slots.acquire(edit self) -> u32 {
   }
 
   claim @follows(old self)
+
+  // The heap only grows when no slot can be used again.
+  claim if @end() != (old self).end() {
+    every generation in old @generations { generation % 2 == 1 or generation >= last_generation }
+  }
 
   slot = @vacant.pop() else {
     if @generations.size >= no_slot { panic("a heap has run out of 32-bit addresses") }
