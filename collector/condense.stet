@@ -7,9 +7,15 @@
 // - and one that leads to several becomes a junction, which is a node with no boundary object. With
 //   it, n listeners that share a way to m wrappers need n + m links, and not n * m.
 
+part proofs/condense
+
 import graph { Graph }
 import ../store/properties { References }
 import ../store/slots { no_slot }
+import ./reach {
+  add_links, end_row, any_reaches, reaches_on, reaches_by_first_link, has_link, leads_downward,
+  open_row, reaches, reaches_by_link, reaches_itself, reaches_through, rows_of, spreads,
+}
 
 // The graph has no cycles: each link leads to a lower node, and no link is there twice.
 pub data Condensation {
@@ -21,17 +27,64 @@ pub data Condensation {
 // The last node stands for all the roots.
 pub fn Condensation.root_node(self) -> Size { @graph.node_count - 1 }
 
+// Whether the boundary objects, and the roots, reach just the same boundary objects in this graph
+// as they do in the heap.
+pub spec fn Condensation.is_exact(self, heap: [[u32]], boundary: [u32], roots: [u32]) -> Bool {
+  rows = rows_of(@graph)
+  @is_well_formed() and @boundary_nodes.size == boundary.size and every to, object in boundary {
+    reaches(rows, rows.size - 1, @boundary_nodes[to]) == any_reaches(heap, roots, object)
+      and every from, start in boundary {
+        reaches(rows, @boundary_nodes[from], @boundary_nodes[to]) == reaches(heap, start, object)
+      }
+  }
+}
+
+pub spec fn Condensation.is_well_formed(self) -> Bool {
+  @graph.node_count > 0
+    and leads_downward(rows_of(@graph))
+    and every node in @boundary_nodes { node < @graph.node_count }
+}
+
 // Either list may name an object more than once.
 pub fn condense(heap: References, boundary: [u32], roots: [u32]) -> Condensation {
   require heap.spans.size <= first_closed - first_open
+  claim result.is_exact(heap.rows(), boundary, roots)
 
-  var search = Search { states: List.filled(heap.spans.size, unseen) }
-  for object in boundary { search.states[object] = unseen_boundary }
-  for object in boundary { search.visit(heap, object) }
+  var search = Search {
+    states: List.filled(heap.spans.size, unseen),
+    boundary: proof_only(boundary),
+  }
+
+  for at, object in boundary {
+    invariant search.states.size == heap.spans.size
+    invariant every state in search.states { state < first_open }
+    invariant every done in boundary[..at] {
+      done < heap.spans.size and search.states[done] != unseen
+    }
+
+    search.states[object] = unseen_boundary
+  }
+
+  for at, object in boundary {
+    invariant search.is_idle(heap.rows()) and search.boundary == boundary
+    invariant every done in boundary[..at] { search.states[done] >= first_closed }
+
+    search.visit(heap, object)
+  }
+
   search.successors.clear()
-  for object in roots { search.visit(heap, object) }
+  for at, object in roots {
+    invariant search.is_idle(heap.rows()) and search.boundary == boundary
+    invariant every done in boundary { search.states[done] >= first_closed }
+    invariant are_nodes_of(search.states, roots[..at], search.successors)
+
+    search.visit(heap, object)
+  }
+
   search.dedup_successors(0)
+  spec closed = search
   _ = search.add_node(0)
+  proof finished_is_exact(closed, heap.rows(), roots, rows_of(search.graph))
   Condensation {
     boundary_nodes: boundary.map(object => search.states[object] - first_closed),
     graph: take search.graph,
@@ -69,40 +122,77 @@ type Search {
   // A flag for each node. They're all false outside `dedup_successors`.
   is_listed: List<Bool> = [],
   graph: Graph = Graph.new(),
+  boundary: ProofOnly<List<u32>>,
+  // For each node, the first object of the component that it was made for.
+  firsts: ProofOnly<List<u32>> = proof_only([]),
 }
 
 // Closes all that an object reaches, and leaves its node among the successors, if it has one.
 fn Search.visit(edit self, heap: References, start: u32) {
+  spec base = old @successors.size
+
+  proved require @is_idle(heap.rows())
+  claim @is_idle(heap.rows()) and @extends(old self, 0, base)
+  claim start < @states.size and @states[start] >= first_closed
+  claim @successors == old @successors + nodes_of(@states[start])
+
   if @states[start] >= first_closed { return @lead_to(@states[start]) }
   var frame = @enter(heap, start)
   loop {
+    invariant @is_at(heap, frame, frame.next, start, base) and @extends(old self, 0, base)
+
     while frame.next < frame.end {
+      invariant @is_at(heap, frame, frame.next, start, base) and @extends(old self, 0, base)
+
+      spec before = self
+      spec was = frame
       target = heap.targets[frame.next]
       frame.next += 1
-      if target == no_slot { continue }
+      if target == no_slot {
+        proof step_past(before, self, heap, was, frame, start, base)
+        continue
+      }
+
       state = @states[target]
       if state >= first_closed {
         @lead_to(state)
+        proof step_past(before, self, heap, was, frame, start, base)
       } else if state >= first_open {
         frame.low = min(frame.low, state)
+        proof step_past(before, self, heap, was, frame, start, base)
       } else {
+        proof all_reach_next(before, heap, was)
         @frames.push(frame)
         frame = @enter(heap, target)
+        proof step_down(before, self, heap, was, frame, start, base)
       }
     }
 
+    spec before = self
     finished = frame
     is_first_of_component = finished.low == finished.state
-    if is_first_of_component { @close(finished) }
+    if is_first_of_component { @close(finished, proof_only(heap)) }
     frame = @frames.pop() else return
     if not is_first_of_component {
       frame.low = min(frame.low, finished.low)
       frame.has_boundary = frame.has_boundary or finished.has_boundary
+      proof step_up_open(before, self, heap, finished, frame, start, base)
+    } else {
+      proof step_up_closed(before, self, heap, finished, frame, start, base)
     }
   }
 }
 
 inline fn Search.enter(edit self, heap: References, object: u32) -> Frame {
+  proved require @is_sound(heap.rows()) and object < @states.size and @states[object] < first_open
+  proved require every earlier in @open { reaches(heap.rows(), earlier, object) }
+  claim @is_sound(heap.rows()) and @extends(old self, old @open.size, @successors.size)
+  claim @open == old @open + [object] and @successors == old @successors and @frames == old @frames
+  claim result.state == first_open + old @open.size and result.first_successor == @successors.size
+  claim @is_frame(heap, result, @open.size, @successors.size, result.next)
+
+  proof open_has_room(heap.rows(), @states, @open, object)
+  proof reaches_itself(heap.rows(), object)
   state = first_open + u32(@open.size)
   has_boundary = replace(edit @states[object], state) == unseen_boundary
   @open.push(object)
@@ -129,10 +219,17 @@ inline fn Search.lead_to(edit self, closed_state: u32) {
 }
 
 // Closes the component that begins with this object, and leaves only its node among the successors.
-inline fn Search.close(edit self, first: Frame) {
+inline fn Search.close(edit self, first: Frame, heap: ProofOnly<References>) {
+  proved require @is_sound(heap.rows()) and first.low == first.state
+  proved require @is_frame(heap, first, @open.size, @successors.size, first.end)
+  claim @is_sound(heap.rows()) and @has_closed(old self, first) and @frames == old @frames
+
   from = first.first_successor
   if @successors.size - from > 1 { @dedup_successors(from) }
+  spec found = @successors[from..]
+  position = first.state - first_open
   state = if first.has_boundary or @successors.size - from > 1 {
+    @firsts = proof_only(@firsts + [@open[position]])
     first_closed + @add_node(from)
   } else if @successors.size > from {
     first_closed + @successors[from]
@@ -140,16 +237,42 @@ inline fn Search.close(edit self, first: Frame) {
     leads_nowhere
   }
 
-  position = first.state - first_open
-  for member in @open[position..] { @states[member] = state }
+  for at, member in @open[position..] {
+    invariant @states.size == old @states.size
+    invariant every object, was in old @states {
+      @states[object] == if first.state <= was < first.state + at { state } else { was }
+    }
+
+    prove (old @open)[position + at] == member and (old @states)[member] == first.state + at
+    prove every object, was in old @states { was != first.state + at or object == member }
+    @states[member] = state
+  }
+
   @open.truncate(position)
   @successors.truncate(from)
   @lead_to(state)
+  proof component_closed(old self, self, heap, first, found, state)
 }
 
 fn Search.dedup_successors(edit self, from: Size) {
+  proved require from <= @successors.size and every flag in @is_listed { not flag }
+  claim identical(self, Search { ..old self, successors: @successors })
+  claim from <= @successors.size and @successors[..from] == (old @successors)[..from]
+  claim have_same_nodes(@successors[from..], (old @successors)[from..])
+
   var end = from
   for at in from..@successors.size {
+    invariant from <= end <= at and @successors.size == old @successors.size
+    invariant @is_listed.size == old @is_listed.size
+    invariant every i in 0..@successors.size {
+      from <= i < at or @successors[i] == (old @successors)[i]
+    }
+
+    invariant have_same_nodes(@successors[from..end], (old @successors)[from..at])
+    invariant every node, flag in @is_listed {
+      not flag or any i in from..end { @successors[i] == node }
+    }
+
     node = @successors[at]
     if replace(edit @is_listed[node], true) { continue }
     @successors[end] = node
@@ -157,12 +280,25 @@ fn Search.dedup_successors(edit self, from: Size) {
   }
 
   @successors.truncate(end)
-  for node in @successors[from..] { @is_listed[node] = false }
+  for at, node in @successors[from..] {
+    invariant @is_listed.size == old @is_listed.size
+    invariant every each, flag in @is_listed {
+      not flag or any i in from + at..end { @successors[i] == each }
+    }
+
+    @is_listed[node] = false
+  }
 }
 
 fn Search.add_node(edit self, first_successor: Size) -> u32 {
-  for node in @successors[first_successor..] { @graph.add(node) }
-  @graph.end_node()
+  proved require first_successor <= @successors.size and open_row(@graph).is_empty()
+  claim identical(self, Search { ..old self, graph: @graph, is_listed: @is_listed })
+  claim rows_of(@graph) == rows_of(old @graph) + [@successors[first_successor..]]
+  claim open_row(@graph).is_empty() and @is_listed == old @is_listed + [false]
+  claim result == old @graph.node_count and @graph.node_count == result + 1
+
+  add_links(edit @graph, @successors[first_successor..])
+  end_row(edit @graph)
   @is_listed.push(false)
   u32(@graph.node_count - 1)
 }

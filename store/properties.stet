@@ -21,6 +21,17 @@ pub fn References.of(self, object: u32) -> [u32] {
   @targets[span.start..span.end]
 }
 
+// For claims, each object's targets.
+pub spec fn References.rows(self) -> [[u32]] {
+  claim result.size == @spans.size
+
+  @spans.map(span => if span.start <= span.end <= @targets.size {
+    @targets[span.start..span.end]
+  } else {
+    []
+  })
+}
+
 type Kind = number | text | object
 
 // The payload is the number itself, a string's number or an object's slot.

@@ -1,0 +1,197 @@
+// What it means for one thing to reach another, for claims to use.
+//
+// Claims see any graph as rows, where a node's row has the nodes that it links to.
+
+import graph { Graph }
+
+// A number in a row that isn't a node, such as no_slot, is no link.
+pub spec fn has_link(rows: [[u32]], from: Int, to: Int) -> Bool {
+  0 <= from < rows.size and 0 <= to < rows.size and any target in rows[from] { target == to }
+}
+
+spec data Way { nodes: List<Int> }
+
+spec fn is_way(rows: [[u32]], way: Way, from: Int, to: Int) -> Bool {
+  way.nodes.size > 0
+    and way.nodes[0] == from
+    and way.nodes[way.nodes.size - 1] == to
+    and every at in 1..way.nodes.size { has_link(rows, way.nodes[at - 1], way.nodes[at]) }
+}
+
+// Whether there's a way from one node to another, along any number of links or none.
+pub spec fn reaches(rows: [[u32]], from: Int, to: Int) -> Bool {
+  opaque
+  any way: Way { is_way(rows, way, from, to) }
+}
+
+pub spec fn any_reaches(rows: [[u32]], starts: [u32], to: Int) -> Bool {
+  any start in starts { reaches(rows, start, to) }
+}
+
+// Each link leads to a lower node, so there are no cycles.
+pub spec fn leads_downward(rows: [[u32]]) -> Bool {
+  every node, row in rows {
+    every target in row { target < node }
+  }
+}
+
+pub proof fn reaches_itself(rows: [[u32]], node: Int) {
+  claim reaches(rows, node, node)
+
+  prove is_way(rows, Way { nodes: [node] }, node, node)
+}
+
+pub proof fn reaches_by_link(rows: [[u32]], from: Int, to: Int) {
+  require has_link(rows, from, to)
+  claim reaches(rows, from, to)
+
+  prove is_way(rows, Way { nodes: [from, to] }, from, to)
+}
+
+pub proof fn reaches_through(rows: [[u32]], from: Int, middle: Int, to: Int) {
+  require reaches(rows, from, middle), reaches(rows, middle, to)
+  claim reaches(rows, from, to)
+
+  reaches_itself(rows, middle)
+  prove every first: Way {
+    every second: Way {
+      if is_way(rows, first, from, middle) and is_way(rows, second, middle, to) {
+        reaches(rows, from, to)
+      }
+    }
+  } by {
+    prove is_way(rows, Way { nodes: first.nodes + second.nodes[1..] }, from, to)
+  }
+}
+
+// The flags include all that a flagged node links to.
+pub spec fn is_closed(rows: [[u32]], flags: [Bool]) -> Bool {
+  flags.size == rows.size and every node, row in rows {
+    every target in row {
+      if flags[node] and target < rows.size { flags[target] }
+    }
+  }
+}
+
+// To show that something is true of all that a node reaches, show that each link passes it on.
+pub proof fn spreads(rows: [[u32]], from: Int, flags: [Bool]) {
+  require is_closed(rows, flags), 0 <= from < rows.size, flags[from]
+  claim every to in 0..rows.size {
+    if reaches(rows, from, to) { flags[to] }
+  }
+
+  prove every way: Way {
+    every to in 0..rows.size {
+      if is_way(rows, way, from, to) { flags[to] }
+    }
+  } by {
+    spreads_along(rows, way.nodes, flags)
+  }
+}
+
+proof fn spreads_along(rows: [[u32]], nodes: [Int], flags: [Bool]) {
+  require is_closed(rows, flags), nodes.size > 0, 0 <= nodes[0] < rows.size, flags[nodes[0]]
+  require every at in 1..nodes.size { has_link(rows, nodes[at - 1], nodes[at]) }
+  decreases nodes.size
+  claim flags[nodes[nodes.size - 1]]
+
+  if nodes.size > 1 { spreads_along(rows, nodes[..nodes.size - 1], flags) }
+}
+
+// All that a reached node links to is reached.
+pub proof fn reaches_on(rows: [[u32]], from: Int) {
+  claim every node, row in rows {
+    every target in row {
+      if reaches(rows, from, node) and target < rows.size { reaches(rows, from, target) }
+    }
+  } by {
+    reaches_by_link(rows, node, target)
+    reaches_through(rows, from, node, target)
+  }
+}
+
+pub proof fn reaches_by_first_link(rows: [[u32]], from: Int, to: Int) {
+  require 0 <= from < rows.size,
+    0 <= to < rows.size,
+    from != to,
+    every target in rows[from] { target < rows.size }
+  claim reaches(rows, from, to) == any_reaches(rows, rows[from], to)
+
+  prove every target in rows[from] {
+    if reaches(rows, target, to) { reaches(rows, from, to) }
+  } by {
+    reaches_by_link(rows, from, target)
+    reaches_through(rows, from, target, to)
+  }
+
+  prove every target in rows[from] { reaches(rows, target, target) } by {
+    reaches_itself(rows, target)
+  }
+
+  all_reach_on(rows, rows[from])
+  spreads(
+    rows,
+    from,
+    range_list(0, rows.size).map(node => node == from or any_reaches(rows, rows[from], node)),
+  )
+}
+
+pub proof fn all_reach_on(rows: [[u32]], starts: [u32]) {
+  claim every node, row in rows {
+    every target in row {
+      if any_reaches(rows, starts, node) and target < rows.size {
+        any_reaches(rows, starts, target)
+      }
+    }
+  } by {
+    if starts.first_where(start => reaches(rows, start, node)) is some(start) {
+      reaches_on(rows, start)
+    }
+  }
+}
+
+// A Graph as rows
+
+pub spec fn rows_of(graph: Graph) -> [[u32]] {
+  claim result.size == graph.node_count
+
+  range_list(0, graph.node_count).map(node => row_of(graph, node))
+}
+
+spec fn row_of(graph: Graph, node: Int) -> [u32] {
+  if 0 <= node < graph.node_count and graph.first_edge(node) <= graph.first_edge(node + 1) {
+    graph.targets[graph.first_edge(node)..graph.first_edge(node + 1)]
+  } else {
+    []
+  }
+}
+
+// The links that have been added since the last node was ended.
+pub spec fn open_row(graph: Graph) -> [u32] { graph.targets[graph.first_edge(graph.node_count)..] }
+
+pub inline fn add_links(edit graph: Graph, targets: [u32]) {
+  claim rows_of(graph) == rows_of(old graph) and open_row(graph) == open_row(old graph) + targets
+  claim graph.targets == old graph.targets + targets
+
+  for at, target in targets {
+    invariant rows_of(graph) == rows_of(old graph)
+    invariant open_row(graph) == open_row(old graph) + targets[..at]
+    invariant graph.targets == old graph.targets + targets[..at]
+
+    add_link(edit graph, target)
+  }
+}
+
+pub inline fn add_link(edit graph: Graph, target: u32) {
+  claim rows_of(graph) == rows_of(old graph) and open_row(graph) == open_row(old graph) + [target]
+  claim graph.targets == old graph.targets + [target]
+
+  graph.add(target)
+}
+
+pub inline fn end_row(edit graph: Graph) {
+  claim rows_of(graph) == rows_of(old graph) + [open_row(old graph)] and open_row(graph).is_empty()
+  claim graph.targets == old graph.targets
+
+  graph.end_node()
+}
