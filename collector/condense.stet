@@ -39,6 +39,22 @@ pub spec fn Condensation.is_exact(self, heap: [[u32]], boundary: [u32], roots: [
   }
 }
 
+// Whether the boundary objects, and the roots, reach the same boundary objects in both.
+pub spec fn Condensation.is_like(self, other: Condensation) -> Bool {
+  rows = rows_of(@graph)
+  other_rows = rows_of(other.graph)
+  @is_well_formed()
+    and @boundary_nodes.size == other.boundary_nodes.size
+    and every to, node in other.boundary_nodes {
+      reaches(rows, rows.size - 1, @boundary_nodes[to])
+          == reaches(other_rows, other_rows.size - 1, node)
+        and every from, start in other.boundary_nodes {
+          reaches(rows, @boundary_nodes[from], @boundary_nodes[to])
+            == reaches(other_rows, start, node)
+        }
+    }
+}
+
 pub spec fn Condensation.is_well_formed(self) -> Bool {
   @graph.node_count > 0
     and leads_downward(rows_of(@graph))

@@ -169,6 +169,14 @@ spec fn row_of(graph: Graph, node: Int) -> [u32] {
 // The links that have been added since the last node was ended.
 pub spec fn open_row(graph: Graph) -> [u32] { graph.targets[graph.first_edge(graph.node_count)..] }
 
+// These are Graph's own calls, with claims in terms of rows.
+
+pub inline fn links_from(graph: Graph, node: Size) -> [u32] {
+  claim node < graph.node_count and result == rows_of(graph)[node]
+
+  graph.successors(node)
+}
+
 pub inline fn add_links(edit graph: Graph, targets: [u32]) {
   claim rows_of(graph) == rows_of(old graph) and open_row(graph) == open_row(old graph) + targets
   claim graph.targets == old graph.targets + targets
