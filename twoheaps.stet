@@ -133,9 +133,7 @@ pub fn Heaps.parent(self, panel: Panel) -> Panel? fails Problem {
 }
 
 pub fn Heaps.children(self, panel: Panel) -> List<Panel> fails Problem {
-  var children = List<Panel>()
-  @panels.each_child(@panel_slot(panel), child => children.push(@panel_at(child)))
-  children
+  @panels.children(@panel_slot(panel)).map(child => @panel_at(child))
 }
 
 // Makes a panel hold another that needn't be its child, such as its delegate. The collector knows

@@ -4,7 +4,10 @@
 // It can't see inside a script object. A panel has tokens for its listeners and its wrapper, which
 // this module only stores and gives back.
 
+part proofs/panels
+
 import graph { Graph }
+import ../collector/reach { add_link, open_row, rows_of }
 import ../store/slots { Slots, no_slot, present }
 
 type Record {
@@ -18,6 +21,8 @@ type Record {
   last_child: u32 = no_slot,
   previous: u32 = no_slot,
   next: u32 = no_slot,
+  // What those pointers stand for.
+  children: ProofOnly<List<u32>> = proof_only([]),
   wrapper: u32 = no_slot,
   links: List<u32> = [],
   listeners: List<u32> = [],
@@ -29,6 +34,7 @@ pub type PanelHeap {
   // Panels whose count has reached zero. Freeing from a list lets a tree be of any depth.
   unheld: List<u32>,
 }
+  claim is_tree(@records)
 
 pub fn PanelHeap.new() -> PanelHeap { PanelHeap { slots: Slots.new(), records: [], unheld: [] } }
 
@@ -65,29 +71,60 @@ pub fn PanelHeap.drop_reference(edit self, panel: u32) {
 
 pub fn PanelHeap.parent(self, panel: u32) -> u32? { present(@records[panel].parent) }
 
-pub fn PanelHeap.each_child(self, panel: u32, visit: fn(u32)) {
+pub fn PanelHeap.children(self, panel: u32) -> List<u32> {
+  claim panel < @records.size and result == @records[panel].children
+
+  var children = List<u32>(), child = @records[panel].first_child
+  while child != no_slot {
+    invariant children.is_prefix_of(@records[panel].children)
+    invariant child == child_at(@records[panel].children, children.size)
+
+    children.push(child)
+    child = @records[child].next
+  }
+
+  children
+}
+
+// Adds a link to each of a panel's children, without making a list of them.
+fn PanelHeap.link_children(self, panel: Size, edit graph: Graph) {
+  spec children = @records[panel].children
+
+  proved require panel < @records.size
+  claim rows_of(graph) == rows_of(old graph) and open_row(graph) == open_row(old graph) + children
+  claim graph.targets == old graph.targets + children
+
+  spec var at = 0
   var child = @records[panel].first_child
   while child != no_slot {
-    visit(child)
+    invariant 0 <= at <= children.size and child == child_at(children, at)
+    invariant rows_of(graph) == rows_of(old graph)
+    invariant open_row(graph) == open_row(old graph) + children[..at]
+    invariant graph.targets == old graph.targets + children[..at]
+
+    add_link(edit graph, child)
     child = @records[child].next
+    spec at += 1
   }
 }
 
 // Returns false if that would put the child inside itself.
 pub fn PanelHeap.append_child(edit self, parent: u32, child: u32) -> Bool {
   if @is_within(parent, child) { return false }
-  if @parent(child) is none { @records[child].count += 1 } else { @leave_parent(child) }
-  last = replace(edit @records[parent].last_child, child)
-  if last == no_slot { @records[parent].first_child = child } else { @records[last].next = child }
-  @records[child].parent = parent
-  @records[child].previous = last
+  if @parent(child) is none {
+    @records[child].count += 1
+  } else {
+    leave_parent(edit @records, child)
+  }
+
+  join_parent(edit @records, parent, child)
   true
 }
 
 // Returns false if the panel has no parent.
 pub fn PanelHeap.detach(edit self, panel: u32) -> Bool {
   if @parent(panel) is none { return false }
-  @leave_parent(panel)
+  leave_parent(edit @records, panel)
   @drop_reference(panel)
   true
 }
@@ -100,22 +137,56 @@ fn PanelHeap.is_within(self, panel: u32, top: u32) -> Bool {
   true
 }
 
+// Puts a child at the end of a parent's list, and leaves its count to the caller.
+fn join_parent(edit records: [Record], parent: u32, child: u32) {
+  proved require is_tree(records) and child < records.size and records[child].parent == no_slot
+  claim is_tree(records) and differ_in_tree(records, old records) and parent < records.size
+  claim every panel, was in old records {
+    records[panel].parent == (if panel == child { parent } else { was.parent })
+      and records[panel].children
+        == if panel == parent { was.children + [child] } else { was.children }
+  }
+
+  last = replace(edit records[parent].last_child, child)
+  if last == no_slot { records[parent].first_child = child } else { records[last].next = child }
+  records[child].parent = parent
+  records[child].previous = last
+  records[parent].children = proof_only(records[parent].children + [child])
+  prove lists_children(records, parent)
+  prove every panel in 0..records.size { panel == parent or lists_children(records, panel) }
+}
+
 // Takes a child out of its parent's list, and leaves its count to the caller.
-fn PanelHeap.leave_parent(edit self, child: u32) {
-  parent = replace(edit @records[child].parent, no_slot)
-  previous = replace(edit @records[child].previous, no_slot)
-  next = replace(edit @records[child].next, no_slot)
+fn leave_parent(edit records: [Record], child: u32) {
+  proved require is_tree(records) and child < records.size and records[child].parent != no_slot
+  claim is_tree(records) and differ_in_tree(records, old records)
+  claim every panel, was in old records {
+    records[panel].parent == (if panel == child { no_slot } else { was.parent })
+      and (panel == (old records)[child].parent or records[panel].children == was.children)
+  }
+
+  spec siblings = records[records[child].parent].children
+  spec at = siblings.find_where(each => each == child) else 0
+  prove 0 <= at < siblings.size and siblings[at] == child
+  parent = replace(edit records[child].parent, no_slot)
+  previous = replace(edit records[child].previous, no_slot)
+  next = replace(edit records[child].next, no_slot)
+  prove previous == child_at(siblings, at - 1) and next == child_at(siblings, at + 1)
   if previous == no_slot {
-    @records[parent].first_child = next
+    records[parent].first_child = next
   } else {
-    @records[previous].next = next
+    records[previous].next = next
   }
 
   if next == no_slot {
-    @records[parent].last_child = previous
+    records[parent].last_child = previous
   } else {
-    @records[next].previous = previous
+    records[next].previous = previous
   }
+
+  records[parent].children = proof_only(siblings.without(at))
+  prove lists_children(records, parent)
+  prove every panel in 0..records.size { panel == parent or lists_children(records, panel) }
 }
 
 // Links
@@ -185,7 +256,7 @@ pub fn PanelHeap.census(self) -> Census {
   var census = Census { counts: [], links: Graph.new(), holds: Graph.new() }
   for panel, record in @records {
     census.counts.push(record.count)
-    @each_child(u32(panel), child => census.links.add(child))
+    @link_children(panel, edit census.links)
     for target in record.links { census.links.add(target) }
     census.links.end_node()
     record.each_token(token => census.holds.add(token))
@@ -219,7 +290,7 @@ fn PanelHeap.free_unheld(edit self) {
 // Makes a panel give up all that it holds.
 fn PanelHeap.let_go(edit self, panel: u32) {
   while present(@records[panel].first_child) is some(child) {
-    @leave_parent(child)
+    leave_parent(edit @records, child)
     @decrement(child)
   }
 
