@@ -17,6 +17,8 @@ pub type ScriptHeap {
   // For each object, its token if it's a wrapper, and otherwise no_slot.
   tokens: List<u32>,
 }
+  claim @properties.is_sound()
+  claim @tokens.size == @slots.end() == @properties.entries().size
 
 pub fn ScriptHeap.new() -> ScriptHeap {
   ScriptHeap { slots: Slots.new(), properties: Properties.new(), roots: Map(), tokens: [] }
@@ -41,10 +43,14 @@ pub fn ScriptHeap.allocate_wrapper(edit self, token: u32) -> u32 {
 pub fn ScriptHeap.token(self, object: u32) -> u32? { present(@tokens[object]) }
 
 pub fn ScriptHeap.set(edit self, object: u32, name: Str, value: Value) {
+  proved require object < @slots.end()
+
   @properties.set(object, name, value)
 }
 
 pub fn ScriptHeap.delete(edit self, object: u32, name: Str) -> Bool {
+  proved require object < @slots.end()
+
   @properties.delete(object, name)
 }
 
@@ -101,6 +107,8 @@ pub fn ScriptHeap.trace(edit self, held: [u32]) -> List<u32> {
 
   // Going down leaves the lowest slots to be reused first, so that new objects are near each other.
   for object in reverse 0..@slots.end() {
+    invariant @properties.is_sound() and @tokens.size == @slots.end() == @properties.entries().size
+
     if is_marked[object] or not @slots.is_used(object) { continue }
     if present(replace(edit @tokens[object], no_slot)) is some(token) { freed_tokens.push(token) }
     @properties.clear(u32(object))

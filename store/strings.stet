@@ -4,17 +4,52 @@
 type Entry { text: Text, uses: Size }
 
 pub type Strings { ids: Map<Text, u32>, entries: List<Entry>, vacant: List<u32> }
+  claim @entries.size <= 1 << 32
+  // A string that's in use has one number.
+  claim every text, id in @ids {
+    id < @entries.size and @entries[id].text == text and @entries[id].uses > 0
+  }
+  claim every id, entry in @entries { entry.uses == 0 or @ids.get(entry.text) == u32(id) }
+  claim every id in @vacant { id < @entries.size and @entries[id].uses == 0 }
+  claim every j in 0..@vacant.size {
+    every i in 0..j { @vacant[i] != @vacant[j] }
+  }
+
+pub spec fn Strings.uses(self, id: Int) -> Int {
+  if 0 <= id < @entries.size { @entries[id].uses } else { 0 }
+}
+
+pub spec fn Strings.bytes(self, id: Int) -> [u8] {
+  if 0 <= id < @entries.size { @entries[id].text.bytes } else { [] }
+}
+
+// Each number that's in use both now and earlier stands for the same string.
+pub spec fn Strings.keeps_texts(self, earlier: Strings) -> Bool {
+  every id: Int {
+    if @uses(id) > 0 and earlier.uses(id) > 0 { @bytes(id) == earlier.bytes(id) }
+  }
+}
 
 pub fn Strings.new() -> Strings { Strings { ids: Map(), entries: [], vacant: [] } }
 
 pub fn Strings.count(self) -> Size { @ids.size }
 
-pub fn Strings.find(self, text: Str) -> u32? { @ids.get(text) }
+pub fn Strings.find(self, text: Str) -> u32? {
+  claim if result is some(id) { @uses(id) > 0 and @bytes(id) == text.bytes }
+  claim every id: u32 {
+    if @uses(id) > 0 and @bytes(id) == text.bytes { result == id }
+  }
+
+  @ids.get(text)
+}
 
 pub fn Strings.text(self, id: u32) -> Str { @entries[id].text }
 
 // Counts one more use of a string, and returns its number.
 pub fn Strings.acquire(edit self, text: Str) -> u32 {
+  claim @bytes(result) == text.bytes and @keeps_texts(old self)
+  claim every id: Int { @uses(id) == (old self).uses(id) + Int(id == result) }
+
   if @find(text) is some(known) {
     @entries[known].uses += 1
     return known
@@ -31,6 +66,9 @@ pub fn Strings.acquire(edit self, text: Str) -> u32 {
 }
 
 pub fn Strings.release(edit self, id: u32) {
+  claim @keeps_texts(old self)
+  claim every other: Int { @uses(other) == (old self).uses(other) - Int(other == id) }
+
   edit entry = @entries[id]
   entry.uses -= 1
   if entry.uses > 0 { return }
