@@ -63,6 +63,8 @@ pub fn PanelHeap.release(edit self, panel: u32) -> Bool {
 
 // Gives up one of a panel's counts, and frees all that this leaves unheld.
 pub fn PanelHeap.drop_reference(edit self, panel: u32) {
+  claim @slots.only_freed(old @slots)
+
   @decrement(panel)
   @free_unheld()
 }

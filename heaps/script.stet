@@ -5,26 +5,54 @@
 
 import graph { Graph }
 import ../collector/condense { condense }
+import ../collector/reach { all_reach_on, any_reaches, is_closed, reaches, reaches_itself, spreads }
 import ../collector/shrink { shrink }
-import ../store/properties { Properties, Value }
+import ../store/properties { Properties, References, Value, references_are_properties }
 import ../store/slots { Slots, no_slot, present }
 
 pub type ScriptHeap {
   pub readonly slots: Slots,
   pub readonly properties: Properties,
   // How many times each root has been rooted.
-  roots: Map<u32, Size>,
+  pub readonly roots: Map<u32, Size>,
   // For each object, its token if it's a wrapper, and otherwise no_slot.
-  tokens: List<u32>,
+  pub readonly tokens: List<u32>,
 }
   claim @properties.is_sound()
   claim @tokens.size == @slots.end() == @properties.entries().size
+  // A vacant slot has nothing left of its last object.
+  claim every object, entries in @properties.entries() {
+    @slots.is_taken(object) or (entries.is_empty() and @tokens[object] == no_slot)
+  }
+  // No property and no root refers to an object that was freed.
+  claim every entries in @properties.entries() {
+    every entry in entries {
+      if entry.value is :object(target) { @slots.is_taken(target) }
+    }
+  }
+  claim every root, _ in @roots { @slots.is_taken(root) }
+
+// The objects that each object refers to.
+pub spec fn ScriptHeap.rows(self) -> [[u32]] { @properties.references.rows() }
+
+pub spec fn ScriptHeap.roots_reach(self, object: Int) -> Bool {
+  any root, _ in @roots { reaches(@rows(), root, object) }
+}
+
+// Whether an object is still there, and just as it was.
+pub spec fn ScriptHeap.has_kept(self, earlier: ScriptHeap, object: Int) -> Bool {
+  @slots.is_same(earlier.slots, object)
+    and @tokens[object] == earlier.tokens[object]
+    and @properties.entries()[object] == earlier.properties.entries()[object]
+}
 
 pub fn ScriptHeap.new() -> ScriptHeap {
   ScriptHeap { slots: Slots.new(), properties: Properties.new(), roots: Map(), tokens: [] }
 }
 
 pub fn ScriptHeap.allocate(edit self) -> u32 {
+  claim @has_added(old self, result, no_slot)
+
   object = @slots.acquire()
   if object == @tokens.size {
     @properties.add_object()
@@ -35,15 +63,34 @@ pub fn ScriptHeap.allocate(edit self) -> u32 {
 }
 
 pub fn ScriptHeap.allocate_wrapper(edit self, token: u32) -> u32 {
+  claim @has_added(old self, result, token)
+
   wrapper = @allocate()
   @tokens[wrapper] = token
   wrapper
 }
 
+// There's one new object, with this token and no properties, and nothing else has changed.
+pub spec fn ScriptHeap.has_added(self, earlier: ScriptHeap, object: u32, token: u32) -> Bool {
+  @slots.follows(earlier.slots)
+    and @slots.is_taken(object)
+    and not earlier.slots.is_taken(object)
+    and object <= earlier.tokens.size
+    and @tokens
+      == (if object < earlier.tokens.size {
+        earlier.tokens.with_item_at(object, token)
+      } else {
+        earlier.tokens + [token]
+      })
+    and @properties.entries()[object].is_empty()
+    and identical(@roots, earlier.roots)
+    and every other in 0..earlier.tokens.size { other == object or @has_kept(earlier, other) }
+}
+
 pub fn ScriptHeap.token(self, object: u32) -> u32? { present(@tokens[object]) }
 
 pub fn ScriptHeap.set(edit self, object: u32, name: Str, value: Value) {
-  proved require object < @slots.end()
+  proved require @slots.is_taken(object) and if value is :object(target) { @slots.is_taken(target) }
 
   @properties.set(object, name, value)
 }
@@ -54,7 +101,11 @@ pub fn ScriptHeap.delete(edit self, object: u32, name: Str) -> Bool {
   @properties.delete(object, name)
 }
 
-pub fn ScriptHeap.root(edit self, object: u32) { @roots.get_or_insert(object, 0) += 1 }
+pub fn ScriptHeap.root(edit self, object: u32) {
+  proved require @slots.is_taken(object)
+
+  @roots.get_or_insert(object, 0) += 1
+}
 
 // Returns false if the object isn't a root.
 pub fn ScriptHeap.unroot(edit self, object: u32) -> Bool {
@@ -102,12 +153,45 @@ pub fn ScriptHeap.summarize(self, held: [u32]) -> Summary {
 // Frees every object that can't be reached from a root, or from the objects that are held from
 // outside. Returns the tokens of the wrappers that it freed.
 pub fn ScriptHeap.trace(edit self, held: [u32]) -> List<u32> {
-  is_marked = @mark(@roots.keys() + held)
+  claim @slots.only_freed((old self).slots) and identical(@roots, old @roots)
+  claim every object in 0..@slots.end() {
+    if (old self).roots_reach(object) or any_reaches((old self).rows(), held, object) {
+      @has_kept(old self, object)
+    } else {
+      not @slots.is_taken(object)
+    }
+  }
+
+  claim every token: u32 {
+    result.count_of(token)
+      == if token == no_slot { 0 } else { (old @tokens).count_of(token) - @tokens.count_of(token) }
+  }
+
+  is_marked = @mark(held)
   var freed_tokens = List<u32>()
 
   // Going down leaves the lowest slots to be reused first, so that new objects are near each other.
   for object in reverse 0..@slots.end() {
-    invariant @properties.is_sound() and @tokens.size == @slots.end() == @properties.entries().size
+    invariant @properties.is_sound() and @slots.only_freed(old @slots)
+    invariant @tokens.size == @slots.end() == @properties.entries().size
+    invariant every each, entries in @properties.entries() {
+      if each < object or is_marked[each] {
+        @slots.is_same(old @slots, each)
+          and @tokens[each] == (old @tokens)[each]
+          and entries == (old @properties).entries()[each]
+      } else {
+        not @slots.is_taken(each) and @tokens[each] == no_slot and entries.is_empty()
+      }
+    }
+
+    invariant every token: u32 {
+      freed_tokens.count_of(token)
+        == if token == no_slot {
+          0
+        } else {
+          (old @tokens).count_of(token) - @tokens.count_of(token)
+        }
+    }
 
     if is_marked[object] or not @slots.is_used(object) { continue }
     if present(replace(edit @tokens[object], no_slot)) is some(token) { freed_tokens.push(token) }
@@ -118,18 +202,66 @@ pub fn ScriptHeap.trace(edit self, held: [u32]) -> List<u32> {
   freed_tokens
 }
 
-fn ScriptHeap.mark(self, starts: [u32]) -> List<Bool> {
-  heap = @properties.references
-  var is_marked = List.filled(@slots.end(), false), queue = List<u32>(), next = 0
-  for object in starts {
+// Flags all that the roots and the held objects reach.
+fn ScriptHeap.mark(self, held: [u32]) -> List<Bool> {
+  claim result.size == @slots.end() and every root, _ in @roots { result[root] }
+  claim every object, marked in result {
+    marked == (@roots_reach(object) or any_reaches(@rows(), held, object))
+  }
+
+  claim every object, entries in @properties.entries() {
+    every entry in entries {
+      if result[object] and entry.value is :object(target) { result[target] }
+    }
+  }
+
+  starts = @roots.keys() + held
+  is_marked = mark_from(@properties.references, starts)
+  proof references_are_properties(@properties)
+  prove every root, _ in @roots { starts.has(root) }
+  prove every start in held { starts.has(start) }
+  is_marked
+}
+
+fn mark_from(heap: References, starts: [u32]) -> List<Bool> {
+  spec rows = heap.rows()
+
+  proved require rows.size <= no_slot
+  claim is_closed(rows, result) and every start in starts { start < result.size and result[start] }
+  claim every object, marked in result { marked == any_reaches(rows, starts, object) }
+
+  var is_marked = List.filled(heap.spans.size, false), queue = List<u32>(), next = 0
+  for at, object in starts {
+    invariant is_marking(rows, starts, is_marked, queue)
+    invariant every start in starts[..at] { start < is_marked.size and is_marked[start] }
+
+    proof reaches_itself(rows, object)
     if not replace(edit is_marked[object], true) { queue.push(object) }
   }
 
   // Going breadth first tells which objects are coming, so their cache misses can overlap.
   while next < queue.size {
+    invariant is_marking(rows, starts, is_marked, queue) and 0 <= next <= queue.size
+    invariant every start in starts { start < is_marked.size and is_marked[start] }
+    invariant every at in 0..next { are_marked(rows[queue[at]], is_marked) }
+
     if queue.get(next + 16) is some(later) { heap.spans.prefetch(later) }
     if queue.get(next + 8) is some(soon) { heap.targets.prefetch(heap.spans[soon].start) }
-    for target in heap.of(queue[next]) {
+    spec object = queue[next]
+    prove every target in rows[object] {
+      target >= rows.size or any_reaches(rows, starts, target)
+    } by {
+      all_reach_on(rows, starts)
+    }
+
+    for followed, target in heap.of(queue[next]) {
+      invariant is_marking(rows, starts, is_marked, queue)
+        and next < queue.size
+        and queue[next] == object
+      invariant every start in starts { start < is_marked.size and is_marked[start] }
+      invariant every at in 0..next { are_marked(rows[queue[at]], is_marked) }
+      invariant are_marked(rows[object][..followed], is_marked)
+
       if target == no_slot or is_marked[target] { continue }
       is_marked[target] = true
       queue.push(target)
@@ -138,5 +270,27 @@ fn ScriptHeap.mark(self, starts: [u32]) -> List<Bool> {
     next += 1
   }
 
+  prove is_closed(rows, is_marked)
+  prove every start in starts {
+    every object, marked in is_marked { marked or not reaches(rows, start, object) }
+  } by {
+    spreads(rows, start, is_marked)
+  }
+
   is_marked
+}
+
+// The queue has the marked objects, and the starts reach each of them.
+spec fn is_marking(rows: [[u32]], starts: [u32], is_marked: [Bool], queue: [u32]) -> Bool {
+  is_marked.size == rows.size
+    and (every object in queue { object < rows.size and is_marked[object] })
+    and every object, marked in is_marked {
+      if marked {
+        any_reaches(rows, starts, object) and any each in queue { each == object }
+      }
+    }
+}
+
+spec fn are_marked(targets: [u32], is_marked: [Bool]) -> Bool {
+  every target in targets { target >= is_marked.size or is_marked[target] }
 }

@@ -53,6 +53,10 @@ pub fn Slots.acquire(edit self) -> u32 {
 
   claim @follows(old self)
 
+  claim not (old self).is_taken(result) and @is_taken(result)
+  claim @end() == max((old self).end(), result + 1) and result <= (old self).end()
+  claim every slot in 0..(old self).end() { slot == result or @is_same(old self, slot) }
+
   // The heap only grows when no slot can be used again.
   claim if @end() != (old self).end() {
     every generation in old @generations { generation % 2 == 1 or generation >= last_generation }
@@ -76,11 +80,29 @@ pub fn Slots.free(edit self, slot: u32) {
     if other.slot != slot { @has(other) == (old self).has(other) }
   }
 
-  claim @follows(old self)
+  claim @only_freed(old self) and not @is_taken(slot)
+  claim every other in 0..@end() { other == slot or @is_same(old self, other) }
 
   @generations[slot] += 1
   @used_count -= 1
   if @generations[slot] < last_generation { @vacant.push(slot) }
+}
+
+pub spec fn Slots.is_taken(self, slot: Int) -> Bool {
+  0 <= slot < @generations.size and @generations[slot] % 2 == 1
+}
+
+// Whether a slot has been neither taken nor freed since.
+pub spec fn Slots.is_same(self, earlier: Slots, slot: Int) -> Bool {
+  0 <= slot < min(@generations.size, earlier.generations.size)
+    and @generations[slot] == earlier.generations[slot]
+}
+
+// Whether no slot has been taken since.
+pub spec fn Slots.only_freed(self, earlier: Slots) -> Bool {
+  @follows(earlier)
+    and @end() == earlier.end()
+    and every slot in 0..@end() { @is_same(earlier, slot) or not @is_taken(slot) }
 }
 
 // Whether these slots can be a later state of others: no generation has gone back.
