@@ -6,11 +6,14 @@
 
 pub module
 
+part proofs/twoheaps
+
 import graph { Graph }
 import ./collector/join { find_dead_panels }
+import ./collector/reach { any_reaches, count_in, reaches_itself }
 import ./heaps/panels { PanelHeap }
 import ./heaps/script { ScriptHeap }
-import ./store/slots { Handle }
+import ./store/slots { Handle, no_slot }
 
 // Refers to a script object. Use it only with the Heaps that it came from.
 pub type Object { handle: Handle }
@@ -39,6 +42,12 @@ Problem is Shown {
 }
 
 pub type Heaps { script: ScriptHeap, panels: PanelHeap }
+  // Each count is explained, and nothing that's held has been freed.
+  claim are_joined(@script, @panels)
+  // A retained panel is never freed, and only these three calls change how often it's retained.
+  claim every pub method except [new_panel, retain, release] {
+    every panel: Panel { @retains(panel) == (old self).retains(panel) }
+  }
   // A call that's refused changes nothing.
   claim every pub method {
     if fails { identical(self, old self) }
@@ -97,7 +106,27 @@ pub fn Heaps.property_names(self, object: Object) -> List<Text> fails Problem {
 // Panels
 
 // Makes a panel that the caller has retained once. Release it once something else holds it.
-pub fn Heaps.new_panel(edit self) -> Panel { @panel_at(@panels.allocate()) }
+pub fn Heaps.new_panel(edit self) -> Panel {
+  claim not (old self).has_panel(result)
+  claim every panel: Panel {
+    @retains(panel) == (old self).retains(panel) + Int(panel == result)
+  }
+
+  @panel_at(@panels.allocate())
+}
+
+// How many more times a panel has been retained than released. It's 0 for one that's been freed.
+pub spec fn Heaps.retains(self, panel: Panel) -> Int {
+  if @has_panel(panel) { @panels.retains().get(panel.handle.slot) else 0 } else { 0 }
+}
+
+// How many references to a panel the collector knows of: its parent's, the links, and its
+// wrapper's.
+pub spec fn Heaps.known_references(self, panel: Panel) -> Int {
+  slot = panel.handle.slot
+  has_parent = @panels.all().get(slot) is some(record) and record.parent != no_slot
+  Int(has_parent) + @panels.links_to(slot) + count_in(@script.tokens, slot)
+}
 
 pub fn Heaps.has_panel(self, panel: Panel) -> Bool { @panels.slots.has(panel.handle) }
 
@@ -105,15 +134,29 @@ pub fn Heaps.panel_count(self) -> Size { @panels.slots.used_count }
 
 // How many references a panel has, of all kinds.
 pub fn Heaps.reference_count(self, panel: Panel) -> Size fails Problem {
+  claim if succeeds { result == @retains(panel) + @known_references(panel) }
+
   @panels.count(@panel_slot(panel))
 }
 
 // Adds a count that the collector has no link for, as a window or a running animation would.
-pub fn Heaps.retain(edit self, panel: Panel) fails Problem { @panels.retain(@panel_slot(panel)) }
+pub fn Heaps.retain(edit self, panel: Panel) fails Problem {
+  claim succeeds == (old self).has_panel(panel)
+  claim every each: Panel {
+    @retains(each) == (old self).retains(each) + Int(succeeds and each == panel)
+  }
+
+  @panels.retain(@panel_slot(panel))
+}
 
 // Undoes a `retain`, or the one that `new_panel` makes. A panel is freed as soon as its count is
 // zero.
 pub fn Heaps.release(edit self, panel: Panel) fails Problem {
+  claim succeeds == ((old self).retains(panel) > 0)
+  claim every each: Panel {
+    @retains(each) == (old self).retains(each) - Int(succeeds and each == panel)
+  }
+
   if not @panels.release(@panel_slot(panel)) { fail :not_retained }
 }
 
@@ -207,7 +250,7 @@ pub fn Heaps.collect(edit self) -> ignorable Collection {
   // Nothing is freed on the collector's word. With the dead panels unlinked, each heap frees what
   // it then finds unheld, by its own rules.
   @panels.unlink(dead)
-  @trace_script()
+  trace_held(edit @script, edit @panels)
   if @panel_count() != panels_before - dead.size or freed_panels.any(panel => @has_panel(panel)) {
     panic("the panels that were freed aren't the ones that were found dead")
   }
@@ -222,8 +265,36 @@ pub fn Heaps.collect(edit self) -> ignorable Collection {
 
 // Runs the script heap's own collector. It has to keep whatever any panel holds, so a cycle through
 // a panel survives it.
-pub fn Heaps.trace_script(edit self) {
-  for panel in @script.trace(@panels.held_tokens()) { @panels.drop_reference(panel) }
+pub fn Heaps.trace_script(edit self) { trace_held(edit @script, edit @panels) }
+
+// Frees the objects that no root or panel reaches, and gives back their counts on panels.
+fn trace_held(edit script: ScriptHeap, edit panels: PanelHeap) {
+  proved require are_joined(script, panels)
+  claim are_joined(script, panels) and panels.has_only_freed(old panels)
+  claim script.slots.only_freed((old script).slots) and identical(script.roots, (old script).roots)
+
+  held = panels.held_tokens()
+  freed_tokens = script.trace(held)
+  proof held_are_kept(script, old script, panels, held)
+  prove every token in freed_tokens { token < panels.all().size } by {
+    prove count_in(freed_tokens, token) > 0 and count_in((old script).tokens, token) > 0
+  }
+
+  prove every panel in 0..panels.all().size {
+    panels.script_counts(panel) == count_in(script.tokens, panel) + count_in(freed_tokens, panel)
+  }
+
+  for at, panel in freed_tokens {
+    invariant panels.is_sound() and panels.has_only_freed(old panels)
+    invariant every each in 0..panels.all().size {
+      panels.script_counts(each)
+        == count_in(script.tokens, each) + count_in(freed_tokens[at..], each)
+    }
+
+    prove count_in(freed_tokens[at..], panel) > 0
+    prove count_in(script.tokens, panel) >= Int(panels.all()[panel].wrapper != no_slot)
+    panels.drop_reference(panel)
+  }
 }
 
 // The condensed graph

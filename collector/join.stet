@@ -7,6 +7,8 @@ import ../heaps/script { Summary }
 
 // Returns the slots of the dead panels. The summary has to be of the census's held tokens.
 pub fn find_dead_panels(census: Census, summary: Summary) -> List<u32> {
+  claim every panel in result { panel < census.counts.size }
+
   root = census.counts.size + summary.root_node
   is_live = find_live(joint_graph(census, summary), census.counts, root)
   var dead = List<u32>()

@@ -28,6 +28,9 @@ pub spec fn any_reaches(rows: [[u32]], starts: [u32], to: Int) -> Bool {
   any start in starts { reaches(rows, start, to) }
 }
 
+// How many times a number is in a list.
+pub spec fn count_in(items: [u32], item: Int) -> Int { items.count(each => each == item) }
+
 // Each link leads to a lower node, so there are no cycles.
 pub spec fn leads_downward(rows: [[u32]]) -> Bool {
   every node, row in rows {

@@ -7,25 +7,26 @@
 part proofs/panels
 
 import graph { Graph }
-import ../collector/reach { add_link, open_row, rows_of }
+import ../collector/reach { add_link, add_links, count_in, open_row, rows_of }
 import ../store/slots { Slots, no_slot, present }
 
-type Record {
+// Only claims can get one of these from outside this module.
+pub type Record {
   // One for the parent, one for the wrapper, and one for each retain and each link to this panel.
-  count: Size = 0,
+  pub readonly count: Size = 0,
   // The part of the count that's the app's. It's only here so that a release too many is refused.
-  retains: Size = 0,
+  pub readonly retains: Size = 0,
   // These five are weak, though a parent counts each of its children once.
-  parent: u32 = no_slot,
+  pub readonly parent: u32 = no_slot,
   first_child: u32 = no_slot,
   last_child: u32 = no_slot,
   previous: u32 = no_slot,
   next: u32 = no_slot,
   // What those pointers stand for.
-  children: ProofOnly<List<u32>> = proof_only([]),
-  wrapper: u32 = no_slot,
-  links: List<u32> = [],
-  listeners: List<u32> = [],
+  pub readonly children: ProofOnly<List<u32>> = proof_only([]),
+  pub readonly wrapper: u32 = no_slot,
+  pub readonly links: List<u32> = [],
+  pub readonly listeners: List<u32> = [],
 }
 
 pub type PanelHeap {
@@ -36,37 +37,129 @@ pub type PanelHeap {
 }
   claim is_tree(@records)
 
-pub fn PanelHeap.new() -> PanelHeap { PanelHeap { slots: Slots.new(), records: [], unheld: [] } }
+pub spec fn PanelHeap.all(self) -> [Record] { @records }
+
+// How many links there are to a panel.
+pub spec fn PanelHeap.links_to(self, panel: Int) -> Int { count_links(all_links(@records), panel) }
+
+// What's left of a panel's count after its retains, its parent and the links to it.
+pub spec fn PanelHeap.script_counts(self, panel: Int) -> Int {
+  require 0 <= panel < @all().size
+
+  record = @records[panel]
+  record.count - record.retains - Int(record.parent != no_slot) - @links_to(panel)
+}
+
+// Each method needs this, and makes it true again before it returns. Every reference has its count,
+// and the panels that exist are those with a count.
+pub spec fn PanelHeap.is_sound(self) -> Bool { @is_freeing() and @unheld.is_empty() }
+
+// No panel is new, none has gained a listener, and script's holds on them are as they were.
+pub spec fn PanelHeap.keeps_boundary(self, earlier: PanelHeap) -> Bool {
+  @slots.only_freed(earlier.slots)
+    and @all().size == earlier.all().size
+    and every panel, was in earlier.all() {
+      @script_counts(panel) == earlier.script_counts(panel)
+        and @all()[panel].wrapper == was.wrapper
+        and every token in @all()[panel].listeners { was.listeners.has(token) }
+    }
+}
+
+pub spec fn PanelHeap.retains(self) -> [Int] { @records.map(record => Int(record.retains)) }
+
+pub spec fn Record.holds_same(self, other: Record) -> Bool {
+  @children == other.children and @links == other.links and @listeners == other.listeners
+}
+
+pub fn PanelHeap.new() -> PanelHeap {
+  claim result.is_sound() and result.all().is_empty()
+
+  PanelHeap { slots: Slots.new(), records: [], unheld: [] }
+}
 
 // Makes a panel that's retained once.
 pub fn PanelHeap.allocate(edit self) -> u32 {
+  proved require @is_sound()
+  claim @is_sound() and @slots.follows(old @slots)
+  claim @slots.is_taken(result) and not (old @slots).is_taken(result)
+  claim @all().size == max((old self).all().size, result + 1) and result <= (old self).all().size
+  claim @all()[result].retains == 1
+    and @script_counts(result) == 0
+    and @all()[result].listeners.is_empty()
+  claim every panel, was in (old self).all() {
+    @script_counts(panel) == (old self).script_counts(panel)
+      and (panel == result or (@slots.is_same(old @slots, panel) and @all()[panel] == was))
+  }
+
   panel = @slots.acquire()
+  proof no_links_beyond(all_links(@records), @records.size)
   if panel == @records.size { @records.push(Record {}) }
-  @retain(panel)
+  prove every each: Int { @links_to(each) == (old self).links_to(each) } by {
+    prove all_links(@records) == all_links(old @records)
+      or all_links(@records) == all_links(old @records) + [[]]
+  }
+
+  spec links = all_links(@records)
+  @records[panel].retains += 1
+  @records[panel].count += 1
+  prove all_links(@records) == links
   panel
 }
 
 pub fn PanelHeap.count(self, panel: u32) -> Size { @records[panel].count }
 
 pub fn PanelHeap.retain(edit self, panel: u32) {
+  proved require @is_sound() and @slots.is_taken(panel)
+  claim @is_sound() and @keeps_boundary(old self) and identical(@slots, old @slots)
+  claim @retains() == (old self).retains().with_item_at(panel, (old self).retains()[panel] + 1)
+
   @records[panel].retains += 1
   @records[panel].count += 1
+  prove all_links(@records) == all_links(old @records)
 }
 
 // Returns false if the panel isn't retained.
 pub fn PanelHeap.release(edit self, panel: u32) -> Bool {
+  proved require @is_sound() and @slots.is_taken(panel)
+  claim @is_sound() and @keeps_boundary(old self) and (result or identical(self, old self))
+  claim result == ((old self).retains()[panel] > 0)
+  claim @retains()
+    == (old self).retains().with_item_at(panel, (old self).retains()[panel] - Int(result))
+
   if @records[panel].retains == 0 { return false }
   @records[panel].retains -= 1
+  prove all_links(@records) == all_links(old @records)
   @drop_reference(panel)
   true
 }
 
 // Gives up one of a panel's counts, and frees all that this leaves unheld.
 pub fn PanelHeap.drop_reference(edit self, panel: u32) {
-  claim @slots.only_freed(old @slots)
+  proved require @is_sound() and @has_spare_count(panel)
+  claim @is_sound() and @has_only_freed(old self)
+  claim every each in 0..@all().size {
+    @script_counts(each) == (old self).script_counts(each) - Int(each == panel)
+  }
 
   @decrement(panel)
   @free_unheld()
+}
+
+// Whether a panel has a count that none of its holders needs.
+pub spec fn PanelHeap.has_spare_count(self, panel: Int) -> Bool {
+  0 <= panel < @all().size and @script_counts(panel) > Int(@all()[panel].wrapper != no_slot)
+}
+
+// Every panel that's left holds all that it did.
+pub spec fn PanelHeap.has_only_freed(self, earlier: PanelHeap) -> Bool {
+  @slots.only_freed(earlier.slots)
+    and @all().size == earlier.all().size
+    and every panel, was in earlier.all() {
+      now = @all()[panel]
+      now.retains == was.retains
+        and now.wrapper == was.wrapper
+        and (now.holds_same(was) or not @slots.is_taken(panel))
+    }
 }
 
 // The tree
@@ -112,6 +205,10 @@ fn PanelHeap.link_children(self, panel: Size, edit graph: Graph) {
 
 // Returns false if that would put the child inside itself.
 pub fn PanelHeap.append_child(edit self, parent: u32, child: u32) -> Bool {
+  proved require @is_sound() and @slots.is_taken(parent) and @slots.is_taken(child)
+  claim @is_sound() and @keeps_boundary(old self) and @retains() == (old self).retains()
+  claim result or identical(self, old self)
+
   if @is_within(parent, child) { return false }
   if @parent(child) is none {
     @records[child].count += 1
@@ -120,13 +217,18 @@ pub fn PanelHeap.append_child(edit self, parent: u32, child: u32) -> Bool {
   }
 
   join_parent(edit @records, parent, child)
+  prove all_links(@records) == all_links(old @records)
   true
 }
 
 // Returns false if the panel has no parent.
 pub fn PanelHeap.detach(edit self, panel: u32) -> Bool {
+  proved require @is_sound() and @slots.is_taken(panel)
+  claim @is_sound() and @keeps_boundary(old self) and @retains() == (old self).retains()
+
   if @parent(panel) is none { return false }
   leave_parent(edit @records, panel)
+  prove all_links(@records) == all_links(old @records)
   @drop_reference(panel)
   true
 }
@@ -196,13 +298,22 @@ fn leave_parent(edit records: [Record], child: u32) {
 pub fn PanelHeap.links(self, panel: u32) -> [u32] { @records[panel].links }
 
 pub fn PanelHeap.add_link(edit self, panel: u32, target: u32) {
+  proved require @is_sound() and @slots.is_taken(panel) and @slots.is_taken(target)
+  claim @is_sound() and @keeps_boundary(old self) and @retains() == (old self).retains()
+
   @records[panel].links.push(target)
   @records[target].count += 1
+  proof links_replaced(@records, old @records, panel)
 }
 
 // Returns false if there's no such link.
 pub fn PanelHeap.remove_link(edit self, panel: u32, target: u32) -> Bool {
-  if not remove_newest(edit @records[panel].links, target) { return false }
+  proved require @is_sound() and @slots.is_taken(panel)
+  claim @is_sound() and @keeps_boundary(old self) and @retains() == (old self).retains()
+
+  was_there = remove_newest(edit @records[panel].links, target)
+  proof links_replaced(@records, old @records, panel)
+  if not was_there { return false }
   @drop_reference(target)
   true
 }
@@ -212,12 +323,27 @@ pub fn PanelHeap.remove_link(edit self, panel: u32, target: u32) -> Bool {
 pub fn PanelHeap.listeners(self, panel: u32) -> [u32] { @records[panel].listeners }
 
 pub fn PanelHeap.add_listener(edit self, panel: u32, token: u32) {
+  proved require @is_sound() and @slots.is_taken(panel)
+  claim @is_sound() and identical(@slots, old @slots) and @retains() == (old self).retains()
+  claim every each, was in (old self).all() {
+    @script_counts(each) == (old self).script_counts(each)
+      and @all()[each].wrapper == was.wrapper
+      and @all()[each].listeners
+        == if each == panel { was.listeners + [token] } else { was.listeners }
+  }
+
   @records[panel].listeners.push(token)
+  prove all_links(@records) == all_links(old @records)
 }
 
 // Returns false if there's no such listener.
 pub fn PanelHeap.remove_listener(edit self, panel: u32, token: u32) -> Bool {
-  remove_newest(edit @records[panel].listeners, token)
+  proved require @is_sound() and @slots.is_taken(panel)
+  claim @is_sound() and @keeps_boundary(old self) and @retains() == (old self).retains()
+
+  was_there = remove_newest(edit @records[panel].listeners, token)
+  prove all_links(@records) == all_links(old @records)
+  was_there
 }
 
 pub fn PanelHeap.wrapper(self, panel: u32) -> u32? { present(@records[panel].wrapper) }
@@ -226,21 +352,48 @@ pub fn PanelHeap.wrapper(self, panel: u32) -> u32? { present(@records[panel].wra
 // back by `drop_reference` once the wrapper is freed.
 pub fn PanelHeap.adopt_wrapper(edit self, panel: u32, token: u32) {
   require @wrapper(panel) is none
+  proved require @is_sound() and @slots.is_taken(panel)
+  claim @is_sound() and identical(@slots, old @slots) and @retains() == (old self).retains()
+  claim every each, was in (old self).all() {
+    @script_counts(each) == (old self).script_counts(each) + Int(each == panel)
+      and @all()[each].wrapper == (if each == panel { token } else { was.wrapper })
+      and @all()[each].listeners == was.listeners
+  }
 
   @records[panel].wrapper = token
   @records[panel].count += 1
+  prove all_links(@records) == all_links(old @records)
 }
 
 // The tokens of the script objects that panels hold, once for each hold.
 pub fn PanelHeap.held_tokens(self) -> List<u32> {
+  claim @are_held(result, @all().size)
+
   var tokens = List<u32>()
-  for record in @records { record.each_token(token => tokens.push(token)) }
+  for panel, record in @records {
+    invariant @are_held(tokens, panel)
+
+    if record.wrapper != no_slot { tokens.push(record.wrapper) }
+    tokens.extend(record.listeners)
+  }
+
   tokens
 }
 
-fn Record.each_token(self, visit: fn(u32)) {
-  if @wrapper != no_slot { visit(@wrapper) }
-  for listener in @listeners { visit(listener) }
+// The tokens that a panel holds.
+pub spec fn Record.tokens(self) -> [u32] {
+  if @wrapper == no_slot { @listeners } else { [@wrapper] + @listeners }
+}
+
+// These are the tokens that the panels below `end` hold.
+pub spec fn PanelHeap.are_held(self, tokens: [u32], end: Int) -> Bool {
+  end <= @all().size
+    and (every token in tokens {
+      any panel in 0..end { @all()[panel].tokens().has(token) }
+    })
+    and every panel in 0..end {
+      every token in @all()[panel].tokens() { tokens.has(token) }
+    }
 }
 
 // What the collector is told
@@ -255,13 +408,16 @@ pub data Census {
 }
 
 pub fn PanelHeap.census(self) -> Census {
+  claim result.counts.size == @all().size
+
   var census = Census { counts: [], links: Graph.new(), holds: Graph.new() }
   for panel, record in @records {
     census.counts.push(record.count)
     @link_children(panel, edit census.links)
     for target in record.links { census.links.add(target) }
     census.links.end_node()
-    record.each_token(token => census.holds.add(token))
+    if record.wrapper != no_slot { add_link(edit census.holds, record.wrapper) }
+    add_links(edit census.holds, record.listeners)
     census.holds.end_node()
   }
 
@@ -273,35 +429,115 @@ pub fn PanelHeap.census(self) -> Census {
 // Makes dead panels give up all that they hold. That frees them, apart from those that have a
 // wrapper, which keep its count until the script heap frees it.
 pub fn PanelHeap.unlink(edit self, dead: [u32]) {
-  for panel in dead { @let_go(panel) }
+  proved require @is_sound() and every panel in dead { panel < @all().size }
+  claim @is_sound() and @slots.only_freed(old @slots) and @has_unlinked(old self, dead)
+
+  for at, panel in dead {
+    invariant @is_freeing()
+      and identical(@slots, old @slots)
+      and @has_unlinked(old self, dead[..at])
+
+    @let_go(panel)
+  }
+
   @free_unheld()
 }
 
+// The dead panels hold nothing, and the others that are left hold all that they did.
+pub spec fn PanelHeap.has_unlinked(self, earlier: PanelHeap, dead: [u32]) -> Bool {
+  @all().size == earlier.all().size and every panel, was in earlier.all() {
+    now = @all()[panel]
+    now.retains == was.retains
+      and @script_counts(panel) == earlier.script_counts(panel)
+      and if dead.has(u32(panel)) {
+        now.holds_nothing()
+      } else {
+        now.wrapper == was.wrapper and (now.holds_same(was) or not @slots.is_taken(panel))
+      }
+  }
+}
+
+pub spec fn Record.holds_nothing(self) -> Bool {
+  @children.is_empty() and @links.is_empty() and @listeners.is_empty() and @wrapper == no_slot
+}
+
 fn PanelHeap.decrement(edit self, panel: u32) {
+  proved require @is_counted() and @has_spare_count(panel)
+  claim @is_counted() and identical(@slots, old @slots) and @has_same_pending(old self)
+  claim all_links(@records) == all_links(old @records)
+  claim @records.size == old @records.size and every each, was in old @records {
+    @records[each] == Record { ..was, count: @records[each].count }
+      and @records[each].count == was.count - Int(each == panel)
+  }
+
   @records[panel].count -= 1
+  prove all_links(@records) == all_links(old @records)
   if @records[panel].count == 0 { @unheld.push(panel) }
 }
 
 fn PanelHeap.free_unheld(edit self) {
+  proved require @is_freeing()
+  claim @is_sound() and @has_only_freed(old self)
+  claim every panel in 0..@all().size { @script_counts(panel) == (old self).script_counts(panel) }
+
   while @unheld.pop() is some(panel) {
+    invariant @is_freeing() and @has_only_freed(old self)
+    invariant every each in 0..@all().size {
+      @script_counts(each) == (old self).script_counts(each)
+    }
+
+    prove not @is_pending(panel) and @records[panel].wrapper == no_slot
     @let_go(panel)
+    prove not @is_pending(panel)
     @slots.free(panel)
   }
 }
 
 // Makes a panel give up all that it holds.
 fn PanelHeap.let_go(edit self, panel: u32) {
+  proved require @is_counted() and panel < @all().size
+  claim @is_counted() and @is_letting_go(old self, panel) and @all()[panel].holds_nothing()
+  claim every each in 0..@all().size { @script_counts(each) == (old self).script_counts(each) }
+
   while present(@records[panel].first_child) is some(child) {
+    invariant @is_counted() and @is_letting_go(old self, panel)
+    invariant every each in 0..@all().size {
+      @script_counts(each) == (old self).script_counts(each)
+    }
+
+    prove lists_children(@records, panel) and @records[child].parent == panel
+    spec links = all_links(@records)
     leave_parent(edit @records, child)
+    prove all_links(@records) == links
     @decrement(child)
   }
 
-  for target in @records[panel].links.take() { @decrement(target) }
+  prove lists_children(@records, panel) and @records[panel].children.is_empty()
+  spec linked = @records
+  targets = @records[panel].links.take()
+  proof links_replaced(@records, linked, panel)
+  for at, target in targets {
+    invariant @is_counted() and @is_letting_go(old self, panel)
+    invariant @records[panel].children.is_empty() and @records[panel].links.is_empty()
+    invariant every each in 0..@all().size {
+      @script_counts(each) == (old self).script_counts(each) + count_in(targets[at..], each)
+    }
+
+    @decrement(target)
+  }
+
+  spec links = all_links(@records)
   @records[panel].listeners = []
   @records[panel].wrapper = no_slot
+  prove all_links(@records) == links
 }
 
 fn remove_newest(edit items: List<u32>, item: u32) -> Bool {
+  claim result == (old items).has(item) and every each in items { (old items).has(each) }
+  claim every each: Int {
+    count_in(items, each) == count_in(old items, each) - Int(result and each == item)
+  }
+
   items.remove(items.find_last_where(each => each == item) else return false)
   true
 }

@@ -5,7 +5,9 @@
 
 import graph { Graph }
 import ../collector/condense { condense }
-import ../collector/reach { all_reach_on, any_reaches, is_closed, reaches, reaches_itself, spreads }
+import ../collector/reach {
+  all_reach_on, any_reaches, count_in, is_closed, reaches, reaches_itself, spreads,
+}
 import ../collector/shrink { shrink }
 import ../store/properties { Properties, References, Value, references_are_properties }
 import ../store/slots { Slots, no_slot, present }
@@ -162,9 +164,9 @@ pub fn ScriptHeap.trace(edit self, held: [u32]) -> List<u32> {
     }
   }
 
-  claim every token: u32 {
-    result.count_of(token)
-      == if token == no_slot { 0 } else { (old @tokens).count_of(token) - @tokens.count_of(token) }
+  claim every token: Int {
+    count_in(result, token)
+      == if token == no_slot { 0 } else { count_in(old @tokens, token) - count_in(@tokens, token) }
   }
 
   is_marked = @mark(held)
@@ -184,12 +186,12 @@ pub fn ScriptHeap.trace(edit self, held: [u32]) -> List<u32> {
       }
     }
 
-    invariant every token: u32 {
-      freed_tokens.count_of(token)
+    invariant every token: Int {
+      count_in(freed_tokens, token)
         == if token == no_slot {
           0
         } else {
-          (old @tokens).count_of(token) - @tokens.count_of(token)
+          count_in(old @tokens, token) - count_in(@tokens, token)
         }
     }
 

@@ -49,3 +49,78 @@ spec fn differ_in_tree(records: [Record], earlier: [Record]) -> Bool {
       and now.listeners == was.listeners
   }
 }
+
+// Counts
+
+spec fn all_links(records: [Record]) -> [[u32]] { records.map(record => record.links) }
+
+spec fn count_links(links: [[u32]], panel: Int) -> Int {
+  claim result >= 0
+
+  links.sum(row => count_in(row, panel))
+}
+
+proof fn no_links_beyond(links: [[u32]], end: Int) {
+  require every row in links {
+    every target in row { target < end }
+  }
+
+  claim count_links(links, end) == 0
+}
+
+proof fn links_replaced(records: [Record], earlier: [Record], panel: Int) {
+  require records.size == earlier.size, 0 <= panel < records.size
+  require every other, was in earlier { other == panel or records[other].links == was.links }
+  claim every target: Int {
+    count_links(all_links(records), target)
+      == count_links(all_links(earlier), target)
+        - count_in(earlier[panel].links, target)
+        + count_in(records[panel].links, target)
+  }
+
+  prove all_links(records) == all_links(earlier).with_item_at(panel, records[panel].links)
+}
+
+// Every reference has its count, and a panel with a count hasn't been freed.
+spec fn PanelHeap.is_counted(self) -> Bool {
+  @records.size == @slots.end()
+    and (every panel, record in @records {
+      @script_counts(panel) >= Int(record.wrapper != no_slot)
+        and (@slots.is_taken(panel) or (record.count == 0 and record.holds_nothing()))
+        and every target in record.links { target < @records.size }
+    })
+    and (every panel in @unheld { @slots.is_taken(panel) and @records[panel].count == 0 })
+    and every later in 0..@unheld.size {
+      every at in 0..later { @unheld[at] != @unheld[later] }
+    }
+}
+
+// Freeing
+
+// Whether a panel has a count, or is waiting to be freed.
+spec fn PanelHeap.is_pending(self, panel: Int) -> Bool {
+  0 <= panel < @records.size
+    and (@records[panel].count > 0 or any each in @unheld { each == panel })
+}
+
+spec fn PanelHeap.has_same_pending(self, earlier: PanelHeap) -> Bool {
+  every panel in 0..@records.size { @is_pending(panel) == earlier.is_pending(panel) }
+}
+
+// No panel has lost its last count unnoticed.
+spec fn PanelHeap.is_freeing(self) -> Bool {
+  @is_counted()
+    and every panel in 0..@records.size { @is_pending(panel) or not @slots.is_taken(panel) }
+}
+
+// No other panel has given up anything, and none has been freed yet.
+spec fn PanelHeap.is_letting_go(self, earlier: PanelHeap, panel: Int) -> Bool {
+  identical(@slots, earlier.slots)
+    and @records.size == earlier.records.size
+    and @has_same_pending(earlier)
+    and every other, was in earlier.records {
+      now = @records[other]
+      now.retains == was.retains
+        and (other == panel or (now.wrapper == was.wrapper and now.holds_same(was)))
+    }
+}
