@@ -10,7 +10,7 @@ part proofs/twoheaps
 
 import graph { Graph }
 import ./collector/join { find_dead_panels }
-import ./collector/reach { any_reaches, count_in, reaches_itself }
+import ./collector/reach { any_reaches, count_in, find_reached, reaches, reaches_itself, rows_of }
 import ./heaps/panels { PanelHeap }
 import ./heaps/script { ScriptHeap }
 import ./store/slots { Handle, no_slot }
@@ -302,14 +302,73 @@ fn trace_held(edit script: ScriptHeap, edit panels: PanelHeap) {
 // Which boundary objects reached which through the script heap, when it was condensed. A boundary
 // object is a wrapper or a listener. No way through a panel counts here.
 pub type Condensed { graph: Graph, root_node: Size, nodes: Map<Object, u32> }
+  claim every _, node in @nodes { node < @graph.node_count }
+
+// The answers that a caller gets from the condensed graph are those of the script heap itself.
+pub proof fn condensed_graph_is_exact(heaps: Heaps, from: Object, to: Object) {
+  claim if heaps.condense() returns condensed and condensed.boundary() returns boundary {
+    boundary.has(to) == heaps.is_boundary(to)
+  }
+
+  claim if heaps.condense() returns condensed and condensed.reached_from_roots() returns reached {
+    reached.has(to) == (heaps.is_boundary(to) and heaps.roots_reach_in_script(to))
+  }
+
+  claim if heaps.condense() returns condensed and condensed.reached_from(from) returns reached {
+    heaps.is_boundary(from)
+      and reached.has(to) == (heaps.is_boundary(to) and heaps.reaches_in_script(from, to))
+  }
+
+  claim if heaps.condense() returns condensed and condensed.reached_from(from) fails {
+    not heaps.is_boundary(from)
+  }
+}
+
+// Whether an object is the wrapper or a listener of some panel.
+pub spec fn Heaps.is_boundary(self, object: Object) -> Bool {
+  @has_object(object) and any record in @panels.all() { record.tokens().has(object.handle.slot) }
+}
+
+// Whether there's a way from one object to another, by properties alone.
+pub spec fn Heaps.reaches_in_script(self, from: Object, to: Object) -> Bool {
+  reaches(@script.rows(), from.handle.slot, to.handle.slot)
+}
+
+pub spec fn Heaps.roots_reach_in_script(self, object: Object) -> Bool {
+  @script.roots_reach(object.handle.slot)
+}
 
 // Makes the graph that `collect` would use, and changes nothing.
 pub fn Heaps.condense(self) -> Condensed {
+  claim every object: Object { result.nodes.has(object) == @is_boundary(object) }
+  claim every to, _ in result.nodes {
+    result.leads_to(result.root_node, to) == @roots_reach_in_script(to)
+      and every from, node in result.nodes {
+        result.leads_to(node, to) == @reaches_in_script(from, to)
+      }
+  }
+
   held = @panels.held_tokens()
   summary = @script.summarize(held)
+  prove every object in held { @script.slots.is_taken(object) }
   var nodes = Map<Object, u32>()
-  for at, object in held { nodes[@object_at(object)] = summary.held_nodes[at] }
+  for at, object in held {
+    invariant every known, node in nodes {
+      @has_object(known)
+        and any i in 0..at { held[i] == known.handle.slot and summary.nodes[i] == node }
+    }
+
+    invariant every i in 0..at { nodes.has(@object_at(held[i])) }
+
+    nodes[@object_at(object)] = summary.held_nodes[at]
+  }
+
+  prove every i, object in held { summary.objects[i] == object }
   Condensed { root_node: summary.root_node, graph: take summary.graph, nodes }
+}
+
+spec fn Condensed.leads_to(self, start: Int, object: Object) -> Bool {
+  @nodes.get(object) is some(node) and reaches(rows_of(@graph), start, node)
 }
 
 pub fn Condensed.boundary(self) -> List<Object> { @nodes.keys() }
@@ -329,7 +388,9 @@ pub fn Condensed.node_count(self) -> Size { @graph.node_count }
 pub fn Condensed.link_count(self) -> Size { @graph.targets.size }
 
 fn Condensed.objects_reached(self, start: Size) -> List<Object> {
-  is_reached = @graph.reached([start])  // allow(slow-guard): there is one start
+  claim every object: Object { result.has(object) == @leads_to(start, object) }
+
+  is_reached = find_reached(@graph, [start])
   @nodes.filter_map((object, node) => if is_reached[node] { object } else { none })
 }
 

@@ -206,3 +206,63 @@ pub inline fn end_row(edit graph: Graph) {
 
   graph.end_node()
 }
+
+// Flags the nodes that any of the starts reaches.
+pub fn find_reached(graph: Graph, starts: [Int]) -> List<Bool> {
+  spec rows = rows_of(graph)
+
+  claim is_closed(rows, result)
+    and every start in starts { 0 <= start < result.size and result[start] }
+  claim every node, is_reached in result {
+    is_reached == any start in starts { reaches(rows, start, node) }
+  }
+
+  var is_reached = List.filled(graph.node_count, false)
+
+  // allow(slow-guard): the search visits each start anyway
+  order = graph.mark_reached(edit is_reached, starts, (_, _) => true)
+  prove every node, flag in is_reached {
+    not flag or any each in order { each == node }
+  }
+
+  prove every at, node in order {
+    starts.has(node) or any earlier in 0..at { has_link(rows, order[earlier], node) }
+  }
+
+  proof all_are_reached(rows, starts, order, order.size)
+  prove is_closed(rows, is_reached)
+  prove every start in starts {
+    every node, flag in is_reached { flag or not reaches(rows, start, node) }
+  } by {
+    spreads(rows, start, is_reached)
+  }
+
+  is_reached
+}
+
+proof fn all_are_reached(rows: [[u32]], starts: [Int], order: [u32], end: Int) {
+  require 0 <= end <= order.size
+  require every at, node in order {
+    starts.has(node) or any earlier in 0..at { has_link(rows, order[earlier], node) }
+  }
+
+  decreases end
+  claim every at in 0..end {
+    any start in starts { reaches(rows, start, order[at]) }
+  }
+
+  if end > 0 {
+    node = order[end - 1]
+    all_are_reached(rows, starts, order, end - 1)
+    reaches_itself(rows, node)
+    prove every start in starts {
+      every earlier in 0..end - 1 {
+        if reaches(rows, start, order[earlier]) and has_link(rows, order[earlier], node) {
+          reaches(rows, start, node)
+        }
+      }
+    } by {
+      reaches_on(rows, start)
+    }
+  }
+}

@@ -6,7 +6,8 @@
 import graph { Graph }
 import ../collector/condense { condense }
 import ../collector/reach {
-  all_reach_on, any_reaches, count_in, is_closed, reaches, reaches_itself, spreads,
+  all_reach_on, any_reaches, count_in, is_closed, leads_downward, rows_of, reaches, reaches_itself,
+  spreads,
 }
 import ../collector/shrink { shrink }
 import ../store/properties { Properties, References, Value, references_are_properties }
@@ -127,21 +128,95 @@ pub data Summary {
   held_nodes: List<u32>,
   // In order of their nodes.
   wrappers: List<Wrapper>,
+  // The held objects and then the wrappers, and the node of each.
+  objects: ProofOnly<List<u32>>,
+  nodes: ProofOnly<List<u32>>,
+}
+
+// The boundary objects, and the roots, reach just the same boundary objects in the summary as they
+// do in the heap.
+pub spec fn Summary.is_exact(self, heap: ScriptHeap, held: [u32]) -> Bool {
+  rows = rows_of(@graph)
+  @root_node == rows.size - 1
+    and leads_downward(rows)
+    and @nodes.size == @objects.size
+    and (every node in @nodes { node < rows.size })
+    and held.is_prefix_of(@objects)
+    and @held_nodes == @nodes[..held.size]
+    and every to, object in @objects {
+      reaches(rows, @root_node, @nodes[to]) == heap.roots_reach(object)
+        and every from, start in @objects {
+          reaches(rows, @nodes[from], @nodes[to]) == reaches(heap.rows(), start, object)
+        }
+    }
+}
+
+// The summary lists each of the heap's wrappers once, at its node.
+pub spec fn Summary.has_wrappers(self, heap: ScriptHeap) -> Bool {
+  @nodes.size == @objects.size
+    and are_in_order(@wrappers)
+    and (every wrapper in @wrappers {
+      wrapper.token != no_slot and any at, object in @objects {
+        @nodes[at] == wrapper.node and heap.tokens.get(object) == wrapper.token
+      }
+    })
+    and (every object, token in heap.tokens {
+      token == no_slot or any at, each in @objects {
+        each == object and @wrappers.has(Wrapper { node: @nodes[at], token })
+      }
+    })
+    and every token in 0..no_slot {
+      count_wrappers(@wrappers, token) == count_in(heap.tokens, token)
+    }
+}
+
+pub spec fn are_in_order(wrappers: [Wrapper]) -> Bool {
+  every later in 0..wrappers.size {
+    every at in 0..later { wrappers[at].node <= wrappers[later].node }
+  }
+}
+
+pub spec fn count_wrappers(wrappers: [Wrapper], token: Int) -> Int {
+  wrappers.count(wrapper => wrapper.token == token)
 }
 
 // The boundary objects are the ones that are held from outside, and the wrappers.
 pub fn ScriptHeap.summarize(self, held: [u32]) -> Summary {
-  var boundary = copy held
-  for object, token in @tokens {
-    if token != no_slot { boundary.push(u32(object)) }
+  claim result.is_exact(self, held) and result.has_wrappers(self)
+
+  boundary = held + @wrappers()
+  roots = @roots.keys()
+  var condensed = shrink(condense(@properties.references, boundary, roots))
+  prove condensed.is_exact(@rows(), boundary, roots)
+  prove every object in boundary {
+    any_reaches(@rows(), roots, object) == @roots_reach(object)
+  } by {
+    prove every root, _ in @roots { roots.has(root) }
   }
 
-  var condensed = shrink(condense(@properties.references, boundary, @roots.keys()))
+  spec nodes = condensed.boundary_nodes
+  spec objects = boundary[held.size..]
   var wrappers = List<Wrapper>()
   for at in held.size..boundary.size {
+    invariant wrappers.size == at - held.size
+    invariant every i, wrapper in wrappers {
+      wrapper.node == nodes[held.size + i] and wrapper.token == @tokens[objects[i]]
+    }
+
+    invariant every token: Int {
+      count_wrappers(wrappers, token) == objects[..at - held.size].count(
+        object => @tokens.get(object) is some(each) and each == token
+      )
+    }
+
     wrappers.push(Wrapper { node: condensed.boundary_nodes[at], token: @tokens[boundary[at]] })
   }
 
+  prove every at in held.size..boundary.size {
+    wrappers[at - held.size] == Wrapper { node: nodes[at], token: @tokens[boundary[at]] }
+  }
+
+  prove every i, object in objects { boundary[held.size + i] == object }
   wrappers.sort_by_int(wrapper => wrapper.node)
   condensed.boundary_nodes.truncate(held.size)
   Summary {
@@ -149,7 +224,38 @@ pub fn ScriptHeap.summarize(self, held: [u32]) -> Summary {
     graph: take condensed.graph,
     held_nodes: take condensed.boundary_nodes,
     wrappers,
+    objects: proof_only(boundary),
+    nodes: proof_only(nodes),
   }
+}
+
+fn ScriptHeap.wrappers(self) -> List<u32> {
+  claim every object in result { object < @tokens.size and @tokens[object] != no_slot }
+  claim every object, token in @tokens {
+    token == no_slot or any each in result { each == object }
+  }
+
+  claim every token in 0..no_slot {
+    result.count(object => @tokens.get(object) is some(each) and each == token)
+      == count_in(@tokens, token)
+  }
+
+  var wrappers = List<u32>()
+  for object, token in @tokens {
+    invariant every done in wrappers { done < @tokens.size and @tokens[done] != no_slot }
+    invariant every done in 0..object {
+      @tokens[done] == no_slot or any each in wrappers { each == done }
+    }
+
+    invariant every known in 0..no_slot {
+      wrappers.count(done => @tokens.get(done) is some(each) and each == known)
+        == count_in(@tokens[..object], known)
+    }
+
+    if token != no_slot { wrappers.push(u32(object)) }
+  }
+
+  wrappers
 }
 
 // Frees every object that can't be reached from a root, or from the objects that are held from
