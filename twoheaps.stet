@@ -9,10 +9,10 @@ pub module
 part proofs/twoheaps
 
 import graph { Graph }
-import ./collector/join { find_dead_panels }
+import ./collector/join { find_dead_panels, fit_together }
 import ./collector/reach { any_reaches, count_in, find_reached, reaches, reaches_itself, rows_of }
-import ./heaps/panels { PanelHeap }
-import ./heaps/script { ScriptHeap }
+import ./heaps/panels { Census, PanelHeap, held_panels_exist }
+import ./heaps/script { ScriptHeap, Summary }
 import ./store/slots { Handle, no_slot }
 
 // Refers to a script object. Use it only with the Heaps that it came from.
@@ -242,6 +242,7 @@ pub data Collection {
 pub fn Heaps.collect(edit self) -> ignorable Collection {
   census = @panels.census()
   summary = @script.summarize(census.holds.targets)
+  proof reports_fit(@script, @panels, census, summary)
   dead = find_dead_panels(census, summary)
   freed_panels = dead.map(panel => @panel_at(panel))
   objects_before = @object_count()

@@ -1,19 +1,108 @@
 // Joins what each heap says of itself into one graph, and finds the panels that nothing outside
 // holds. It sees neither heap.
 
+part proofs/join
+
 import graph { Graph }
 import ../heaps/panels { Census }
-import ../heaps/script { Summary }
+import ../heaps/script { Summary, Wrapper, are_in_order, count_wrappers }
+import ./reach {
+  add_link, add_links, count_in, end_row, is_closed, leads_downward, links_from, lists, open_row,
+  rows_are_edges, rows_of,
+}
+
+// A choice of panels, and of the summary's nodes, with a flag for each.
+pub spec data Kept { panels: List<Bool>, nodes: List<Bool> }
+
+// It has the roots, each panel with a count that no known link explains, and all that those hold.
+pub spec fn Kept.is_enough(self, census: Census, summary: Summary) -> Bool {
+  fit_together(census, summary)
+    and @panels.size == census.counts.size
+    and is_closed(rows_of(summary.graph), @nodes)
+    and @nodes[summary.root_node]
+    and (every wrapper in summary.wrappers { @panels[wrapper.token] or not @nodes[wrapper.node] })
+    and every panel, count in census.counts {
+      if @panels[panel] {
+        (every target in rows_of(census.links)[panel] { @panels[target] })
+          and every node in held_by(census, summary, panel) { @nodes[node] }
+      } else {
+        count <= known_links(census, summary, panel)
+      }
+    }
+}
+
+pub spec fn known_links(census: Census, summary: Summary, panel: Int) -> Int {
+  rows_of(census.links).sum(row => count_in(row, panel)) + count_wrappers(summary.wrappers, panel)
+}
+
+// The nodes of the objects that a panel holds.
+pub spec fn held_by(census: Census, summary: Summary, panel: Int) -> [u32] {
+  if not (0 <= panel < census.holds.node_count) { return [] }
+  from = census.holds.first_edge(panel)
+  to = census.holds.first_edge(panel + 1)
+  if from <= to <= summary.held_nodes.size { summary.held_nodes[from..to] } else { [] }
+}
+
+// Each report only names panels and nodes that exist.
+pub spec fn fit_together(census: Census, summary: Summary) -> Bool {
+  census.links.node_count == census.holds.node_count == census.counts.size
+    and (every row in rows_of(census.links) {
+      every target in row { target < census.counts.size }
+    })
+    and summary.root_node < summary.graph.node_count
+    and leads_downward(rows_of(summary.graph))
+    and summary.held_nodes.size == census.holds.targets.size
+    and (every node in summary.held_nodes { node < summary.graph.node_count })
+    and are_in_order(summary.wrappers)
+    and every wrapper in summary.wrappers {
+      wrapper.node < summary.graph.node_count and wrapper.token < census.counts.size
+    }
+}
 
 // Returns the slots of the dead panels. The summary has to be of the census's held tokens.
 pub fn find_dead_panels(census: Census, summary: Summary) -> List<u32> {
-  claim every panel in result { panel < census.counts.size }
+  proved require fit_together(census, summary)
+  claim every panel in result { panel < census.counts.size and census.counts[panel] > 0 }
+
+  // It's enough to keep the others.
+  claim any kept: Kept {
+    kept.is_enough(census, summary) and every panel in result { not kept.panels[panel] }
+  }
+
+  // No dead cycle is missed.
+  claim every kept: Kept {
+    if kept.is_enough(census, summary) {
+      every panel, count in census.counts {
+        count == 0 or kept.panels[panel] or lists(result, panel)
+      }
+    }
+  }
 
   root = census.counts.size + summary.root_node
-  is_live = find_live(joint_graph(census, summary), census.counts, root)
+  joint = joint_graph(census, summary)
+  is_live = find_live(joint, census.counts, root)
   var dead = List<u32>()
   for panel, count in census.counts {
+    invariant every each in dead {
+      each < panel and census.counts[each] > 0 and not is_live[each]
+    }
+
+    invariant every each in 0..panel {
+      census.counts[each] == 0 or is_live[each] or lists(dead, each)
+    }
+
     if count > 0 and not is_live[panel] { dead.push(u32(panel)) }
+  }
+
+  spec live = Kept { panels: is_live[..census.counts.size], nodes: is_live[census.counts.size..] }
+  prove live.panels + live.nodes == is_live
+  prove live.is_enough(census, summary) by { joint_is_faithful(joint, census, summary, live) }
+  prove every kept: Kept {
+    if kept.is_enough(census, summary) {
+      every panel in 0..census.counts.size { kept.panels[panel] or not is_live[panel] }
+    }
+  } by {
+    joint_is_faithful(joint, census, summary, kept)
   }
 
   dead
@@ -21,29 +110,118 @@ pub fn find_dead_panels(census: Census, summary: Summary) -> List<u32> {
 
 // The panels come first, and then the summary's nodes. Each edge to a panel explains one count.
 fn joint_graph(census: Census, summary: Summary) -> Graph {
+  proved require fit_together(census, summary)
+  claim is_joint(rows_of(result), census, summary) and are_counts(result, census, summary)
+
   first_node = census.counts.size
+  spec links = rows_of(census.links)
   var joint = Graph.new()
   for panel in 0..first_node {
-    for target in census.links.successors(panel) { joint.add(target) }
-    for hold in census.holds.first_edge(panel)..census.holds.first_edge(panel + 1) {
-      joint.add(first_node + summary.held_nodes[hold])
+    invariant joint.node_count == panel and open_row(joint).is_empty()
+    invariant every done, row in rows_of(joint) { is_panel_row(row, census, summary, done) }
+    invariant every each in 0..first_node {
+      count_in(joint.targets, each) == links[..panel].sum(row => count_in(row, each))
     }
 
-    joint.end_node()
+    add_links(edit joint, links_from(census.links, panel))
+    held = summary.held_nodes[census.holds.first_edge(panel)..census.holds.first_edge(panel + 1)]
+    link_nodes(edit joint, first_node, held)
+    prove is_panel_row(open_row(joint), census, summary, panel)
+    end_row(edit joint)
   }
 
   var next = 0
   for node in 0..summary.graph.node_count {
-    for target in summary.graph.successors(node) { joint.add(first_node + target) }
-    while summary.wrappers.get(next) is some(wrapper) and wrapper.node == node {
-      joint.add(wrapper.token)
-      next += 1
+    invariant joint.node_count == first_node + node and open_row(joint).is_empty()
+    invariant 0 <= next <= summary.wrappers.size
+    invariant every at, wrapper in summary.wrappers { (at < next) == (wrapper.node < node) }
+    invariant every done in 0..first_node {
+      is_panel_row(rows_of(joint)[done], census, summary, done)
     }
 
-    joint.end_node()
+    invariant every done in 0..node {
+      is_node_row(rows_of(joint)[first_node + done], census, summary, done)
+    }
+
+    invariant every each in 0..first_node {
+      count_in(joint.targets, each)
+        == links.sum(row => count_in(row, each)) + count_wrappers(summary.wrappers[..next], each)
+    }
+
+    link_nodes(edit joint, first_node, links_from(summary.graph, node))
+    next = link_wrapped(edit joint, summary.wrappers, next, node)
+    prove is_node_row(open_row(joint), census, summary, node)
+    end_row(edit joint)
   }
 
+  prove next == summary.wrappers.size
   joint
+}
+
+// Adds a link to each of these nodes of the summary.
+inline fn link_nodes(edit joint: Graph, first_node: Size, nodes: [u32]) {
+  claim rows_of(joint) == rows_of(old joint)
+  claim every target: Int {
+    lists(open_row(joint), target)
+      == (lists(open_row(old joint), target) or lists(nodes, target - first_node))
+  }
+
+  claim every panel in 0..first_node {
+    count_in(joint.targets, panel) == count_in(old joint.targets, panel)
+  }
+
+  for at, node in nodes {
+    invariant rows_of(joint) == rows_of(old joint)
+    invariant every target: Int {
+      lists(open_row(joint), target)
+        == (lists(open_row(old joint), target) or lists(nodes[..at], target - first_node))
+    }
+
+    invariant every panel in 0..first_node {
+      count_in(joint.targets, panel) == count_in(old joint.targets, panel)
+    }
+
+    add_link(edit joint, u32(first_node + node))
+  }
+}
+
+// Adds a link to the panel of each of a node's wrappers. Those begin at `first`, and it returns
+// where they end.
+inline fn link_wrapped(edit joint: Graph, wrappers: [Wrapper], first: Int, node: Int) -> Int {
+  proved require are_in_order(wrappers) and 0 <= first <= wrappers.size
+  proved require every at, wrapper in wrappers { (at < first) == (wrapper.node < node) }
+  claim rows_of(joint) == rows_of(old joint) and first <= result <= wrappers.size
+  claim every at, wrapper in wrappers { (at < result) == (wrapper.node <= node) }
+  claim every target: Int {
+    lists(open_row(joint), target)
+      == (lists(open_row(old joint), target) or wraps(wrappers, node, target))
+  }
+
+  claim every panel: Int {
+    count_in(joint.targets, panel) - count_wrappers(wrappers[..result], panel)
+      == count_in(old joint.targets, panel) - count_wrappers(wrappers[..first], panel)
+  }
+
+  var next = first
+  while wrappers.get(next) is some(wrapper) and wrapper.node == node {
+    invariant rows_of(joint) == rows_of(old joint) and first <= next <= wrappers.size
+    invariant every at in first..next { wrappers[at].node == node }
+    invariant every target: Int {
+      lists(open_row(joint), target)
+        == (lists(open_row(old joint), target)
+          or any at in first..next { wrappers[at].token == target })
+    }
+
+    invariant every panel: Int {
+      count_in(joint.targets, panel) - count_wrappers(wrappers[..next], panel)
+        == count_in(old joint.targets, panel) - count_wrappers(wrappers[..first], panel)
+    }
+
+    add_link(edit joint, wrapper.token)
+    next += 1
+  }
+
+  next
 }
 
 // Flags the nodes that are reached from the root, or from a panel with an unexplained count.

@@ -28,6 +28,10 @@ pub spec fn any_reaches(rows: [[u32]], starts: [u32], to: Int) -> Bool {
   any start in starts { reaches(rows, start, to) }
 }
 
+pub spec fn lists(items: [u32], item: Int) -> Bool {
+  any each in items { each == item }
+}
+
 // How many times a number is in a list.
 pub spec fn count_in(items: [u32], item: Int) -> Int { items.count(each => each == item) }
 
@@ -166,6 +170,17 @@ spec fn row_of(graph: Graph, node: Int) -> [u32] {
     graph.targets[graph.first_edge(node)..graph.first_edge(node + 1)]
   } else {
     []
+  }
+}
+
+pub proof fn rows_are_edges(graph: Graph) {
+  claim every node, row in rows_of(graph) {
+    first = graph.first_edge(node)
+    row.size == max(0, graph.first_edge(node + 1) - first)
+      and (every at, target in row { graph.targets[first + at] == target })
+      and every edge in first..graph.first_edge(node + 1) {
+        graph.targets[edge] == row[edge - first]
+      }
   }
 }
 

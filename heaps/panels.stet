@@ -7,7 +7,7 @@
 part proofs/panels
 
 import graph { Graph }
-import ../collector/reach { add_link, add_links, count_in, open_row, rows_of }
+import ../collector/reach { add_link, add_links, count_in, end_row, open_row, rows_of }
 import ../store/slots { Slots, no_slot, present }
 
 // Only claims can get one of these from outside this module.
@@ -407,24 +407,77 @@ pub data Census {
   holds: Graph,
 }
 
+// A census tells of every count and every hold, and its links explain all of a panel's count but
+// its retains and script's.
+pub spec fn Census.is_of(self, heap: PanelHeap) -> Bool {
+  @counts.size == @links.node_count == @holds.node_count == heap.all().size
+    and heap.are_held(@holds.targets, heap.all().size)
+    and every panel, record in heap.all() {
+      @counts[panel] == record.count
+        and rows_of(@links)[panel] == record.children + record.links
+        and rows_of(@holds)[panel] == record.tokens()
+        and record.count
+          == record.retains
+            + heap.script_counts(panel)
+            + rows_of(@links).sum(row => count_in(row, panel))
+    }
+}
+
 pub fn PanelHeap.census(self) -> Census {
-  claim result.counts.size == @all().size
+  claim result.is_of(self)
 
   var census = Census { counts: [], links: Graph.new(), holds: Graph.new() }
   for panel, record in @records {
+    invariant census.counts == @records[..panel].map(each => each.count)
+    invariant rows_of(census.links) == @records[..panel].map(each => each.children + each.links)
+    invariant rows_of(census.holds) == @records[..panel].map(each => each.tokens())
+    invariant open_row(census.links).is_empty() and open_row(census.holds).is_empty()
+    invariant @are_held(census.holds.targets, panel)
+
     census.counts.push(record.count)
     @link_children(panel, edit census.links)
-    for target in record.links { census.links.add(target) }
-    census.links.end_node()
+    add_links(edit census.links, record.links)
+    end_row(edit census.links)
+    spec held = census.holds.targets
     if record.wrapper != no_slot { add_link(edit census.holds, record.wrapper) }
     add_links(edit census.holds, record.listeners)
-    census.holds.end_node()
+    prove census.holds.targets == held + record.tokens()
+      and open_row(census.holds) == record.tokens()
+    end_row(edit census.holds)
+  }
+
+  prove every panel, record in @records {
+    rows_of(census.links).sum(row => count_in(row, panel))
+      == Int(record.parent != no_slot) + @links_to(panel)
+  } by {
+    holds_add_up(@records, rows_of(census.links), panel, @records.size)
   }
 
   census
 }
 
 // Freeing
+
+// A panel's children, and the panels that it links to, haven't been freed.
+pub proof fn held_panels_exist(heap: PanelHeap) {
+  require heap.is_sound()
+  claim every record in heap.all() {
+    every target in record.children + record.links { heap.slots.is_taken(target) }
+  }
+
+  prove every panel, record in heap.records {
+    every child in record.children { heap.slots.is_taken(child) }
+  } by {
+    prove lists_children(heap.records, panel)
+  }
+
+  prove every panel, record in heap.records {
+    every target in record.links { heap.slots.is_taken(target) }
+  } by {
+    prove count_in(all_links(heap.records)[panel], target) > 0
+    sum_without(all_links(heap.records), panel, row => count_in(row, target))
+  }
+}
 
 // Makes dead panels give up all that they hold. That frees them, apart from those that have a
 // wrapper, which keep its count until the script heap frees it.

@@ -35,3 +35,22 @@ proof fn held_are_kept(script: ScriptHeap, earlier: ScriptHeap, panels: PanelHea
       and every listener in record.listeners { record.tokens().has(listener) }
   }
 }
+
+spec fn are_reports(
+  script: ScriptHeap,
+  panels: PanelHeap,
+  census: Census,
+  summary: Summary,
+) -> Bool {
+  are_joined(script, panels)
+    and census.is_of(panels)
+    and summary.is_exact(script, census.holds.targets)
+    and summary.has_wrappers(script)
+}
+
+proof fn reports_fit(script: ScriptHeap, panels: PanelHeap, census: Census, summary: Summary) {
+  require are_reports(script, panels, census, summary)
+  claim fit_together(census, summary)
+
+  held_panels_exist(panels)
+}

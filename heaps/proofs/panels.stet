@@ -124,3 +124,32 @@ spec fn PanelHeap.is_letting_go(self, earlier: PanelHeap, panel: Int) -> Bool {
         and (other == panel or (now.wrapper == was.wrapper and now.holds_same(was)))
     }
 }
+
+// The census
+
+// A panel is among the children of its parent once, and of no other panel.
+proof fn holds_add_up(records: [Record], rows: [[u32]], panel: Int, end: Int) {
+  require is_tree(records), 0 <= panel < records.size, 0 <= end <= records.size
+  require rows == records.map(record => record.children + record.links)
+  decreases end
+  claim rows[..end].sum(row => count_in(row, panel))
+    == Int(records[panel].parent < end) + count_links(all_links(records)[..end], panel)
+
+  if end > 0 {
+    holds_add_up(records, rows, panel, end - 1)
+    children = records[end - 1].children
+    prove lists_children(records, end - 1)
+    counted_once(children, panel)
+    prove count_in(children, panel) == Int(records[panel].parent == end - 1)
+    prove rows[..end] == rows[..end - 1] + [children + records[end - 1].links]
+    prove all_links(records)[..end] == all_links(records)[..end - 1] + [records[end - 1].links]
+  }
+}
+
+proof fn counted_once(items: [u32], item: Int) {
+  require every later in 0..items.size {
+    every at in 0..later { items[at] != items[later] }
+  }
+
+  claim count_in(items, item) == Int(any each in items { each == item })
+}
