@@ -6,13 +6,18 @@
 
 pub module
 
-part proofs/twoheaps
+part proofs/collect, proofs/twoheaps
 
 import graph { Graph }
-import ./collector/join { find_dead_panels, fit_together }
-import ./collector/reach { any_reaches, count_in, find_reached, reaches, reaches_itself, rows_of }
-import ./heaps/panels { Census, PanelHeap, held_panels_exist }
+import ./collector/join { Kept, find_dead_panels, fit_together, held_by, known_links }
+import ./collector/live { Things, is_flagged, is_live_object, is_live_panel }
+import ./collector/reach {
+  any_reaches, count_in, find_reached, is_closed, lists, reaches, reaches_itself, reaches_on,
+  rows_are_edges, rows_of, spreads,
+}
+import ./heaps/panels { Census, PanelHeap, has_a_holder, held_panels_exist }
 import ./heaps/script { ScriptHeap, Summary }
+import ./store/properties { references_are_properties }
 import ./store/slots { Handle, no_slot }
 
 // Refers to a script object. Use it only with the Heaps that it came from.
@@ -238,20 +243,43 @@ pub data Collection {
   link_count: Size,
 }
 
+// Whether a script root or a retained panel reaches this panel, through either heap or both.
+pub spec fn Heaps.reaches_panel(self, panel: Panel) -> Bool {
+  @has_panel(panel) and is_live_panel(@script, @panels, panel.handle.slot)
+}
+
+pub spec fn Heaps.reaches_object(self, object: Object) -> Bool {
+  @has_object(object) and is_live_object(@script, @panels, object.handle.slot)
+}
+
 // Frees everything in both heaps that can't be reached from a script root or a retained panel.
 pub fn Heaps.collect(edit self) -> ignorable Collection {
+  claim every panel: Panel { @has_panel(panel) == (old self).reaches_panel(panel) }
+  claim every object: Object { @has_object(object) == (old self).reaches_object(object) }
+  claim every panel: Panel {
+    result.freed_panels.has(panel) == ((old self).has_panel(panel) and not @has_panel(panel))
+  }
+
+  // A panel that's kept has the children, links and listeners that it had.
+  claim every panel: Panel {
+    if @has_panel(panel) {
+      @panels.all()[panel.handle.slot].holds_same((old @panels).all()[panel.handle.slot])
+    }
+  }
+
   census = @panels.census()
   summary = @script.summarize(census.holds.targets)
-  proof reports_fit(@script, @panels, census, summary)
-  dead = find_dead_panels(census, summary)
+  dead = find_dead(census, summary, proof_only(@script), proof_only(@panels))
   freed_panels = dead.map(panel => @panel_at(panel))
+  prove every panel: Panel {
+    freed_panels.has(panel) == (@has_panel(panel) and lists(dead, panel.handle.slot))
+  }
+
   objects_before = @object_count()
   panels_before = @panel_count()
+  free_dead(edit @script, edit @panels, dead)
 
-  // Nothing is freed on the collector's word. With the dead panels unlinked, each heap frees what
-  // it then finds unheld, by its own rules.
-  @panels.unlink(dead)
-  trace_held(edit @script, edit @panels)
+  // The claims don't rest on this check, since those of `free_dead` are proved without it.
   if @panel_count() != panels_before - dead.size or freed_panels.any(panel => @has_panel(panel)) {
     panic("the panels that were freed aren't the ones that were found dead")
   }
@@ -264,6 +292,58 @@ pub fn Heaps.collect(edit self) -> ignorable Collection {
   }
 }
 
+// The heaps are only there for the claim. The collector goes by their reports alone.
+fn find_dead(
+  census: Census,
+  summary: Summary,
+  script: ProofOnly<ScriptHeap>,
+  panels: ProofOnly<PanelHeap>,
+) -> List<u32> {
+  proved require are_reports(script, panels, census, summary)
+  claim are_dead(script, panels, result)
+
+  proof reports_fit(script, panels, census, summary)
+  dead = find_dead_panels(census, summary)
+  prove every kept: Kept {
+    if kept.is_enough(census, summary) {
+      every panel in 0..panels.all().size {
+        kept.panels[panel] or not is_live_panel(script, panels, panel)
+      }
+    }
+  } by {
+    reports_miss_nothing(script, panels, census, summary, kept)
+  }
+
+  proof live_is_enough(script, panels)
+  proof reports_add_nothing(script, panels, census, summary, live_things(script, panels))
+  dead
+}
+
+// Nothing is freed on the collector's word. With the dead panels unlinked, each heap frees what it
+// then finds unheld, by its own rules.
+fn free_dead(edit script: ScriptHeap, edit panels: PanelHeap, dead: [u32]) {
+  proved require are_joined(script, panels) and are_dead(script, panels, dead)
+  claim has_collected(script, panels, old script, old panels)
+
+  prove every panel in dead { lists(dead, panel) }
+  panels.unlink(dead)
+  spec unlinked = panels
+  trace_held(edit script, edit panels)
+  prove every object in 0..script.tokens.size {
+    is_live_object(old script, old panels, object) or not script.slots.is_taken(object)
+  } by {
+    trace_keeps_no_more(old script, old panels, unlinked, dead, object)
+  }
+
+  prove has_swept(script, panels, old script, old panels)
+  proof live_are_left(script, panels, old script, old panels)
+  prove every panel: Int {
+    is_live_panel(old script, old panels, panel) or not panels.slots.is_taken(panel)
+  } by {
+    dead_is_gone(script, panels, old script, old panels, panel)
+  }
+}
+
 // Runs the script heap's own collector. It has to keep whatever any panel holds, so a cycle through
 // a panel survives it.
 pub fn Heaps.trace_script(edit self) { trace_held(edit @script, edit @panels) }
@@ -273,8 +353,20 @@ fn trace_held(edit script: ScriptHeap, edit panels: PanelHeap) {
   proved require are_joined(script, panels)
   claim are_joined(script, panels) and panels.has_only_freed(old panels)
   claim script.slots.only_freed((old script).slots) and identical(script.roots, (old script).roots)
+  claim every object in 0..script.tokens.size {
+    if is_traced(old script, old panels, object) {
+      script.has_kept(old script, object)
+    } else {
+      not script.slots.is_taken(object)
+    }
+  }
 
   held = panels.held_tokens()
+  prove every object: Int {
+    is_traced(script, panels, object)
+      == (script.roots_reach(object) or any_reaches(script.rows(), held, object))
+  }
+
   freed_tokens = script.trace(held)
   proof held_are_kept(script, old script, panels, held)
   prove every token in freed_tokens { token < panels.all().size } by {

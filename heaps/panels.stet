@@ -7,7 +7,7 @@
 part proofs/panels
 
 import graph { Graph }
-import ../collector/reach { add_link, add_links, count_in, end_row, open_row, rows_of }
+import ../collector/reach { add_link, add_links, count_in, end_row, lists, open_row, rows_of }
 import ../store/slots { Slots, no_slot, present }
 
 // Only claims can get one of these from outside this module.
@@ -476,6 +476,24 @@ pub proof fn held_panels_exist(heap: PanelHeap) {
   } by {
     prove count_in(all_links(heap.records)[panel], target) > 0
     sum_without(all_links(heap.records), panel, row => count_in(row, target))
+  }
+}
+
+// A panel that exists is retained, or held by script or by another panel.
+pub proof fn has_a_holder(heap: PanelHeap, panel: Int) {
+  require heap.is_sound(), heap.slots.is_taken(panel)
+  claim heap.all()[panel].retains > 0
+    or heap.script_counts(panel) > 0
+    or any record in heap.all() { lists(record.children + record.links, panel) }
+
+  if heap.links_to(panel) > 0 {
+    prove any row in all_links(heap.records) { count_in(row, panel) > 0 }
+    prove any record in heap.records { lists(record.links, panel) }
+  }
+
+  parent = heap.records[panel].parent
+  if parent != no_slot {
+    prove lists(heap.records[parent].children + heap.records[parent].links, panel)
   }
 }
 

@@ -36,21 +36,8 @@ proof fn held_are_kept(script: ScriptHeap, earlier: ScriptHeap, panels: PanelHea
   }
 }
 
-spec fn are_reports(
-  script: ScriptHeap,
-  panels: PanelHeap,
-  census: Census,
-  summary: Summary,
-) -> Bool {
-  are_joined(script, panels)
-    and census.is_of(panels)
-    and summary.is_exact(script, census.holds.targets)
-    and summary.has_wrappers(script)
-}
-
-proof fn reports_fit(script: ScriptHeap, panels: PanelHeap, census: Census, summary: Summary) {
-  require are_reports(script, panels, census, summary)
-  claim fit_together(census, summary)
-
-  held_panels_exist(panels)
+// Whether a root, or an object that some panel holds, reaches this one.
+spec fn is_traced(script: ScriptHeap, panels: PanelHeap, object: Int) -> Bool {
+  script.roots_reach(object)
+    or any record in panels.all() { any_reaches(script.rows(), record.tokens(), object) }
 }
