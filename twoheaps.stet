@@ -12,12 +12,12 @@ import graph { Graph }
 import ./collector/join { Kept, find_dead_panels, fit_together, held_by, known_links }
 import ./collector/live { Things, is_flagged, is_live_object, is_live_panel }
 import ./collector/reach {
-  any_reaches, count_in, find_reached, is_closed, lists, reaches, reaches_itself, reaches_on,
-  rows_are_edges, rows_of, spreads,
+  any_reaches, count_in, find_reached, has_link, is_closed, lists, reaches, reaches_itself,
+  reaches_on, rows_are_edges, rows_of, spreads,
 }
 import ./heaps/panels { Census, PanelHeap, has_a_holder, held_panels_exist }
 import ./heaps/script { ScriptHeap, Summary }
-import ./store/properties { references_are_properties }
+import ./store/properties { Entry, references_are_properties }
 import ./store/slots { Handle, no_slot }
 
 // Refers to a script object. Use it only with the Heaps that it came from.
@@ -48,7 +48,30 @@ Problem is Shown {
 
 pub type Heaps { script: ScriptHeap, panels: PanelHeap }
   // Each count is explained, and nothing that's held has been freed.
-  claim are_joined(@script, @panels)
+  claim are_joined(@script, @panels) and are_paired(@script, @panels)
+  // A wrapper keeps its identity as long as its panel lives.
+  claim every pub method {
+    every panel: Panel {
+      every wrapper: Object {
+        if (old self).is_wrapper(panel, wrapper) and @has_panel(panel) {
+          @is_wrapper(panel, wrapper)
+        }
+      }
+    }
+  }
+  // An object, and so a wrapper, keeps its properties as long as it lives. The claims of `set` and
+  // `delete` say that they only change the one that they're given.
+  claim every pub method except [set, delete] {
+    every object: Object {
+      if (old self).has_object(object) and @has_object(object) {
+        @has_same_properties(old self, object)
+      }
+    }
+  }
+  // No object is freed until the caller asks.
+  claim every pub method except [collect, trace_script] {
+    every object: Object { @has_object(object) or not (old self).has_object(object) }
+  }
   // A retained panel is never freed, and only these three calls change how often it's retained.
   claim every pub method except [new_panel, retain, release] {
     every panel: Panel { @retains(panel) == (old self).retains(panel) }
@@ -81,7 +104,44 @@ pub fn Heaps.unroot(edit self, object: Object) fails Problem {
   if not @script.unroot(@object_slot(object)) { fail Problem.not_rooted }
 }
 
+// Whether `get` would return this value.
+pub spec fn Heaps.has_property(self, object: Object, name: [u8], value: Value) -> Bool {
+  if not @has_object(object) { return false }
+  entries = @script.properties.entries()[object.handle.slot]
+  match value {
+    :number(number) => entries.has(Entry { name, value: :number(number) })
+    :text(text) => entries.has(Entry { name, value: :text(text.bytes) })
+    :object(target) =>
+      @has_object(target) and entries.has(Entry { name, value: :object(target.handle.slot) })
+  }
+}
+
+pub spec fn Heaps.has_same_properties(self, earlier: Heaps, object: Object) -> Bool {
+  every name: Text {
+    every value: Value {
+      @has_property(object, name.bytes, value) == earlier.has_property(object, name.bytes, value)
+    }
+  }
+}
+
+// Every property but this one is as it was.
+pub spec fn Heaps.has_only_changed(self, earlier: Heaps, object: Object, name: Str) -> Bool {
+  every each: Object {
+    every key: Text {
+      every value: Value {
+        (each == object and key == name)
+          or @has_property(each, key.bytes, value) == earlier.has_property(each, key.bytes, value)
+      }
+    }
+  }
+}
+
 pub fn Heaps.set(edit self, object: Object, name: Str, value: Value) fails Problem {
+  claim succeeds
+    == (@has_object(object) and if value is :object(target) { @has_object(target) } else { true })
+  claim if succeeds { @has_property(object, name.bytes, value) }
+  claim @has_only_changed(old self, object, name)
+
   slot = @object_slot(object)
   match value {
     :number(number) => @script.set(slot, name, :number(number))
@@ -91,6 +151,13 @@ pub fn Heaps.set(edit self, object: Object, name: Str, value: Value) fails Probl
 }
 
 pub fn Heaps.get(self, object: Object, name: Str) -> Value? fails Problem {
+  claim succeeds == @has_object(object)
+  claim every value: Value {
+    if succeeds {
+      (result == value) == @has_property(object, name.bytes, value)
+    }
+  }
+
   match try @script.properties.get(@object_slot(object), name) {
     :number(number) => :number(number)
     :text(text) => :text(text)
@@ -100,6 +167,9 @@ pub fn Heaps.get(self, object: Object, name: Str) -> Value? fails Problem {
 
 // Deletes a property, and returns whether the object had it.
 pub fn Heaps.delete(edit self, object: Object, name: Str) -> ignorable Bool fails Problem {
+  claim succeeds == @has_object(object) and @has_only_changed(old self, object, name)
+  claim every value: Value { not @has_property(object, name.bytes, value) }
+
   @script.delete(@object_slot(object), name)
 }
 
@@ -218,9 +288,21 @@ pub fn Heaps.listeners(self, panel: Panel) -> List<Object> fails Problem {
   @panels.listeners(@panel_slot(panel)).map(listener => @object_at(listener))
 }
 
+pub spec fn Heaps.is_wrapper(self, panel: Panel, object: Object) -> Bool {
+  @has_panel(panel)
+    and @has_object(object)
+    and @panels.all()[panel.handle.slot].wrapper == object.handle.slot
+}
+
 // The object by which script holds a panel. The first call makes it, and it's then the same object,
 // with all its properties, for as long as the panel lives.
 pub fn Heaps.wrapper(edit self, panel: Panel) -> Object fails Problem {
+  claim succeeds == (old self).has_panel(panel)
+  claim if succeeds {
+    @is_wrapper(panel, result)
+      and every known: Object { known == result or not (old self).is_wrapper(panel, known) }
+  }
+
   slot = @panel_slot(panel)
   if @panels.wrapper(slot) is some(known) { return @object_at(known) }
   wrapper = @script.allocate_wrapper(slot)
@@ -230,6 +312,11 @@ pub fn Heaps.wrapper(edit self, panel: Panel) -> Object fails Problem {
 
 // The panel that an object wraps, or none if it isn't a wrapper.
 pub fn Heaps.wrapped_panel(self, object: Object) -> Panel? fails Problem {
+  claim succeeds == @has_object(object)
+  claim every panel: Panel {
+    if succeeds { (result == panel) == @is_wrapper(panel, object) }
+  }
+
   @panel_at(try @script.token(@object_slot(object)))
 }
 
@@ -425,6 +512,17 @@ pub spec fn Heaps.is_boundary(self, object: Object) -> Bool {
 // Whether there's a way from one object to another, by properties alone.
 pub spec fn Heaps.reaches_in_script(self, from: Object, to: Object) -> Bool {
   reaches(@script.rows(), from.handle.slot, to.handle.slot)
+}
+
+// The links of those ways are just the properties that hold objects.
+pub proof fn links_are_properties(heaps: Heaps, from: Object, to: Object) {
+  require heaps.has_object(from), heaps.has_object(to)
+  claim has_link(heaps.script.rows(), from.handle.slot, to.handle.slot)
+    == any entry in heaps.script.properties.entries()[from.handle.slot] {
+      heaps.has_property(from, entry.name, :object(to))
+    }
+
+  references_are_properties(heaps.script.properties)
 }
 
 pub spec fn Heaps.roots_reach_in_script(self, object: Object) -> Bool {

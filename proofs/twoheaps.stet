@@ -14,6 +14,13 @@ spec fn are_joined(script: ScriptHeap, panels: PanelHeap) -> Bool {
     }
 }
 
+// Each wrapper is the one that its panel holds. That's only untrue in the middle of a collection.
+spec fn are_paired(script: ScriptHeap, panels: PanelHeap) -> Bool {
+  every object, token in script.tokens {
+    token == no_slot or (token < panels.all().size and panels.all()[token].wrapper == object)
+  }
+}
+
 proof fn held_are_kept(script: ScriptHeap, earlier: ScriptHeap, panels: PanelHeap, held: [u32]) {
   require are_joined(earlier, panels), panels.are_held(held, panels.all().size)
   require script.tokens.size == earlier.tokens.size
