@@ -339,6 +339,39 @@ pub spec fn Heaps.reaches_object(self, object: Object) -> Bool {
   @has_object(object) and is_live_object(@script, @panels, object.handle.slot)
 }
 
+// What's reached, and so kept by `collect`, in terms of the calls that read the heaps.
+pub proof fn retained_is_kept_with_all_it_reaches(heaps: Heaps, panel: Panel, object: Object) {
+  claim if heaps.retains(panel) > 0 { heaps.reaches_panel(panel) }
+  claim if heaps.reaches_panel(panel) and heaps.children(panel) returns children {
+    every child in children { heaps.reaches_panel(child) }
+  }
+
+  claim if heaps.reaches_panel(panel) and heaps.links(panel) returns targets {
+    every target in targets { heaps.reaches_panel(target) }
+  }
+
+  claim if heaps.reaches_panel(panel) and heaps.listeners(panel) returns listeners {
+    every listener in listeners { heaps.reaches_object(listener) }
+  }
+
+  claim if heaps.is_wrapper(panel, object) {
+    heaps.reaches_panel(panel) == heaps.reaches_object(object)
+  }
+
+  claim every name: Text {
+    every target: Object {
+      if heaps.reaches_object(object) and heaps.has_property(object, name.bytes, :object(target)) {
+        heaps.reaches_object(target)
+      }
+    }
+  } by {
+    links_are_properties(heaps, object, target)
+  }
+
+  live_is_enough(heaps.script, heaps.panels)
+  held_panels_exist(heaps.panels)
+}
+
 // Frees everything in both heaps that can't be reached from a script root or a retained panel.
 pub fn Heaps.collect(edit self) -> ignorable Collection {
   claim every panel: Panel { @has_panel(panel) == (old self).reaches_panel(panel) }
@@ -433,7 +466,14 @@ fn free_dead(edit script: ScriptHeap, edit panels: PanelHeap, dead: [u32]) {
 
 // Runs the script heap's own collector. It has to keep whatever any panel holds, so a cycle through
 // a panel survives it.
-pub fn Heaps.trace_script(edit self) { trace_held(edit @script, edit @panels) }
+pub fn Heaps.trace_script(edit self) {
+  claim every object: Object {
+    @has_object(object)
+      == ((old self).has_object(object) and is_traced(old @script, old @panels, object.handle.slot))
+  }
+
+  trace_held(edit @script, edit @panels)
+}
 
 // Frees the objects that no root or panel reaches, and gives back their counts on panels.
 fn trace_held(edit script: ScriptHeap, edit panels: PanelHeap) {
