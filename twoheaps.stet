@@ -422,7 +422,6 @@ fn find_dead(
   proved require are_reports(script, panels, census, summary)
   claim are_dead(script, panels, result)
 
-  proof reports_fit(script, panels, census, summary)
   dead = find_dead_panels(census, summary)
   prove every kept: Kept {
     if kept.is_enough(census, summary) {
@@ -445,7 +444,6 @@ fn free_dead(edit script: ScriptHeap, edit panels: PanelHeap, dead: [u32]) {
   proved require are_joined(script, panels) and are_dead(script, panels, dead)
   claim has_collected(script, panels, old script, old panels)
 
-  prove every panel in dead { lists(dead, panel) }
   panels.unlink(dead)
   spec unlinked = panels
   trace_held(edit script, edit panels)
@@ -455,7 +453,6 @@ fn free_dead(edit script: ScriptHeap, edit panels: PanelHeap, dead: [u32]) {
     trace_keeps_no_more(old script, old panels, unlinked, dead, object)
   }
 
-  prove has_swept(script, panels, old script, old panels)
   proof live_are_left(script, panels, old script, old panels)
   prove every panel: Int {
     is_live_panel(old script, old panels, panel) or not panels.slots.is_taken(panel)
@@ -498,10 +495,6 @@ fn trace_held(edit script: ScriptHeap, edit panels: PanelHeap) {
   proof held_are_kept(script, old script, panels, held)
   prove every token in freed_tokens { token < panels.all().size } by {
     prove count_in(freed_tokens, token) > 0 and count_in((old script).tokens, token) > 0
-  }
-
-  prove every panel in 0..panels.all().size {
-    panels.script_counts(panel) == count_in(script.tokens, panel) + count_in(freed_tokens, panel)
   }
 
   for at, panel in freed_tokens {
@@ -594,7 +587,6 @@ pub fn Heaps.condense(self) -> Condensed {
     nodes[@object_at(object)] = summary.held_nodes[at]
   }
 
-  prove every i, object in held { summary.objects[i] == object }
   Condensed { root_node: summary.root_node, graph: take summary.graph, nodes }
 }
 

@@ -13,8 +13,9 @@ import graph { Graph }
 import ../store/properties { References }
 import ../store/slots { no_slot }
 import ./reach {
-  add_links, end_row, any_reaches, reaches_on, reaches_by_first_link, has_link, leads_downward,
-  open_row, reaches, reaches_by_link, reaches_itself, reaches_through, rows_of, spreads,
+  add_links, any_reaches, end_row, has_link, leads_downward, open_row, reaches,
+  reaches_by_first_link, reaches_by_link, reaches_itself, reaches_on, reaches_through, rows_of,
+  spreads,
 }
 
 // The graph has no cycles: each link leads to a lower node, and no link is there twice.
@@ -158,17 +159,11 @@ fn Search.visit(edit self, heap: References, start: u32) {
     invariant @is_at(heap, frame, frame.next, start, base) and @extends(old self, 0, base)
 
     while frame.next < frame.end {
-      invariant @is_at(heap, frame, frame.next, start, base) and @extends(old self, 0, base)
-
       spec before = self
       spec was = frame
       target = heap.targets[frame.next]
       frame.next += 1
-      if target == no_slot {
-        proof step_past(before, self, heap, was, frame, start, base)
-        continue
-      }
-
+      if target == no_slot { continue }
       state = @states[target]
       if state >= first_closed {
         @lead_to(state)
@@ -254,13 +249,10 @@ inline fn Search.close(edit self, first: Frame, heap: ProofOnly<References>) {
   }
 
   for at, member in @open[position..] {
-    invariant @states.size == old @states.size
     invariant every object, was in old @states {
       @states[object] == if first.state <= was < first.state + at { state } else { was }
     }
 
-    prove (old @open)[position + at] == member and (old @states)[member] == first.state + at
-    prove every object, was in old @states { was != first.state + at or object == member }
     @states[member] = state
   }
 
@@ -279,12 +271,10 @@ fn Search.dedup_successors(edit self, from: Size) {
   var end = from
   for at in from..@successors.size {
     invariant from <= end <= at and @successors.size == old @successors.size
-    invariant @is_listed.size == old @is_listed.size
     invariant every i in 0..@successors.size {
       from <= i < at or @successors[i] == (old @successors)[i]
     }
 
-    invariant have_same_nodes(@successors[from..end], (old @successors)[from..at])
     invariant every node, flag in @is_listed {
       not flag or any i in from..end { @successors[i] == node }
     }
@@ -296,14 +286,7 @@ fn Search.dedup_successors(edit self, from: Size) {
   }
 
   @successors.truncate(end)
-  for at, node in @successors[from..] {
-    invariant @is_listed.size == old @is_listed.size
-    invariant every each, flag in @is_listed {
-      not flag or any i in from + at..end { @successors[i] == each }
-    }
-
-    @is_listed[node] = false
-  }
+  for node in @successors[from..] { @is_listed[node] = false }
 }
 
 fn Search.add_node(edit self, first_successor: Size) -> u32 {

@@ -126,22 +126,12 @@ fn joint_graph(census: Census, summary: Summary) -> Graph {
     add_links(edit joint, links_from(census.links, panel))
     held = summary.held_nodes[census.holds.first_edge(panel)..census.holds.first_edge(panel + 1)]
     link_nodes(edit joint, first_node, held)
-    prove is_panel_row(open_row(joint), census, summary, panel)
     end_row(edit joint)
   }
 
   var next = 0
   for node in 0..summary.graph.node_count {
     invariant joint.node_count == first_node + node and open_row(joint).is_empty()
-    invariant 0 <= next <= summary.wrappers.size
-    invariant every at, wrapper in summary.wrappers { (at < next) == (wrapper.node < node) }
-    invariant every done in 0..first_node {
-      is_panel_row(rows_of(joint)[done], census, summary, done)
-    }
-
-    invariant every done in 0..node {
-      is_node_row(rows_of(joint)[first_node + done], census, summary, done)
-    }
 
     invariant every each in 0..first_node {
       count_in(joint.targets, each)
@@ -150,7 +140,6 @@ fn joint_graph(census: Census, summary: Summary) -> Graph {
 
     link_nodes(edit joint, first_node, links_from(summary.graph, node))
     next = link_wrapped(edit joint, summary.wrappers, next, node)
-    prove is_node_row(open_row(joint), census, summary, node)
     end_row(edit joint)
   }
 
@@ -170,19 +159,7 @@ inline fn link_nodes(edit joint: Graph, first_node: Size, nodes: [u32]) {
     count_in(joint.targets, panel) == count_in(old joint.targets, panel)
   }
 
-  for at, node in nodes {
-    invariant rows_of(joint) == rows_of(old joint)
-    invariant every target: Int {
-      lists(open_row(joint), target)
-        == (lists(open_row(old joint), target) or lists(nodes[..at], target - first_node))
-    }
-
-    invariant every panel in 0..first_node {
-      count_in(joint.targets, panel) == count_in(old joint.targets, panel)
-    }
-
-    add_link(edit joint, u32(first_node + node))
-  }
+  for node in nodes { add_link(edit joint, u32(first_node + node)) }
 }
 
 // Adds a link to the panel of each of a node's wrappers. Those begin at `first`, and it returns
@@ -204,19 +181,6 @@ inline fn link_wrapped(edit joint: Graph, wrappers: [Wrapper], first: Int, node:
 
   var next = first
   while wrappers.get(next) is some(wrapper) and wrapper.node == node {
-    invariant rows_of(joint) == rows_of(old joint) and first <= next <= wrappers.size
-    invariant every at in first..next { wrappers[at].node == node }
-    invariant every target: Int {
-      lists(open_row(joint), target)
-        == (lists(open_row(old joint), target)
-          or any at in first..next { wrappers[at].token == target })
-    }
-
-    invariant every panel: Int {
-      count_in(joint.targets, panel) - count_wrappers(wrappers[..next], panel)
-        == count_in(old joint.targets, panel) - count_wrappers(wrappers[..first], panel)
-    }
-
     add_link(edit joint, wrapper.token)
     next += 1
   }

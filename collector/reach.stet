@@ -1,4 +1,5 @@
-// What it means for one thing to reach another, for claims to use.
+// What it means for one thing to reach another, and the calls on a Graph that have claims in those
+// terms.
 //
 // Claims see any graph as rows, where a node's row has the nodes that it links to.
 
@@ -59,7 +60,6 @@ pub proof fn reaches_through(rows: [[u32]], from: Int, middle: Int, to: Int) {
   require reaches(rows, from, middle), reaches(rows, middle, to)
   claim reaches(rows, from, to)
 
-  reaches_itself(rows, middle)
   prove every first: Way {
     every second: Way {
       if is_way(rows, first, from, middle) and is_way(rows, second, middle, to) {
@@ -86,23 +86,6 @@ pub proof fn spreads(rows: [[u32]], from: Int, flags: [Bool]) {
   claim every to in 0..rows.size {
     if reaches(rows, from, to) { flags[to] }
   }
-
-  prove every way: Way {
-    every to in 0..rows.size {
-      if is_way(rows, way, from, to) { flags[to] }
-    }
-  } by {
-    spreads_along(rows, way.nodes, flags)
-  }
-}
-
-proof fn spreads_along(rows: [[u32]], nodes: [Int], flags: [Bool]) {
-  require is_closed(rows, flags), nodes.size > 0, 0 <= nodes[0] < rows.size, flags[nodes[0]]
-  require every at in 1..nodes.size { has_link(rows, nodes[at - 1], nodes[at]) }
-  decreases nodes.size
-  claim flags[nodes[nodes.size - 1]]
-
-  if nodes.size > 1 { spreads_along(rows, nodes[..nodes.size - 1], flags) }
 }
 
 // All that a reached node links to is reached.
@@ -199,13 +182,7 @@ pub inline fn add_links(edit graph: Graph, targets: [u32]) {
   claim rows_of(graph) == rows_of(old graph) and open_row(graph) == open_row(old graph) + targets
   claim graph.targets == old graph.targets + targets
 
-  for at, target in targets {
-    invariant rows_of(graph) == rows_of(old graph)
-    invariant open_row(graph) == open_row(old graph) + targets[..at]
-    invariant graph.targets == old graph.targets + targets[..at]
-
-    add_link(edit graph, target)
-  }
+  for target in targets { add_link(edit graph, target) }
 }
 
 pub inline fn add_link(edit graph: Graph, target: u32) {
@@ -236,13 +213,6 @@ pub fn find_reached(graph: Graph, starts: [Int]) -> List<Bool> {
 
   // allow(slow-guard): the search visits each start anyway
   order = graph.mark_reached(edit is_reached, starts, (_, _) => true)
-  prove every node, flag in is_reached {
-    not flag or any each in order { each == node }
-  }
-
-  prove every at, node in order {
-    starts.has(node) or any earlier in 0..at { has_link(rows, order[earlier], node) }
-  }
 
   proof all_are_reached(rows, starts, order, order.size)
   prove is_closed(rows, is_reached)

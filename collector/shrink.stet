@@ -79,7 +79,6 @@ fn merge_junctions(condensed: Condensation) -> Condensation {
     invariant is_numbering(is_kept, owner, kept, renumbered)
     invariant is_contraction(rows, is_kept, kept, rows_of(graph))
     invariant open_row(graph).is_empty() and waiting.is_empty() and last_reached_from.size == size
-    invariant every from in last_reached_from { from < owner or from == no_node }
 
     if owners[owner] != owner { continue }
     spec done = rows_of(graph)
@@ -110,8 +109,6 @@ fn merge_junctions(condensed: Condensation) -> Condensation {
       }
 
       for followed, target in links_from(condensed.graph, node) {
-        invariant rows_of(graph) == done
-        invariant has_met(rows, is_kept, renumbered, owner, last_reached_from, open_row(graph))
         invariant every at in open_row(graph) {
           at < kept.size and is_next(rows, is_kept, owner, kept[at])
         }
@@ -128,10 +125,6 @@ fn merge_junctions(condensed: Condensation) -> Condensation {
         }
 
         if replace(edit last_reached_from[target], owner) == owner { continue }
-        prove if is_kept[target] {
-          ends_at(rows, is_kept, target, target) and is_next(rows, is_kept, owner, target)
-        }
-
         if owners[target] == target {
           add_link(edit graph, renumbered[target])
         } else {
@@ -148,7 +141,6 @@ fn merge_junctions(condensed: Condensation) -> Condensation {
       }
     }
 
-    prove is_row(rows, is_kept, kept, owner, open_row(graph), kept.size)
     renumbered[owner] = u32(graph.node_count)
     end_row(edit graph)
     spec kept = kept + [owner]
@@ -174,7 +166,6 @@ fn link_directly(condensed: Condensation, is_kept: [Bool]) -> Condensation {
   var renumbered = List.filled(is_kept.size, no_node), rows = List<List<u32>>()
   for node, kept in is_kept {
     invariant is_numbering(is_kept, node, nodes, renumbered) and rows.size == nodes.size
-    invariant every row in rows { row.is_empty() }
 
     if not kept { continue }
     renumbered[node] = u32(rows.size)
@@ -185,14 +176,13 @@ fn link_directly(condensed: Condensation, is_kept: [Bool]) -> Condensation {
   // The kept nodes of this pass that a link to each node leads to, as a bit for each.
   var leads_to = List.filled(is_kept.size, u64(0))
   for pass in 0..rows.size.ceil_div(64) {
-    invariant rows.size == nodes.size and leads_to.size == is_kept.size
+    // Each pass finishes every row's links to the next 64 kept nodes.
     invariant every at, row in rows {
       is_row(old_rows, is_kept, nodes, nodes[at], row, min(at, 64 * pass))
     }
 
     first = 64 * pass
     for node, kept in is_kept {
-      invariant rows.size == nodes.size and leads_to.size == is_kept.size
       invariant every done in 0..node {
         are_own_ends(old_rows, is_kept, nodes, first, done, leads_to[done])
       }
@@ -213,12 +203,10 @@ fn link_directly(condensed: Condensation, is_kept: [Bool]) -> Condensation {
       for followed, target in links_from(condensed.graph, node) {
         invariant are_ends(old_rows, is_kept, nodes, first, old_rows[node][..followed], bits)
 
-        proof bits_of_union(bits, leads_to[target])
         bits |= leads_to[target]
       }
 
       if not kept {
-        prove are_own_ends(old_rows, is_kept, nodes, first, node, bits)
         leads_to[node] = bits
         continue
       }
@@ -226,7 +214,6 @@ fn link_directly(condensed: Condensation, is_kept: [Bool]) -> Condensation {
       row = Int(renumbered[node])
       proof if first <= row < first + 64 { bits_of_one(row - first) }
       leads_to[node] = if first <= row < first + 64 { u64(1) << (row - first) } else { 0 }
-      prove are_own_ends(old_rows, is_kept, nodes, first, node, leads_to[node])
       prove every at in first..min(first + 64, nodes.size) {
         has_bit(bits, at - first) == is_next(old_rows, is_kept, node, nodes[at])
           and (at < row or not has_bit(bits, at - first))
@@ -264,11 +251,8 @@ inline fn push_bits(edit row: List<u32>, first: Int, bits: u64) {
     }
   }
 
-  proof bits_of_zero()
   var left = bits
   while left != 0 {
-    invariant every node in row { (old row).has(node) or has_bit(bits, node - first) }
-    invariant every node in old row { row.has(node) }
     invariant every at in 0..64 {
       if has_bit(bits, at) {
         has_bit(left, at) or any node in row { node == first + at }

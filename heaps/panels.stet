@@ -115,7 +115,6 @@ pub fn PanelHeap.retain(edit self, panel: u32) {
 
   @records[panel].retains += 1
   @records[panel].count += 1
-  prove all_links(@records) == all_links(old @records)
 }
 
 // Returns false if the panel isn't retained.
@@ -171,7 +170,6 @@ pub fn PanelHeap.children(self, panel: u32) -> List<u32> {
 
   var children = List<u32>(), child = @records[panel].first_child
   while child != no_slot {
-    invariant children.is_prefix_of(@records[panel].children)
     invariant child == child_at(@records[panel].children, children.size)
 
     children.push(child)
@@ -193,9 +191,6 @@ fn PanelHeap.link_children(self, panel: Size, edit graph: Graph) {
   var child = @records[panel].first_child
   while child != no_slot {
     invariant 0 <= at <= children.size and child == child_at(children, at)
-    invariant rows_of(graph) == rows_of(old graph)
-    invariant open_row(graph) == open_row(old graph) + children[..at]
-    invariant graph.targets == old graph.targets + children[..at]
 
     add_link(edit graph, child)
     child = @records[child].next
@@ -333,7 +328,6 @@ pub fn PanelHeap.add_listener(edit self, panel: u32, token: u32) {
   }
 
   @records[panel].listeners.push(token)
-  prove all_links(@records) == all_links(old @records)
 }
 
 // Returns false if there's no such listener.
@@ -342,7 +336,6 @@ pub fn PanelHeap.remove_listener(edit self, panel: u32, token: u32) -> Bool {
   claim @is_sound() and @keeps_boundary(old self) and @retains() == (old self).retains()
 
   was_there = remove_newest(edit @records[panel].listeners, token)
-  prove all_links(@records) == all_links(old @records)
   was_there
 }
 
@@ -362,7 +355,6 @@ pub fn PanelHeap.adopt_wrapper(edit self, panel: u32, token: u32) {
 
   @records[panel].wrapper = token
   @records[panel].count += 1
-  prove all_links(@records) == all_links(old @records)
 }
 
 // The tokens of the script objects that panels hold, once for each hold.
@@ -370,9 +362,7 @@ pub fn PanelHeap.held_tokens(self) -> List<u32> {
   claim @are_held(result, @all().size)
 
   var tokens = List<u32>()
-  for panel, record in @records {
-    invariant @are_held(tokens, panel)
-
+  for record in @records {
     if record.wrapper != no_slot { tokens.push(record.wrapper) }
     tokens.extend(record.listeners)
   }
@@ -438,11 +428,8 @@ pub fn PanelHeap.census(self) -> Census {
     @link_children(panel, edit census.links)
     add_links(edit census.links, record.links)
     end_row(edit census.links)
-    spec held = census.holds.targets
     if record.wrapper != no_slot { add_link(edit census.holds, record.wrapper) }
     add_links(edit census.holds, record.listeners)
-    prove census.holds.targets == held + record.tokens()
-      and open_row(census.holds) == record.tokens()
     end_row(edit census.holds)
   }
 
@@ -466,15 +453,8 @@ pub proof fn held_panels_exist(heap: PanelHeap) {
   }
 
   prove every panel, record in heap.records {
-    every child in record.children { heap.slots.is_taken(child) }
-  } by {
-    prove lists_children(heap.records, panel)
-  }
-
-  prove every panel, record in heap.records {
     every target in record.links { heap.slots.is_taken(target) }
   } by {
-    prove count_in(all_links(heap.records)[panel], target) > 0
     sum_without(all_links(heap.records), panel, row => count_in(row, target))
   }
 }
@@ -488,12 +468,6 @@ pub proof fn has_a_holder(heap: PanelHeap, panel: Int) {
 
   if heap.links_to(panel) > 0 {
     prove any row in all_links(heap.records) { count_in(row, panel) > 0 }
-    prove any record in heap.records { lists(record.links, panel) }
-  }
-
-  parent = heap.records[panel].parent
-  if parent != no_slot {
-    prove lists(heap.records[parent].children + heap.records[parent].links, panel)
   }
 }
 
@@ -542,7 +516,6 @@ fn PanelHeap.decrement(edit self, panel: u32) {
   }
 
   @records[panel].count -= 1
-  prove all_links(@records) == all_links(old @records)
   if @records[panel].count == 0 { @unheld.push(panel) }
 }
 
@@ -553,9 +526,6 @@ fn PanelHeap.free_unheld(edit self) {
 
   while @unheld.pop() is some(panel) {
     invariant @is_freeing() and @has_only_freed(old self)
-    invariant every each in 0..@all().size {
-      @script_counts(each) == (old self).script_counts(each)
-    }
 
     prove not @is_pending(panel) and @records[panel].wrapper == no_slot
     @let_go(panel)
@@ -571,7 +541,6 @@ fn PanelHeap.let_go(edit self, panel: u32) {
   claim every each in 0..@all().size { @script_counts(each) == (old self).script_counts(each) }
 
   while present(@records[panel].first_child) is some(child) {
-    invariant @is_counted() and @is_letting_go(old self, panel)
     invariant every each in 0..@all().size {
       @script_counts(each) == (old self).script_counts(each)
     }
@@ -583,13 +552,11 @@ fn PanelHeap.let_go(edit self, panel: u32) {
     @decrement(child)
   }
 
-  prove lists_children(@records, panel) and @records[panel].children.is_empty()
   spec linked = @records
   targets = @records[panel].links.take()
   proof links_replaced(@records, linked, panel)
   for at, target in targets {
     invariant @is_counted() and @is_letting_go(old self, panel)
-    invariant @records[panel].children.is_empty() and @records[panel].links.is_empty()
     invariant every each in 0..@all().size {
       @script_counts(each) == (old self).script_counts(each) + count_in(targets[at..], each)
     }

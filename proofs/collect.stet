@@ -31,9 +31,6 @@ proof fn live_is_enough(script: ScriptHeap, panels: PanelHeap) {
   claim live_things(script, panels).is_enough(script, panels)
 
   held_panels_exist(panels)
-  prove every root, _ in script.roots { is_live_object(script, panels, root) } by {
-    unfold is_live_object(script, panels, root)
-  }
 
   prove every object, row in script.rows() {
     every target in row {
@@ -41,44 +38,22 @@ proof fn live_is_enough(script: ScriptHeap, panels: PanelHeap) {
         is_live_object(script, panels, target)
       }
     }
-  } by {
-    unfold is_live_object(script, panels, object)
-    unfold is_live_object(script, panels, target)
   }
 
   prove every object, token in script.tokens {
     if token != no_slot and is_live_object(script, panels, object) {
       is_live_panel(script, panels, token)
     }
-  } by {
-    unfold is_live_object(script, panels, object)
-    unfold is_live_panel(script, panels, token)
   }
 
   prove every panel, record in panels.all() {
     record.retains == 0 or is_live_panel(script, panels, panel)
-  } by {
-    unfold is_live_panel(script, panels, panel)
   }
 
   prove every panel, record in panels.all() {
     every target in record.children + record.links {
       if is_live_panel(script, panels, panel) { is_live_panel(script, panels, target) }
     }
-  } by {
-    unfold is_live_panel(script, panels, panel)
-    unfold is_live_panel(script, panels, target)
-  }
-
-  prove every panel, record in panels.all() {
-    every object in record.tokens() {
-      if is_live_panel(script, panels, panel) {
-        object < script.tokens.size and is_live_object(script, panels, object)
-      }
-    }
-  } by {
-    unfold is_live_panel(script, panels, panel)
-    unfold is_live_object(script, panels, object)
   }
 }
 
@@ -104,8 +79,6 @@ proof fn reports_fit(script: ScriptHeap, panels: PanelHeap, census: Census, summ
   claim every panel, record in panels.all() {
     census.counts[panel] == known_links(census, summary, panel) + record.retains
   }
-
-  held_panels_exist(panels)
 }
 
 // A panel's objects and their nodes are side by side in the summary.
@@ -129,7 +102,6 @@ proof fn holds_line_up(
   }
 
   rows_are_edges(census.holds)
-  prove rows_of(census.holds)[panel] == tokens
 }
 
 // The objects that the roots reach, or a boundary object at one of the flagged nodes.
@@ -183,7 +155,6 @@ proof fn reports_miss_nothing(
     }
   }
 
-  prove is_closed(heap, things.objects)
   prove every root, _ in script.roots { is_flagged(things.objects, root) } by {
     reaches_itself(heap, root)
   }
@@ -196,13 +167,7 @@ proof fn reports_miss_nothing(
       if kept.nodes[node] and reaches(rows, node, summary.nodes[to]) {
         kept.nodes[summary.nodes[to]]
       }
-    } by {
-      spreads(rows, node, kept.nodes)
     }
-  }
-
-  prove every object, token in script.tokens {
-    token == no_slot or is_flagged(things.panels, token) or not is_flagged(things.objects, object)
   }
 
   prove every panel, record in panels.all() {
@@ -213,7 +178,6 @@ proof fn reports_miss_nothing(
     holds_line_up(script, panels, census, summary, panel)
     reaches_itself(heap, object)
     prove object < heap.size and kept.nodes[held_by(census, summary, panel)[at]]
-    prove is_kept_object(script, summary, kept.nodes, object)
   }
 
   has_the_live(script, panels, things)
@@ -267,7 +231,6 @@ proof fn reports_add_nothing(
     }
   }
 
-  prove is_closed(rows, kept.nodes)
   prove every to, object in summary.objects {
     if object < heap.size and is_kept_node(summary, things.objects, summary.nodes[to]) {
       things.objects[object]
@@ -288,10 +251,6 @@ proof fn reports_add_nothing(
     }
   }
 
-  prove every wrapper in summary.wrappers {
-    kept.panels[wrapper.token] or not kept.nodes[wrapper.node]
-  }
-
   prove every panel, record in panels.all() {
     every at, node in held_by(census, summary, panel) {
       is_flagged(kept.nodes, node) or not things.panels[panel]
@@ -300,7 +259,6 @@ proof fn reports_add_nothing(
     holds_line_up(script, panels, census, summary, panel)
     reaches_itself(rows, node)
     prove is_flagged(things.objects, record.tokens()[at])
-    prove is_kept_node(summary, things.objects, node)
   }
 }
 

@@ -116,8 +116,6 @@ pub fn Properties.add_object(edit self) {
 
   @references.spans.push(Span {})
   @capacities.push(0)
-  prove @rows() == (old self).rows() + [[]]
-    and @references.rows() == (old @references).rows() + [[]]
 }
 
 pub fn Properties.get(self, object: u32, name: Str) -> Value? {
@@ -224,17 +222,11 @@ pub fn Properties.delete(edit self, object: u32, name: Str) -> Bool {
     @offsets.swap_remove((object, @cells[at].name))
   }
 
-  prove indexes(@offsets, object, row)
   proof index_follows(@offsets, old @offsets, rows, object, row)
   release_strings(edit @strings, @cells[at])
   @write(object, at, @cells[last], @references.targets[last])
   @shorten(object, last)
   prove @rows() == rows.with_item_at(object, row)
-  prove every id: Int {
-    uses_in(row, id) == uses_in(rows[object], id) - rows[object][offset].uses(id)
-  } by {
-    sum_swapped_out(rows[object], offset, cell => cell.uses(id))
-  }
 
   proof counts_follow(@strings, old @strings, rows, object, row)
   prove are_targets(@rows(), @references.rows())
@@ -256,11 +248,9 @@ pub fn Properties.clear(edit self, object: u32) {
 
   spec rows = @rows()
   span = @references.spans[object]
-  prove indexes(@offsets, object, rows[object])
   if span.is_indexed() { unindex(edit @offsets, object, @cells[span.start..span.end]) }
   proof index_follows(@offsets, old @offsets, rows, object, [])
   for at, cell in @cells[span.start..span.end] {
-    invariant @strings.keeps_texts(old @strings)
     invariant every id: Int {
       @strings.uses(id) == (old @strings).uses(id) - uses_in(rows[object][..at], id)
     }
@@ -307,7 +297,6 @@ fn Properties.find_id(self, object: u32, name: u32) -> u32? {
   }
 
   span = @references.spans[object]
-  prove indexes(@offsets, object, @rows()[object])
   if span.is_indexed() { return span.start + try @offsets.get((object, name)) }
   span.start + u32(try @cells[span.start..span.end].find_where(cell => cell.name == name))
 }
@@ -464,7 +453,6 @@ fn index_last(edit offsets: Map<(u32, u32), u32>, object: u32, cells: [Cell]) {
 
   first_unindexed = if cells.size == max_scanned + 1 { 0 } else { cells.size - 1 }
   for offset in first_unindexed..cells.size {
-    invariant differ_at(offsets, old offsets, object)
     invariant every at in 0..offset {
       offsets.get((object, cells[at].name)) is some(known) and known == at
     }
@@ -483,7 +471,6 @@ fn unindex(edit offsets: Map<(u32, u32), u32>, object: u32, cells: [Cell]) {
     and every name: u32 { offsets.get((object, name)) is none }
 
   for done, cell in cells {
-    invariant differ_at(offsets, old offsets, object)
     invariant every name: u32 {
       if offsets.get((object, name)) is some(at) {
         done <= at < cells.size and cells[at].name == name

@@ -219,9 +219,6 @@ proof fn frame_lasts(
   require before.is_frame(heap, frame, open_end, successor_end, followed)
   require after.extends(before, open_end, successor_end)
   claim after.is_frame(heap, frame, open_end, successor_end, followed)
-
-  prove after.successors[frame.first_successor..successor_end]
-    == before.successors[frame.first_successor..successor_end]
 }
 
 proof fn waiting_lasts(
@@ -301,12 +298,8 @@ proof fn all_reach_next(search: Search, heap: References, frame: Frame) {
   own = search.open[frame.state - first_open]
   target = heap.targets[frame.next]
   last = search.open[search.open.size - 1]
-  prove heap.rows()[own][frame.next - heap.spans[own].start] == target
   reaches_by_link(heap.rows(), own, target)
   reaches_through(heap.rows(), last, own, target)
-  prove every object in search.open { reaches(heap.rows(), object, target) } by {
-    reaches_through(heap.rows(), object, last, target)
-  }
 }
 
 // The frame follows a reference that needs no new frame.
@@ -367,14 +360,6 @@ proof fn step_down(
   claim after.is_at(heap, frame, frame.next, start, base)
 
   target = heap.targets[was.next]
-  prove after.frames[..after.frames.size - 1] == before.frames
-  prove before.is_frame(
-    heap,
-    Frame { ..was, next: was.next + 1 },
-    before.open.size,
-    before.successors.size,
-    was.next,
-  )
   waiting_lasts(
     before, after, heap, after.frames, target, before.open.size, before.successors.size, start,
     base,
@@ -416,46 +401,15 @@ proof fn step_up_open(
   lowest = open[finished.low - first_open]
   waiting_lasts(before, after, heap, after.frames, own, position, was.first_successor, start, base)
   reaches_through(rows, own, child, lowest)
-  reaches_through(rows, child, lowest, open[middle - 1])
-  reaches_through(rows, child, open[middle - 1], own)
   reaches_through(rows, open[open.size - 1], child, own)
 
   ours = before.successors[was.first_successor..finished.first_successor]
   theirs = before.successors[finished.first_successor..]
   found = before.successors[was.first_successor..]
   prove found == ours + theirs
-  prove every node in theirs { reaches(rows, own, before.firsts[node]) } by {
-    reaches_through(rows, own, child, before.firsts[node])
-  }
+  prove every node in theirs { reaches(rows, own, before.firsts[node]) }
 
   all_are_noted(before, heap, finished)
-  prove every target: u32 {
-    if is_noted(before.states, was.low, middle, ours, target)
-        or is_noted(before.states, finished.low, open.size, theirs, target) {
-      is_noted(before.states, frame.low, open.size, found, target)
-    }
-  }
-
-  prove every at in heap.spans[own].start..frame.next {
-    is_noted(before.states, frame.low, open.size, found, heap.targets[at])
-  } by {
-    if at < was.next - 1 {
-      prove is_noted(before.states, was.low, middle, ours, heap.targets[at])
-    } else {
-      prove heap.targets[at] == child and before.states[child] == finished.state
-    }
-  }
-
-  prove every at in position + 1..open.size {
-    open[at] < heap.spans.size and every target in rows[open[at]] {
-      is_noted(before.states, frame.low, open.size, found, target)
-    }
-  } by {
-    cases at < middle
-  }
-
-  prove before.is_frame(heap, frame, open.size, before.successors.size, frame.next)
-  frame_lasts(before, after, heap, frame, open.size, before.successors.size, frame.next)
 }
 
 // A finished frame has noted every reference of its objects.
@@ -503,7 +457,6 @@ proof fn step_up_closed(
   middle = finished.state - first_open
   child = before.open[middle]
   state = after.states[child]
-  prove before.frames[..before.frames.size - 1] == after.frames
   waiting_lasts(
     before, after, heap, before.frames, child, middle, finished.first_successor, start, base,
   )
@@ -560,18 +513,11 @@ proof fn component_closed(
   rows = heap.rows()
   last = before.open[before.open.size - 1]
   all_are_noted(before, heap, first)
-  reaches_itself(rows, own)
-  prove every node in found {
-    node < before.firsts.size and reaches(rows, own, before.firsts[node])
-  }
 
   prove every at in position..before.open.size {
     stands_for(rows, after.firsts, state, before.open[at], before.boundary)
   } by {
     reaches_through(rows, before.open[at], last, own)
-    if has_node(state) {
-      reaches_through(rows, before.open[at], own, after.firsts[state - first_closed])
-    }
   }
 
   prove every at in position..before.open.size {
@@ -604,10 +550,6 @@ proof fn finished_is_exact(search: Search, heap: [[u32]], roots: [u32], rows: [[
       and every start in search.boundary {
         reaches(rows, search.states[start] - first_closed, node) == reaches(heap, start, object)
       }
-  }
-
-  prove every object in search.boundary {
-    has_node(search.states[object]) and search.states[object] - first_closed < rows.size - 1
   }
 
   prove every object in search.boundary {
@@ -647,7 +589,6 @@ proof fn way_is_exact(search: Search, heap: [[u32]], rows: [[u32]], start: u32, 
   states = search.states
   firsts = search.firsts
   from = states[start] - first_closed
-  prove has_node(states[object])
   if has_node(states[start]) {
     // No way is invented.
     prove every node, row in rows_of(search.graph) {
@@ -661,21 +602,11 @@ proof fn way_is_exact(search: Search, heap: [[u32]], rows: [[u32]], start: u32, 
     }
 
     spreads(rows, from, firsts.map(first => reaches(heap, start, first)) + [false])
-    if reaches(rows, from, states[object] - first_closed) {
-      reaches_through(heap, start, firsts[states[object] - first_closed], object)
-    }
   }
 
   // No way is lost.
   reaches_itself(rows, from)
   reaches_on(rows, from)
-  prove every a: u32 {
-    every b: u32 {
-      if has_link(rows_of(search.graph), a - first_closed, b - first_closed) {
-        has_link(rows, a - first_closed, b - first_closed)
-      }
-    }
-  }
 
   has_start = has_node(states[start])
   spreads(

@@ -50,8 +50,6 @@ proof fn joint_is_faithful(joint: Graph, census: Census, summary: Summary, kept:
 
   rows = rows_of(joint)
   flags = kept.panels + kept.nodes
-  rows_are_edges(joint)
-  prove every node, flag in kept.nodes { flags[first_node + node] == flag }
   prove every panel in 0..first_node {
     joint.targets.count(target => target == panel) == known_links(census, summary, panel)
   }
@@ -61,14 +59,8 @@ proof fn joint_is_faithful(joint: Graph, census: Census, summary: Summary, kept:
       every target in row { not flags[node] or (target < flags.size and flags[target]) }
     } by {
       prove lists(row, target)
-      if node < first_node {
-        prove is_panel_row(row, census, summary, node)
-      } else {
-        prove is_node_row(row, census, summary, node - first_node)
-      }
+      if node < first_node { prove is_panel_row(row, census, summary, node) }
     }
-
-    prove keeps_enough(joint, census.counts, first_node + summary.root_node, flags)
   }
 
   if keeps_enough(joint, census.counts, first_node + summary.root_node, flags) {
@@ -78,22 +70,8 @@ proof fn joint_is_faithful(joint: Graph, census: Census, summary: Summary, kept:
       }
     }
 
-    prove every panel in 0..first_node {
-      every target in rows_of(census.links)[panel] { lists(rows[panel], target) }
-    }
-
-    prove every panel in 0..first_node {
-      every node in held_by(census, summary, panel) { lists(rows[panel], first_node + node) }
-    }
-
-    prove every node, row in rows_of(summary.graph) {
-      every target in row { lists(rows[first_node + node], first_node + target) }
-    }
-
     prove every wrapper in summary.wrappers {
       lists(rows[first_node + wrapper.node], wrapper.token)
     }
-
-    prove kept.is_enough(census, summary)
   }
 }

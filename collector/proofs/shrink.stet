@@ -78,7 +78,6 @@ proof fn contraction_is_like(
 
   rows = rows_of(before.graph)
   new_rows = rows_of(after.graph)
-  prove renumbered[rows.size - 1] == new_rows.size - 1
   prove every from in 0..kept.size {
     every to in 0..kept.size {
       reaches(new_rows, from, to) == reaches(rows, kept[from], kept[to])
@@ -173,24 +172,6 @@ proof fn none_is_lost(
   reaches_itself(new_rows, from)
   reaches_on(new_rows, from)
   prove every node in kept { ends_at(rows, is_kept, node, node) }
-  prove every node, row in rows {
-    every target in row {
-      if reaches_ends(rows, is_kept, kept, new_rows, from, node) {
-        reaches_ends(rows, is_kept, kept, new_rows, from, target)
-      }
-    }
-  } by {
-    prove every to, end in kept {
-      if ends_at(rows, is_kept, target, end) { reaches(new_rows, from, to) }
-    } by {
-      if is_kept[node] {
-        prove reaches(new_rows, from, renumbered[node])
-        prove is_next(rows, is_kept, node, end) and to < renumbered[node]
-      } else {
-        prove ends_at(rows, is_kept, node, end)
-      }
-    }
-  }
 
   spreads(
     rows,
@@ -263,10 +244,6 @@ proof fn end_is_met(
 spec fn has_bit(bits: u64, at: Int) -> Bool {
   opaque
   0 <= at < 64 and ((bits >> at) & 1) == 1
-}
-
-proof fn bits_of_union(a: u64, b: u64) {
-  claim every at in 0..64 { has_bit(a | b, at) == (has_bit(a, at) or has_bit(b, at)) }
 }
 
 proof fn bits_of_zero() {

@@ -77,8 +77,6 @@ proof fn links_replaced(records: [Record], earlier: [Record], panel: Int) {
         - count_in(earlier[panel].links, target)
         + count_in(records[panel].links, target)
   }
-
-  prove all_links(records) == all_links(earlier).with_item_at(panel, records[panel].links)
 }
 
 // Every reference has its count, and a panel with a count hasn't been freed.
@@ -138,11 +136,7 @@ proof fn holds_add_up(records: [Record], rows: [[u32]], panel: Int, end: Int) {
   if end > 0 {
     holds_add_up(records, rows, panel, end - 1)
     children = records[end - 1].children
-    prove lists_children(records, end - 1)
     counted_once(children, panel)
-    prove count_in(children, panel) == Int(records[panel].parent == end - 1)
-    prove rows[..end] == rows[..end - 1] + [children + records[end - 1].links]
-    prove all_links(records)[..end] == all_links(records)[..end - 1] + [records[end - 1].links]
   }
 }
 

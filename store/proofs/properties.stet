@@ -44,7 +44,7 @@ spec fn is_run_size(capacity: u32) -> Bool {
 
 proof fn doubles_to_run_size(capacity: u32) {
   require capacity == 0 or is_run_size(capacity), 2 * capacity <= no_slot
-  claim is_run_size(u32(max(2 * capacity, 2))) by { cases capacity.trailing_zeros() }
+  claim is_run_size(u32(max(2 * capacity, 2)))
 }
 
 spec fn are_vacant(owners: [Owner], vacant_runs: [[u32]]) -> Bool {
@@ -149,15 +149,6 @@ proof fn row_is_counted(strings: Strings, rows: [[Cell]], object: Int) {
   require are_counted(strings, rows), 0 <= object < rows.size
   claim every id: Int { strings.uses(id) >= uses_in(rows[object], id) }
   claim every cell in rows[object] { cell.has_strings(strings) }
-
-  prove every id: Int { strings.uses(id) >= uses_in(rows[object], id) } by {
-    sum_without(rows, object, row => uses_in(row, id))
-  }
-
-  prove every at, cell in rows[object] { cell.has_strings(strings) } by {
-    sum_without(rows[object], at, each => each.uses(cell.name))
-    sum_without(rows[object], at, each => each.uses(cell.payload))
-  }
 }
 
 spec fn Cell.has_strings(self, strings: Strings) -> Bool {
@@ -187,7 +178,6 @@ proof fn counts_follow(
   }
 
   new_rows = rows.with_item_at(object, row)
-  prove are_counted(strings, new_rows)
   prove every other, cells in rows {
     other == object or entries_of(strings, cells) == entries_of(earlier, cells)
   } by {
@@ -248,12 +238,7 @@ proof fn entry_is_set(
   }
 
   prove row[offset] == cell and cell.entry(strings) == entry
-  prove entries_of(strings, row)[offset] == entry
   prove every at, each in was {
     at == offset or (row[at] == each and each.entry(strings) == each.entry(earlier))
-  }
-
-  prove every at, each in entries_of(earlier, was) {
-    if at == offset { each.name == entry.name } else { entries_of(strings, row)[at] == each }
   }
 }
