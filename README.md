@@ -59,11 +59,26 @@ test/large.stet builds heaps in seven shapes, and times their collections. On on
 A collection visits both heaps whole, and takes linear time, with one exception. If a huge tangle lies between a few boundary objects, shrinking it takes a pass for each 64 of them, which came to 7 s for ten million objects. Other calls take constant time for each thing that they add, list or free, except that removing a listener or a link scans that panel's own, and appending a panel that has children walks up from its new parent. Addresses have 32 bits, so a heap with about a billion things or references panics.
 
 ## What's proved
-- Given the joined graph, the collector keeps each panel with an unexplained count, the script's roots, and all that those reach. It keeps nothing else. Building that graph from the two heaps, and listing and unlinking the other panels, are only tested.
+These are claims in twoheaps.stet, about the calls that you make, in every state that the heaps can get into.
+- **The condensed graph is exact.** `boundary` has just the panels' wrappers and listeners. `reached_from` and `reached_from_roots` return just the boundary objects that a chain of properties leads to.
+- **A collection frees exactly what no root and no retained panel reaches,** through both heaps, and `freed_panels` has just the panels that it freed. What's kept has the same properties, children, links, listeners and wrapper. A kept panel does lose a dead parent, and the counts that dead panels had on it.
+- **Each count is explained.** `reference_count` is a panel's retains, plus one each for its parent, its wrapper and every link to it. So the counts that no known link explains are just the retains. No call frees a retained panel, and nothing that a panel, a property or a root holds has been freed.
+- **A wrapper keeps its identity and its properties as long as its panel lives.** `wrapper` returns the same object, and `wrapped_panel` the same panel. For any object, `get` returns what `set` stored until that property is set again or deleted.
+- `trace_script` frees exactly the objects that no root and no panel's wrapper or listener reaches. No other call but `collect` frees an object.
 - A call that fails changes nothing.
-- Once `has_object` or `has_panel` has said that a handle's thing is freed, no later call makes the handle valid again. That each call refuses such a handle is only tested.
+- Once `has_object` or `has_panel` has said that a handle's thing is freed, no later call makes the handle valid again.
+- A heap takes a new slot for an object or a panel only when each of its slots is in use, or has been retired after two billion tenants (store/slots.stet).
+
+The proofs stop here:
+- They cover calls that return. That a call ends and doesn't panic is only tested.
+- They go by the roots, children, links and listeners that the heaps have stored. That `root`, `append_child`, `add_link`, `add_listener` and their opposites store just what they're told is only tested.
+- They assume the claims of Stet's own libraries, such as the search in `graph`.
+
+collector/live.stet says what a collection has to keep, and collector/reach.stet says what it means to reach an object. The lemmas are in the proofs/ folders.
 
 ## What's tested, or checked as it runs
-- The condensed graph is exact. It's compared with a plain search, on every heap of three objects and on random ones. Its limits on size are tested too.
-- A collection frees all that's unreachable, and leaves the rest as it was, including each wrapper's identity and added properties. Random calls are compared with a plain version that sees both heaps as one graph (tests/plain.tests).
-- Every collection checks that no panel has more known links than counts, and that the panels that were freed are exactly those that it found dead. It panics if not.
+- Random calls are compared with a plain version that sees both heaps as one graph (tests/plain.tests), with objects that are small and ones that are large enough to be indexed. That also covers what isn't proved: the tree's order and its lack of cycles, `property_names`, and the numbers in a `Collection`.
+- The condensed graph's limits on size are only tested. The limit of b(b + 1)/2 links, and both ways of shrinking, are tested on the graph that `collect` and `condense` use. The graph is also compared with a plain search, on every heap of three objects and on random ones.
+- That each call refuses a freed handle is tested call by call.
+- Opening, closing and collecting galleries over and over needs no more slots or property cells (twoheaps.tests). That strings reuse their room is tested in store/.
+- Every collection also checks that no panel has more known links than counts, and that the panels that were freed are exactly those that it found dead. It panics if not. The proof of what a collection frees doesn't rest on the second check.
