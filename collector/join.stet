@@ -7,8 +7,8 @@ import graph { Graph }
 import ../heaps/panels { Census }
 import ../heaps/script { Summary, Wrapper, are_in_order, count_wrappers }
 import ./reach {
-  add_link, add_links, count_in, end_row, is_closed, leads_downward, links_from, lists, open_row,
-  rows_are_edges, rows_of,
+  add_link, add_links, count_in, end_row, find_reached, is_closed, leads_downward, links_from,
+  lists, open_row, reaches, rows_are_edges, rows_of, spreads,
 }
 
 // A choice of panels, and of the summary's nodes, with a flag for each.
@@ -210,10 +210,19 @@ fn find_live(joint: Graph, counts: [Size], root: Size) -> List<Bool> {
 
   var starts = unexplained_panels(joint.targets, counts)
   starts.push(root)
-  var is_live = List.filled(joint.node_count, false)
+  is_live = find_reached(joint, starts)
+  proof rows_are_edges(joint)
+  prove every other: List<Bool> {
+    every node in 0..joint.node_count {
+      if keeps_enough(joint, counts, root, other) and is_live[node] { other[node] }
+    }
+  } by {
+    prove is_closed(rows_of(joint), other)
+    prove every start in starts { other[node] or not reaches(rows_of(joint), start, node) } by {
+      spreads(rows_of(joint), start, other)
+    }
+  }
 
-  // allow(slow-guard): the search visits each start anyway
-  _ = joint.mark_reached(edit is_live, starts, (_, _) => true)
   is_live
 }
 

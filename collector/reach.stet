@@ -209,11 +209,15 @@ pub fn find_reached(graph: Graph, starts: [Int]) -> List<Bool> {
     is_reached == any start in starts { reaches(rows, start, node) }
   }
 
+  // The search panics if it meets a link to a node that isn't there.
+  claim every node, row in rows {
+    every target in row { target < rows.size or not result[node] }
+  }
+
   var is_reached = List.filled(graph.node_count, false)
 
   // allow(slow-guard): the search visits each start anyway
   order = graph.mark_reached(edit is_reached, starts, (_, _) => true)
-
   proof all_are_reached(rows, starts, order, order.size)
   prove is_closed(rows, is_reached)
   prove every start in starts {

@@ -284,8 +284,18 @@ fn leave_parent(edit records: [Record], child: u32) {
   }
 
   records[parent].children = proof_only(siblings.without(at))
-  prove lists_children(records, parent)
+  proof gap_is_closed(records, old records, parent, at)
   prove every panel in 0..records.size { panel == parent or lists_children(records, panel) }
+  prove every panel in 0..records.size { lists_children(records, panel) } by {
+    cases panel == parent
+  }
+
+  prove every panel, record in records {
+    record.parent == no_slot
+      or (record.parent < records.size and records[record.parent].children.has(u32(panel)))
+  } by {
+    cases record.parent == parent
+  }
 }
 
 // Links
@@ -537,37 +547,60 @@ fn PanelHeap.free_unheld(edit self) {
 // Makes a panel give up all that it holds.
 fn PanelHeap.let_go(edit self, panel: u32) {
   proved require @is_counted() and panel < @all().size
-  claim @is_counted() and @is_letting_go(old self, panel) and @all()[panel].holds_nothing()
-  claim every each in 0..@all().size { @script_counts(each) == (old self).script_counts(each) }
+  claim @has_let_go(old self, panel) and @all()[panel].holds_nothing()
+
+  @drop_children(panel)
+  @drop_links(panel)
+  spec links = all_links(@records)
+  @records[panel].listeners = []
+  @records[panel].wrapper = no_slot
+  prove all_links(@records) == links
+}
+
+inline fn PanelHeap.drop_children(edit self, panel: u32) {
+  proved require @is_counted() and panel < @all().size
+  claim @has_let_go(old self, panel) and @all()[panel].children.is_empty()
 
   while present(@records[panel].first_child) is some(child) {
-    invariant every each in 0..@all().size {
-      @script_counts(each) == (old self).script_counts(each)
-    }
+    invariant @has_let_go(old self, panel)
 
     prove lists_children(@records, panel) and @records[child].parent == panel
-    spec links = all_links(@records)
-    leave_parent(edit @records, child)
-    prove all_links(@records) == links
-    @decrement(child)
+    @drop_child(panel, child)
   }
 
-  spec linked = @records
+  prove lists_children(@records, panel)
+}
+
+inline fn PanelHeap.drop_child(edit self, panel: u32, child: u32) {
+  proved require @is_counted()
+    and panel < @all().size
+    and child < @all().size
+    and @all()[child].parent == panel
+  claim @has_let_go(old self, panel)
+
+  leave_parent(edit @records, child)
+  prove all_links(@records) == all_links(old @records)
+  prove @is_counted() and @is_letting_go(old self, panel)
+  @decrement(child)
+}
+
+inline fn PanelHeap.drop_links(edit self, panel: u32) {
+  proved require @is_counted() and panel < @all().size and @all()[panel].children.is_empty()
+  claim @has_let_go(old self, panel)
+    and @all()[panel].children.is_empty()
+    and @all()[panel].links.is_empty()
+
   targets = @records[panel].links.take()
-  proof links_replaced(@records, linked, panel)
+  proof links_replaced(@records, old @records, panel)
   for at, target in targets {
     invariant @is_counted() and @is_letting_go(old self, panel)
+    invariant @records[panel].children.is_empty() and @records[panel].links.is_empty()
     invariant every each in 0..@all().size {
       @script_counts(each) == (old self).script_counts(each) + count_in(targets[at..], each)
     }
 
     @decrement(target)
   }
-
-  spec links = all_links(@records)
-  @records[panel].listeners = []
-  @records[panel].wrapper = no_slot
-  prove all_links(@records) == links
 }
 
 fn remove_newest(edit items: List<u32>, item: u32) -> Bool {

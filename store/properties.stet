@@ -400,8 +400,11 @@ fn Properties.move_to_run(edit self, object: u32, capacity: u32) {
     }
   }
 
-  prove every other, row in taken.rows() { @rows()[other] == row }
-  prove every other, row in taken.references.rows() { @references.rows()[other] == row }
+  proof copy_keeps_rows(@cells, taken.cells, @references.spans, taken.references.spans, object)
+  proof copy_keeps_rows(
+    @references.targets, taken.references.targets, @references.spans, taken.references.spans,
+    object,
+  )
 }
 
 // Takes an unused run, or else makes one at the end of the arena, and returns its start.

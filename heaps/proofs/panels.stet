@@ -38,6 +38,50 @@ spec fn child_at(children: [u32], at: Int) -> u32 {
   if 0 <= at < children.size { children[at] } else { no_slot }
 }
 
+// The child at `gap` has left its parent, and its neighbors now point to each other.
+proof fn gap_is_closed(records: [Record], earlier: [Record], parent: Int, gap: Int) {
+  require records.size == earlier.size <= no_slot,
+    0 <= parent < records.size,
+    lists_children(earlier, parent)
+
+  was = earlier[parent].children
+  before = child_at(was, gap - 1)
+  after = child_at(was, gap + 1)
+
+  require 0 <= gap < was.size, records[parent].children == was.without(gap)
+  require records[parent].first_child
+    == if before == no_slot { after } else { earlier[parent].first_child }
+  require records[parent].last_child
+    == if after == no_slot { before } else { earlier[parent].last_child }
+  require every panel, record in records {
+    panel == was[gap]
+      or (record.parent == earlier[panel].parent
+        and record.previous == (if panel == after { before } else { earlier[panel].previous })
+        and record.next == if panel == before { after } else { earlier[panel].next })
+  }
+
+  claim lists_children(records, parent)
+  claim every at, child in was { at == gap or records[parent].children.has(child) }
+
+  children = records[parent].children
+  prove every at, child in was {
+    at == gap or children[if at < gap { at } else { at - 1 }] == child
+  }
+
+  prove every at in -1..=children.size {
+    child_at(children, at) == child_at(was, if at < gap { at } else { at + 1 })
+  }
+
+  prove every at, child in children {
+    child < records.size
+      and records[child].parent == parent
+      and records[child].previous == child_at(children, at - 1)
+      and records[child].next == child_at(children, at + 1)
+  } by {
+    cases at < gap
+  }
+}
+
 // The records differ in nothing but the tree.
 spec fn differ_in_tree(records: [Record], earlier: [Record]) -> Bool {
   records.size == earlier.size and every panel, was in earlier {
@@ -121,6 +165,13 @@ spec fn PanelHeap.is_letting_go(self, earlier: PanelHeap, panel: Int) -> Bool {
       now.retains == was.retains
         and (other == panel or (now.wrapper == was.wrapper and now.holds_same(was)))
     }
+}
+
+// The same, and each hold that the panel has given up has taken its count with it.
+spec fn PanelHeap.has_let_go(self, earlier: PanelHeap, panel: Int) -> Bool {
+  @is_counted()
+    and @is_letting_go(earlier, panel)
+    and every each in 0..@records.size { @script_counts(each) == earlier.script_counts(each) }
 }
 
 // The census

@@ -65,6 +65,37 @@ spec fn Properties.is_laid_out(self) -> Bool {
     }
 }
 
+// An object's items have been copied to where no other object has any.
+proof fn copy_keeps_rows<T: Exact>(
+  items: [T],
+  earlier: [T],
+  spans: [Span],
+  old_spans: [Span],
+  object: Int,
+) {
+  require items.size == earlier.size, 0 <= object < old_spans.size == spans.size
+
+  from = old_spans[object]
+  to = spans[object]
+
+  require spans == old_spans.with_item_at(object, to)
+  require to.start <= to.end <= items.size, to.end - to.start == from.end - from.start
+  require every span in old_spans {
+    span.start <= span.end <= items.size
+      and every at in span.start..span.end { not (to.start <= at < to.end) }
+  }
+
+  require every at, item in items {
+    identical(item, earlier[if to.start <= at < to.end { from.start + at - to.start } else { at }])
+  }
+
+  claim every other, was in old_spans {
+    identical(items[spans[other].start..spans[other].end], earlier[was.start..was.end])
+  } by {
+    cases other == object
+  }
+}
+
 // The strings and the index are as they were.
 spec fn Properties.only_moved(self, earlier: Properties) -> Bool {
   identical(@strings, earlier.strings) and identical(@offsets, earlier.offsets)
