@@ -505,7 +505,6 @@ fn trace_held(edit script: ScriptHeap, edit panels: PanelHeap) {
     }
 
     prove count_in(freed_tokens[at..], panel) > 0
-    prove count_in(script.tokens, panel) >= Int(panels.all()[panel].wrapper != no_slot)
     panels.drop_reference(panel)
   }
 }

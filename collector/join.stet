@@ -211,16 +211,13 @@ fn find_live(joint: Graph, counts: [Size], root: Size) -> List<Bool> {
   var starts = unexplained_panels(joint.targets, counts)
   starts.push(root)
   is_live = find_reached(joint, starts)
-  proof rows_are_edges(joint)
   prove every other: List<Bool> {
     every node in 0..joint.node_count {
       if keeps_enough(joint, counts, root, other) and is_live[node] { other[node] }
     }
   } by {
     prove is_closed(rows_of(joint), other)
-    prove every start in starts { other[node] or not reaches(rows_of(joint), start, node) } by {
-      spreads(rows_of(joint), start, other)
-    }
+    prove every start in starts { other[node] or not reaches(rows_of(joint), start, node) }
   }
 
   is_live

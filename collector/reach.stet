@@ -220,6 +220,8 @@ pub fn find_reached(graph: Graph, starts: [Int]) -> List<Bool> {
   order = graph.mark_reached(edit is_reached, starts, (_, _) => true)
   proof all_are_reached(rows, starts, order, order.size)
   prove is_closed(rows, is_reached)
+
+  // Flags that have the starts, and that no link leaves, miss nothing.
   prove every start in starts {
     every node, flag in is_reached { flag or not reaches(rows, start, node) }
   } by {

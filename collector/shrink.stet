@@ -198,7 +198,6 @@ fn link_directly(condensed: Condensation, is_kept: [Bool]) -> Condensation {
         )
       }
 
-      proof bits_of_zero()
       var bits: u64 = 0
       for followed, target in links_from(condensed.graph, node) {
         invariant are_ends(old_rows, is_kept, nodes, first, old_rows[node][..followed], bits)
@@ -261,7 +260,6 @@ inline fn push_bits(edit row: List<u32>, first: Int, bits: u64) {
       }
     }
 
-    proof bits_without_lowest(left)
     row.push(u32(first + left.trailing_zeros()))
     left &= left - 1
   }

@@ -285,16 +285,11 @@ fn leave_parent(edit records: [Record], child: u32) {
 
   records[parent].children = proof_only(siblings.without(at))
   proof gap_is_closed(records, old records, parent, at)
-  prove every panel in 0..records.size { panel == parent or lists_children(records, panel) }
-  prove every panel in 0..records.size { lists_children(records, panel) } by {
-    cases panel == parent
-  }
+  prove every panel in 0..records.size { lists_children(records, panel) }
 
   prove every panel, record in records {
     record.parent == no_slot
       or (record.parent < records.size and records[record.parent].children.has(u32(panel)))
-  } by {
-    cases record.parent == parent
   }
 }
 
@@ -551,24 +546,15 @@ fn PanelHeap.let_go(edit self, panel: u32) {
 
   @drop_children(panel)
   @drop_links(panel)
-  spec links = all_links(@records)
   @records[panel].listeners = []
   @records[panel].wrapper = no_slot
-  prove all_links(@records) == links
 }
 
 inline fn PanelHeap.drop_children(edit self, panel: u32) {
   proved require @is_counted() and panel < @all().size
   claim @has_let_go(old self, panel) and @all()[panel].children.is_empty()
 
-  while present(@records[panel].first_child) is some(child) {
-    invariant @has_let_go(old self, panel)
-
-    prove lists_children(@records, panel) and @records[child].parent == panel
-    @drop_child(panel, child)
-  }
-
-  prove lists_children(@records, panel)
+  while present(@records[panel].first_child) is some(child) { @drop_child(panel, child) }
 }
 
 inline fn PanelHeap.drop_child(edit self, panel: u32, child: u32) {
@@ -580,7 +566,6 @@ inline fn PanelHeap.drop_child(edit self, panel: u32, child: u32) {
 
   leave_parent(edit @records, child)
   prove all_links(@records) == all_links(old @records)
-  prove @is_counted() and @is_letting_go(old self, panel)
   @decrement(child)
 }
 
@@ -594,7 +579,6 @@ inline fn PanelHeap.drop_links(edit self, panel: u32) {
   proof links_replaced(@records, old @records, panel)
   for at, target in targets {
     invariant @is_counted() and @is_letting_go(old self, panel)
-    invariant @records[panel].children.is_empty() and @records[panel].links.is_empty()
     invariant every each in 0..@all().size {
       @script_counts(each) == (old self).script_counts(each) + count_in(targets[at..], each)
     }

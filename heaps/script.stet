@@ -322,8 +322,6 @@ fn mark_from(heap: References, starts: [u32]) -> List<Bool> {
 
   var is_marked = List.filled(heap.spans.size, false), queue = List<u32>(), next = 0
   for object in starts {
-    invariant is_marking(rows, starts, is_marked, queue)
-
     proof reaches_itself(rows, object)
     if not replace(edit is_marked[object], true) { queue.push(object) }
   }

@@ -401,10 +401,6 @@ fn Properties.move_to_run(edit self, object: u32, capacity: u32) {
   }
 
   proof copy_keeps_rows(@cells, taken.cells, @references.spans, taken.references.spans, object)
-  proof copy_keeps_rows(
-    @references.targets, taken.references.targets, @references.spans, taken.references.spans,
-    object,
-  )
 }
 
 // Takes an unused run, or else makes one at the end of the arena, and returns its start.
@@ -415,8 +411,6 @@ inline fn Properties.take_run(edit self, capacity: u32) -> u32 {
   claim @rows() == (old self).rows() and @references.rows() == (old @references).rows()
 
   if @vacant_runs[capacity.trailing_zeros()].pop() is some(start) {
-    spec class = capacity.trailing_zeros()
-    prove owns(@owners, :vacant(class, @vacant_runs[class].size), start, capacity)
     @owners = proof_only(given_to(@owners, :taken, start, capacity))
     return start
   }

@@ -50,9 +50,6 @@ proof fn joint_is_faithful(joint: Graph, census: Census, summary: Summary, kept:
 
   rows = rows_of(joint)
   flags = kept.panels + kept.nodes
-  prove every panel in 0..first_node {
-    joint.targets.count(target => target == panel) == known_links(census, summary, panel)
-  }
 
   if kept.is_enough(census, summary) {
     prove every node, row in rows {
@@ -68,10 +65,6 @@ proof fn joint_is_faithful(joint: Graph, census: Census, summary: Summary, kept:
       every target: Int {
         not (flags[node] and lists(row, target)) or (0 <= target < flags.size and flags[target])
       }
-    }
-
-    prove every wrapper in summary.wrappers {
-      lists(rows[first_node + wrapper.node], wrapper.token)
     }
   }
 }

@@ -246,21 +246,9 @@ spec fn has_bit(bits: u64, at: Int) -> Bool {
   0 <= at < 64 and ((bits >> at) & 1) == 1
 }
 
-proof fn bits_of_zero() {
-  claim every at in 0..64 { not has_bit(0, at) }
-}
-
 proof fn bits_of_one(shift: Int) {
   require 0 <= shift < 64
   claim every at in 0..64 { has_bit(u64(1 << shift), at) == (at == shift) }
-}
-
-proof fn bits_without_lowest(bits: u64) {
-  require bits != 0
-  claim bits.trailing_zeros() < 64 and has_bit(bits, bits.trailing_zeros())
-  claim every at in 0..64 {
-    has_bit(bits & u64(bits - 1), at) == (has_bit(bits, at) and at != bits.trailing_zeros())
-  }
 }
 
 // The bits say at which of the 64 kept nodes from `first` the links to these targets end.

@@ -77,8 +77,6 @@ proof fn gap_is_closed(records: [Record], earlier: [Record], parent: Int, gap: I
       and records[child].parent == parent
       and records[child].previous == child_at(children, at - 1)
       and records[child].next == child_at(children, at + 1)
-  } by {
-    cases at < gap
   }
 }
 

@@ -91,8 +91,6 @@ proof fn copy_keeps_rows<T: Exact>(
 
   claim every other, was in old_spans {
     identical(items[spans[other].start..spans[other].end], earlier[was.start..was.end])
-  } by {
-    cases other == object
   }
 }
 
