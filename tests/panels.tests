@@ -61,3 +61,20 @@ test "a freed panel is refused" {
   expect heaps.append_child(fresh, gone) fails :freed_panel
   expect heaps.reference_count(fresh) == 1
 }
+
+test "100,000 cards that each come with a caption can be nested without a stall" {
+  var heaps = Heaps.new()
+  window = heaps.new_panel()
+  var innermost = window
+  for _ in 0..100_000 {
+    card = heaps.new_panel()
+    _ = add_child(edit heaps, card)
+    heaps.append_child(innermost, card)
+    heaps.release(card)
+    innermost = card
+  }
+
+  expect heaps.append_child(innermost, window) fails :inside_itself
+  heaps.release(window)
+  expect heaps.panel_count() == 0
+}
