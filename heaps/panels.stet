@@ -228,11 +228,21 @@ pub fn PanelHeap.detach(edit self, panel: u32) -> Bool {
   true
 }
 
+// Searches up from the panel and down from the top by turns. Either search would settle it, so this
+// is quick unless the panel is deep and there's also a lot inside the top.
 fn PanelHeap.is_within(self, panel: u32, top: u32) -> Bool {
-  // Without this, building a deep tree from the top down would take quadratic time.
-  if @records[top].first_child == no_slot { return panel == top }
-  var at = panel
-  while at != top { at = @parent(at) else return false }
+  var above = panel, below = @records[top].first_child, unopened = List<u32>()
+  while above != top {
+    above = @parent(above) else return false
+    if below == panel { return true }
+    if below == no_slot {
+      below = @records[unopened.pop() else return false].first_child
+    } else {
+      unopened.push(below)
+      below = @records[below].next
+    }
+  }
+
   true
 }
 

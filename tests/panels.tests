@@ -1,3 +1,4 @@
+import random
 import twoheaps { Heaps }
 import ./helpers { add_child }
 
@@ -33,6 +34,28 @@ test "a panel can't be put inside itself" {
   photo = add_child(edit heaps, add_child(edit heaps, gallery))
   expect heaps.append_child(photo, gallery) fails :inside_itself
   expect heaps.append_child(photo, photo) fails :inside_itself
+}
+
+test "an append is refused just when the parent is inside the child, at any depth" (seed: u32) {
+  var rng = random.new(seed), heaps = Heaps.new()
+  panels = List.filled_by(60, _ => heaps.new_panel())
+  spread = rng.between(1, 8)
+  for at in 1..panels.size {
+    heaps.append_child(panels[at - 1 - rng.below(min(spread, at))], panels[at])
+  }
+
+  for _ in 0..30 {
+    parent = panels[rng.below(panels.size)]
+    child = panels[rng.below(panels.size)]
+    var above = parent
+    while above != child { above = heaps.parent(above) else break }
+    if above == child {
+      expect heaps.append_child(parent, child) fails :inside_itself
+    } else {
+      heaps.append_child(parent, child)
+      expect heaps.parent(child) == parent
+    }
+  }
 }
 
 test "a release can't take away a parent's count" {
