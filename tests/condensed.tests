@@ -76,3 +76,13 @@ test "a list that one listener owns is merged into that listener" {
   heaps.add_listener(heaps.new_panel(), orders[0])
   expect_graph(edit heaps, node_count: 40 + 1 + 1, link_count: 40)
 }
+
+test "what each listener of 150,000 galleries reaches can be read without a stall" {
+  var heaps = Heaps.new()
+  galleries = List.filled_by(150_000, _ => open_gallery(edit heaps))
+  condensed = heaps.condense()
+  for gallery in galleries {
+    wrapper = heaps.wrapper(gallery.panel)
+    expect condensed.reached_from(gallery.listener) == [wrapper, gallery.listener]
+  }
+}
