@@ -2,12 +2,13 @@
 // job needs under a fiftieth of its limit, and would need several times the limit if it were
 // quadratic, so a slow machine doesn't change the verdict.
 import random
-import twoheaps { Heaps, Panel }
+import twoheaps { Condensed, Heaps, Object, Panel }
 
 const size = 400_000
 const limit = 15s
 
 data TooSlow { job: Text }
+data WrongAnswer { calls: Text }
 
 type Timer { job: Text, start: MonotonicTime }
 
@@ -67,7 +68,77 @@ fn add_chain(edit heaps: Heaps, top: Panel, length: Int) -> Panel {
   innermost
 }
 
+// Every call but those that visit a whole heap. Each one here changes or lists just a few things.
+type Calls = condensed | objects | properties | counts | tree | links | listeners | wrappers
+
+type Gallery { panel: Panel, listener: Object }
+
+fn call_on_each_gallery(calls: Calls) {
+  var heaps = Heaps.new()
+  window = heaps.new_panel()
+  galleries = List.filled_by(size, _ => open_gallery(edit heaps, window))
+  heaps.root(galleries[0].listener)
+  condensed = heaps.condense()
+  timer = Timer("the calls for {calls.name}")
+  for gallery in galleries {
+    call(edit heaps, calls, gallery, window, condensed)
+    timer.check()
+  }
+}
+
+fn open_gallery(edit heaps: Heaps, window: Panel) -> Gallery {
+  panel = add_chain(edit heaps, window, 1)
+  listener = heaps.new_object()
+  wrapper = heaps.wrapper(panel)
+  heaps.set(listener, "gallery", :object(wrapper))
+  heaps.add_listener(panel, listener)
+  Gallery { panel, listener }
+}
+
+fn call(edit heaps: Heaps, calls: Calls, gallery: Gallery, window: Panel, condensed: Condensed) {
+  Gallery { panel, listener } = gallery
+  is_right = match calls {
+    :condensed =>
+      condensed.reached_from(listener).size == 2 and condensed.reached_from_roots().size == 2
+    :objects => {
+      object = heaps.new_object()
+      heaps.root(object)
+      heaps.root(listener)
+      heaps.unroot(object)
+      heaps.has_object(object) and heaps.object_count() > size
+    }
+    :properties => {
+      heaps.set(listener, "title", :text("silk scarf"))
+      heaps.get(listener, "title") is not none
+        and heaps.delete(listener, "gallery")
+        and heaps.property_names(listener).size == 1
+    }
+    :counts => {
+      fresh = heaps.new_panel()
+      heaps.release(fresh)
+      heaps.retain(panel)
+      not heaps.has_panel(fresh) and heaps.reference_count(panel) == 4 < heaps.panel_count()
+    }
+    :tree => heaps.parent(panel) == window and heaps.detach(panel) and heaps.children(panel) == []
+    :links => {
+      heaps.add_link(panel, window)
+      heaps.links(panel) == [window] and heaps.remove_link(panel, window)
+    }
+    :listeners => {
+      heaps.add_listener(window, listener)
+      heaps.listeners(panel) == [listener] and heaps.remove_listener(panel, listener)
+    }
+    :wrappers => {
+      wrapper = heaps.wrapper(panel)
+      heaps.wrapped_panel(wrapper) == panel
+    }
+  }
+
+  if not is_right { fail WrongAnswer { calls: calls.name } }
+}
+
 fn main() {
+  for calls in Calls.all { call_on_each_gallery(calls) }
   for spread in [1, 2, 5, 100, size] {
     for order in Order.all { build_tree(spread, order) }
   }
