@@ -56,7 +56,7 @@ test/large.stet builds heaps in seven shapes, and times their collections. On on
 | A tree a million panels deep | 0.08 s | 0.12 s |
 | A million objects with random references | 0.32 s | 0.35 s |
 
-A collection visits both heaps whole, and takes linear time, with one exception. If a huge tangle lies between a few boundary objects, shrinking it takes a pass for each 64 of them, which came to 7 s for ten million objects. Other calls take constant time for each thing that they add, list or free, except that removing a listener or a link scans that panel's own, and appending a panel takes time for its new parent's depth or for the panels inside it, whichever is less. Addresses have 32 bits, so a heap with about a billion things or references panics.
+A collection visits both heaps whole, and takes linear time, with one exception. If a huge tangle lies between a few boundary objects, shrinking it takes a pass for each 64 of them, which came to 7 s for ten million objects. The same goes for `condense`, and `trace_script` takes linear time. `reached_from` and `reached_from_roots` take time for just the part of the condensed graph that's reached. Other calls take constant time for each thing that they add, list or free, except that removing a listener or a link scans that panel's own, and appending a panel takes time for its new parent's depth or for the panels inside it, whichever is less. test/growth.stet fails if building a tree or making such a call on each gallery takes quadratic time. Addresses have 32 bits, so a heap with about a billion things or references panics.
 
 ## What's proved
 These are claims in twoheaps.stet, about the calls that you make, in every state that the heaps can get into.

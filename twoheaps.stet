@@ -12,8 +12,8 @@ import graph { Graph }
 import ./collector/join { Kept, find_dead_panels, fit_together, held_by, known_links }
 import ./collector/live { Things, is_flagged, is_live_object, is_live_panel }
 import ./collector/reach {
-  any_reaches, count_in, find_reached, has_link, is_closed, lists, reaches, reaches_itself,
-  reaches_on, rows_are_edges, rows_of, spreads,
+  any_reaches, count_in, has_link, is_closed, leads_downward, list_reached, lists, reaches,
+  reaches_itself, reaches_on, rows_are_edges, rows_of, spreads,
 }
 import ./heaps/panels { Census, PanelHeap, has_a_holder, held_panels_exist }
 import ./heaps/script { ScriptHeap, Summary }
@@ -513,8 +513,15 @@ fn trace_held(edit script: ScriptHeap, edit panels: PanelHeap) {
 
 // Which boundary objects reached which through the script heap, when it was condensed. A boundary
 // object is a wrapper or a listener. No way through a panel counts here.
-pub type Condensed { graph: Graph, root_node: Size, nodes: Map<Object, u32> }
-  claim every _, node in @nodes { node < @graph.node_count }
+pub type Condensed {
+  graph: Graph,
+  root_node: Size,
+  nodes: Map<Object, u32>,
+  // For each node, where its objects are in `nodes`.
+  members: List<List<Size>>,
+}
+  claim @root_node < @graph.node_count and leads_downward(rows_of(@graph))
+  claim @members.size == @graph.node_count and are_members(@members, @nodes.values())
 
 // The answers that a caller gets from the condensed graph are those of the script heap itself.
 pub proof fn condensed_graph_is_exact(heaps: Heaps, from: Object, to: Object) {
@@ -586,7 +593,29 @@ pub fn Heaps.condense(self) -> Condensed {
     nodes[@object_at(object)] = summary.held_nodes[at]
   }
 
-  Condensed { root_node: summary.root_node, graph: take summary.graph, nodes }
+  members = group_by_node(nodes.values(), summary.graph.node_count)
+  Condensed { root_node: summary.root_node, graph: take summary.graph, nodes, members }
+}
+
+// For each node, the positions where it's in the list.
+fn group_by_node(nodes: [u32], node_count: Size) -> List<List<Size>> {
+  claim result.size == node_count and are_members(result, nodes)
+
+  var members = List.filled(node_count, List<Size>())
+  for at, node in nodes {
+    invariant members.size == node_count and are_members(members, nodes[..at])
+
+    members[node].push(at)
+  }
+
+  members
+}
+
+spec fn are_members(members: [List<Size>], nodes: [u32]) -> Bool {
+  (every at, node in nodes { node < members.size and members[node].has(at) })
+    and every node, positions in members {
+      every at in positions { at < nodes.size and nodes[at] == node }
+    }
 }
 
 spec fn Condensed.leads_to(self, start: Int, object: Object) -> Bool {
@@ -595,7 +624,7 @@ spec fn Condensed.leads_to(self, start: Int, object: Object) -> Bool {
 
 pub fn Condensed.boundary(self) -> List<Object> { @nodes.keys() }
 
-// The boundary objects that one of them reaches, itself included. Each call searches the graph.
+// The boundary objects that one of them reaches, itself included, in the order of `boundary`.
 pub fn Condensed.reached_from(self, object: Object) -> List<Object> fails Problem {
   @objects_reached(@nodes.get(object) else fail :not_boundary)
 }
@@ -610,10 +639,29 @@ pub fn Condensed.node_count(self) -> Size { @graph.node_count }
 pub fn Condensed.link_count(self) -> Size { @graph.targets.size }
 
 fn Condensed.objects_reached(self, start: Size) -> List<Object> {
+  proved require start < @graph.node_count
   claim every object: Object { result.has(object) == @leads_to(start, object) }
 
-  is_reached = find_reached(@graph, [start])
-  @nodes.filter_map((object, node) => if is_reached[node] { object } else { none })
+  spec nodes = @nodes.values()
+  reached = list_reached(@graph, start)
+  var positions = List<Size>()
+  for done, node in reached {
+    invariant every at in positions { at < nodes.size and lists(reached, nodes[at]) }
+    invariant every at, each in nodes { positions.has(at) or not lists(reached[..done], each) }
+
+    positions.extend(@members[node])
+  }
+
+  positions.sort()
+  objects = positions.map(at => @nodes.key_at(at))
+  prove every object in objects { @leads_to(start, object) }
+  prove every object: Object {
+    if @nodes.position(object) is some(at) and @leads_to(start, object) {
+      positions.has(at) and objects.has(object)
+    }
+  }
+
+  objects
 }
 
 // Handles

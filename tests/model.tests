@@ -204,16 +204,16 @@ fn Trial.compare(edit self) {
 
 fn Trial.compare_condensed(self) {
   condensed = @heaps.condense()
-  boundary = @plain.boundary()
-  expect Set.of(condensed.boundary()) == Set.of(boundary)
+  boundary = condensed.boundary()
+  expect Set.of(boundary) == Set.of(@plain.boundary()) and boundary.size == Set.of(boundary).size
   expect condensed.link_count() <= boundary.size * (boundary.size + 1) / 2
-  expect Set.of(condensed.reached_from_roots()) == @reached_among(boundary, @plain.roots())
+  expect condensed.reached_from_roots() == @reached_among(boundary, @plain.roots())
   for object in boundary {
-    expect Set.of(condensed.reached_from(object)) == @reached_among(boundary, [object])
+    expect condensed.reached_from(object) == @reached_among(boundary, [object])
   }
 }
 
-fn Trial.reached_among(self, boundary: [Object], starts: [Object]) -> Set<Object> {
+fn Trial.reached_among(self, boundary: [Object], starts: [Object]) -> List<Object> {
   reached = @plain.reached_in_script(starts)
-  Set.of(boundary.filter(object => reached.has(:object(object))))
+  boundary.filter(object => reached.has(:object(object)))
 }
