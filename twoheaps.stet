@@ -72,6 +72,10 @@ pub type Heaps { script: ScriptHeap, panels: PanelHeap }
   claim every pub method except [collect, trace_script] {
     every object: Object { @has_object(object) or not (old self).has_object(object) }
   }
+  // A root is never freed or forgotten, and only these two calls change how often it's rooted.
+  claim every pub method except [root, unroot] {
+    every object: Object { @times_rooted(object) == (old self).times_rooted(object) }
+  }
   // A retained panel is never freed, and only these three calls change how often it's retained.
   claim every pub method except [new_panel, retain, release] {
     every panel: Panel { @retains(panel) == (old self).retains(panel) }
@@ -90,17 +94,45 @@ pub fn Heaps.new() -> Heaps { Heaps { script: ScriptHeap.new(), panels: PanelHea
 
 // Makes an object with no properties. The next trace or collection frees it, unless it has been
 // rooted or something refers to it by then.
-pub fn Heaps.new_object(edit self) -> Object { @object_at(@script.allocate()) }
+pub fn Heaps.new_object(edit self) -> Object {
+  claim @is_new(old self, result)
+
+  @object_at(@script.allocate())
+}
+
+// The object wasn't there before, and has nothing of any that had its slot.
+pub spec fn Heaps.is_new(self, earlier: Heaps, object: Object) -> Bool {
+  @has_object(object) and not earlier.has_object(object) and every name: Text {
+    every value: Value { not @has_property(object, name.bytes, value) }
+  }
+}
 
 pub fn Heaps.has_object(self, object: Object) -> Bool { @script.slots.has(object.handle) }
 
 pub fn Heaps.object_count(self) -> Size { @script.slots.used_count }
 
+// How many more times an object has been rooted than unrooted. It's 0 for one that's been freed.
+pub spec fn Heaps.times_rooted(self, object: Object) -> Int {
+  if @has_object(object) { @script.roots.get(object.handle.slot) else 0 } else { 0 }
+}
+
 // Keeps an object alive, as a global or a variable on the script's stack would, until `unroot` has
 // been called as many times as this.
-pub fn Heaps.root(edit self, object: Object) fails Problem { @script.root(@object_slot(object)) }
+pub fn Heaps.root(edit self, object: Object) fails Problem {
+  claim succeeds == @has_object(object)
+  claim every each: Object {
+    @times_rooted(each) == (old self).times_rooted(each) + Int(succeeds and each == object)
+  }
+
+  @script.root(@object_slot(object))
+}
 
 pub fn Heaps.unroot(edit self, object: Object) fails Problem {
+  claim succeeds == ((old self).times_rooted(object) > 0)
+  claim every each: Object {
+    @times_rooted(each) == (old self).times_rooted(each) - Int(succeeds and each == object)
+  }
+
   if not @script.unroot(@object_slot(object)) { fail Problem.not_rooted }
 }
 
@@ -300,6 +332,7 @@ pub fn Heaps.wrapper(edit self, panel: Panel) -> Object fails Problem {
   claim succeeds == (old self).has_panel(panel)
   claim if succeeds {
     @is_wrapper(panel, result)
+      and ((old self).is_wrapper(panel, result) or @is_new(old self, result))
       and every known: Object { known == result or not (old self).is_wrapper(panel, known) }
   }
 
@@ -342,6 +375,7 @@ pub spec fn Heaps.reaches_object(self, object: Object) -> Bool {
 // What's reached, and so kept by `collect`, in terms of the calls that read the heaps.
 pub proof fn retained_is_kept_with_all_it_reaches(heaps: Heaps, panel: Panel, object: Object) {
   claim if heaps.retains(panel) > 0 { heaps.reaches_panel(panel) }
+  claim if heaps.times_rooted(object) > 0 { heaps.reaches_object(object) }
   claim if heaps.reaches_panel(panel) and heaps.children(panel) returns children {
     every child in children { heaps.reaches_panel(child) }
   }

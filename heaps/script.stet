@@ -33,7 +33,7 @@ pub type ScriptHeap {
       if entry.value is :object(target) { @slots.is_taken(target) }
     }
   }
-  claim every root, _ in @roots { @slots.is_taken(root) }
+  claim every root, times in @roots { @slots.is_taken(root) and times > 0 }
 
 // The objects that each object refers to.
 pub spec fn ScriptHeap.rows(self) -> [[u32]] { @properties.references.rows() }
