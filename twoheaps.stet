@@ -15,7 +15,7 @@ import ./collector/reach {
   any_reaches, count_in, has_link, is_closed, leads_downward, list_reached, lists, reaches,
   reaches_itself, reaches_on, rows_are_edges, rows_of, spreads,
 }
-import ./heaps/panels { Census, PanelHeap, has_a_holder, held_panels_exist }
+import ./heaps/panels { Census, PanelHeap, has_a_holder, held_panels_exist, lacks_newest }
 import ./heaps/script { ScriptHeap, Summary }
 import ./store/properties { Entry, references_are_properties }
 import ./store/slots { Handle, no_slot }
@@ -79,6 +79,17 @@ pub type Heaps { script: ScriptHeap, panels: PanelHeap }
   // A retained panel is never freed, and only these three calls change how often it's retained.
   claim every pub method except [new_panel, retain, release] {
     every panel: Panel { @retains(panel) == (old self).retains(panel) }
+  }
+  // A panel keeps its links and its listeners until it's told otherwise.
+  claim every pub method except [add_link, remove_link] {
+    every panel: Panel {
+      if @has_panel(panel) { @link_slots(panel) == (old self).link_slots(panel) }
+    }
+  }
+  claim every pub method except [add_listener, remove_listener] {
+    every panel: Panel {
+      if @has_panel(panel) { @listener_slots(panel) == (old self).listener_slots(panel) }
+    }
   }
   // A call that's refused changes nothing.
   claim every pub method {
@@ -214,12 +225,21 @@ pub fn Heaps.property_names(self, object: Object) -> List<Text> fails Problem {
 
 // Makes a panel that the caller has retained once. Release it once something else holds it.
 pub fn Heaps.new_panel(edit self) -> Panel {
-  claim not (old self).has_panel(result)
+  claim not (old self).has_panel(result) and @has_panel(result)
   claim every panel: Panel {
     @retains(panel) == (old self).retains(panel) + Int(panel == result)
   }
 
   @panel_at(@panels.allocate())
+}
+
+// The slots of what `links` and `listeners` return. A panel that's been freed has none.
+pub spec fn Heaps.link_slots(self, panel: Panel) -> [u32] {
+  if @has_panel(panel) { @panels.all()[panel.handle.slot].links } else { [] }
+}
+
+pub spec fn Heaps.listener_slots(self, panel: Panel) -> [u32] {
+  if @has_panel(panel) { @panels.all()[panel.handle.slot].listeners } else { [] }
 }
 
 // How many more times a panel has been retained than released. It's 0 for one that's been freed.
@@ -289,16 +309,41 @@ pub fn Heaps.children(self, panel: Panel) -> List<Panel> fails Problem {
 // Makes a panel hold another that needn't be its child, such as its delegate. The collector knows
 // of the link.
 pub fn Heaps.add_link(edit self, panel: Panel, target: Panel) fails Problem {
+  claim succeeds == (@has_panel(panel) and @has_panel(target))
+  claim every each: Panel {
+    if @has_panel(each) {
+      was = (old self).link_slots(each)
+      @link_slots(each) == if succeeds and each == panel { was + [target.handle.slot] } else { was }
+    }
+  }
+
   @panels.add_link(@panel_slot(panel), @panel_slot(target))
 }
 
 // Removes a panel's newest link to the target, and returns whether it had one.
 pub fn Heaps.remove_link(edit self, panel: Panel, target: Panel) -> ignorable Bool fails Problem {
+  claim succeeds == ((old self).has_panel(panel) and (old self).has_panel(target))
+  claim if succeeds {
+    result == (old self).link_slots(panel).has(target.handle.slot)
+  }
+
+  claim every each: Panel {
+    if succeeds and @has_panel(each) {
+      was = (old self).link_slots(each)
+      now = @link_slots(each)
+      if each == panel { lacks_newest(now, was, target.handle.slot) } else { now == was }
+    }
+  }
+
   @panels.remove_link(@panel_slot(panel), @panel_slot(target))
 }
 
 // The panels that a panel links to, oldest link first.
 pub fn Heaps.links(self, panel: Panel) -> List<Panel> fails Problem {
+  claim succeeds == @has_panel(panel)
+  claim if succeeds { @are_panels(result, @link_slots(panel)) }
+
+  proof held_panels_exist(@panels)
   @panels.links(@panel_slot(panel)).map(target => @panel_at(target))
 }
 
@@ -306,17 +351,45 @@ pub fn Heaps.links(self, panel: Panel) -> List<Panel> fails Problem {
 
 // Makes a panel hold a script object. An object that's added twice is there twice.
 pub fn Heaps.add_listener(edit self, panel: Panel, listener: Object) fails Problem {
+  claim succeeds == (@has_panel(panel) and @has_object(listener))
+  claim every each: Panel {
+    if @has_panel(each) {
+      was = (old self).listener_slots(each)
+      @listener_slots(each)
+        == if succeeds and each == panel { was + [listener.handle.slot] } else { was }
+    }
+  }
+
   @panels.add_listener(@panel_slot(panel), @object_slot(listener))
 }
 
 // Undoes the newest `add_listener` of this object to this panel, and returns whether there was one.
 pub fn Heaps.remove_listener(edit self, panel: Panel, listener: Object) -> ignorable Bool
     fails Problem {
+  claim succeeds == (@has_panel(panel) and @has_object(listener))
+  claim if succeeds {
+    result == (old self).listener_slots(panel).has(listener.handle.slot)
+  }
+
+  claim every each: Panel {
+    if succeeds and @has_panel(each) {
+      was = (old self).listener_slots(each)
+      now = @listener_slots(each)
+      if each == panel { lacks_newest(now, was, listener.handle.slot) } else { now == was }
+    }
+  }
+
   @panels.remove_listener(@panel_slot(panel), @object_slot(listener))
 }
 
 // A panel's listeners, oldest first.
 pub fn Heaps.listeners(self, panel: Panel) -> List<Object> fails Problem {
+  claim succeeds == @has_panel(panel)
+  claim if succeeds {
+    result.map(listener => listener.handle.slot) == @listener_slots(panel)
+      and every listener in result { @has_object(listener) }
+  }
+
   @panels.listeners(@panel_slot(panel)).map(listener => @object_at(listener))
 }
 
@@ -708,6 +781,11 @@ fn Heaps.object_slot(self, object: Object) -> u32 {
 }
 
 fn Heaps.panel_at(self, slot: u32) -> Panel { Panel { handle: @panels.slots.handle(slot) } }
+
+// Whether these are the handles of the panels in those slots.
+pub spec fn Heaps.are_panels(self, panels: [Panel], slots: [u32]) -> Bool {
+  panels.map(panel => panel.handle.slot) == slots and every panel in panels { @has_panel(panel) }
+}
 
 fn Heaps.panel_slot(self, panel: Panel) -> u32 {
   if not @has_panel(panel) { fail Problem.freed_panel }

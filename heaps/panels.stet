@@ -320,6 +320,19 @@ pub fn PanelHeap.add_link(edit self, panel: u32, target: u32) {
 pub fn PanelHeap.remove_link(edit self, panel: u32, target: u32) -> Bool {
   proved require @is_sound() and @slots.is_taken(panel)
   claim @is_sound() and @keeps_boundary(old self) and @retains() == (old self).retains()
+  claim result == (old self).all()[panel].links.has(target)
+  claim every each, was in (old self).all() {
+    now = @all()[each]
+    if @slots.is_taken(each) {
+      now.children == was.children
+        and now.listeners == was.listeners
+        and if each == panel {
+          lacks_newest(now.links, was.links, target)
+        } else {
+          now.links == was.links
+        }
+    }
+  }
 
   was_there = remove_newest(edit @records[panel].links, target)
   proof links_replaced(@records, old @records, panel)
@@ -597,7 +610,17 @@ inline fn PanelHeap.drop_links(edit self, panel: u32) {
   }
 }
 
+// One list is the other without the last of this item, if it had any.
+pub spec fn lacks_newest(items: [u32], earlier: [u32], item: u32) -> Bool {
+  opaque
+  if not earlier.has(item) { return items == earlier }
+  any at, each in earlier {
+    each == item and not earlier[at + 1..].has(item) and items == earlier.without(at)
+  }
+}
+
 fn remove_newest(edit items: List<u32>, item: u32) -> Bool {
+  claim lacks_newest(items, old items, item)
   claim result == (old items).has(item) and every each in items { (old items).has(each) }
   claim every each: Int {
     count_in(items, each) == count_in(old items, each) - Int(result and each == item)
