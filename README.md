@@ -65,7 +65,7 @@ These are claims in twoheaps.stet, about the calls that you make, in every state
 - **Each count is explained.** `reference_count` is a panel's retains, plus one each for its parent, its wrapper and every link to it. So the counts that no known link explains are just the retains. No call frees a retained panel, and nothing that a panel, a property or a root holds has been freed.
 - **A wrapper keeps its identity and its properties as long as its panel lives.** `wrapper` returns the same object, and `wrapped_panel` the same panel. For any object, `get` returns what `set` stored until that property is set again or deleted.
 - An object is a root until `unroot` has been called as often as `root`, and no other call changes that. A new object, or a new wrapper, is one that wasn't there, and has no properties.
-- `links` and `listeners` return what was added to a panel and not yet removed, in order. No other call changes them while the panel lives.
+- `children`, `links` and `listeners` return what was added to a panel and not yet removed or moved away, in order. No other call changes them while the panel lives. `parent` agrees with `children`.
 - `trace_script` frees exactly the objects that no root and no panel's wrapper or listener reaches. No other call but `collect` frees an object.
 - A call that fails changes nothing.
 - Once `has_object` or `has_panel` has said that a handle's thing is freed, no later call makes the handle valid again.
@@ -73,13 +73,12 @@ These are claims in twoheaps.stet, about the calls that you make, in every state
 
 The proofs stop here:
 - They cover calls that return. That a call ends and doesn't panic is only tested.
-- They go by the children that the heaps have stored. That `append_child` and `detach` store just what they're told is only tested.
 - They assume the claims of Stet's own libraries, such as the search in `graph`.
 
 collector/live.stet says what a collection has to keep, and collector/reach.stet says what it means to reach an object. The lemmas are in the proofs/ folders.
 
 ## What's tested, or checked as it runs
-- Random calls are compared with a plain version that sees both heaps as one graph (tests/plain.tests), with objects that are small and ones that are large enough to be indexed. That also covers what isn't proved: the tree's order and its lack of cycles, `property_names`, and the numbers in a `Collection`.
+- Random calls are compared with a plain version that sees both heaps as one graph (tests/plain.tests), with objects that are small and ones that are large enough to be indexed. That also covers what isn't proved: which appends are refused, `property_names`, and the numbers in a `Collection`.
 - The condensed graph's limits on size are only tested. The limit of b(b + 1)/2 links, and both ways of shrinking, are tested on the graph that `collect` and `condense` use. The graph is also compared with a plain search, on every heap of three objects and on random ones.
 - That each call refuses a freed handle is tested call by call.
 - Opening, closing and collecting galleries over and over needs no more slots or property cells (twoheaps.tests). That strings reuse their room is tested in store/.

@@ -80,7 +80,12 @@ pub type Heaps { script: ScriptHeap, panels: PanelHeap }
   claim every pub method except [new_panel, retain, release] {
     every panel: Panel { @retains(panel) == (old self).retains(panel) }
   }
-  // A panel keeps its links and its listeners until it's told otherwise.
+  // A panel keeps its children, its links and its listeners until it's told otherwise.
+  claim every pub method except [append_child, detach] {
+    every panel: Panel {
+      if @has_panel(panel) { @child_slots(panel) == (old self).child_slots(panel) }
+    }
+  }
   claim every pub method except [add_link, remove_link] {
     every panel: Panel {
       if @has_panel(panel) { @link_slots(panel) == (old self).link_slots(panel) }
@@ -233,7 +238,11 @@ pub fn Heaps.new_panel(edit self) -> Panel {
   @panel_at(@panels.allocate())
 }
 
-// The slots of what `links` and `listeners` return. A panel that's been freed has none.
+// The slots of what `children`, `links` and `listeners` return. A panel that's been freed has none.
+pub spec fn Heaps.child_slots(self, panel: Panel) -> [u32] {
+  if @has_panel(panel) { @panels.all()[panel.handle.slot].children } else { [] }
+}
+
 pub spec fn Heaps.link_slots(self, panel: Panel) -> [u32] {
   if @has_panel(panel) { @panels.all()[panel.handle.slot].links } else { [] }
 }
@@ -261,6 +270,7 @@ pub fn Heaps.panel_count(self) -> Size { @panels.slots.used_count }
 
 // How many references a panel has, of all kinds.
 pub fn Heaps.reference_count(self, panel: Panel) -> Size fails Problem {
+  claim succeeds == @has_panel(panel)
   claim if succeeds { result == @retains(panel) + @known_references(panel) }
 
   @panels.count(@panel_slot(panel))
@@ -290,19 +300,55 @@ pub fn Heaps.release(edit self, panel: Panel) fails Problem {
 // Makes a panel the last child of another, and takes it from the parent that it had. A parent holds
 // its children, and they don't hold it.
 pub fn Heaps.append_child(edit self, parent: Panel, child: Panel) fails Problem {
+  claim every each: Panel { @has_panel(each) == (old self).has_panel(each) }
+  claim every each: Panel {
+    was = (old self).child_slots(each)
+    now = @child_slots(each)
+    if succeeds {
+      if each == parent {
+        now.last() == child.handle.slot
+          and lacks_newest(now[..now.size - 1], was, child.handle.slot)
+      } else {
+        lacks_newest(now, was, child.handle.slot)
+      }
+    }
+  }
+
   if not @panels.append_child(@panel_slot(parent), @panel_slot(child)) { fail :inside_itself }
 }
 
 // Takes a panel from its parent, and returns whether it had one.
 pub fn Heaps.detach(edit self, panel: Panel) -> ignorable Bool fails Problem {
+  claim succeeds == (old self).has_panel(panel)
+  claim if succeeds {
+    result == ((old @panels).all()[panel.handle.slot].parent != no_slot)
+  }
+
+  claim every each: Panel {
+    if succeeds and @has_panel(each) {
+      lacks_newest(@child_slots(each), (old self).child_slots(each), panel.handle.slot)
+    }
+  }
+
   @panels.detach(@panel_slot(panel))
 }
 
 pub fn Heaps.parent(self, panel: Panel) -> Panel? fails Problem {
+  claim succeeds == @has_panel(panel)
+  claim every each: Panel {
+    if succeeds {
+      (result == each) == @child_slots(each).has(panel.handle.slot)
+    }
+  }
+
   @panel_at(try @panels.parent(@panel_slot(panel)))
 }
 
 pub fn Heaps.children(self, panel: Panel) -> List<Panel> fails Problem {
+  claim succeeds == @has_panel(panel)
+  claim if succeeds { @are_panels(result, @child_slots(panel)) }
+
+  proof held_panels_exist(@panels)
   @panels.children(@panel_slot(panel)).map(child => @panel_at(child))
 }
 

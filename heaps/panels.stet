@@ -203,6 +203,19 @@ pub fn PanelHeap.append_child(edit self, parent: u32, child: u32) -> Bool {
   proved require @is_sound() and @slots.is_taken(parent) and @slots.is_taken(child)
   claim @is_sound() and @keeps_boundary(old self) and @retains() == (old self).retains()
   claim result or identical(self, old self)
+  claim identical(@slots, old @slots) and every panel, was in (old self).all() {
+    now = @all()[panel]
+    now.links == was.links
+      and now.listeners == was.listeners
+      and if result {
+        if panel == parent {
+          now.children.last() == child
+            and lacks_newest(now.children[..now.children.size - 1], was.children, child)
+        } else {
+          lacks_newest(now.children, was.children, child)
+        }
+      }
+  }
 
   if @is_within(parent, child) { return false }
   if @parent(child) is none {
@@ -211,7 +224,10 @@ pub fn PanelHeap.append_child(edit self, parent: u32, child: u32) -> Bool {
     leave_parent(edit @records, child)
   }
 
+  spec left = @records
+  prove every panel, was in old @records { lacks_newest(left[panel].children, was.children, child) }
   join_parent(edit @records, parent, child)
+  prove @records[parent].children[..left[parent].children.size] == left[parent].children
   prove all_links(@records) == all_links(old @records)
   true
 }
@@ -220,6 +236,15 @@ pub fn PanelHeap.append_child(edit self, parent: u32, child: u32) -> Bool {
 pub fn PanelHeap.detach(edit self, panel: u32) -> Bool {
   proved require @is_sound() and @slots.is_taken(panel)
   claim @is_sound() and @keeps_boundary(old self) and @retains() == (old self).retains()
+  claim result == ((old self).all()[panel].parent != no_slot)
+  claim every each, was in (old self).all() {
+    now = @all()[each]
+    if @slots.is_taken(each) {
+      now.links == was.links
+        and now.listeners == was.listeners
+        and lacks_newest(now.children, was.children, panel)
+    }
+  }
 
   if @parent(panel) is none { return false }
   leave_parent(edit @records, panel)
@@ -274,6 +299,10 @@ fn leave_parent(edit records: [Record], child: u32) {
       and (panel == (old records)[child].parent or records[panel].children == was.children)
   }
 
+  claim every panel, was in old records {
+    lacks_newest(records[panel].children, was.children, child)
+  }
+
   spec siblings = records[records[child].parent].children
   spec at = siblings.find_where(each => each == child) else 0
   prove 0 <= at < siblings.size and siblings[at] == child
@@ -301,6 +330,12 @@ fn leave_parent(edit records: [Record], child: u32) {
     record.parent == no_slot
       or (record.parent < records.size and records[record.parent].children.has(u32(panel)))
   }
+
+  prove every panel, was in old records {
+    records[panel].children == if panel == parent { siblings.without(at) } else { was.children }
+  }
+
+  proof leaves_one_list(old records, child, at)
 }
 
 // Links

@@ -80,6 +80,24 @@ proof fn gap_is_closed(records: [Record], earlier: [Record], parent: Int, gap: I
   }
 }
 
+// A child is only in its parent's list, and only once.
+proof fn leaves_one_list(records: [Record], child: u32, at: Int) {
+  require is_tree(records), child < records.size, records[child].parent < records.size
+
+  parent = records[child].parent
+  siblings = records[parent].children
+
+  require 0 <= at < siblings.size, siblings[at] == child
+
+  claim lacks_newest(siblings.without(at), siblings, child)
+  claim every panel, record in records {
+    panel == parent or lacks_newest(record.children, record.children, child)
+  }
+
+  prove not siblings[at + 1..].has(child)
+  prove every panel, record in records { panel == parent or not record.children.has(child) }
+}
+
 // The records differ in nothing but the tree.
 spec fn differ_in_tree(records: [Record], earlier: [Record]) -> Bool {
   records.size == earlier.size and every panel, was in earlier {
