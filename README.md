@@ -66,6 +66,7 @@ These are claims in twoheaps.stet, about the calls that you make, in every state
 - **A wrapper keeps its identity and its properties as long as its panel lives.** `wrapper` returns the same object, and `wrapped_panel` the same panel. For any object, `get` returns what `set` stored until that property is set again or deleted.
 - An object is a root until `unroot` has been called as often as `root`, and no other call changes that. A new object, or a new wrapper, is one that wasn't there, and has no properties.
 - `children`, `links` and `listeners` return what was added to a panel and not yet removed or moved away, in order. No other call changes them while the panel lives. `parent` agrees with `children`.
+- `append_child` refuses two live panels just when the parent is the child or is inside it, and it never closes a cycle.
 - `trace_script` frees exactly the objects that no root and no panel's wrapper or listener reaches. No other call but `collect` frees an object.
 - A call that fails changes nothing.
 - Once `has_object` or `has_panel` has said that a handle's thing is freed, no later call makes the handle valid again.
@@ -78,7 +79,7 @@ The proofs stop here:
 collector/live.stet says what a collection has to keep, and collector/reach.stet says what it means to reach an object. The lemmas are in the proofs/ folders.
 
 ## What's tested, or checked as it runs
-- Random calls are compared with a plain version that sees both heaps as one graph (tests/plain.tests), with objects that are small and ones that are large enough to be indexed. That also covers what isn't proved: which appends are refused, `property_names`, and the numbers in a `Collection`.
+- Random calls are compared with a plain version that sees both heaps as one graph (tests/plain.tests), with objects that are small and ones that are large enough to be indexed. That also covers what isn't proved: `property_names`, what `delete` returns, `object_count`, `panel_count`, the numbers in a `Collection`, and that the condensed graph's lists are in order and have no repeats.
 - The condensed graph's limits on size are only tested. The limit of b(b + 1)/2 links, and both ways of shrinking, are tested on the graph that `collect` and `condense` use. The graph is also compared with a plain search, on every heap of three objects and on random ones.
 - That each call refuses a freed handle is tested call by call.
 - Opening, closing and collecting galleries over and over needs no more slots or property cells (twoheaps.tests). That strings reuse their room is tested in store/.

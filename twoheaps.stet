@@ -15,7 +15,9 @@ import ./collector/reach {
   any_reaches, count_in, has_link, is_closed, leads_downward, list_reached, lists, reaches,
   reaches_itself, reaches_on, rows_are_edges, rows_of, spreads,
 }
-import ./heaps/panels { Census, PanelHeap, has_a_holder, held_panels_exist, lacks_newest }
+import ./heaps/panels {
+  Census, PanelHeap, has_a_holder, held_panels_exist, is_inside, lacks_newest,
+}
 import ./heaps/script { ScriptHeap, Summary }
 import ./store/properties { Entry, references_are_properties }
 import ./store/slots { Handle, no_slot }
@@ -297,9 +299,19 @@ pub fn Heaps.release(edit self, panel: Panel) fails Problem {
   if not @panels.release(@panel_slot(panel)) { fail :not_retained }
 }
 
+// Whether a panel is the top itself, or anywhere inside it.
+pub spec fn Heaps.is_within(self, panel: Panel, top: Panel) -> Bool {
+  is_inside(@panels.all(), panel.handle.slot, top.handle.slot)
+}
+
 // Makes a panel the last child of another, and takes it from the parent that it had. A parent holds
 // its children, and they don't hold it.
 pub fn Heaps.append_child(edit self, parent: Panel, child: Panel) fails Problem {
+  claim succeeds
+    == (@has_panel(parent) and @has_panel(child) and not (old self).is_within(parent, child))
+
+  // It never closes a cycle, which a walk up the tree would go round forever.
+  claim if succeeds { not @is_within(parent, child) }
   claim every each: Panel { @has_panel(each) == (old self).has_panel(each) }
   claim every each: Panel {
     was = (old self).child_slots(each)

@@ -7,7 +7,10 @@
 part proofs/panels
 
 import graph { Graph }
-import ../collector/reach { add_link, add_links, count_in, end_row, lists, open_row, rows_of }
+import ../collector/reach {
+  add_link, add_links, count_in, end_row, lists, open_row, reaches, reaches_by_first_link,
+  reaches_by_link, reaches_itself, reaches_on, reaches_through, rows_of, spreads,
+}
 import ../store/slots { Slots, no_slot, present }
 
 // Only claims can get one of these from outside this module.
@@ -198,11 +201,26 @@ fn PanelHeap.link_children(self, panel: Size, edit graph: Graph) {
   }
 }
 
+// Whether going from parent to parent leads from a panel to the top, in any number of steps or
+// none.
+pub spec fn is_inside(records: [Record], panel: Int, top: Int) -> Bool {
+  reaches(parents_of(records), panel, top)
+}
+
+spec fn parents_of(records: [Record]) -> [[u32]] {
+  records.map(record => if record.parent == no_slot { [] } else { [record.parent] })
+}
+
 // Returns false if that would put the child inside itself.
 pub fn PanelHeap.append_child(edit self, parent: u32, child: u32) -> Bool {
   proved require @is_sound() and @slots.is_taken(parent) and @slots.is_taken(child)
   claim @is_sound() and @keeps_boundary(old self) and @retains() == (old self).retains()
   claim result or identical(self, old self)
+  claim result == not is_inside((old self).all(), parent, child)
+  claim if result { not is_inside(@all(), parent, child) } by {
+    makes_no_cycle(@records, old @records, parent, child)
+  }
+
   claim identical(@slots, old @slots) and every panel, was in (old self).all() {
     now = @all()[panel]
     now.links == was.links
@@ -256,15 +274,44 @@ pub fn PanelHeap.detach(edit self, panel: u32) -> Bool {
 // Searches up from the panel and down from the top by turns. Either search would settle it, so this
 // is quick unless the panel is deep and there's also a lot inside the top.
 fn PanelHeap.is_within(self, panel: u32, top: u32) -> Bool {
+  proved require panel < @records.size and top < @records.size
+  claim result == is_inside(@records, panel, top)
+
+  // `below` is the child at `at` of the panel that was opened last.
+  spec var opened = top
+  spec var at = 0
+  proof reaches_itself(parents_of(@records), top)
+  proof inside_by_child(@records, panel, top)
   var above = panel, below = @records[top].first_child, unopened = List<u32>()
   while above != top {
+    invariant above < @records.size and (panel != top or above == top)
+    invariant is_inside(@records, above, top) == is_inside(@records, panel, top)
+    invariant opened < @records.size and is_inside(@records, opened, top)
+    invariant 0 <= at <= @records[opened].children.size
+      and below == child_at(@records[opened].children, at)
+    invariant every each in unopened {
+      each < @records.size and each != panel and is_inside(@records, each, top)
+    }
+
+    invariant if panel != top and is_inside(@records, panel, top) {
+      is_inside_any(@records, panel, @records[opened].children[at..])
+        or is_inside_any(@records, panel, unopened)
+    }
+
+    proof inside_by_parent(@records, above, top)
+    proof if below != no_slot { inside_by_parent(@records, below, top) }
     above = @parent(above) else return false
     if below == panel { return true }
     if below == no_slot {
-      below = @records[unopened.pop() else return false].first_child
+      next = unopened.pop() else return false
+      below = @records[next].first_child
+      spec opened = next
+      spec at = 0
+      proof inside_by_child(@records, panel, next)
     } else {
       unopened.push(below)
       below = @records[below].next
+      spec at += 1
     }
   }
 

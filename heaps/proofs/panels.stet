@@ -98,6 +98,54 @@ proof fn leaves_one_list(records: [Record], child: u32, at: Int) {
   prove every panel, record in records { panel == parent or not record.children.has(child) }
 }
 
+spec fn is_inside_any(records: [Record], panel: Int, tops: [u32]) -> Bool {
+  any top in tops { is_inside(records, panel, top) }
+}
+
+proof fn inside_by_parent(records: [Record], panel: Int, top: Int) {
+  require is_tree(records), 0 <= panel < records.size, 0 <= top < records.size
+
+  parent = records[panel].parent
+
+  claim is_inside(records, panel, top)
+    == (panel == top or (parent != no_slot and is_inside(records, parent, top)))
+
+  reaches_itself(parents_of(records), top)
+  if panel != top { reaches_by_first_link(parents_of(records), panel, top) }
+}
+
+proof fn inside_by_child(records: [Record], panel: Int, top: Int) {
+  require is_tree(records), 0 <= panel < records.size, 0 <= top < records.size
+  claim if panel != top and is_inside(records, panel, top) {
+    is_inside_any(records, panel, records[top].children)
+  }
+
+  rows = parents_of(records)
+  flags = range_list(0, records.size).map(
+    each => is_inside(records, panel, each)
+      and (each == panel or is_inside_any(records, panel, records[each].children))
+  )
+  reaches_itself(rows, panel)
+  reaches_on(rows, panel)
+  spreads(rows, panel, flags)
+}
+
+// If only the child has a new parent, then what wasn't inside it still isn't.
+proof fn makes_no_cycle(records: [Record], earlier: [Record], panel: Int, child: Int) {
+  require records.size == earlier.size, 0 <= panel < records.size, 0 <= child < records.size
+  require every each, was in earlier { each == child or records[each].parent == was.parent }
+  require not is_inside(earlier, panel, child)
+  claim not is_inside(records, panel, child)
+
+  reaches_itself(parents_of(earlier), panel)
+  reaches_on(parents_of(earlier), panel)
+  spreads(
+    parents_of(records),
+    panel,
+    range_list(0, records.size).map(each => is_inside(earlier, panel, each)),
+  )
+}
+
 // The records differ in nothing but the tree.
 spec fn differ_in_tree(records: [Record], earlier: [Record]) -> Bool {
   records.size == earlier.size and every panel, was in earlier {
