@@ -767,11 +767,7 @@ fn group_by_node(nodes: [u32], node_count: Size) -> List<List<Size>> {
   claim result.size == node_count and are_members(result, nodes)
 
   var members = List.filled(node_count, List<Size>())
-  for at, node in nodes {
-    invariant members.size == node_count and are_members(members, nodes[..at])
-
-    members[node].push(at)
-  }
+  for at, node in nodes { members[node].push(at) }
 
   members
 }

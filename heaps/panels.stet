@@ -243,7 +243,6 @@ pub fn PanelHeap.append_child(edit self, parent: u32, child: u32) -> Bool {
   }
 
   spec left = @records
-  prove every panel, was in old @records { lacks_newest(left[panel].children, was.children, child) }
   join_parent(edit @records, parent, child)
   prove @records[parent].children[..left[parent].children.size] == left[parent].children
   prove all_links(@records) == all_links(old @records)
@@ -280,7 +279,6 @@ fn PanelHeap.is_within(self, panel: u32, top: u32) -> Bool {
   // `below` is the child at `at` of the panel that was opened last.
   spec var opened = top
   spec var at = 0
-  proof reaches_itself(parents_of(@records), top)
   proof inside_by_child(@records, panel, top)
   var above = panel, below = @records[top].first_child, unopened = List<u32>()
   while above != top {
@@ -299,7 +297,6 @@ fn PanelHeap.is_within(self, panel: u32, top: u32) -> Bool {
     }
 
     proof inside_by_parent(@records, above, top)
-    proof if below != no_slot { inside_by_parent(@records, below, top) }
     above = @parent(above) else return false
     if below == panel { return true }
     if below == no_slot {
@@ -307,6 +304,8 @@ fn PanelHeap.is_within(self, panel: u32, top: u32) -> Bool {
       below = @records[next].first_child
       spec opened = next
       spec at = 0
+
+      // What's inside this panel is inside one of its children, so they can stand for it.
       proof inside_by_child(@records, panel, next)
     } else {
       unopened.push(below)
@@ -378,6 +377,7 @@ fn leave_parent(edit records: [Record], child: u32) {
       or (record.parent < records.size and records[record.parent].children.has(u32(panel)))
   }
 
+  // Only the parent's list has changed.
   prove every panel, was in old records {
     records[panel].children == if panel == parent { siblings.without(at) } else { was.children }
   }

@@ -93,9 +93,6 @@ proof fn leaves_one_list(records: [Record], child: u32, at: Int) {
   claim every panel, record in records {
     panel == parent or lacks_newest(record.children, record.children, child)
   }
-
-  prove not siblings[at + 1..].has(child)
-  prove every panel, record in records { panel == parent or not record.children.has(child) }
 }
 
 spec fn is_inside_any(records: [Record], panel: Int, tops: [u32]) -> Bool {
