@@ -38,7 +38,7 @@ demo/main.stet tells the boutique's story at more length. Build and run it with 
 | Freeing | `trace_script` runs the script heap's own collector, and `collect` collects both heaps |
 | Looking at the condensed graph | `condense`, whose result has `boundary`, `reached_from`, `reached_from_roots`, `node_count` and `link_count` |
 
-An `Object` or a `Panel` is a handle, and keeps nothing alive. `root` keeps an object, and `retain` keeps a panel. A new panel comes retained once, and a new object isn't rooted. A call that's given a freed handle fails with a `Problem`. Use a handle only with the `Heaps` that made it, since that isn't checked.
+An `Object` or a `Panel` is a handle, and keeps nothing alive. `root` keeps an object, and `retain` keeps a panel. A new panel comes retained once, and a new object isn't rooted. A call that's given a freed handle fails with a `Problem`. Use a handle only with the `Heaps` that made it, since that isn't checked: another `Heaps` may take it for one of its own things.
 
 ## How a collection works
 1. **The panels report** their counts, their links, and which script objects they hold (heaps/panels.stet).
@@ -56,7 +56,11 @@ test/large.stet builds heaps in seven shapes, and times their collections. On on
 | A tree a million panels deep | 0.08 s | 0.12 s |
 | A million objects with random references | 0.32 s | 0.35 s |
 
-A collection visits both heaps whole, and takes linear time, with one exception. If a huge tangle lies between a few boundary objects, shrinking it takes a pass for each 64 of them, which came to 7 s for ten million objects. The same goes for `condense`, and `trace_script` takes linear time. `reached_from` and `reached_from_roots` take time for just the part of the condensed graph that's reached. Other calls take constant time for each thing that they add, list or free, except that removing a listener or a link scans that panel's own, and appending a panel takes time for its new parent's depth or for the panels inside it, whichever is less. test/growth.stet fails if building a tree or making such a call on each gallery takes quadratic time. Addresses have 32 bits, so a heap with about a billion things or references panics.
+A collection visits both heaps whole, and takes linear time, with one exception. If a huge tangle lies between a few boundary objects, shrinking it takes a pass for each 64 of them, which came to 7 s for ten million objects. The same goes for `condense`, and `trace_script` takes linear time.
+
+`reached_from` and `reached_from_roots` take time for just the part of the condensed graph that's reached. Other calls take constant time for each thing that they add, list or free, except that removing a listener or a link scans that panel's own, and appending a panel takes time for its new parent's depth or for the panels inside it, whichever is less.
+
+Addresses have 32 bits, so a heap with about a billion things or references panics.
 
 ## What's proved
 These are claims in twoheaps.stet, about the calls that you make, in every state that the heaps can get into.
@@ -81,6 +85,7 @@ collector/live.stet says what a collection has to keep, and collector/reach.stet
 ## What's tested, or checked as it runs
 - Random calls are compared with a plain version that sees both heaps as one graph (tests/plain.tests), with objects that are small and ones that are large enough to be indexed. That also covers what isn't proved: `property_names`, what `delete` returns, `object_count`, `panel_count`, the numbers in a `Collection`, and that the condensed graph's lists are in order and have no repeats.
 - The condensed graph's limits on size are only tested. The limit of b(b + 1)/2 links, and both ways of shrinking, are tested on the graph that `collect` and `condense` use. The graph is also compared with a plain search, on every heap of three objects and on random ones.
+- Speed is only tested. test/growth.stet fails if building a tree, or making a small call for each of many galleries, takes quadratic time. It leaves out removing many listeners or links from one panel, which does.
 - That each call refuses a freed handle is tested call by call.
 - Opening, closing and collecting galleries over and over needs no more slots or property cells (twoheaps.tests). That strings reuse their room is tested in store/.
 - Every collection also checks that no panel has more known links than counts, and that the panels that were freed are exactly those that it found dead. It panics if not. The proof of what a collection frees doesn't rest on the second check.
