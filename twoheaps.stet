@@ -35,13 +35,14 @@ pub Panel is Equal
 // What a property holds.
 pub type Value = number(Int) | text(Text) | object(Object)
 
-pub table Problem | message: Str {
-  freed_object    | "the script object has been freed"
-  freed_panel     | "the panel has been freed"
-  not_retained    | "the panel has been released as often as it was retained"
-  inside_itself   | "a panel can't be put inside itself"
-  not_boundary    | "the script object wasn't a wrapper or a listener when the heap was condensed"
-  not_rooted      | "the script object isn't a root"
+pub table Problem    | message: Str {
+  freed_object       | "the script object has been freed"
+  freed_panel        | "the panel has been freed"
+  not_retained       | "the panel has been released as often as it was retained"
+  inside_itself      | "a panel can't be put inside itself"
+  not_boundary       | "the script object wasn't a wrapper or a listener when the heap was condensed"
+  not_rooted         | "the script object isn't a root"
+  not_weak_reference | "the script object isn't a weak reference"
 }
 
 Problem is Shown {
@@ -226,6 +227,19 @@ pub fn Heaps.delete(edit self, object: Object, name: Str) -> ignorable Bool fail
 // The names of an object's properties, in no particular order.
 pub fn Heaps.property_names(self, object: Object) -> List<Text> fails Problem {
   @script.properties.names(@object_slot(object))
+}
+
+// Weak references
+
+// Makes a script object that remembers another without keeping it alive. It isn't rooted.
+pub fn Heaps.new_weak_reference(edit self, target: Object) -> Object fails Problem {
+  @object_at(@script.allocate_weak_reference(@object_slot(target)))
+}
+
+// The object that a weak reference was made for, or none once that has been freed.
+pub fn Heaps.weak_target(self, reference: Object) -> Object? fails Problem {
+  handle = @script.weak.targets.get(@object_slot(reference)) else fail :not_weak_reference
+  if @script.slots.has(handle) { Object { handle } } else { none }
 }
 
 // Panels

@@ -12,6 +12,7 @@ import ../collector/reach {
 import ../collector/shrink { shrink }
 import ../store/properties { Properties, References, Value, references_are_properties }
 import ../store/slots { Slots, no_slot, present }
+import ../store/weak { WeakTables }
 
 pub type ScriptHeap {
   pub readonly slots: Slots,
@@ -20,6 +21,7 @@ pub type ScriptHeap {
   pub readonly roots: Map<u32, Size>,
   // For each object, its token if it's a wrapper, and otherwise no_slot.
   pub readonly tokens: List<u32>,
+  pub readonly weak: WeakTables,
 }
   claim @properties.is_sound()
   claim @tokens.size == @slots.end() == @properties.entries().size
@@ -50,7 +52,13 @@ pub spec fn ScriptHeap.has_kept(self, earlier: ScriptHeap, object: Int) -> Bool 
 }
 
 pub fn ScriptHeap.new() -> ScriptHeap {
-  ScriptHeap { slots: Slots.new(), properties: Properties.new(), roots: Map(), tokens: [] }
+  ScriptHeap {
+    slots: Slots.new(),
+    properties: Properties.new(),
+    roots: Map(),
+    tokens: [],
+    weak: WeakTables.new(),
+  }
 }
 
 pub fn ScriptHeap.allocate(edit self) -> u32 {
@@ -71,6 +79,12 @@ pub fn ScriptHeap.allocate_wrapper(edit self, token: u32) -> u32 {
   wrapper = @allocate()
   @tokens[wrapper] = token
   wrapper
+}
+
+pub fn ScriptHeap.allocate_weak_reference(edit self, target: u32) -> u32 {
+  reference = @allocate()
+  @weak.add_reference(reference, @slots.handle(target))
+  reference
 }
 
 // There's one new object, with this token and no properties, and nothing else has changed.
@@ -260,6 +274,7 @@ pub fn ScriptHeap.trace(edit self, held: [u32]) -> List<u32> {
   }
 
   is_marked = @mark(held)
+  @weak.sweep(is_marked)
   var freed_tokens = List<u32>()
 
   // Going down leaves the lowest slots to be reused first, so that new objects are near each other.

@@ -18,6 +18,8 @@ test "every call refuses a collected gallery, after a new one has taken its slot
   expect heaps.wrapped_panel(gone.listener) fails :freed_object
   expect heaps.add_listener(fresh.panel, gone.listener) fails :freed_object
   expect heaps.remove_listener(fresh.panel, gone.listener) fails :freed_object
+  expect heaps.new_weak_reference(gone.listener) fails :freed_object
+  expect heaps.weak_target(gone.listener) fails :freed_object
   expect heaps.condense().reached_from(gone.listener) fails :not_boundary
 
   expect heaps.reference_count(gone.panel) fails :freed_panel

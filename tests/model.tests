@@ -9,6 +9,8 @@ type Trial {
   // How many property names there are. With more than eight, objects get large enough to be
   // indexed.
   name_count: Int,
+  // How many of the changes are to weak things.
+  weak_share: F64,
   heaps: Heaps = Heaps.new(),
   plain: PlainHeaps = PlainHeaps {},
   // Every handle that was ever returned, freed or not.
@@ -17,7 +19,7 @@ type Trial {
 }
 
 test "both heaps behave like one plain graph" (seed: u32) {
-  var trial = Trial { rng: random.new(seed), name_count: each(4, 20) }
+  var trial = Trial { rng: random.new(seed), name_count: each(4, 20), weak_share: each(0.0, 0.3) }
   steps_between_collections = trial.rng.between(5, 100)
   for step in 1..=300 {
     trial.change()
@@ -61,6 +63,7 @@ fn Trial.collect(edit self) {
 fn Trial.change(edit self) {
   object = @rng.choice(@plain.objects.keys()) else @add_object(@heaps.new_object(), none)
   panel = @rng.choice(@plain.panels.keys()) else @add_panel()
+  if @rng.chance(@weak_share) { return @change_weak(object) }
   if @rng.chance(0.5) { @change_object(object) } else { @change_panel(panel, object) }
 }
 
@@ -119,6 +122,11 @@ fn Trial.fill(edit self, object: Object) {
 fn Trial.set(edit self, object: Object, name: Str, value: Value) {
   @heaps.set(object, name, value)
   @plain.objects[object].properties[name] = value
+}
+
+fn Trial.change_weak(edit self, object: Object) {
+  reference = @add_object(@heaps.new_weak_reference(object), none)
+  @plain.objects[reference].weak_target = object
 }
 
 fn Trial.change_panel(edit self, panel: Panel, object: Object) {
@@ -191,6 +199,11 @@ fn Trial.compare(edit self) {
     expect @heaps.property_names(object).sorted() == expected.properties.keys().sorted()
     for name, value in expected.properties { expect @heaps.get(object, name) == value }
     expect @heaps.wrapped_panel(object) == expected.wraps
+    if expected.weak_target is some(target) {
+      expect @heaps.weak_target(object) == if @plain.objects.has(target) { target } else { none }
+    } else {
+      expect @heaps.weak_target(object) fails :not_weak_reference
+    }
   }
 
   for panel, expected in @plain.panels {

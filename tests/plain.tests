@@ -3,7 +3,12 @@
 
 import twoheaps { Object, Panel, Value }
 
-pub data PlainObject { properties: Map<Text, Value> = Map(), roots: Int = 0, wraps: Panel? = none }
+pub data PlainObject {
+  properties: Map<Text, Value> = Map(),
+  roots: Int = 0,
+  wraps: Panel? = none,
+  weak_target: Object? = none,
+}
 
 pub data PlainPanel {
   retains: Int = 1,
