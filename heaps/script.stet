@@ -10,9 +10,10 @@ import ../collector/reach {
   spreads,
 }
 import ../collector/shrink { shrink }
+import ../collector/weak_links { LinksByEnd }
 import ../store/properties { Properties, References, Value, references_are_properties }
 import ../store/slots { Slots, no_slot, present }
-import ../store/weak { WeakTables }
+import ../store/weak { EntryValue, WeakTables }
 
 pub type ScriptHeap {
   pub readonly slots: Slots,
@@ -87,6 +88,12 @@ pub fn ScriptHeap.allocate_weak_reference(edit self, target: u32) -> u32 {
   reference
 }
 
+pub fn ScriptHeap.allocate_weak_map(edit self) -> u32 {
+  map = @allocate()
+  @weak.add_map(map)
+  map
+}
+
 // There's one new object, with this token and no properties, and nothing else has changed.
 pub spec fn ScriptHeap.has_added(self, earlier: ScriptHeap, object: u32, token: u32) -> Bool {
   @slots.follows(earlier.slots)
@@ -117,6 +124,12 @@ pub fn ScriptHeap.delete(edit self, object: u32, name: Str) -> Bool {
 
   @properties.delete(object, name)
 }
+
+pub fn ScriptHeap.set_entry(edit self, map: u32, key: u32, take value: EntryValue) {
+  @weak.set(map, key, value)
+}
+
+pub fn ScriptHeap.delete_entry(edit self, map: u32, key: u32) -> Bool { @weak.delete(map, key) }
 
 pub fn ScriptHeap.root(edit self, object: u32) {
   proved require @slots.is_taken(object)
@@ -322,20 +335,26 @@ fn ScriptHeap.mark(self, held: [u32]) -> List<Bool> {
     }
   }
 
-  starts = @roots.keys() + held
-  is_marked = mark_from(@properties.references, starts)
+  by_end = LinksByEnd.new(@weak.links())
+  var is_marked = List.filled(@slots.end(), false), next = @roots.keys() + held
+  while not next.is_empty() {
+    newest = mark_from(@properties.references, next, edit is_marked)
+    next = by_end.next_values(newest, is_marked)
+  }
+
   proof references_are_properties(@properties)
   is_marked
 }
 
-fn mark_from(heap: References, starts: [u32]) -> List<Bool> {
+// Marks all that the starts reach by properties, and returns the objects that weren't marked yet.
+fn mark_from(heap: References, starts: [u32], edit is_marked: [Bool]) -> List<u32> {
   spec rows = heap.rows()
 
   proved require rows.size <= no_slot
-  claim is_closed(rows, result) and every start in starts { start < result.size and result[start] }
-  claim every object, marked in result { marked == any_reaches(rows, starts, object) }
+  claim is_closed(rows, is_marked)
+    and every start in starts { start < is_marked.size and is_marked[start] }
 
-  var is_marked = List.filled(heap.spans.size, false), queue = List<u32>(), next = 0
+  var queue = List<u32>(), next = 0
   for object in starts {
     proof reaches_itself(rows, object)
     if not replace(edit is_marked[object], true) { queue.push(object) }
@@ -373,7 +392,7 @@ fn mark_from(heap: References, starts: [u32]) -> List<Bool> {
     spreads(rows, start, is_marked)
   }
 
-  is_marked
+  queue
 }
 
 // The queue has the marked objects, and the starts reach each of them.
