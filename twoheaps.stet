@@ -21,6 +21,7 @@ import ./heaps/panels {
 import ./heaps/script { ScriptHeap, Summary }
 import ./store/properties { Entry, references_are_properties }
 import ./store/slots { Handle, no_slot }
+import ./store/weak { EntryValue }
 
 // Refers to a script object. Use it only with the Heaps that it came from.
 pub type Object { handle: Handle }
@@ -32,7 +33,7 @@ pub type Panel { handle: Handle }
 
 pub Panel is Equal
 
-// What a property holds.
+// What a property or a weak map's entry holds.
 pub type Value = number(Int) | text(Text) | object(Object)
 
 pub table Problem    | message: Str {
@@ -43,6 +44,7 @@ pub table Problem    | message: Str {
   not_boundary       | "the script object wasn't a wrapper or a listener when the heap was condensed"
   not_rooted         | "the script object isn't a root"
   not_weak_reference | "the script object isn't a weak reference"
+  not_weak_map       | "the script object isn't a weak map"
 }
 
 Problem is Shown {
@@ -240,6 +242,44 @@ pub fn Heaps.new_weak_reference(edit self, target: Object) -> Object fails Probl
 pub fn Heaps.weak_target(self, reference: Object) -> Object? fails Problem {
   handle = @script.weak.targets.get(@object_slot(reference)) else fail :not_weak_reference
   if @script.slots.has(handle) { Object { handle } } else { none }
+}
+
+// Weak maps
+
+// Makes a script object that has a value for each of some other objects, its keys. An entry keeps
+// neither the map nor its key alive, and keeps its value as long as both of those live. The map
+// starts empty, and isn't rooted.
+pub fn Heaps.new_weak_map(edit self) -> Object { @object_at(@script.allocate_weak_map()) }
+
+// Gives a key a value, in place of any that it had in this map.
+pub fn Heaps.set_entry(edit self, map: Object, key: Object, value: Value) fails Problem {
+  key_slot = @object_slot(key)
+  held: EntryValue = match value {
+    :number(number) => :number(number)
+    :text(text) => :text(text)
+    :object(target) => :object(@object_slot(target))
+  }
+
+  @script.set_entry(@weak_map_slot(map), key_slot, held)
+}
+
+pub fn Heaps.get_entry(self, map: Object, key: Object) -> Value? fails Problem {
+  key_slot = @object_slot(key)
+  match try @script.weak.entries.get((@weak_map_slot(map), key_slot)) {
+    :number(number) => :number(number)
+    :text(text) => :text(text)
+    :object(target) => :object(@object_at(target))
+  }
+}
+
+// Deletes a key's entry, and returns whether the map had one.
+pub fn Heaps.delete_entry(edit self, map: Object, key: Object) -> ignorable Bool fails Problem {
+  key_slot = @object_slot(key)
+  @script.delete_entry(@weak_map_slot(map), key_slot)
+}
+
+pub fn Heaps.entry_count(self, map: Object) -> Size fails Problem {
+  @script.weak.sizes[@weak_map_slot(map)]
 }
 
 // Panels
@@ -846,6 +886,13 @@ fn Heaps.object_at(self, slot: u32) -> Object { Object { handle: @script.slots.h
 fn Heaps.object_slot(self, object: Object) -> u32 {
   if not @has_object(object) { fail Problem.freed_object }
   object.handle.slot
+}
+
+// A call looks at its other handles first, since a freed one is the problem to report.
+fn Heaps.weak_map_slot(self, map: Object) -> u32 {
+  slot = @object_slot(map)
+  if not @script.weak.sizes.has(slot) { fail Problem.not_weak_map }
+  slot
 }
 
 fn Heaps.panel_at(self, slot: u32) -> Panel { Panel { handle: @panels.slots.handle(slot) } }

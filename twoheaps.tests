@@ -1,6 +1,6 @@
 // What a caller can't see: how much room the heaps have taken.
 
-import ./tests/helpers { open_gallery }
+import ./tests/helpers { open_gallery, rooted_weak_map }
 
 fn Heaps.room(self) -> (Size, Size, Size) {
   (@script.slots.end(), @panels.slots.end(), @script.properties.references.targets.size)
@@ -29,5 +29,19 @@ test "opening, closing and collecting galleries over and over needs no more room
   for round in 2..300 {
     browse(edit heaps, round)
     expect heaps.room() == room
+  }
+}
+
+test "the entries of freed keys leave nothing behind, in any map" {
+  var heaps = Heaps.new()
+  maps = List.filled_by(3, _ => rooted_weak_map(edit heaps))
+  for round in 0..100 {
+    key = heaps.new_object()
+    heaps.set_entry(heaps.new_weak_map(), maps[0], :object(heaps.new_weak_reference(key)))
+    for map in maps { heaps.set_entry(map, key, :text("seen {round}")) }
+    heaps.collect()
+    weak = heaps.script.weak
+    expect weak.entries.is_empty() and weak.targets.is_empty() and weak.sizes.size == 3
+    expect heaps.room() == (6, 0, 0)
   }
 }

@@ -6,10 +6,12 @@ part proofs/join
 import graph { Graph }
 import ../heaps/panels { Census }
 import ../heaps/script { Summary, Wrapper, are_in_order, count_wrappers }
+import ../store/weak { WeakLink }
 import ./reach {
-  add_link, add_links, count_in, end_row, find_reached, is_closed, leads_downward, links_from,
-  lists, open_row, reaches, rows_are_edges, rows_of, spreads,
+  add_link, add_links, count_in, end_row, is_closed, leads_downward, links_from, lists, open_row,
+  reaches, rows_are_edges, rows_of, spreads,
 }
+import ./weak_links { find_reached }
 
 // A choice of panels, and of the summary's nodes, with a flag for each.
 pub spec data Kept { panels: List<Bool>, nodes: List<Bool> }
@@ -80,7 +82,8 @@ pub fn find_dead_panels(census: Census, summary: Summary) -> List<u32> {
 
   root = census.counts.size + summary.root_node
   joint = joint_graph(census, summary)
-  is_live = find_live(joint, census.counts, root)
+  weak_links = joint_weak_links(census.counts.size, summary.weak_links)
+  is_live = find_live(joint, weak_links, census.counts, root)
   var dead = List<u32>()
   for panel, count in census.counts {
     invariant every each in dead {
@@ -147,6 +150,16 @@ fn joint_graph(census: Census, summary: Summary) -> Graph {
   joint
 }
 
+// The summary's weak links, between its nodes in the joint graph. They never lead straight to a
+// panel, so they explain no count.
+fn joint_weak_links(first_node: Size, links: [WeakLink]) -> List<WeakLink> {
+  links.map(link => WeakLink {
+    map: u32(first_node + link.map),
+    key: u32(first_node + link.key),
+    value: u32(first_node + link.value),
+  })
+}
+
 // Adds a link to each of these nodes of the summary.
 inline fn link_nodes(edit joint: Graph, first_node: Size, nodes: [u32]) {
   claim rows_of(joint) == rows_of(old joint)
@@ -189,7 +202,7 @@ inline fn link_wrapped(edit joint: Graph, wrappers: [Wrapper], first: Int, node:
 }
 
 // Flags the nodes that are reached from the root, or from a panel with an unexplained count.
-fn find_live(joint: Graph, counts: [Size], root: Size) -> List<Bool> {
+fn find_live(joint: Graph, weak_links: [WeakLink], counts: [Size], root: Size) -> List<Bool> {
   require counts.size <= root < joint.node_count
   claim keeps_enough(joint, counts, root, result)
 
@@ -210,7 +223,7 @@ fn find_live(joint: Graph, counts: [Size], root: Size) -> List<Bool> {
 
   var starts = unexplained_panels(joint.targets, counts)
   starts.push(root)
-  is_live = find_reached(joint, starts)
+  is_live = find_reached(joint, weak_links, starts)
   prove every other: List<Bool> {
     every node in 0..joint.node_count {
       if keeps_enough(joint, counts, root, other) and is_live[node] { other[node] }

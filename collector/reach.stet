@@ -199,38 +199,6 @@ pub inline fn end_row(edit graph: Graph) {
   graph.end_node()
 }
 
-// Flags the nodes that any of the starts reaches.
-pub fn find_reached(graph: Graph, starts: [Int]) -> List<Bool> {
-  spec rows = rows_of(graph)
-
-  claim is_closed(rows, result)
-    and every start in starts { 0 <= start < result.size and result[start] }
-  claim every node, is_reached in result {
-    is_reached == any start in starts { reaches(rows, start, node) }
-  }
-
-  // The search panics if it meets a link to a node that isn't there.
-  claim every node, row in rows {
-    every target in row { target < rows.size or not result[node] }
-  }
-
-  var is_reached = List.filled(graph.node_count, false)
-
-  // allow(slow-guard): the search visits each start anyway
-  order = graph.mark_reached(edit is_reached, starts, (_, _) => true)
-  proof all_are_reached(rows, starts, order, order.size)
-  prove is_closed(rows, is_reached)
-
-  // Flags that have the starts, and that no link leaves, miss nothing.
-  prove every start in starts {
-    every node, flag in is_reached { flag or not reaches(rows, start, node) }
-  } by {
-    spreads(rows, start, is_reached)
-  }
-
-  is_reached
-}
-
 // The nodes that one start reaches. Unlike `find_reached`, it takes no time for the others.
 pub fn list_reached(graph: Graph, start: Size) -> List<u32> {
   spec rows = rows_of(graph)

@@ -1,5 +1,6 @@
 // Searches that follow weak links too, each of which needs both its map and its key to be reached.
 
+import graph { Graph }
 import ../store/weak { WeakLink }
 
 // The weak links of which each node is the map or the key. With it a search looks at a link twice
@@ -28,4 +29,17 @@ pub fn LinksByEnd.next_values(self, newest: [u32], is_reached: [Bool]) -> List<u
   }
 
   values
+}
+
+// Flags the nodes that the starts reach together.
+pub fn find_reached(graph: Graph, links: [WeakLink], starts: [Int]) -> List<Bool> {
+  by_end = LinksByEnd.new(links)
+  var is_reached = List.filled(graph.node_count, false), next = copy starts
+  while not next.is_empty() {
+    // allow(slow-guard): the search visits each start anyway
+    newest = graph.mark_reached(edit is_reached, next, (_, _) => true)
+    next = by_end.next_values(newest, is_reached).map(value => Int(value))
+  }
+
+  is_reached
 }

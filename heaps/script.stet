@@ -13,7 +13,7 @@ import ../collector/shrink { shrink }
 import ../collector/weak_links { LinksByEnd }
 import ../store/properties { Properties, References, Value, references_are_properties }
 import ../store/slots { Slots, no_slot, present }
-import ../store/weak { EntryValue, WeakTables }
+import ../store/weak { EntryValue, WeakLink, WeakTables }
 
 pub type ScriptHeap {
   pub readonly slots: Slots,
@@ -155,7 +155,9 @@ pub data Summary {
   held_nodes: List<u32>,
   // In order of their nodes.
   wrappers: List<Wrapper>,
-  // The held objects and then the wrappers, and the node of each.
+  // The entries that hold objects, by the nodes of their maps, keys and values.
+  weak_links: List<WeakLink>,
+  // The held objects, the ends of the weak links and then the wrappers, and the node of each.
   objects: ProofOnly<List<u32>>,
   nodes: ProofOnly<List<u32>>,
 }
@@ -208,41 +210,59 @@ pub spec fn count_wrappers(wrappers: [Wrapper], token: Int) -> Int {
 }
 
 // The boundary objects are the ones that are held from outside, and the wrappers.
+//
+// Whether an entry counts may depend on the panels, so that's left to whoever reads the summary.
+// Its map, key and value are condensed as if they were boundary objects, which gives each a node.
 pub fn ScriptHeap.summarize(self, held: [u32]) -> Summary {
   claim result.is_exact(self, held) and result.has_wrappers(self)
 
-  boundary = held + @wrappers()
+  links = @weak.links()
+  ends = links.map(link => link.map) + links.map(link => link.key) + links.map(link => link.value)
+  first_wrapper = held.size + ends.size
+  boundary = held + ends + @wrappers()
   roots = @roots.keys()
   var condensed = shrink(condense(@properties.references, boundary, roots))
   prove condensed.is_exact(@rows(), boundary, roots)
   prove every object in boundary { any_reaches(@rows(), roots, object) == @roots_reach(object) }
 
   spec nodes = condensed.boundary_nodes
-  spec objects = boundary[held.size..]
+  spec objects = boundary[first_wrapper..]
   var wrappers = List<Wrapper>()
-  for at in held.size..boundary.size {
-    invariant wrappers.size == at - held.size
+  for at in first_wrapper..boundary.size {
+    invariant wrappers.size == at - first_wrapper
     invariant every i, wrapper in wrappers {
-      wrapper.node == nodes[held.size + i] and wrapper.token == @tokens[objects[i]]
+      wrapper.node == nodes[first_wrapper + i] and wrapper.token == @tokens[objects[i]]
     }
 
     wrappers.push(Wrapper { node: condensed.boundary_nodes[at], token: @tokens[boundary[at]] })
   }
 
-  prove every at in held.size..boundary.size {
-    wrappers[at - held.size] == Wrapper { node: nodes[at], token: @tokens[boundary[at]] }
+  prove every at in first_wrapper..boundary.size {
+    wrappers[at - first_wrapper] == Wrapper { node: nodes[at], token: @tokens[boundary[at]] }
   }
 
   wrappers.sort_by_int(wrapper => wrapper.node)
+  weak_links = link_ends(condensed.boundary_nodes[held.size..first_wrapper])
   condensed.boundary_nodes.truncate(held.size)
   Summary {
     root_node: condensed.root_node(),
     graph: take condensed.graph,
     held_nodes: take condensed.boundary_nodes,
     wrappers,
+    weak_links,
     objects: proof_only(boundary),
     nodes: proof_only(nodes),
   }
+}
+
+// Takes the nodes of all the maps, then of all the keys, and then of all the values.
+fn link_ends(nodes: [u32]) -> List<WeakLink> {
+  count = nodes.size / 3
+  List.filled_by(count, at => WeakLink {
+    map: nodes[at],
+    key: nodes[count + at],
+    value: nodes[2 * count + at],
+  })
 }
 
 fn ScriptHeap.wrappers(self) -> List<u32> {

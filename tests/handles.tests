@@ -7,6 +7,7 @@ test "every call refuses a collected gallery, after a new one has taken its slot
   heaps.release(gone.panel)
   heaps.collect()
   fresh = open_gallery(edit heaps)
+  map = heaps.new_weak_map()
 
   expect heaps.root(gone.listener) fails :freed_object
   expect heaps.unroot(gone.listener) fails :freed_object
@@ -20,6 +21,14 @@ test "every call refuses a collected gallery, after a new one has taken its slot
   expect heaps.remove_listener(fresh.panel, gone.listener) fails :freed_object
   expect heaps.new_weak_reference(gone.listener) fails :freed_object
   expect heaps.weak_target(gone.listener) fails :freed_object
+  expect heaps.set_entry(gone.listener, fresh.listener, :number(2)) fails :freed_object
+  expect heaps.set_entry(map, gone.listener, :number(2)) fails :freed_object
+  expect heaps.set_entry(map, fresh.listener, :object(gone.listener)) fails :freed_object
+  expect heaps.get_entry(gone.listener, fresh.listener) fails :freed_object
+  expect heaps.get_entry(map, gone.listener) fails :freed_object
+  expect heaps.delete_entry(gone.listener, fresh.listener) fails :freed_object
+  expect heaps.delete_entry(map, gone.listener) fails :freed_object
+  expect heaps.entry_count(gone.listener) fails :freed_object
   expect heaps.condense().reached_from(gone.listener) fails :not_boundary
 
   expect heaps.reference_count(gone.panel) fails :freed_panel
