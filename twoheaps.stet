@@ -12,9 +12,10 @@ import graph { Graph }
 import ./collector/join { Kept, find_dead_panels, fit_together, held_by, known_links }
 import ./collector/live { Things, is_flagged, is_live_object, is_live_panel }
 import ./collector/reach {
-  any_reaches, count_in, has_link, is_closed, leads_downward, list_reached, lists, reaches,
-  reaches_itself, reaches_on, rows_are_edges, rows_of, spreads,
+  any_reaches, count_in, has_link, is_closed, leads_downward, lists, reaches, reaches_itself,
+  reaches_on, rows_are_edges, rows_of, spreads,
 }
+import ./collector/weak_links { LinksByRarerEnd, list_reached }
 import ./heaps/panels {
   Census, PanelHeap, has_a_holder, held_panels_exist, is_inside, lacks_newest,
 }
@@ -627,7 +628,7 @@ pub fn Heaps.collect(edit self) -> ignorable Collection {
     freed_panels,
     freed_object_count: objects_before - @object_count(),
     node_count: summary.graph.node_count,
-    link_count: summary.graph.targets.size,
+    link_count: summary.graph.targets.size + summary.weak_links.size,
   }
 }
 
@@ -731,9 +732,11 @@ fn trace_held(edit script: ScriptHeap, edit panels: PanelHeap) {
 // The condensed graph
 
 // Which boundary objects reached which through the script heap, when it was condensed. A boundary
-// object is a wrapper or a listener. No way through a panel counts here.
+// object is a wrapper or a listener. No way through a panel or a weak reference counts here, and an
+// entry counts for whatever reaches both its map and its key.
 pub type Condensed {
   graph: Graph,
+  weak_links: LinksByRarerEnd,
   root_node: Size,
   nodes: Map<Object, u32>,
   // For each node, where its objects are in `nodes`.
@@ -813,7 +816,13 @@ pub fn Heaps.condense(self) -> Condensed {
   }
 
   members = group_by_node(nodes.values(), summary.graph.node_count)
-  Condensed { root_node: summary.root_node, graph: take summary.graph, nodes, members }
+  Condensed {
+    weak_links: LinksByRarerEnd.new(summary.weak_links),
+    root_node: summary.root_node,
+    graph: take summary.graph,
+    nodes,
+    members,
+  }
 }
 
 // For each node, the positions where it's in the list.
@@ -844,21 +853,23 @@ pub fn Condensed.reached_from(self, object: Object) -> List<Object> fails Proble
   @objects_reached(@nodes.get(object) else fail :not_boundary)
 }
 
-// The boundary objects that the script's roots reach.
+// The boundary objects that the script's roots reach together.
 pub fn Condensed.reached_from_roots(self) -> List<Object> { @objects_reached(@root_node) }
 
 // There's a node for the roots, one for each group of boundary objects that all reach each other,
-// and one for each junction that several of those share.
+// and one for each junction that several of those share. The map, key and value of an entry that
+// holds an object have nodes as boundary objects do.
 pub fn Condensed.node_count(self) -> Size { @graph.node_count }
 
-pub fn Condensed.link_count(self) -> Size { @graph.targets.size }
+// An entry that holds an object counts as one link.
+pub fn Condensed.link_count(self) -> Size { @graph.targets.size + @weak_links.count }
 
 fn Condensed.objects_reached(self, start: Size) -> List<Object> {
   proved require start < @graph.node_count
   claim every object: Object { result.has(object) == @leads_to(start, object) }
 
   spec nodes = @nodes.values()
-  reached = list_reached(@graph, start)
+  reached = list_reached(@graph, @weak_links, start)
   var positions = List<Size>()
   for done, node in reached {
     invariant every at in positions { at < nodes.size and lists(reached, nodes[at]) }

@@ -3,7 +3,7 @@
 //
 // Claims see any graph as rows, where a node's row has the nodes that it links to.
 
-import graph { Graph, reachable }
+import graph { Graph }
 
 // A number in a row that isn't a node, such as no_slot, is no link.
 pub spec fn has_link(rows: [[u32]], from: Int, to: Int) -> Bool {
@@ -197,20 +197,6 @@ pub inline fn end_row(edit graph: Graph) {
   claim graph.targets == old graph.targets
 
   graph.end_node()
-}
-
-// The nodes that one start reaches. Unlike `find_reached`, it takes no time for the others.
-pub fn list_reached(graph: Graph, start: Size) -> List<u32> {
-  spec rows = rows_of(graph)
-
-  proved require start < rows.size and leads_downward(rows)
-  claim every node in result { node < rows.size }
-  claim every node in 0..rows.size { lists(result, node) == reaches(rows, start, node) }
-
-  order = reachable([u32(start)], node => copy links_from(graph, node)).keys()
-  proof all_are_reached(rows, [start], order, order.size)
-  proof spreads(rows, start, range_list(0, rows.size).map(node => lists(order, node)))
-  order
 }
 
 proof fn all_are_reached(rows: [[u32]], starts: [Int], order: [u32], end: Int) {

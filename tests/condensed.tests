@@ -1,5 +1,5 @@
 import twoheaps { Heaps, Object }
-import ./helpers { open_gallery }
+import ./helpers { ThreePanels, open_gallery, three_panels }
 
 test "the condensed graph has the ways through script, and none through a panel" {
   var heaps = Heaps.new()
@@ -12,6 +12,28 @@ test "the condensed graph has the ways through script, and none through a panel"
   expect condensed.reached_from(wrapper) == [wrapper]
     and condensed.reached_from_roots() == [wrapper]
   expect condensed.reached_from(heaps.new_object()) fails :not_boundary
+}
+
+test "an entry counts for one object that reaches both its map and its key, or the roots together" {
+  var heaps = Heaps.new()
+  ThreePanels { map, key, value, .. } = three_panels(edit heaps)
+  all = [map, key, value]
+  apart = heaps.condense()
+  expect apart.boundary() == all and apart.reached_from_roots().is_empty()
+  expect all.all(object => apart.reached_from(object) == [object])
+
+  heaps.set(map, "key", :object(key))
+  joined = heaps.condense()
+  expect joined.reached_from(map) == all
+  expect joined.reached_from(key) == [key] and joined.reached_from(value) == [value]
+
+  heaps.delete(map, "key")
+  heaps.root(map)
+  expect heaps.condense().reached_from_roots() == [map]
+  heaps.root(key)
+  rooted = heaps.condense()
+  expect rooted.reached_from_roots() == all
+  expect all.all(object => rooted.reached_from(object) == [object])
 }
 
 test "a thousand objects between a listener and a wrapper become one link" {

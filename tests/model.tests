@@ -125,8 +125,46 @@ fn Trial.set(edit self, object: Object, name: Str, value: Value) {
 }
 
 fn Trial.change_weak(edit self, object: Object) {
-  reference = @add_object(@heaps.new_weak_reference(object), none)
-  @plain.objects[reference].weak_target = object
+  map = @rng.choice(@plain.weak_maps()) else @add_weak_map()
+  match @rng.below(16) {
+    0 => {
+      reference = @add_object(@heaps.new_weak_reference(object), none)
+      @plain.objects[reference].weak_target = object
+    }
+    1 => _ = @add_weak_map()
+    2 => @set(object, "map", :object(map))
+    3 => {
+      edit entries = @plain.objects[map].entries else panic("it's a weak map")
+      key = @rng.choice(entries.keys()) else object
+      expect @heaps.delete_entry(map, key) == (entries.swap_remove(key) is not none)
+    }
+    4 => @set_entry(map, object, :number(@rng.below(100)))
+    5 => @set_entry(map, object, :text("{@rng.below(6)}"))
+    6..=8 => @set_entry(map, object, :object(@add_object(@heaps.new_object(), none)))
+    9..=11 => @set_entry(map, object, :object(@rng.choice(@plain.boundary()) else object))
+    12 => @set_entry(map, object, :object(@add_closed_gallery()))
+    else => @set_entry(map, object, :object(@rng.choice(@plain.objects.keys()) else object))
+  }
+}
+
+fn Trial.add_weak_map(edit self) -> Object {
+  map = @add_object(@heaps.new_weak_map(), none)
+  @plain.objects[map].entries = Map<Object, Value>()
+  map
+}
+
+// Makes a panel that only its wrapper holds, and returns the wrapper.
+fn Trial.add_closed_gallery(edit self) -> Object {
+  panel = @add_panel()
+  wrapper = @add_object(@heaps.wrapper(panel), panel)
+  @heaps.release(panel)
+  @plain.panels[panel] = PlainPanel { retains: 0, wrapper }
+  wrapper
+}
+
+fn Trial.set_entry(edit self, map: Object, key: Object, value: Value) {
+  @heaps.set_entry(map, key, value)
+  if edit @plain.objects[map].entries is some(entries) { entries[key] = value }
 }
 
 fn Trial.change_panel(edit self, panel: Panel, object: Object) {
@@ -204,6 +242,13 @@ fn Trial.compare(edit self) {
     } else {
       expect @heaps.weak_target(object) fails :not_weak_reference
     }
+
+    if expected.entries is some(entries) {
+      expect @heaps.entry_count(object) == entries.size
+      for key, _ in @plain.objects { expect @heaps.get_entry(object, key) == entries.get(key) }
+    } else {
+      expect @heaps.entry_count(object) fails :not_weak_map
+    }
   }
 
   for panel, expected in @plain.panels {
@@ -219,7 +264,9 @@ fn Trial.compare_condensed(self) {
   condensed = @heaps.condense()
   boundary = condensed.boundary()
   expect Set.of(boundary) == Set.of(@plain.boundary()) and boundary.size == Set.of(boundary).size
-  expect condensed.link_count() <= boundary.size * (boundary.size + 1) / 2
+  entries = @plain.object_entries()
+  kept = Set.of(boundary + entries.flat_map(((map, key, value)) => [map, key, value])).size
+  expect condensed.link_count() <= kept * (kept + 1) / 2 + entries.size
   expect condensed.reached_from_roots() == @reached_among(boundary, @plain.roots())
   for object in boundary {
     expect condensed.reached_from(object) == @reached_among(boundary, [object])

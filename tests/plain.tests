@@ -8,6 +8,8 @@ pub data PlainObject {
   roots: Int = 0,
   wraps: Panel? = none,
   weak_target: Object? = none,
+  // By key, if it's a weak map.
+  entries: Map<Object, Value>? = none,
 }
 
 pub data PlainPanel {
@@ -70,19 +72,58 @@ pub fn PlainHeaps.reached_in_script(self, starts: [Object]) -> Set<Thing> {
 }
 
 pub fn PlainHeaps.trace_script(edit self) {
-  live = @reached_in_script(@roots() + @boundary())
-  @objects.retain((object, _) => live.has(:object(object)))
+  @keep_objects(@reached_in_script(@roots() + @boundary()))
 }
 
 pub fn PlainHeaps.collect(edit self) {
   retained = @panels.keys().filter(panel => @panels[panel].retains > 0)
   starts = @roots().map(object => Thing.object(object)) + retained.map(panel => Thing.panel(panel))
   live = @reached(starts)
-  @objects.retain((object, _) => live.has(:object(object)))
+  @keep_objects(live)
   @panels.retain((panel, _) => live.has(:panel(panel)))
 }
 
+fn PlainHeaps.keep_objects(edit self, live: Set<Thing>) {
+  @objects.retain((object, _) => live.has(:object(object)))
+  for map in @weak_maps() {
+    if edit @objects[map].entries is some(entries) {
+      entries.retain((key, _) => live.has(:object(key)))
+    }
+  }
+}
+
+pub fn PlainHeaps.weak_maps(self) -> List<Object> {
+  @objects.keys().filter(object => @objects[object].entries is not none)
+}
+
+// The map, key and value of each entry that holds an object.
+pub fn PlainHeaps.object_entries(self) -> List<(Object, Object, Object)> {
+  var found = List<(Object, Object, Object)>()
+  for map, object in @objects {
+    entries = object.entries else continue
+    for key, held in entries {
+      if held is :object(value) { found.push((map, key, value)) }
+    }
+  }
+
+  found
+}
+
+// Starts again with the value of each entry whose map and key were reached, until that adds
+// nothing.
 fn PlainHeaps.reached(self, starts: [Thing], crosses: Bool = true) -> Set<Thing> {
+  reached = @reached_strongly(starts, crosses)
+  var more = List<Thing>()
+  for (map, key, value) in @object_entries() {
+    if reached.has(:object(map)) and reached.has(:object(key)) and not reached.has(:object(value)) {
+      more.push(:object(value))
+    }
+  }
+
+  if more.is_empty() { reached } else { @reached(starts + more, crosses) }
+}
+
+fn PlainHeaps.reached_strongly(self, starts: [Thing], crosses: Bool) -> Set<Thing> {
   var reached = Set<Thing>(), waiting = copy starts
   while waiting.pop() is some(thing) {
     if reached.has(thing) { continue }
