@@ -14,13 +14,17 @@ import ./reach {
 
 // With b boundary objects, the result has at most b * (b + 1) / 2 links, however large the heap is.
 // It never has more than it was given.
-pub fn shrink(condensed: Condensation) -> Condensation {
+//
+// The first of those limits can take a pass over the graph for each 64 nodes that aren't junctions.
+// It's given up if that would be more than `max_passes`.
+pub fn shrink(condensed: Condensation, max_passes: Int? = none) -> Condensation {
   proved require condensed.is_well_formed()
   claim result.is_like(condensed)
 
   merged = merge_junctions(condensed)
   is_kept = kept_nodes(merged)
   kept_count = is_kept.count(kept => kept)
+  if max_passes is some(passes) and kept_count.ceil_div(64) > passes { return merged }
   pair_count = kept_count * (kept_count - 1) / 2
   if merged.graph.targets.size > pair_count { link_directly(merged, is_kept) } else { merged }
 }

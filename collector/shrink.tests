@@ -62,3 +62,10 @@ test "each junction that's left has at least two links in" (seed: u32) {
       or shrunk.graph.targets.count(target => target == node) >= 2
   }
 }
+
+test "a tangle is left if direct links would take too many passes" {
+  shape = ladder(70, 5000)
+  expect shrink(shape.condensed(), max_passes: 3).graph.node_count == 141
+  left = shrink(shape.condensed(), max_passes: 2)
+  expect left.graph.node_count > 4900 and is_exact(shape, left)
+}

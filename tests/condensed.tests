@@ -90,6 +90,22 @@ test "a list that two listeners share becomes direct links, however long it is" 
   expect_graph(edit heaps, node_count: 3 + 2 + 1, link_count: 3 * 2)
 }
 
+test "with entries, a shared list only becomes direct links if under 1,024 objects need a node" {
+  var heaps = Heaps.new()
+  map = heaps.new_weak_map()
+  wrappers = add_wrappers(edit heaps, 3)
+  orders = add_orders(edit heaps, 300_000, wrappers)
+  for at in 2..orders.size { heaps.set(orders[at - 2], "after_next", :object(orders[at])) }
+  for order in orders[..2] { heaps.add_listener(heaps.new_panel(), order) }
+  for _ in 0..1017 { heaps.set_entry(map, heaps.new_object(), :object(map)) }
+  expect heaps.condense().node_count() == 1023 + 1
+  heaps.set_entry(map, heaps.new_object(), :text("no node"))
+  expect heaps.condense().node_count() == 1023 + 1
+  heaps.set_entry(map, heaps.new_object(), :object(map))
+  left = heaps.condense()
+  expect left.node_count() > 299_000 and left.link_count() <= 3 * 300_000 + 1018
+}
+
 // With this many wrappers, the graph is within its limit on links even before it's shrunk.
 test "a list that one listener owns is merged into that listener" {
   var heaps = Heaps.new()
