@@ -137,7 +137,43 @@ fn call(edit heaps: Heaps, calls: Calls, gallery: Gallery, window: Panel, conden
   if not is_right { fail WrongAnswer { calls: calls.name } }
 }
 
+// Every gallery's listener reaches one object, which is the map or the key of an entry for each.
+fn remember_each_gallery(shares_map: Bool) {
+  var heaps = Heaps.new()
+  window = heaps.new_panel()
+  shared = heaps.new_weak_map()
+  galleries = List.filled_by(size, _ => open_gallery(edit heaps, window))
+  timer = Timer("the calls for weak things")
+  var entries = List<(Object, Object)>()
+  for Gallery { panel, listener } in galleries {
+    own = heaps.new_weak_map()
+    heaps.set(listener, "shared", :object(shared))
+    heaps.set(listener, "gallery", :object(own))
+    (map, key) = if shares_map { (shared, own) } else { (own, shared) }
+    wrapper = heaps.wrapper(panel)
+    heaps.set_entry(map, key, :object(wrapper))
+    entries.push((map, key))
+    is_right = heaps.get_entry(map, key) == :object(wrapper)
+      and heaps.entry_count(map) == (if shares_map { entries.size } else { 1 })
+      and heaps.weak_target(heaps.new_weak_reference(wrapper)) == wrapper
+    if not is_right { fail WrongAnswer { calls: "weak things" } }
+    timer.check()
+  }
+
+  condensed = heaps.condense()
+  reading = Timer("reading a graph with entries, and deleting them")
+  for at, (map, key) in entries {
+    if condensed.reached_from(galleries[at].listener).size != 2
+        or not heaps.delete_entry(map, key) {
+      fail WrongAnswer { calls: "weak things" }
+    }
+
+    reading.check()
+  }
+}
+
 fn main() {
+  for shares_map in [true, false] { remember_each_gallery(shares_map) }
   for calls in Calls.all { call_on_each_gallery(calls) }
   for spread in [1, 2, 5, 100, size] {
     for order in Order.all { build_tree(spread, order) }

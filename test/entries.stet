@@ -1,0 +1,108 @@
+// Chains entries together, sets them in several orders, and checks and times the collections. A
+// search that took a pass over the entries for each step of a chain would need minutes. An argument
+// sets another length.
+import random
+import twoheaps { Heaps, Object, Panel }
+
+data WrongCount { job: Text }
+data TooSlow { job: Text, took: Duration }
+
+// What leads from one entry to the next.
+type Chain = galleries | keys | maps
+
+type Order = first_to_last | last_to_first | shuffled
+
+fn positions(order: Order, length: Int, edit rng: random.Rng) -> List<Int> {
+  var all = List.filled_by(length, at => at)
+  match order {
+    :first_to_last => {}
+    :last_to_first => all.reverse()
+    :shuffled => rng.shuffle(edit all)
+  }
+
+  all
+}
+
+// One step of a chain is reached by way of `start`, and then `map` and `key` are.
+type Step { start: Object, map: Object, key: Object }
+
+// `shared` is a rooted weak map, which is the map or the key of every entry.
+fn add_step(edit heaps: Heaps, chain: Chain, shared: Object) -> Step {
+  match chain {
+    :galleries => {
+      (gallery, child) = (heaps.new_panel(), heaps.new_panel())
+      heaps.append_child(gallery, child)
+      step = Step { start: heaps.wrapper(gallery), map: shared, key: heaps.wrapper(child) }
+      heaps.release(child)
+      heaps.release(gallery)
+      step
+    }
+    :keys => {
+      key = heaps.new_object()
+      Step { start: key, map: shared, key }
+    }
+    :maps => {
+      map = heaps.new_weak_map()
+      Step { start: map, map, key: shared }
+    }
+  }
+}
+
+fn run(chain: Chain, order: Order, length: Int) {
+  var heaps = Heaps.new(), rng = random.new(1), steps = Map<Int, Step>()
+  shared = heaps.new_weak_map()
+  heaps.root(shared)
+  for at in positions(order, length, edit rng) { steps[at] = add_step(edit heaps, chain, shared) }
+  for at in positions(order, length - 1, edit rng) {
+    heaps.set_entry(steps[at].map, steps[at].key, :object(steps[at + 1].start))
+  }
+
+  holder = hold(edit heaps, steps[0].start)
+  job = "{chain.name}, {order.name}"
+  limit = 2s * length.ceil_div(100_000)
+  before = (heaps.panel_count(), heaps.object_count())
+  Console.print("{job}: {before.0} panels and {before.1} objects")
+  time(job, "traced", limit, () => heaps.trace_script())
+  time(job, "kept", limit, () => heaps.collect())
+  if (heaps.panel_count(), heaps.object_count()) != before { fail WrongCount { job } }
+
+  heaps.release(holder)
+  time(job, "freed", limit, () => heaps.collect())
+  if (heaps.panel_count(), heaps.object_count(), heaps.entry_count(shared)) != (0, 1, 0) {
+    fail WrongCount { job }
+  }
+}
+
+// Returns a retained panel that holds the object. For a wrapper, that's its own.
+fn hold(edit heaps: Heaps, object: Object) -> Panel {
+  if heaps.wrapped_panel(object) is some(gallery) {
+    heaps.retain(gallery)
+    return gallery
+  }
+
+  panel = heaps.new_panel()
+  heaps.add_listener(panel, object)
+  panel
+}
+
+fn time(job: Str, what: Str, limit: Duration, work: fn()) {
+  start = Clock.monotonic()
+  work()
+  took = Clock.monotonic() - start
+  Console.print("  {what} in {took.ms()} ms")
+  if took > limit { fail TooSlow { job, took } }
+}
+
+data BadLength {}
+
+fn main() {
+  length = match Env.args() {
+    [] => 100_000
+    [arg] if arg.to_int() is some(n) and n > 0 => n
+    else => fail BadLength {}
+  }
+
+  for chain in Chain.all {
+    for order in Order.all { run(chain, order, length) }
+  }
+}
