@@ -1,6 +1,6 @@
 // The boutique's app. A shopper opens three product galleries and closes two, which leak until a
-// collection finds them.
-import twoheaps { Heaps, Panel }
+// collection finds them. Script remembers how far each was scrolled, in a weak map that keeps none.
+import twoheaps { Heaps, Object, Panel }
 
 // A gallery holds a swipe listener, and the listener holds the gallery by its wrapper.
 fn open_gallery(edit heaps: Heaps, window: Panel, product: Str) -> Panel {
@@ -22,18 +22,21 @@ fn add_child(edit heaps: Heaps, parent: Panel) -> Panel {
 }
 
 // Names the galleries that are still in memory, by the property that was added to each wrapper.
-fn report(edit heaps: Heaps, galleries: [Panel], event: Str) {
+fn report(edit heaps: Heaps, galleries: [Panel], scrolled: Object, event: Str) {
   var products = List<Text>()
   for gallery in galleries {
     if not heaps.has_panel(gallery) { continue }
     wrapper = heaps.wrapper(gallery)
-    if heaps.get(wrapper, "product") is some(:text(product)) { products.push(product) }
+    if heaps.get(wrapper, "product") is some(:text(product))
+        and heaps.get_entry(scrolled, wrapper) is some(:number(photo)) {
+      products.push("{product} at photo {photo}")
+    }
   }
 
   Console.print(event)
-  Console.print(
-    "  {heaps.panel_count()} panels, {heaps.object_count()} objects: {products.join(", ")}"
-  )
+  counts = "{heaps.panel_count()} panels, {heaps.object_count()} objects"
+  Console.print("  {counts}, {heaps.entry_count(scrolled).with_noun("entry", "entries")}")
+  Console.print("  {products.join(", ")}")
 }
 
 fn main() {
@@ -43,18 +46,34 @@ fn main() {
   coat = open_gallery(edit heaps, window, "wool coat")
   boots = open_gallery(edit heaps, window, "ankle boots")
   galleries = [scarf, coat, boots]
-  report(edit heaps, galleries, "Three galleries are open.")
+  scrolled = heaps.new_weak_map()
+  heaps.root(scrolled)
+  for at, gallery in galleries {
+    heaps.set_entry(scrolled, heaps.wrapper(gallery), :number(at + 1))
+  }
+
+  report(edit heaps, galleries, scrolled, "Three galleries are open.")
 
   heaps.retain(coat)  // The animation that fades it out holds it, and tells the collector nothing.
   heaps.detach(scarf)
   heaps.detach(coat)
   heaps.trace_script()
-  report(edit heaps, galleries, "Two are closed, but neither heap can free them.")
+  report(edit heaps, galleries, scrolled, "Two are closed, but neither heap can free them.")
 
   heaps.collect()
-  report(edit heaps, galleries, "A collection frees the scarf. An animation still holds the coat.")
+  report(
+    edit heaps,
+    galleries,
+    scrolled,
+    "A collection frees the scarf. An animation still holds the coat.",
+  )
 
   heaps.release(coat)
   heaps.collect()
-  report(edit heaps, galleries, "The animation ends, and the next collection frees the coat.")
+  report(
+    edit heaps,
+    galleries,
+    scrolled,
+    "The animation ends, and the next collection frees the coat.",
+  )
 }
