@@ -10,10 +10,10 @@ part proofs/collect, proofs/twoheaps
 
 import graph { Graph }
 import ./collector/join { Kept, find_dead_panels, fit_together, held_by, known_links }
-import ./collector/live { Things, is_flagged, is_live_object, is_live_panel }
+import ./collector/live { Things, is_live_object, is_live_panel }
 import ./collector/reach {
-  any_reaches, count_in, has_link, is_closed, leads_downward, lists, reaches, reaches_itself,
-  reaches_on, rows_are_edges, rows_of, spreads,
+  any_reaches, count_in, has_link, is_closed, is_flagged, leads_downward, lists, reaches,
+  reaches_itself, reaches_on, rows_are_edges, rows_of, spreads,
 }
 import ./collector/weak_links { LinksByRarerEnd, list_reached }
 import ./heaps/panels {
@@ -869,7 +869,7 @@ fn Condensed.objects_reached(self, start: Size) -> List<Object> {
   claim every object: Object { result.has(object) == @leads_to(start, object) }
 
   spec nodes = @nodes.values()
-  reached = list_reached(@graph, @weak_links, start)
+  reached = list_reached(@graph, @weak_links, u32(start))
   var positions = List<Size>()
   for done, node in reached {
     invariant every at in positions { at < nodes.size and lists(reached, nodes[at]) }

@@ -222,7 +222,7 @@ fn find_live(joint: Graph, weak_links: [WeakLink], counts: [Size], root: Size) -
   }
 
   var starts = unexplained_panels(joint.targets, counts)
-  starts.push(root)
+  starts.push(u32(root))
   is_live = find_reached(joint, weak_links, starts)
   prove every other: List<Bool> {
     every node in 0..joint.node_count {
@@ -254,13 +254,13 @@ spec fn keeps_enough(joint: Graph, counts: [Size], root: Size, is_kept: [Bool]) 
 }
 
 // The panels that have more counts than there are edges to them.
-fn unexplained_panels(targets: [u32], counts: [Size]) -> List<Int> {
+fn unexplained_panels(targets: [u32], counts: [Size]) -> List<u32> {
   claim every panel in result {
-    0 <= panel < counts.size and counts[panel] > targets.count(target => target == panel)
+    panel < counts.size and counts[panel] > targets.count(target => target == panel)
   }
 
   claim every panel, count in counts {
-    result.has(panel) or count == targets.count(target => target == panel)
+    lists(result, panel) or count == targets.count(target => target == panel)
   }
 
   var known = List.filled(counts.size, u32(0))
@@ -272,10 +272,10 @@ fn unexplained_panels(targets: [u32], counts: [Size]) -> List<Int> {
     if target < counts.size { known[target] += 1 }
   }
 
-  var unexplained = List<Int>()
+  var unexplained = List<u32>()
   for panel, count in counts {
     if count < known[panel] { panic("a panel has a link that wasn't counted") }
-    if count > known[panel] { unexplained.push(panel) }
+    if count > known[panel] { unexplained.push(u32(panel)) }
   }
 
   unexplained

@@ -4,7 +4,7 @@
 import ../heaps/panels { PanelHeap }
 import ../heaps/script { ScriptHeap }
 import ../store/slots { no_slot }
-import ./reach { is_closed }
+import ./reach { is_closed, is_flagged }
 
 // A choice of panels and objects, with a flag for each slot.
 pub spec data Things { panels: List<Bool>, objects: List<Bool> }
@@ -26,8 +26,6 @@ pub spec fn Things.is_enough(self, script: ScriptHeap, panels: PanelHeap) -> Boo
       }
     }
 }
-
-pub spec fn is_flagged(flags: [Bool], at: Int) -> Bool { 0 <= at < flags.size and flags[at] }
 
 // A thing is live if no choice is enough without it. That is, a root or a retained panel reaches
 // it.

@@ -33,6 +33,8 @@ pub spec fn lists(items: [u32], item: Int) -> Bool {
   any each in items { each == item }
 }
 
+pub spec fn is_flagged(flags: [Bool], at: Int) -> Bool { 0 <= at < flags.size and flags[at] }
+
 // How many times a number is in a list.
 pub spec fn count_in(items: [u32], item: Int) -> Int { items.count(each => each == item) }
 
@@ -199,7 +201,9 @@ pub inline fn end_row(edit graph: Graph) {
   graph.end_node()
 }
 
-proof fn all_are_reached(rows: [[u32]], starts: [Int], order: [u32], end: Int) {
+// A search that only lists starts, and nodes that earlier ones link to, lists no more than is
+// reached.
+pub proof fn all_are_reached(rows: [[u32]], starts: [u32], order: [u32], end: Int) {
   require 0 <= end <= order.size
   require every at, node in order {
     starts.has(node) or any earlier in 0..at { has_link(rows, order[earlier], node) }

@@ -1,30 +1,111 @@
 // Searches that follow weak links too, each of which needs both its map and its key to be reached.
 
+part proofs/weak_links
+
 import graph { Graph }
 import ../store/weak { WeakLink }
-import ./reach { links_from }
+import ./reach {
+  all_are_reached, any_reaches, is_closed, is_flagged, leads_downward, links_from, lists, reaches,
+  reaches_itself, all_reach_on, rows_of, spreads,
+}
+
+// Some of a graph's nodes, with a flag for each.
+pub spec data Choice { flags: List<Bool> }
+
+// As in a row, a number that isn't a node needs no flag.
+pub spec fn has_all(flags: [Bool], nodes: [u32]) -> Bool {
+  every node in nodes { node >= flags.size or flags[node] }
+}
+
+// The flags include the value of each link whose map and key are both flagged.
+pub spec fn has_values(links: [WeakLink], flags: [Bool]) -> Bool {
+  every link in links {
+    if is_flagged(flags, link.map) and is_flagged(flags, link.key) and link.value < flags.size {
+      flags[link.value]
+    }
+  }
+}
+
+// No link of either kind leads out of the flags.
+pub spec fn is_whole(rows: [[u32]], links: [WeakLink], flags: [Bool]) -> Bool {
+  is_closed(rows, flags) and has_values(links, flags)
+}
+
+// Whether the starts together reach a node: no whole choice has them and not it.
+pub spec fn lead_to(rows: [[u32]], links: [WeakLink], starts: [u32], to: Int) -> Bool {
+  opaque
+  every choice: Choice {
+    if is_whole(rows, links, choice.flags) and has_all(choice.flags, starts) {
+      is_flagged(choice.flags, to)
+    }
+  }
+}
+
+// Flags all that the starts lead to.
+pub spec fn led_to(rows: [[u32]], links: [WeakLink], starts: [u32]) -> [Bool] {
+  claim result.size == rows.size
+
+  range_list(0, rows.size).map(node => lead_to(rows, links, starts, node))
+}
+
+pub spec fn are_within(links: [WeakLink], size: Int) -> Bool {
+  every link in links { link.map < size and link.key < size and link.value < size }
+}
 
 // The weak links of which each node is the map or the key. With it a search looks at a link twice
 // at most, where going over all of them until nothing changes would take quadratic time.
 pub type LinksByEnd { links: Map<u32, List<WeakLink>> }
 
+pub spec fn LinksByEnd.is_of(self, links: [WeakLink]) -> Bool {
+  has_only(@links, links) and every link in links {
+    is_under(@links, link.map, link) and is_under(@links, link.key, link)
+  }
+}
+
 pub fn LinksByEnd.new(links: [WeakLink]) -> LinksByEnd {
+  claim result.is_of(links)
+
   var by_end = Map<u32, List<WeakLink>>()
-  for link in links {
-    by_end.get_or_insert(link.map, []).push(link)
-    by_end.get_or_insert(link.key, []).push(link)
+  for at, link in links {
+    invariant has_only(by_end, links)
+    invariant every done in links[..at] {
+      is_under(by_end, done.map, done) and is_under(by_end, done.key, done)
+    }
+
+    put_under(edit by_end, link.map, link)
+    put_under(edit by_end, link.key, link)
   }
 
   LinksByEnd { links: by_end }
 }
 
+fn put_under(edit by_end: Map<u32, List<WeakLink>>, end: u32, link: WeakLink) {
+  claim every node: u32 {
+    every each: WeakLink {
+      is_under(by_end, node, each)
+        == (is_under(old by_end, node, each) or (node == end and each == link))
+    }
+  }
+
+  by_end.get_or_insert(end, []).push(link)
+}
+
 // The values that a search goes on to, now that it has reached these nodes.
 pub fn LinksByEnd.next_values(self, newest: [u32], is_reached: [Bool]) -> List<u32> {
+  claim @has_next_values(newest, is_reached, result)
+
   var values = List<u32>()
   if @links.is_empty() { return values }
-  for node in newest {
+  for at, node in newest {
+    invariant @has_next_values(newest[..at], is_reached, values)
+
     links = @links.get(node) else continue
-    for link in links {
+    for seen, link in links {
+      invariant @has_next_values(newest[..at], is_reached, values)
+      invariant every done in links[..seen] {
+        lists(values, done.value) or not is_open(done, is_reached)
+      }
+
       if is_reached[link.map] and is_reached[link.key] { values.push(link.value) }
     }
   }
@@ -33,57 +114,141 @@ pub fn LinksByEnd.next_values(self, newest: [u32], is_reached: [Bool]) -> List<u
 }
 
 // Flags the nodes that the starts reach together.
-pub fn find_reached(graph: Graph, links: [WeakLink], starts: [Int]) -> List<Bool> {
-  by_end = LinksByEnd.new(links)
-  var is_reached = List.filled(graph.node_count, false), next = copy starts
-  while not next.is_empty() {
-    // allow(slow-guard): the search visits each start anyway
-    newest = graph.mark_reached(edit is_reached, next, (_, _) => true)
-    next = by_end.next_values(newest, is_reached).map(value => Int(value))
+pub fn find_reached(graph: Graph, links: [WeakLink], starts: [u32]) -> List<Bool> {
+  spec rows = rows_of(graph)
+
+  claim result == led_to(rows, links, starts)
+  claim every start in starts { start < result.size }
+
+  // The search panics if it meets a link to a node that isn't there.
+  claim every node, row in rows {
+    every target in row { target < rows.size or not result[node] }
   }
 
+  by_end = LinksByEnd.new(links)
+  var is_reached = List.filled(graph.node_count, false), next = copy starts
+  proof search_begins(rows, links, starts, is_reached)
+  while not next.is_empty() {
+    invariant is_searching(rows, links, starts, is_reached, next) and is_reached.size == rows.size
+    invariant every start in starts { start < rows.size or lists(next, start) }
+    invariant every node, row in rows {
+      every target in row { target < rows.size or not is_reached[node] }
+    }
+
+    spec before = is_reached
+    spec from = next
+    newest = mark_from(graph, next, edit is_reached)
+    next = by_end.next_values(newest, is_reached)
+    proof search_goes_on(rows, links, starts, by_end, before, from, is_reached, newest, next)
+  }
+
+  proof search_ends(rows, links, starts, is_reached)
   is_reached
+}
+
+// Marks all that the starts reach without weak links, and returns the nodes that weren't marked
+// yet.
+fn mark_from(graph: Graph, starts: [u32], edit is_marked: [Bool]) -> List<u32> {
+  spec rows = rows_of(graph)
+
+  claim has_marked(rows, starts, old is_marked, is_marked, result)
+  claim every node in result {
+    every target in rows[node] { target < rows.size }
+  }
+
+  // allow(slow-guard): the search visits each start anyway
+  order = graph.mark_reached(edit is_marked, starts.map(start => Int(start)), (_, _) => true)
+  proof all_are_reached(rows, starts, order, order.size)
+  order
 }
 
 // Each weak link, under just the end that has fewer of them. Many small searches may each reach one
 // large map, and they mustn't each go through all of its entries.
-pub type LinksByRarerEnd { links: Map<u32, List<WeakLink>>, pub readonly count: Size }
+pub type LinksByRarerEnd {
+  links: Map<u32, List<WeakLink>>,
+  pub readonly count: Size,
+  pub readonly all: ProofOnly<List<WeakLink>>,
+}
+  claim has_only(@links, @all)
+  claim every link in @all {
+    is_under(@links, link.map, link) or is_under(@links, link.key, link)
+  }
 
 pub fn LinksByRarerEnd.new(links: [WeakLink]) -> LinksByRarerEnd {
+  claim result.all == links
+
   var uses = Map<u32, Int>(), by_end = Map<u32, List<WeakLink>>()
   for link in links {
     uses.increment(link.map)
     uses.increment(link.key)
   }
 
-  for link in links {
+  for at, link in links {
+    invariant has_only(by_end, links)
+    invariant every done in links[..at] {
+      is_under(by_end, done.map, done) or is_under(by_end, done.key, done)
+    }
+
     end = if uses[link.map] < uses[link.key] { link.map } else { link.key }
-    by_end.get_or_insert(end, []).push(link)
+    put_under(edit by_end, end, link)
   }
 
-  LinksByRarerEnd { links: by_end, count: links.size }
+  LinksByRarerEnd { links: by_end, count: links.size, all: proof_only(copy links) }
 }
 
 // The nodes that one start reaches. Unlike `find_reached`, it takes no time for the others.
-pub fn list_reached(graph: Graph, by_end: LinksByRarerEnd, start: Size) -> List<u32> {
-  var reached = Set<u32>(), next: List<u32> = [u32(start)]
+pub fn list_reached(graph: Graph, by_end: LinksByRarerEnd, start: u32) -> List<u32> {
+  spec rows = rows_of(graph)
+  spec goal = led_to(rows, by_end.all, [start])
 
-  // For each node, the values of the links that only wait for it.
-  var waiting = Map<u32, List<u32>>()
+  proved require start < rows.size and leads_downward(rows) and are_within(by_end.all, rows.size)
+  claim every node in result { node < rows.size }
+  claim every node in 0..rows.size {
+    lists(result, node) == lead_to(rows, by_end.all, [start], node)
+  }
+
+  proof led_to_is_whole(rows, by_end.all, [start])
+  var reached = Set<u32>(), next: List<u32> = [start]
+
+  // For each node, the links that only wait for it.
+  var waiting = Map<u32, List<WeakLink>>()
   while next.pop() is some(node) {
+    invariant are_on_the_way(goal, reached, next, waiting) and is_met(reached, next, start)
+    invariant every done in reached {
+      every target in rows[done] { is_met(reached, next, target) }
+    }
+
+    invariant every link in by_end.all {
+      is_in_hand(reached, next, waiting, link) or is_unseen(reached, by_end, link)
+    }
+
     if not reached.add(node) { continue }
     next.extend(links_from(graph, node))
-    if waiting.get(node) is some(values) { next.extend(values) }
+    if waiting.get(node) is some(links) { next.extend(links.map(link => link.value)) }
     links = by_end.links.get(node) else continue
-    for link in links {
-      other = if link.map == node { link.key } else { link.map }
-      if reached.has(other) {
-        next.push(link.value)
-      } else {
-        waiting.get_or_insert(other, []).push(link.value)
+    for at, link in links {
+      invariant are_on_the_way(goal, reached, next, waiting) and is_met(reached, next, start)
+      invariant every done in reached {
+        every target in rows[done] { is_met(reached, next, target) }
       }
+
+      invariant every each in by_end.all {
+        is_in_hand(reached, next, waiting, each)
+          or is_unseen(reached, by_end, each)
+          or links[at..].has(each)
+      }
+
+      other = if link.map == node { link.key } else { link.map }
+      if reached.has(other) { next.push(link.value) } else { put_under(edit waiting, other, link) }
     }
   }
 
-  reached.keys()
+  order = reached.keys()
+  proof has_what_is_led_to(
+    rows,
+    by_end.all,
+    [start],
+    range_list(0, rows.size).map(node => lists(order, node)),
+  )
+  order
 }

@@ -6,11 +6,14 @@
 import graph { Graph }
 import ../collector/condense { condense }
 import ../collector/reach {
-  all_reach_on, any_reaches, count_in, is_closed, leads_downward, rows_of, reaches, reaches_itself,
-  spreads,
+  all_reach_on, any_reaches, count_in, is_closed, leads_downward, lists, rows_of, reaches,
+  reaches_itself, spreads,
 }
 import ../collector/shrink { shrink }
-import ../collector/weak_links { LinksByEnd }
+import ../collector/weak_links {
+  LinksByEnd, are_within, has_marked, is_searching, lead_to, led_to, led_to_is_whole, search_begins,
+  search_ends, search_goes_on,
+}
 import ../store/properties { Properties, References, Value, references_are_properties }
 import ../store/slots { Slots, no_slot, present }
 import ../store/weak { EntryValue, WeakLink, WeakTables }
@@ -37,10 +40,24 @@ pub type ScriptHeap {
     }
   }
   claim every root, times in @roots { @slots.is_taken(root) and times > 0 }
+  // Nor is a freed object a weak reference, a weak map, a key or a value. Nothing is both kinds.
+  claim every reference, _ in @weak.targets {
+    @slots.is_taken(reference) and not @weak.sizes.has(reference)
+  }
+  claim every map, _ in @weak.sizes { @slots.is_taken(map) }
+  claim every pair, held in @weak.entries {
+    @slots.is_taken(pair.1) and if held is :object(value) { @slots.is_taken(value) }
+  }
 
 // The objects that each object refers to.
 pub spec fn ScriptHeap.rows(self) -> [[u32]] { @properties.references.rows() }
 
+// Whether these objects together reach another, by properties and entries.
+pub spec fn ScriptHeap.leads(self, starts: [u32], object: Int) -> Bool {
+  lead_to(@rows(), @weak.all_links(), starts, object)
+}
+
+// By properties alone.
 pub spec fn ScriptHeap.roots_reach(self, object: Int) -> Bool {
   any root, _ in @roots { reaches(@rows(), root, object) }
 }
@@ -50,6 +67,21 @@ pub spec fn ScriptHeap.has_kept(self, earlier: ScriptHeap, object: Int) -> Bool 
   @slots.is_same(earlier.slots, object)
     and @tokens[object] == earlier.tokens[object]
     and @properties.entries()[object] == earlier.properties.entries()[object]
+}
+
+// The objects that are left are the same kinds of weak things, with the same entries among them.
+pub spec fn ScriptHeap.has_kept_weak(self, earlier: ScriptHeap) -> Bool {
+  (every object: u32 {
+    if @slots.is_taken(object) {
+      @weak.targets.get(object) == earlier.weak.targets.get(object)
+        and @weak.sizes.has(object) == earlier.weak.sizes.has(object)
+    }
+  })
+    and every pair: (u32, u32) {
+      if @slots.is_taken(pair.0) and @slots.is_taken(pair.1) {
+        @weak.entries.get(pair) == earlier.weak.entries.get(pair)
+      }
+    }
 }
 
 pub fn ScriptHeap.new() -> ScriptHeap {
@@ -63,7 +95,7 @@ pub fn ScriptHeap.new() -> ScriptHeap {
 }
 
 pub fn ScriptHeap.allocate(edit self) -> u32 {
-  claim @has_added(old self, result, no_slot)
+  claim @has_added(old self, result, no_slot) and identical(@weak, old @weak)
 
   object = @slots.acquire()
   if object == @tokens.size {
@@ -75,7 +107,7 @@ pub fn ScriptHeap.allocate(edit self) -> u32 {
 }
 
 pub fn ScriptHeap.allocate_wrapper(edit self, token: u32) -> u32 {
-  claim @has_added(old self, result, token)
+  claim @has_added(old self, result, token) and identical(@weak, old @weak)
 
   wrapper = @allocate()
   @tokens[wrapper] = token
@@ -83,18 +115,22 @@ pub fn ScriptHeap.allocate_wrapper(edit self, token: u32) -> u32 {
 }
 
 pub fn ScriptHeap.allocate_weak_reference(edit self, target: u32) -> u32 {
+  claim @has_added(old self, result, no_slot)
+
   reference = @allocate()
   @weak.add_reference(reference, @slots.handle(target))
   reference
 }
 
 pub fn ScriptHeap.allocate_weak_map(edit self) -> u32 {
+  claim @has_added(old self, result, no_slot)
+
   map = @allocate()
   @weak.add_map(map)
   map
 }
 
-// There's one new object, with this token and no properties, and nothing else has changed.
+// There's one new object, with this token and no properties, and the others haven't changed.
 pub spec fn ScriptHeap.has_added(self, earlier: ScriptHeap, object: u32, token: u32) -> Bool {
   @slots.follows(earlier.slots)
     and @slots.is_taken(object)
@@ -126,6 +162,9 @@ pub fn ScriptHeap.delete(edit self, object: u32, name: Str) -> Bool {
 }
 
 pub fn ScriptHeap.set_entry(edit self, map: u32, key: u32, take value: EntryValue) {
+  proved require @weak.sizes.has(map) and @slots.is_taken(key)
+  proved require if value is :object(target) { @slots.is_taken(target) }
+
   @weak.set(map, key, value)
 }
 
@@ -163,7 +202,7 @@ pub data Summary {
 }
 
 // The boundary objects, and the roots, reach just the same boundary objects in the summary as they
-// do in the heap.
+// do in the heap, if entries are left out of both.
 pub spec fn Summary.is_exact(self, heap: ScriptHeap, held: [u32]) -> Bool {
   rows = rows_of(@graph)
   @root_node == rows.size - 1
@@ -199,6 +238,19 @@ pub spec fn Summary.has_wrappers(self, heap: ScriptHeap) -> Bool {
     }
 }
 
+// The summary has a weak link for each of the heap's, between the nodes of its ends.
+pub spec fn Summary.has_weak_links(self, heap: ScriptHeap) -> Bool {
+  @weak_links.size == heap.weak.all_links().size and every at, link in heap.weak.all_links() {
+    @has_at(link.map, @weak_links[at].map)
+      and @has_at(link.key, @weak_links[at].key)
+      and @has_at(link.value, @weak_links[at].value)
+  }
+}
+
+pub spec fn Summary.has_at(self, object: u32, node: u32) -> Bool {
+  any at, each in @objects { each == object and @nodes.get(at) == node }
+}
+
 pub spec fn are_in_order(wrappers: [Wrapper]) -> Bool {
   every later in 0..wrappers.size {
     every at in 0..later { wrappers[at].node <= wrappers[later].node }
@@ -219,7 +271,7 @@ const max_passes_with_entries = 16
 // Whether an entry counts may depend on the panels, so that's left to whoever reads the summary.
 // Its map, key and value are condensed as if they were boundary objects, which gives each a node.
 pub fn ScriptHeap.summarize(self, held: [u32]) -> Summary {
-  claim result.is_exact(self, held) and result.has_wrappers(self)
+  claim result.is_exact(self, held) and result.has_wrappers(self) and result.has_weak_links(self)
 
   links = @weak.links()
   ends = links.map(link => link.map) + links.map(link => link.key) + links.map(link => link.value)
@@ -249,6 +301,18 @@ pub fn ScriptHeap.summarize(self, held: [u32]) -> Summary {
 
   wrappers.sort_by_int(wrapper => wrapper.node)
   weak_links = link_ends(condensed.boundary_nodes[held.size..first_wrapper])
+  prove every i, link in links {
+    at = held.size + i
+    boundary[at] == link.map
+      and boundary[at + links.size] == link.key
+      and boundary[at + 2 * links.size] == link.value
+      and weak_links[i] == WeakLink {
+        map: nodes[at],
+        key: nodes[at + links.size],
+        value: nodes[at + 2 * links.size],
+      }
+  }
+
   condensed.boundary_nodes.truncate(held.size)
   Summary {
     root_node: condensed.root_node(),
@@ -299,8 +363,9 @@ fn ScriptHeap.wrappers(self) -> List<u32> {
 // outside. Returns the tokens of the wrappers that it freed.
 pub fn ScriptHeap.trace(edit self, held: [u32]) -> List<u32> {
   claim @slots.only_freed((old self).slots) and identical(@roots, old @roots)
+  claim @has_kept_weak(old self)
   claim every object in 0..@slots.end() {
-    if (old self).roots_reach(object) or any_reaches((old self).rows(), held, object) {
+    if (old self).leads(@roots.keys() + held, object) {
       @has_kept(old self, object)
     } else {
       not @slots.is_taken(object)
@@ -348,11 +413,13 @@ pub fn ScriptHeap.trace(edit self, held: [u32]) -> List<u32> {
   freed_tokens
 }
 
-// Flags all that the roots and the held objects reach.
+// Flags all that the roots and the held objects reach. Each round goes on from the values of the
+// entries whose map and key are marked by then.
 fn ScriptHeap.mark(self, held: [u32]) -> List<Bool> {
   claim result.size == @slots.end() and every root, _ in @roots { result[root] }
-  claim every object, marked in result {
-    marked == (@roots_reach(object) or any_reaches(@rows(), held, object))
+  claim every object, marked in result { marked == @leads(@roots.keys() + held, object) }
+  claim every pair, entry in @weak.entries {
+    if result[pair.0] and result[pair.1] and entry is :object(value) { result[value] }
   }
 
   claim every object, entries in @properties.entries() {
@@ -363,11 +430,22 @@ fn ScriptHeap.mark(self, held: [u32]) -> List<Bool> {
 
   by_end = LinksByEnd.new(@weak.links())
   var is_marked = List.filled(@slots.end(), false), next = @roots.keys() + held
+  spec links = @weak.all_links()
+  spec starts = next
+  proof search_begins(@rows(), links, starts, is_marked)
   while not next.is_empty() {
+    invariant is_searching(@rows(), links, starts, is_marked, next)
+      and is_marked.size == @slots.end()
+
+    spec before = is_marked
+    spec from = next
     newest = mark_from(@properties.references, next, edit is_marked)
     next = by_end.next_values(newest, is_marked)
+    proof search_goes_on(@rows(), links, starts, by_end, before, from, is_marked, newest, next)
   }
 
+  proof search_ends(@rows(), links, starts, is_marked)
+  proof led_to_is_whole(@rows(), links, starts)
   proof references_are_properties(@properties)
   is_marked
 }
@@ -376,9 +454,8 @@ fn ScriptHeap.mark(self, held: [u32]) -> List<Bool> {
 fn mark_from(heap: References, starts: [u32], edit is_marked: [Bool]) -> List<u32> {
   spec rows = heap.rows()
 
-  proved require rows.size <= no_slot
-  claim is_closed(rows, is_marked)
-    and every start in starts { start < is_marked.size and is_marked[start] }
+  proved require is_marked.size == rows.size <= no_slot
+  claim has_marked(rows, starts, old is_marked, is_marked, result)
 
   var queue = List<u32>(), next = 0
   for object in starts {
@@ -388,7 +465,7 @@ fn mark_from(heap: References, starts: [u32], edit is_marked: [Bool]) -> List<u3
 
   // Going breadth first tells which objects are coming, so their cache misses can overlap.
   while next < queue.size {
-    invariant is_marking(rows, starts, is_marked, queue) and 0 <= next <= queue.size
+    invariant is_marking(rows, starts, old is_marked, is_marked, queue) and 0 <= next <= queue.size
     invariant every start in starts { start < is_marked.size and is_marked[start] }
     invariant every at in 0..next { are_marked(rows[queue[at]], is_marked) }
 
@@ -412,24 +489,20 @@ fn mark_from(heap: References, starts: [u32], edit is_marked: [Bool]) -> List<u3
     next += 1
   }
 
-  prove every start in starts {
-    every object, marked in is_marked { marked or not reaches(rows, start, object) }
-  } by {
-    spreads(rows, start, is_marked)
-  }
-
   queue
 }
 
-// The queue has the marked objects, and the starts reach each of them.
-spec fn is_marking(rows: [[u32]], starts: [u32], is_marked: [Bool], queue: [u32]) -> Bool {
-  is_marked.size == rows.size
-    and (every object in queue { object < rows.size and is_marked[object] })
-    and every object, marked in is_marked {
-      if marked {
-        any_reaches(rows, starts, object) and any each in queue { each == object }
-      }
-    }
+// The queue has the newly marked objects, and the starts reach each of them.
+spec fn is_marking(
+  rows: [[u32]],
+  starts: [u32],
+  before: [Bool],
+  is_marked: [Bool],
+  queue: [u32],
+) -> Bool {
+  is_marked.size == before.size == rows.size
+    and (every object in queue { object < rows.size and any_reaches(rows, starts, object) })
+    and every object, marked in is_marked { marked == (before[object] or lists(queue, object)) }
 }
 
 spec fn are_marked(targets: [u32], is_marked: [Bool]) -> Bool {

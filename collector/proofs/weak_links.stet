@@ -1,0 +1,219 @@
+// Why the searches find just what their starts lead to.
+
+part of weak_links
+
+// What's led to
+
+// To show that something is true of all that's led to, show that links of both kinds pass it on.
+pub proof fn has_what_is_led_to(rows: [[u32]], links: [WeakLink], starts: [u32], flags: [Bool]) {
+  require is_whole(rows, links, flags), has_all(flags, starts)
+  claim every node: Int {
+    is_flagged(flags, node) or not lead_to(rows, links, starts, node)
+  }
+
+  prove is_whole(rows, links, Choice { flags }.flags)
+}
+
+pub proof fn led_to_is_whole(rows: [[u32]], links: [WeakLink], starts: [u32]) {
+  claim is_whole(rows, links, led_to(rows, links, starts))
+  claim has_all(led_to(rows, links, starts), starts)
+
+  prove every node, row in rows {
+    every target in row {
+      if lead_to(rows, links, starts, node) and target < rows.size {
+        lead_to(rows, links, starts, target)
+      }
+    }
+  }
+
+  prove every link in links {
+    if lead_to(rows, links, starts, link.map)
+        and lead_to(rows, links, starts, link.key)
+        and link.value < rows.size {
+      lead_to(rows, links, starts, link.value)
+    }
+  }
+
+  prove every start in starts { start >= rows.size or lead_to(rows, links, starts, start) }
+}
+
+// With no weak links, that's just what some start has a way to.
+pub proof fn leads_by_ways(rows: [[u32]], starts: [u32], to: Int) {
+  require 0 <= to < rows.size, every start in starts { start < rows.size }
+  claim lead_to(rows, [], starts, to) == any_reaches(rows, starts, to)
+
+  led_to_is_whole(rows, [], starts)
+  prove every start in starts {
+    lead_to(rows, [], starts, to) or not reaches(rows, start, to)
+  } by {
+    spreads(rows, start, led_to(rows, [], starts))
+  }
+
+  prove every start in starts { reaches(rows, start, start) } by { reaches_itself(rows, start) }
+  all_reach_on(rows, starts)
+  has_what_is_led_to(
+    rows,
+    [],
+    starts,
+    range_list(0, rows.size).map(node => any_reaches(rows, starts, node)),
+  )
+}
+
+// Links by their ends
+
+spec fn is_under(by_end: Map<u32, List<WeakLink>>, end: u32, link: WeakLink) -> Bool {
+  by_end.get(end) is some(links) and links.has(link)
+}
+
+// Each is one of these links, and is under one of its own ends.
+spec fn has_only(by_end: Map<u32, List<WeakLink>>, links: [WeakLink]) -> Bool {
+  every end: u32 {
+    every link: WeakLink {
+      if is_under(by_end, end, link) { links.has(link) and (end == link.map or end == link.key) }
+    }
+  }
+}
+
+spec fn is_open(link: WeakLink, flags: [Bool]) -> Bool {
+  is_flagged(flags, link.map) and is_flagged(flags, link.key)
+}
+
+// Each value is that of an open link, and no open link at one of these nodes was missed.
+pub spec fn LinksByEnd.has_next_values(self, nodes: [u32], flags: [Bool], values: [u32]) -> Bool {
+  (every value in values {
+    any end: u32 {
+      any link: WeakLink {
+        is_under(@links, end, link) and is_open(link, flags) and link.value == value
+      }
+    }
+  })
+    and every end in nodes {
+      every link: WeakLink {
+        if is_under(@links, end, link) and is_open(link, flags) { lists(values, link.value) }
+      }
+    }
+}
+
+// A search in rounds
+
+// Between rounds, all that's marked or next is led to, and only what's next is still to be
+// followed.
+pub spec fn is_searching(
+  rows: [[u32]],
+  links: [WeakLink],
+  starts: [u32],
+  flags: [Bool],
+  next: [u32],
+) -> Bool {
+  opaque
+  is_closed(rows, flags)
+    and (every node, flag in flags { lead_to(rows, links, starts, node) or not flag })
+    and has_all(led_to(rows, links, starts), next)
+    and (every start in starts { is_flagged(flags, start) or lists(next, start) })
+    and every link in links {
+      if is_open(link, flags) { is_flagged(flags, link.value) or lists(next, link.value) }
+    }
+}
+
+// A round has marked its starts, and what they reach by plain links. `newest` lists the new marks.
+pub spec fn has_marked(
+  rows: [[u32]],
+  starts: [u32],
+  before: [Bool],
+  flags: [Bool],
+  newest: [u32],
+) -> Bool {
+  flags.size == before.size == rows.size
+    and (every start in starts { is_flagged(flags, start) })
+    and (every node, flag in flags { flag == (before[node] or lists(newest, node)) })
+    and every node in newest {
+      node < rows.size and any_reaches(rows, starts, node) and has_all(flags, rows[node])
+    }
+}
+
+pub proof fn search_begins(rows: [[u32]], links: [WeakLink], starts: [u32], flags: [Bool]) {
+  require flags.size == rows.size, every flag in flags { not flag }
+  claim is_searching(rows, links, starts, flags, starts)
+
+  led_to_is_whole(rows, links, starts)
+}
+
+pub proof fn search_goes_on(
+  rows: [[u32]],
+  links: [WeakLink],
+  starts: [u32],
+  by_end: LinksByEnd,
+  before: [Bool],
+  from: [u32],
+  flags: [Bool],
+  newest: [u32],
+  next: [u32],
+) {
+  require is_searching(rows, links, starts, before, from), by_end.is_of(links)
+  require has_marked(rows, from, before, flags, newest), by_end.has_next_values(newest, flags, next)
+  claim is_searching(rows, links, starts, flags, next)
+
+  goal = led_to(rows, links, starts)
+  led_to_is_whole(rows, links, starts)
+  prove every start in from {
+    every node in newest { goal[node] or not reaches(rows, start, node) }
+  } by {
+    spreads(rows, start, goal)
+  }
+
+  prove every node, flag in flags { goal[node] or not flag }
+  prove is_closed(rows, flags)
+  prove has_all(goal, next)
+  prove every link in links {
+    if is_open(link, flags) { is_flagged(flags, link.value) or lists(next, link.value) }
+  }
+}
+
+pub proof fn search_ends(rows: [[u32]], links: [WeakLink], starts: [u32], flags: [Bool]) {
+  require is_searching(rows, links, starts, flags, [])
+  claim flags == led_to(rows, links, starts)
+
+  has_what_is_led_to(rows, links, starts, flags)
+}
+
+// A search from one start
+
+spec fn is_met(reached: Set<u32>, next: [u32], node: u32) -> Bool {
+  reached.has(node) or lists(next, node)
+}
+
+// All that it has met is in the goal, and each link that waits has its other end there.
+spec fn are_on_the_way(
+  goal: [Bool],
+  reached: Set<u32>,
+  next: [u32],
+  waiting: Map<u32, List<WeakLink>>,
+) -> Bool {
+  (every node in reached { is_flagged(goal, node) })
+    and (every node in next { is_flagged(goal, node) })
+    and every end: u32 {
+      every link: WeakLink {
+        if is_under(waiting, end, link) {
+          link.value < goal.size and (goal[link.value] or not is_flagged(goal, end))
+        }
+      }
+    }
+}
+
+// Its value has been met, or it waits for an end that hasn't been reached.
+spec fn is_in_hand(
+  reached: Set<u32>,
+  next: [u32],
+  waiting: Map<u32, List<WeakLink>>,
+  link: WeakLink,
+) -> Bool {
+  is_met(reached, next, link.value)
+    or (is_under(waiting, link.map, link) and not reached.has(link.map))
+    or (is_under(waiting, link.key, link) and not reached.has(link.key))
+}
+
+// The end that it's listed under hasn't been reached.
+spec fn is_unseen(reached: Set<u32>, by_end: LinksByRarerEnd, link: WeakLink) -> Bool {
+  (is_under(by_end.links, link.map, link) and not reached.has(link.map))
+    or (is_under(by_end.links, link.key, link) and not reached.has(link.key))
+}
