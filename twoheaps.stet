@@ -6,7 +6,7 @@
 
 pub module
 
-part proofs/collect, proofs/twoheaps
+part proofs/collect, proofs/summary, proofs/twoheaps
 
 import graph { Graph }
 import ./collector/join { Kept, find_dead_panels, fit_together, held_by, known_links }
@@ -15,7 +15,10 @@ import ./collector/reach {
   any_reaches, count_in, has_link, is_closed, is_flagged, leads_downward, lists, reaches,
   reaches_itself, reaches_on, rows_are_edges, rows_of, spreads,
 }
-import ./collector/weak_links { LinksByRarerEnd, list_reached }
+import ./collector/weak_links {
+  Choice, LinksByRarerEnd, are_within, has_all, has_values, has_what_is_led_to, is_whole, lead_to,
+  leads_by_ways, led_to, led_to_is_whole, list_reached,
+}
 import ./heaps/panels {
   Census, PanelHeap, has_a_holder, held_panels_exist, is_inside, lacks_newest,
 }
@@ -697,6 +700,7 @@ fn trace_held(edit script: ScriptHeap, edit panels: PanelHeap) {
   proved require are_joined(script, panels)
   claim are_joined(script, panels) and panels.has_only_freed(old panels)
   claim script.slots.only_freed((old script).slots) and identical(script.roots, (old script).roots)
+  claim script.has_kept_weak(old script)
   claim every object in 0..script.tokens.size {
     if is_traced(old script, old panels, object) {
       script.has_kept(old script, object)
@@ -706,11 +710,7 @@ fn trace_held(edit script: ScriptHeap, edit panels: PanelHeap) {
   }
 
   held = panels.held_tokens()
-  prove every object: Int {
-    is_traced(script, panels, object)
-      == (script.roots_reach(object) or any_reaches(script.rows(), held, object))
-  }
-
+  proof traces_from_held(script, panels, held)
   freed_tokens = script.trace(held)
   proof held_are_kept(script, old script, panels, held)
   prove every token in freed_tokens { token < panels.all().size } by {
@@ -737,12 +737,13 @@ fn trace_held(edit script: ScriptHeap, edit panels: PanelHeap) {
 pub type Condensed {
   graph: Graph,
   weak_links: LinksByRarerEnd,
-  root_node: Size,
+  root_node: u32,
   nodes: Map<Object, u32>,
   // For each node, where its objects are in `nodes`.
   members: List<List<Size>>,
 }
   claim @root_node < @graph.node_count and leads_downward(rows_of(@graph))
+  claim are_within(@weak_links.all, @graph.node_count)
   claim @members.size == @graph.node_count and are_members(@members, @nodes.values())
 
 // The answers that a caller gets from the condensed graph are those of the script heap itself.
@@ -770,12 +771,26 @@ pub spec fn Heaps.is_boundary(self, object: Object) -> Bool {
   @has_object(object) and any record in @panels.all() { record.tokens().has(object.handle.slot) }
 }
 
-// Whether there's a way from one object to another, by properties alone.
+// Whether there's a way from one object to another, by properties, and by the entries whose map and
+// key it reaches too.
 pub spec fn Heaps.reaches_in_script(self, from: Object, to: Object) -> Bool {
-  reaches(@script.rows(), from.handle.slot, to.handle.slot)
+  @script.leads([from.handle.slot], to.handle.slot)
 }
 
-// The links of those ways are just the properties that hold objects.
+// With no entries, that's a chain of properties.
+pub proof fn reaches_by_properties(heaps: Heaps, from: Object, to: Object) {
+  require heaps.has_object(from), heaps.has_object(to), heaps.script.weak.entries.is_empty()
+  claim heaps.reaches_in_script(from, to)
+    == reaches(heaps.script.rows(), from.handle.slot, to.handle.slot)
+  claim heaps.roots_reach_in_script(to) == heaps.script.roots_reach(to.handle.slot)
+
+  prove heaps.script.weak.all_links() == []
+
+  leads_by_ways(heaps.script.rows(), [from.handle.slot], to.handle.slot)
+  leads_by_ways(heaps.script.rows(), heaps.script.roots.keys(), to.handle.slot)
+}
+
+// The plain links of those ways are just the properties that hold objects.
 pub proof fn links_are_properties(heaps: Heaps, from: Object, to: Object) {
   require heaps.has_object(from), heaps.has_object(to)
   claim has_link(heaps.script.rows(), from.handle.slot, to.handle.slot)
@@ -787,7 +802,7 @@ pub proof fn links_are_properties(heaps: Heaps, from: Object, to: Object) {
 }
 
 pub spec fn Heaps.roots_reach_in_script(self, object: Object) -> Bool {
-  @script.roots_reach(object.handle.slot)
+  @script.leads(@script.roots.keys(), object.handle.slot)
 }
 
 // Makes the graph that `collect` would use, and changes nothing.
@@ -802,7 +817,24 @@ pub fn Heaps.condense(self) -> Condensed {
 
   held = @panels.held_tokens()
   summary = @script.summarize(held)
+  root_node = u32(summary.root_node)
   prove every object in held { @script.slots.is_taken(object) }
+  prove every to, object in held {
+    lead_to(rows_of(summary.graph), summary.weak_links, [root_node], summary.nodes[to])
+      == @script.leads(@script.roots.keys(), object)
+  } by {
+    roots_lead_alike(@script, summary, held, root_node, to)
+  }
+
+  prove every to, object in held {
+    every from, start in held {
+      lead_to(rows_of(summary.graph), summary.weak_links, [summary.nodes[from]], summary.nodes[to])
+        == @script.leads([start], object)
+    }
+  } by {
+    objects_lead_alike(@script, summary, held, from, to)
+  }
+
   var nodes = Map<Object, u32>()
   for at, object in held {
     invariant every known, node in nodes {
@@ -818,7 +850,7 @@ pub fn Heaps.condense(self) -> Condensed {
   members = group_by_node(nodes.values(), summary.graph.node_count)
   Condensed {
     weak_links: LinksByRarerEnd.new(summary.weak_links),
-    root_node: summary.root_node,
+    root_node,
     graph: take summary.graph,
     nodes,
     members,
@@ -842,8 +874,8 @@ spec fn are_members(members: [List<Size>], nodes: [u32]) -> Bool {
     }
 }
 
-spec fn Condensed.leads_to(self, start: Int, object: Object) -> Bool {
-  @nodes.get(object) is some(node) and reaches(rows_of(@graph), start, node)
+spec fn Condensed.leads_to(self, start: u32, object: Object) -> Bool {
+  @nodes.get(object) is some(node) and lead_to(rows_of(@graph), @weak_links.all, [start], node)
 }
 
 pub fn Condensed.boundary(self) -> List<Object> { @nodes.keys() }
@@ -864,12 +896,12 @@ pub fn Condensed.node_count(self) -> Size { @graph.node_count }
 // An entry that holds an object counts as one link.
 pub fn Condensed.link_count(self) -> Size { @graph.targets.size + @weak_links.count }
 
-fn Condensed.objects_reached(self, start: Size) -> List<Object> {
+fn Condensed.objects_reached(self, start: u32) -> List<Object> {
   proved require start < @graph.node_count
   claim every object: Object { result.has(object) == @leads_to(start, object) }
 
   spec nodes = @nodes.values()
-  reached = list_reached(@graph, @weak_links, u32(start))
+  reached = list_reached(@graph, @weak_links, start)
   var positions = List<Size>()
   for done, node in reached {
     invariant every at in positions { at < nodes.size and lists(reached, nodes[at]) }

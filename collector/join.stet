@@ -11,7 +11,9 @@ import ./reach {
   add_link, add_links, count_in, end_row, is_closed, leads_downward, links_from, lists, open_row,
   reaches, rows_are_edges, rows_of, spreads,
 }
-import ./weak_links { find_reached }
+import ./weak_links {
+  are_within, find_reached, has_all, has_values, has_what_is_led_to, led_to_is_whole,
+}
 
 // A choice of panels, and of the summary's nodes, with a flag for each.
 pub spec data Kept { panels: List<Bool>, nodes: List<Bool> }
@@ -21,6 +23,7 @@ pub spec fn Kept.is_enough(self, census: Census, summary: Summary) -> Bool {
   fit_together(census, summary)
     and @panels.size == census.counts.size
     and is_closed(rows_of(summary.graph), @nodes)
+    and has_values(summary.weak_links, @nodes)
     and @nodes[summary.root_node]
     and (every wrapper in summary.wrappers { @panels[wrapper.token] or not @nodes[wrapper.node] })
     and every panel, count in census.counts {
@@ -55,6 +58,7 @@ pub spec fn fit_together(census: Census, summary: Summary) -> Bool {
     and leads_downward(rows_of(summary.graph))
     and summary.held_nodes.size == census.holds.targets.size
     and (every node in summary.held_nodes { node < summary.graph.node_count })
+    and are_within(summary.weak_links, summary.graph.node_count)
     and are_in_order(summary.wrappers)
     and every wrapper in summary.wrappers {
       wrapper.node < summary.graph.node_count and wrapper.token < census.counts.size
@@ -99,13 +103,18 @@ pub fn find_dead_panels(census: Census, summary: Summary) -> List<u32> {
 
   spec live = Kept { panels: is_live[..census.counts.size], nodes: is_live[census.counts.size..] }
   prove live.panels + live.nodes == is_live
-  prove live.is_enough(census, summary) by { joint_is_faithful(joint, census, summary, live) }
+  prove live.is_enough(census, summary) by {
+    joint_is_faithful(joint, census, summary, live)
+    shift_is_faithful(weak_links, summary.weak_links, live)
+  }
+
   prove every kept: Kept {
     if kept.is_enough(census, summary) {
       every panel in 0..census.counts.size { kept.panels[panel] or not is_live[panel] }
     }
   } by {
     joint_is_faithful(joint, census, summary, kept)
+    shift_is_faithful(weak_links, summary.weak_links, kept)
   }
 
   dead
@@ -153,6 +162,8 @@ fn joint_graph(census: Census, summary: Summary) -> Graph {
 // The summary's weak links, between its nodes in the joint graph. They never lead straight to a
 // panel, so they explain no count.
 fn joint_weak_links(first_node: Size, links: [WeakLink]) -> List<WeakLink> {
+  claim are_shifted(result, links, first_node)
+
   links.map(link => WeakLink {
     map: u32(first_node + link.map),
     key: u32(first_node + link.key),
@@ -204,11 +215,11 @@ inline fn link_wrapped(edit joint: Graph, wrappers: [Wrapper], first: Int, node:
 // Flags the nodes that are reached from the root, or from a panel with an unexplained count.
 fn find_live(joint: Graph, weak_links: [WeakLink], counts: [Size], root: Size) -> List<Bool> {
   require counts.size <= root < joint.node_count
-  claim keeps_enough(joint, counts, root, result)
+  claim keeps_enough(joint, counts, root, result) and has_values(weak_links, result)
 
   // No dead cycle is kept: whatever else would be enough to keep has all of these nodes too.
   claim every other: List<Bool> {
-    if keeps_enough(joint, counts, root, other) {
+    if keeps_enough(joint, counts, root, other) and has_values(weak_links, other) {
       every node in 0..joint.node_count {
         if result[node] { other[node] }
       }
@@ -224,13 +235,18 @@ fn find_live(joint: Graph, weak_links: [WeakLink], counts: [Size], root: Size) -
   var starts = unexplained_panels(joint.targets, counts)
   starts.push(u32(root))
   is_live = find_reached(joint, weak_links, starts)
+  proof led_to_is_whole(rows_of(joint), weak_links, starts)
   prove every other: List<Bool> {
     every node in 0..joint.node_count {
-      if keeps_enough(joint, counts, root, other) and is_live[node] { other[node] }
+      if keeps_enough(joint, counts, root, other)
+          and has_values(weak_links, other)
+          and is_live[node] {
+        other[node]
+      }
     }
   } by {
     prove is_closed(rows_of(joint), other)
-    prove every start in starts { other[node] or not reaches(rows_of(joint), start, node) }
+    has_what_is_led_to(rows_of(joint), weak_links, starts, other)
   }
 
   is_live

@@ -4,15 +4,17 @@
 import ../heaps/panels { PanelHeap }
 import ../heaps/script { ScriptHeap }
 import ../store/slots { no_slot }
-import ./reach { is_closed, is_flagged }
+import ./reach { is_flagged }
+import ./weak_links { is_whole }
 
 // A choice of panels and objects, with a flag for each slot.
 pub spec data Things { panels: List<Bool>, objects: List<Bool> }
 
-// It has the roots and the retained panels, and all that anything in it holds.
+// It has the roots and the retained panels, and all that anything in it holds. An entry's value
+// is held by its map and its key together, and a weak reference holds nothing.
 pub spec fn Things.is_enough(self, script: ScriptHeap, panels: PanelHeap) -> Bool {
   @panels.size == panels.all().size
-    and is_closed(script.rows(), @objects)
+    and is_whole(script.rows(), script.weak.all_links(), @objects)
     and (every root, _ in script.roots { is_flagged(@objects, root) })
     and (every object, token in script.tokens {
       token == no_slot or is_flagged(@panels, token) or not is_flagged(@objects, object)

@@ -40,6 +40,12 @@ proof fn live_is_enough(script: ScriptHeap, panels: PanelHeap) {
     }
   }
 
+  prove every link in script.weak.all_links() {
+    if is_live_object(script, panels, link.map) and is_live_object(script, panels, link.key) {
+      is_live_object(script, panels, link.value)
+    }
+  }
+
   prove every object, token in script.tokens {
     if token != no_slot and is_live_object(script, panels, object) {
       is_live_panel(script, panels, token)
@@ -68,6 +74,7 @@ spec fn are_reports(
   are_joined(script, panels)
     and census.is_of(panels)
     and summary.is_exact(script, census.holds.targets)
+    and summary.has_weak_links(script)
     and summary.has_wrappers(script)
 }
 
@@ -104,15 +111,6 @@ proof fn holds_line_up(
   rows_are_edges(census.holds)
 }
 
-// The objects that the roots reach, or a boundary object at one of the flagged nodes.
-spec fn is_kept_object(script: ScriptHeap, summary: Summary, nodes: [Bool], object: Int) -> Bool {
-  script.roots_reach(object) or any at, start in summary.objects {
-    at < summary.nodes.size
-      and is_flagged(nodes, summary.nodes[at])
-      and reaches(script.rows(), start, object)
-  }
-}
-
 // What's enough for the reports has all the live panels.
 proof fn reports_miss_nothing(
   script: ScriptHeap,
@@ -127,77 +125,23 @@ proof fn reports_miss_nothing(
   }
 
   heap = script.rows()
-  rows = rows_of(summary.graph)
-  things = Things {
-    panels: kept.panels,
-    objects: range_list(0, heap.size)
-      .map(object => is_kept_object(script, summary, kept.nodes, object)),
-  }
-
+  things = Things { panels: kept.panels, objects: kept_objects(script, summary, kept.nodes) }
   reports_fit(script, panels, census, summary)
-  prove every object, row in heap {
-    every target in row {
-      if is_kept_object(script, summary, kept.nodes, object) and target < heap.size {
-        is_kept_object(script, summary, kept.nodes, target)
-      }
-    }
-  } by {
-    prove every root, _ in script.roots {
-      reaches(heap, root, target) or not reaches(heap, root, object)
-    } by {
-      reaches_on(heap, root)
-    }
-
-    prove every start in summary.objects {
-      reaches(heap, start, target) or not reaches(heap, start, object)
-    } by {
-      reaches_on(heap, start)
-    }
-  }
-
-  prove every root, _ in script.roots { is_flagged(things.objects, root) } by {
-    reaches_itself(heap, root)
-  }
-
-  prove every to, object in summary.objects {
-    if is_kept_object(script, summary, kept.nodes, object) { kept.nodes[summary.nodes[to]] }
-  } by {
-    spreads(rows, summary.root_node, kept.nodes)
-    prove every node in summary.nodes {
-      if kept.nodes[node] and reaches(rows, node, summary.nodes[to]) {
-        kept.nodes[summary.nodes[to]]
-      }
-    }
-  }
-
+  summary_misses_nothing(script, summary, census.holds.targets, kept.nodes)
   prove every panel, record in panels.all() {
     every at, object in record.tokens() {
       is_flagged(things.objects, object) or not kept.panels[panel]
     }
   } by {
     holds_line_up(script, panels, census, summary, panel)
-    reaches_itself(heap, object)
     prove object < heap.size and kept.nodes[held_by(census, summary, panel)[at]]
   }
 
   has_the_live(script, panels, things)
 }
 
-// The nodes that the roots' node reaches, or that of a flagged object.
-spec fn is_kept_node(summary: Summary, objects: [Bool], node: Int) -> Bool {
-  reaches(rows_of(summary.graph), summary.root_node, node) or any at, start in summary.nodes {
-    at < summary.objects.size
-      and is_flagged(objects, summary.objects[at])
-      and reaches(rows_of(summary.graph), start, node)
-  }
-}
-
 spec fn as_reported(summary: Summary, things: Things) -> Kept {
-  Kept {
-    panels: things.panels,
-    nodes: range_list(0, summary.graph.node_count)
-      .map(node => is_kept_node(summary, things.objects, node)),
-  }
+  Kept { panels: things.panels, nodes: kept_nodes(summary, things.objects, true) }
 }
 
 // What's enough for the heaps is enough for the reports.
@@ -211,53 +155,15 @@ proof fn reports_add_nothing(
   require are_reports(script, panels, census, summary), things.is_enough(script, panels)
   claim as_reported(summary, things).is_enough(census, summary)
 
-  heap = script.rows()
-  rows = rows_of(summary.graph)
   kept = as_reported(summary, things)
   reports_fit(script, panels, census, summary)
-  reaches_itself(rows, summary.root_node)
-  prove every node, row in rows {
-    every target in row {
-      if is_kept_node(summary, things.objects, node) {
-        is_kept_node(summary, things.objects, target)
-      }
-    }
-  } by {
-    reaches_on(rows, summary.root_node)
-    prove every start in summary.nodes {
-      reaches(rows, start, target) or not reaches(rows, start, node)
-    } by {
-      reaches_on(rows, start)
-    }
-  }
-
-  prove every to, object in summary.objects {
-    if object < heap.size and is_kept_node(summary, things.objects, summary.nodes[to]) {
-      things.objects[object]
-    }
-  } by {
-    prove every root, _ in script.roots {
-      things.objects[object] or not reaches(heap, root, object)
-    } by {
-      spreads(heap, root, things.objects)
-    }
-
-    prove every start in summary.objects {
-      if is_flagged(things.objects, start) and reaches(heap, start, object) {
-        things.objects[object]
-      }
-    } by {
-      spreads(heap, start, things.objects)
-    }
-  }
-
+  summary_adds_nothing(script, summary, census.holds.targets, things.objects, true)
   prove every panel, record in panels.all() {
     every at, node in held_by(census, summary, panel) {
       is_flagged(kept.nodes, node) or not things.panels[panel]
     }
   } by {
     holds_line_up(script, panels, census, summary, panel)
-    reaches_itself(rows, node)
     prove is_flagged(things.objects, record.tokens()[at])
   }
 }
@@ -287,17 +193,13 @@ proof fn trace_keeps_no_more(
 
   live = live_things(script, panels)
   live_is_enough(script, panels)
-  prove every start, flag in live.objects {
-    live.objects[object] or not (flag and reaches(script.rows(), start, object))
-  } by {
-    spreads(script.rows(), start, live.objects)
-  }
-
   prove every panel, record in unlinked.all() {
     every start in record.tokens() { is_flagged(live.objects, start) }
   } by {
     prove live.panels[panel] and record.tokens() == panels.all()[panel].tokens()
   }
+
+  prove is_enough_to_trace(script, unlinked, Choice { flags: live.objects })
 }
 
 // Nothing that's left in the later heaps has changed, apart from the dead panels, which hold
@@ -311,6 +213,7 @@ spec fn has_swept(
   are_joined(script, panels)
     and identical(script.roots, was_script.roots)
     and script.slots.only_freed(was_script.slots)
+    and script.has_kept_weak(was_script)
     and panels.slots.only_freed(was_panels.slots)
     and (every object in 0..script.tokens.size {
       if script.slots.is_taken(object) {
@@ -363,6 +266,14 @@ proof fn live_are_left(
     }
   } by {
     prove script.properties.entries()[object][at].value == :object(target)
+  }
+
+  prove every link in was_script.weak.all_links() {
+    if script.slots.is_taken(link.map) and script.slots.is_taken(link.key) {
+      script.slots.is_taken(link.value)
+    }
+  } by {
+    prove script.weak.entries.get((link.map, link.key)) == :object(link.value)
   }
 
   prove every object, token in was_script.tokens {

@@ -25,7 +25,7 @@ proof fn held_are_kept(script: ScriptHeap, earlier: ScriptHeap, panels: PanelHea
   require are_joined(earlier, panels), panels.are_held(held, panels.all().size)
   require script.tokens.size == earlier.tokens.size
   require every object in 0..earlier.tokens.size {
-    if any_reaches(earlier.rows(), held, object) { script.has_kept(earlier, object) }
+    if earlier.leads(earlier.roots.keys() + held, object) { script.has_kept(earlier, object) }
   }
 
   claim every record in panels.all() {
@@ -33,8 +33,12 @@ proof fn held_are_kept(script: ScriptHeap, earlier: ScriptHeap, panels: PanelHea
       and every listener in record.listeners { script.has_kept(earlier, listener) }
   }
 
-  prove every object in held { any_reaches(earlier.rows(), held, object) } by {
-    reaches_itself(earlier.rows(), object)
+  starts = earlier.roots.keys() + held
+  led_to_is_whole(earlier.rows(), earlier.weak.all_links(), starts)
+  prove every object in held {
+    object >= earlier.tokens.size or earlier.leads(starts, object)
+  } by {
+    prove starts.has(object)
   }
 
   prove every record in panels.all() {
@@ -43,8 +47,33 @@ proof fn held_are_kept(script: ScriptHeap, earlier: ScriptHeap, panels: PanelHea
   }
 }
 
-// Whether a root, or an object that some panel holds, reaches this one.
+// It has the roots and all that any panel holds, and no property or entry leads out of it.
+spec fn is_enough_to_trace(script: ScriptHeap, panels: PanelHeap, choice: Choice) -> Bool {
+  is_whole(script.rows(), script.weak.all_links(), choice.flags)
+    and has_all(choice.flags, script.roots.keys())
+    and every record in panels.all() { has_all(choice.flags, record.tokens()) }
+}
+
+// Whether the roots, and the objects that the panels hold, together reach this one.
 spec fn is_traced(script: ScriptHeap, panels: PanelHeap, object: Int) -> Bool {
-  script.roots_reach(object)
-    or any record in panels.all() { any_reaches(script.rows(), record.tokens(), object) }
+  opaque
+  every choice: Choice {
+    is_flagged(choice.flags, object) or not is_enough_to_trace(script, panels, choice)
+  }
+}
+
+proof fn traces_from_held(script: ScriptHeap, panels: PanelHeap, held: [u32]) {
+  starts = script.roots.keys() + held
+
+  require panels.are_held(held, panels.all().size)
+
+  claim every object: Int {
+    is_traced(script, panels, object) == script.leads(starts, object)
+  }
+
+  prove every choice: Choice {
+    is_enough_to_trace(script, panels, choice)
+      == (is_whole(script.rows(), script.weak.all_links(), choice.flags)
+        and has_all(choice.flags, starts))
+  }
 }

@@ -36,6 +36,19 @@ spec fn are_counts(joint: Graph, census: Census, summary: Summary) -> Bool {
   }
 }
 
+spec fn are_shifted(shifted: [WeakLink], links: [WeakLink], first_node: Int) -> Bool {
+  shifted.size == links.size and every at, link in links {
+    shifted[at].map == first_node + link.map
+      and shifted[at].key == first_node + link.key
+      and shifted[at].value == first_node + link.value
+  }
+}
+
+proof fn shift_is_faithful(shifted: [WeakLink], links: [WeakLink], kept: Kept) {
+  require are_shifted(shifted, links, kept.panels.size)
+  claim has_values(shifted, kept.panels + kept.nodes) == has_values(links, kept.nodes)
+}
+
 // Flags on the joint graph are enough just when they're enough for the reports that it was made of.
 proof fn joint_is_faithful(joint: Graph, census: Census, summary: Summary, kept: Kept) {
   first_node = census.counts.size
@@ -45,8 +58,12 @@ proof fn joint_is_faithful(joint: Graph, census: Census, summary: Summary, kept:
     are_counts(joint, census, summary)
   require kept.panels.size == first_node, kept.nodes.size == summary.graph.node_count
 
-  claim keeps_enough(joint, census.counts, first_node + summary.root_node, kept.panels + kept.nodes)
-    == kept.is_enough(census, summary)
+  claim (keeps_enough(
+    joint,
+    census.counts,
+    first_node + summary.root_node,
+    kept.panels + kept.nodes,
+  ) and has_values(summary.weak_links, kept.nodes)) == kept.is_enough(census, summary)
 
   rows = rows_of(joint)
   flags = kept.panels + kept.nodes

@@ -1,0 +1,245 @@
+// Why entries count in the summary just when they do in the script heap. The map, key and value of
+// each has a node, so a whole choice of nodes gives a whole choice of objects, and the other way
+// round.
+
+part of twoheaps
+
+spec fn is_summary(script: ScriptHeap, summary: Summary, held: [u32]) -> Bool {
+  summary.is_exact(script, held) and summary.has_weak_links(script)
+}
+
+// Each object that has a node is flagged just when its node is.
+spec fn agree(summary: Summary, objects: [Bool], nodes: [Bool]) -> Bool {
+  summary.nodes.size == summary.objects.size and every at, object in summary.objects {
+    object >= objects.size or objects[object] == is_flagged(nodes, summary.nodes[at])
+  }
+}
+
+proof fn values_agree(
+  script: ScriptHeap,
+  summary: Summary,
+  held: [u32],
+  objects: [Bool],
+  nodes: [Bool],
+) {
+  require is_summary(script, summary, held), agree(summary, objects, nodes)
+  require objects.size == script.tokens.size, nodes.size == summary.graph.node_count
+  claim has_values(script.weak.all_links(), objects) == has_values(summary.weak_links, nodes)
+
+  prove every at, link in script.weak.all_links() {
+    ends = summary.weak_links[at]
+    link.map < objects.size
+      and link.key < objects.size
+      and link.value < objects.size
+      and ends.value < nodes.size
+      and objects[link.map] == is_flagged(nodes, ends.map)
+      and objects[link.key] == is_flagged(nodes, ends.key)
+      and objects[link.value] == nodes[ends.value]
+  }
+}
+
+// The objects that are reached, by properties alone, from what the flagged nodes stand for.
+spec fn is_kept_object(script: ScriptHeap, summary: Summary, nodes: [Bool], object: Int) -> Bool {
+  (is_flagged(nodes, summary.root_node) and script.roots_reach(object))
+    or any at, start in summary.objects {
+      at < summary.nodes.size
+        and is_flagged(nodes, summary.nodes[at])
+        and reaches(script.rows(), start, object)
+    }
+}
+
+spec fn kept_objects(script: ScriptHeap, summary: Summary, nodes: [Bool]) -> [Bool] {
+  claim result.size == script.rows().size
+
+  range_list(0, script.rows().size).map(object => is_kept_object(script, summary, nodes, object))
+}
+
+proof fn summary_misses_nothing(script: ScriptHeap, summary: Summary, held: [u32], nodes: [Bool]) {
+  heap = script.rows()
+  rows = rows_of(summary.graph)
+  objects = kept_objects(script, summary, nodes)
+
+  require is_summary(script, summary, held), is_whole(rows, summary.weak_links, nodes)
+
+  claim is_whole(heap, script.weak.all_links(), objects) and agree(summary, objects, nodes)
+  claim if nodes[summary.root_node] {
+    every root, _ in script.roots { is_flagged(objects, root) }
+  }
+
+  prove every object, row in heap {
+    every target in row {
+      if is_kept_object(script, summary, nodes, object) and target < heap.size {
+        is_kept_object(script, summary, nodes, target)
+      }
+    }
+  } by {
+    prove every root, _ in script.roots {
+      reaches(heap, root, target) or not reaches(heap, root, object)
+    } by {
+      reaches_on(heap, root)
+    }
+
+    prove every start in summary.objects {
+      reaches(heap, start, target) or not reaches(heap, start, object)
+    } by {
+      reaches_on(heap, start)
+    }
+  }
+
+  prove every root, _ in script.roots { script.roots_reach(root) } by { reaches_itself(heap, root) }
+  prove every to, object in summary.objects {
+    if is_kept_object(script, summary, nodes, object) { nodes[summary.nodes[to]] }
+  } by {
+    if nodes[summary.root_node] { spreads(rows, summary.root_node, nodes) }
+    prove every node in summary.nodes {
+      if nodes[node] and reaches(rows, node, summary.nodes[to]) { nodes[summary.nodes[to]] }
+    } by {
+      spreads(rows, node, nodes)
+    }
+  }
+
+  prove every to, object in summary.objects {
+    is_kept_object(script, summary, nodes, object) or not nodes[summary.nodes[to]]
+  } by {
+    reaches_itself(heap, object)
+  }
+
+  values_agree(script, summary, held, objects, nodes)
+}
+
+// The nodes that are reached, by plain links, from that of a flagged object, or from the roots' if
+// they count.
+spec fn is_kept_node(summary: Summary, objects: [Bool], has_roots: Bool, node: Int) -> Bool {
+  (has_roots and reaches(rows_of(summary.graph), summary.root_node, node))
+    or any at, start in summary.nodes {
+      at < summary.objects.size
+        and is_flagged(objects, summary.objects[at])
+        and reaches(rows_of(summary.graph), start, node)
+    }
+}
+
+spec fn kept_nodes(summary: Summary, objects: [Bool], has_roots: Bool) -> [Bool] {
+  claim result.size == summary.graph.node_count
+
+  range_list(0, summary.graph.node_count)
+    .map(node => is_kept_node(summary, objects, has_roots, node))
+}
+
+proof fn summary_adds_nothing(
+  script: ScriptHeap,
+  summary: Summary,
+  held: [u32],
+  objects: [Bool],
+  has_roots: Bool,
+) {
+  heap = script.rows()
+  rows = rows_of(summary.graph)
+  nodes = kept_nodes(summary, objects, has_roots)
+
+  require is_summary(script, summary, held), is_whole(heap, script.weak.all_links(), objects)
+  require if has_roots {
+    every root, _ in script.roots { is_flagged(objects, root) }
+  }
+
+  claim is_whole(rows, summary.weak_links, nodes) and agree(summary, objects, nodes)
+  claim if has_roots { nodes[summary.root_node] }
+
+  reaches_itself(rows, summary.root_node)
+  prove every node, row in rows {
+    every target in row {
+      if is_kept_node(summary, objects, has_roots, node) {
+        is_kept_node(summary, objects, has_roots, target)
+      }
+    }
+  } by {
+    reaches_on(rows, summary.root_node)
+    prove every start in summary.nodes {
+      reaches(rows, start, target) or not reaches(rows, start, node)
+    } by {
+      reaches_on(rows, start)
+    }
+  }
+
+  prove every to, object in summary.objects {
+    if object < heap.size and is_kept_node(summary, objects, has_roots, summary.nodes[to]) {
+      objects[object]
+    }
+  } by {
+    prove every root, _ in script.roots {
+      if has_roots and reaches(heap, root, object) { objects[object] }
+    } by {
+      spreads(heap, root, objects)
+    }
+
+    prove every start in summary.objects {
+      if is_flagged(objects, start) and reaches(heap, start, object) { objects[object] }
+    } by {
+      spreads(heap, start, objects)
+    }
+  }
+
+  prove every to, node in summary.nodes {
+    is_kept_node(summary, objects, has_roots, node) or not is_flagged(objects, summary.objects[to])
+  } by {
+    reaches_itself(rows, node)
+  }
+
+  values_agree(script, summary, held, objects, nodes)
+}
+
+proof fn objects_lead_alike(script: ScriptHeap, summary: Summary, held: [u32], from: Int, to: Int) {
+  heap = script.rows()
+  links = script.weak.all_links()
+  rows = rows_of(summary.graph)
+
+  require is_summary(script, summary, held), 0 <= from < held.size, 0 <= to < held.size
+  require held[from] < heap.size, held[to] < heap.size
+
+  claim lead_to(rows, summary.weak_links, [summary.nodes[from]], summary.nodes[to])
+    == script.leads([held[from]], held[to])
+
+  prove summary.objects[from] == held[from] and summary.objects[to] == held[to]
+  nodes = led_to(rows, summary.weak_links, [summary.nodes[from]])
+  led_to_is_whole(rows, summary.weak_links, [summary.nodes[from]])
+  summary_misses_nothing(script, summary, held, nodes)
+  has_what_is_led_to(heap, links, [held[from]], kept_objects(script, summary, nodes))
+
+  objects = led_to(heap, links, [held[from]])
+  led_to_is_whole(heap, links, [held[from]])
+  summary_adds_nothing(script, summary, held, objects, false)
+  has_what_is_led_to(
+    rows,
+    summary.weak_links,
+    [summary.nodes[from]],
+    kept_nodes(summary, objects, false),
+  )
+}
+
+proof fn roots_lead_alike(
+  script: ScriptHeap,
+  summary: Summary,
+  held: [u32],
+  root_node: u32,
+  to: Int,
+) {
+  heap = script.rows()
+  links = script.weak.all_links()
+  rows = rows_of(summary.graph)
+
+  require is_summary(script, summary, held), root_node == summary.root_node
+  require 0 <= to < held.size, held[to] < heap.size
+
+  claim lead_to(rows, summary.weak_links, [root_node], summary.nodes[to])
+    == script.leads(script.roots.keys(), held[to])
+
+  prove summary.objects[to] == held[to]
+  nodes = led_to(rows, summary.weak_links, [root_node])
+  led_to_is_whole(rows, summary.weak_links, [root_node])
+  summary_misses_nothing(script, summary, held, nodes)
+  has_what_is_led_to(heap, links, script.roots.keys(), kept_objects(script, summary, nodes))
+
+  objects = led_to(heap, links, script.roots.keys())
+  led_to_is_whole(heap, links, script.roots.keys())
+  summary_adds_nothing(script, summary, held, objects, true)
+  has_what_is_led_to(rows, summary.weak_links, [root_node], kept_nodes(summary, objects, true))
+}
