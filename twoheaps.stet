@@ -77,6 +77,25 @@ pub type Heaps { script: ScriptHeap, panels: PanelHeap }
       }
     }
   }
+  // An object stays the kind that it was made, and a weak reference keeps its one target.
+  claim every pub method {
+    every object: Object {
+      if (old self).has_object(object) and @has_object(object) {
+        @is_weak_map(object) == (old self).is_weak_map(object)
+          and @made_for(object) == (old self).made_for(object)
+      }
+    }
+  }
+  // An entry stays, with the same value, as long as its map and its key both live, and no entry
+  // appears by itself. The claims of these two calls say that they only change the one that they're
+  // given.
+  claim every pub method except [set_entry, delete_entry] {
+    every map: Object {
+      every key: Object {
+        if @has_object(map) and @has_object(key) { @entry(map, key) == (old self).entry(map, key) }
+      }
+    }
+  }
   // No object is freed until the caller asks.
   claim every pub method except [collect, trace_script] {
     every object: Object { @has_object(object) or not (old self).has_object(object) }
@@ -120,7 +139,7 @@ pub fn Heaps.new() -> Heaps { Heaps { script: ScriptHeap.new(), panels: PanelHea
 // Makes an object with no properties. The next trace or collection frees it, unless it has been
 // rooted or something refers to it by then.
 pub fn Heaps.new_object(edit self) -> Object {
-  claim @is_new(old self, result)
+  claim @is_new(old self, result) and @is_plain(result)
 
   @object_at(@script.allocate())
 }
@@ -130,6 +149,11 @@ pub spec fn Heaps.is_new(self, earlier: Heaps, object: Object) -> Bool {
   @has_object(object) and not earlier.has_object(object) and every name: Text {
     every value: Value { not @has_property(object, name.bytes, value) }
   }
+}
+
+// It's neither a weak map nor a weak reference.
+pub spec fn Heaps.is_plain(self, object: Object) -> Bool {
+  not @is_weak_map(object) and @made_for(object) is none
 }
 
 pub fn Heaps.has_object(self, object: Object) -> Bool { @script.slots.has(object.handle) }
@@ -237,26 +261,78 @@ pub fn Heaps.property_names(self, object: Object) -> List<Text> fails Problem {
 
 // Weak references
 
+// The target that a weak reference was made for, which may have been freed since.
+pub spec fn Heaps.made_for(self, reference: Object) -> Object? {
+  if not @has_object(reference) { return none }
+  Object { handle: try @script.weak.targets.get(reference.handle.slot) }
+}
+
 // Makes a script object that remembers another without keeping it alive. It isn't rooted.
 pub fn Heaps.new_weak_reference(edit self, target: Object) -> Object fails Problem {
+  claim succeeds == (old self).has_object(target)
+  claim if succeeds {
+    @is_new(old self, result) and @made_for(result) == target and not @is_weak_map(result)
+  }
+
   @object_at(@script.allocate_weak_reference(@object_slot(target)))
 }
 
 // The object that a weak reference was made for, or none once that has been freed.
 pub fn Heaps.weak_target(self, reference: Object) -> Object? fails Problem {
+  claim succeeds == (@made_for(reference) is not none)
+  claim if @made_for(reference) is some(target) {
+    succeeds and result == if @has_object(target) { target } else { none }
+  }
+
   handle = @script.weak.targets.get(@object_slot(reference)) else fail :not_weak_reference
   if @script.slots.has(handle) { Object { handle } } else { none }
 }
 
 // Weak maps
 
+pub spec fn Heaps.is_weak_map(self, object: Object) -> Bool {
+  @has_object(object) and @script.weak.sizes.has(object.handle.slot)
+}
+
+// What `get_entry` returns. There's no entry if the map or the key has been freed.
+pub spec fn Heaps.entry(self, map: Object, key: Object) -> Value? {
+  if not (@has_object(map) and @has_object(key)) { return none }
+  match try @script.weak.entries.get((map.handle.slot, key.handle.slot)) {
+    :number(number) => :number(number)
+    :text(text) => :text(text)
+    :object(target) => :object(@object_at(target))
+  }
+}
+
+// Every entry but this one is as it was.
+pub spec fn Heaps.has_other_entries(self, earlier: Heaps, map: Object, key: Object) -> Bool {
+  every each_map: Object {
+    every each_key: Object {
+      (each_map == map and each_key == key)
+        or @entry(each_map, each_key) == earlier.entry(each_map, each_key)
+    }
+  }
+}
+
 // Makes a script object that has a value for each of some other objects, its keys. An entry keeps
 // neither the map nor its key alive, and keeps its value as long as both of those live. The map
 // starts empty, and isn't rooted.
-pub fn Heaps.new_weak_map(edit self) -> Object { @object_at(@script.allocate_weak_map()) }
+pub fn Heaps.new_weak_map(edit self) -> Object {
+  claim @is_new(old self, result) and @is_weak_map(result) and @made_for(result) is none
+  claim every key: Object { @entry(result, key) is none }
+
+  @object_at(@script.allocate_weak_map())
+}
 
 // Gives a key a value, in place of any that it had in this map.
 pub fn Heaps.set_entry(edit self, map: Object, key: Object, value: Value) fails Problem {
+  claim succeeds
+    == (@is_weak_map(map)
+      and @has_object(key)
+      and if value is :object(target) { @has_object(target) } else { true })
+  claim if succeeds { @entry(map, key) == value }
+  claim @has_other_entries(old self, map, key)
+
   key_slot = @object_slot(key)
   held: EntryValue = match value {
     :number(number) => :number(number)
@@ -268,6 +344,12 @@ pub fn Heaps.set_entry(edit self, map: Object, key: Object, value: Value) fails 
 }
 
 pub fn Heaps.get_entry(self, map: Object, key: Object) -> Value? fails Problem {
+  claim succeeds == (@is_weak_map(map) and @has_object(key))
+  claim if succeeds { result == @entry(map, key) }
+
+  // It never gives something that has been freed.
+  claim if succeeds and result is some(:object(value)) { @has_object(value) }
+
   key_slot = @object_slot(key)
   match try @script.weak.entries.get((@weak_map_slot(map), key_slot)) {
     :number(number) => :number(number)
@@ -278,11 +360,18 @@ pub fn Heaps.get_entry(self, map: Object, key: Object) -> Value? fails Problem {
 
 // Deletes a key's entry, and returns whether the map had one.
 pub fn Heaps.delete_entry(edit self, map: Object, key: Object) -> ignorable Bool fails Problem {
+  claim succeeds == (@is_weak_map(map) and @has_object(key))
+  claim if succeeds { result == ((old self).entry(map, key) is not none) }
+  claim @entry(map, key) is none and @has_other_entries(old self, map, key)
+
   key_slot = @object_slot(key)
   @script.delete_entry(@weak_map_slot(map), key_slot)
 }
 
 pub fn Heaps.entry_count(self, map: Object) -> Size fails Problem {
+  claim succeeds == @is_weak_map(map)
+  claim if succeeds { result == @script.weak.count_entries(map.handle.slot) }
+
   @script.weak.sizes[@weak_map_slot(map)]
 }
 
@@ -521,7 +610,8 @@ pub fn Heaps.wrapper(edit self, panel: Panel) -> Object fails Problem {
   claim succeeds == (old self).has_panel(panel)
   claim if succeeds {
     @is_wrapper(panel, result)
-      and ((old self).is_wrapper(panel, result) or @is_new(old self, result))
+      and ((old self).is_wrapper(panel, result)
+        or (@is_new(old self, result) and @is_plain(result)))
       and every known: Object { known == result or not (old self).is_wrapper(panel, known) }
   }
 
@@ -591,8 +681,61 @@ pub proof fn retained_is_kept_with_all_it_reaches(heaps: Heaps, panel: Panel, ob
     links_are_properties(heaps, object, target)
   }
 
+  claim every key: Object {
+    if heaps.reaches_object(object)
+        and heaps.reaches_object(key)
+        and heaps.entry(object, key) is some(:object(value)) {
+      heaps.reaches_object(value)
+    }
+  }
+
   live_is_enough(heaps.script, heaps.panels)
   held_panels_exist(heaps.panels)
+}
+
+// Nothing is kept only because it's a weak reference's target, an entry's key, or the value of an
+// entry whose map or key is dead. Nor is it kept because it holds itself.
+pub proof fn kept_is_held_strongly(heaps: Heaps, object: Object) {
+  require heaps.reaches_object(object)
+  claim heaps.times_rooted(object) > 0
+    or (any panel: Panel {
+      heaps.reaches_panel(panel)
+        and (heaps.is_wrapper(panel, object) or heaps.listener_slots(panel).has(object.handle.slot))
+    })
+    or (any holder: Object {
+      holder != object
+        and heaps.reaches_object(holder)
+        and has_link(heaps.script.rows(), holder.handle.slot, object.handle.slot)
+    })
+    or any map: Object {
+      any key: Object {
+        map != object
+          and key != object
+          and heaps.reaches_object(map)
+          and heaps.reaches_object(key)
+          and heaps.entry(map, key) == :object(object)
+      }
+    }
+
+  slot = object.handle.slot
+  live_has_a_holder(heaps.script, heaps.panels, slot)
+  live_things_exist(heaps.script, heaps.panels)
+  prove every panel in 0..heaps.panels.all().size {
+    if is_live_panel(heaps.script, heaps.panels, panel) {
+      heaps.reaches_panel(heaps.panel_at(u32(panel)))
+    }
+  }
+
+  prove every each in 0..heaps.script.tokens.size {
+    if is_live_object(heaps.script, heaps.panels, each) {
+      heaps.reaches_object(heaps.object_at(u32(each)))
+    }
+  }
+
+  prove every link in heaps.script.weak.all_links() {
+    link.value != slot
+      or heaps.entry(heaps.object_at(link.map), heaps.object_at(link.key)) == :object(object)
+  }
 }
 
 // Frees everything in both heaps that can't be reached from a script root or a retained panel.

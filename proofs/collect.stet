@@ -63,6 +63,54 @@ proof fn live_is_enough(script: ScriptHeap, panels: PanelHeap) {
   }
 }
 
+// Otherwise the live things would be enough without this object.
+proof fn live_has_a_holder(script: ScriptHeap, panels: PanelHeap, object: u32) {
+  live = live_things(script, panels)
+
+  require are_joined(script, panels),
+    object < script.tokens.size,
+    is_live_object(script, panels, object)
+
+  claim script.roots.has(object)
+    or (any panel, record in panels.all() { live.panels[panel] and record.tokens().has(object) })
+    or (any holder, flag in live.objects {
+      flag and holder != object and has_link(script.rows(), holder, object)
+    })
+    or any link in script.weak.all_links() {
+      link.value == object
+        and link.map != object
+        and link.key != object
+        and is_flagged(live.objects, link.map)
+        and is_flagged(live.objects, link.key)
+    }
+
+  live_is_enough(script, panels)
+  others = Things { panels: live.panels, objects: live.objects.with_item_at(object, false) }
+  prove not others.is_enough(script, panels)
+}
+
+proof fn live_things_exist(script: ScriptHeap, panels: PanelHeap) {
+  require are_joined(script, panels)
+  claim every panel: Int {
+    panels.slots.is_taken(panel) or not is_live_panel(script, panels, panel)
+  }
+
+  claim every object: Int {
+    script.slots.is_taken(object) or not is_live_object(script, panels, object)
+  }
+
+  held_panels_exist(panels)
+  references_are_properties(script.properties)
+  prove every token in script.tokens { token == no_slot or panels.slots.is_taken(token) } by {
+    prove count_in(script.tokens, token) > 0
+  }
+
+  has_the_live(script, panels, Things {
+    panels: range_list(0, panels.all().size).map(panel => panels.slots.is_taken(panel)),
+    objects: range_list(0, script.tokens.size).map(object => script.slots.is_taken(object)),
+  })
+}
+
 // The reports
 
 spec fn are_reports(
