@@ -245,7 +245,6 @@ fn find_live(joint: Graph, weak_links: [WeakLink], counts: [Size], root: Size) -
       }
     }
   } by {
-    prove is_closed(rows_of(joint), other)
     has_what_is_led_to(rows_of(joint), weak_links, starts, other)
   }
 

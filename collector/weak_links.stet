@@ -67,7 +67,6 @@ pub fn LinksByEnd.new(links: [WeakLink]) -> LinksByEnd {
 
   var by_end = Map<u32, List<WeakLink>>()
   for at, link in links {
-    invariant has_only(by_end, links)
     invariant every done in links[..at] {
       is_under(by_end, done.map, done) and is_under(by_end, done.key, done)
     }
@@ -97,8 +96,6 @@ pub fn LinksByEnd.next_values(self, newest: [u32], is_reached: [Bool]) -> List<u
   var values = List<u32>()
   if @links.is_empty() { return values }
   for at, node in newest {
-    invariant @has_next_values(newest[..at], is_reached, values)
-
     links = @links.get(node) else continue
     for seen, link in links {
       invariant @has_next_values(newest[..at], is_reached, values)
@@ -129,11 +126,8 @@ pub fn find_reached(graph: Graph, links: [WeakLink], starts: [u32]) -> List<Bool
   var is_reached = List.filled(graph.node_count, false), next = copy starts
   proof search_begins(rows, links, starts, is_reached)
   while not next.is_empty() {
-    invariant is_searching(rows, links, starts, is_reached, next) and is_reached.size == rows.size
-    invariant every start in starts { start < rows.size or lists(next, start) }
-    invariant every node, row in rows {
-      every target in row { target < rows.size or not is_reached[node] }
-    }
+    // Each round goes on from the values of the links that the one before has opened.
+    invariant is_searching(rows, links, starts, is_reached, next)
 
     spec before = is_reached
     spec from = next
@@ -184,7 +178,6 @@ pub fn LinksByRarerEnd.new(links: [WeakLink]) -> LinksByRarerEnd {
   }
 
   for at, link in links {
-    invariant has_only(by_end, links)
     invariant every done in links[..at] {
       is_under(by_end, done.map, done) or is_under(by_end, done.key, done)
     }

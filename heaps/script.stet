@@ -467,6 +467,8 @@ fn mark_from(heap: References, starts: [u32], edit is_marked: [Bool]) -> List<u3
   while next < queue.size {
     invariant is_marking(rows, starts, old is_marked, is_marked, queue) and 0 <= next <= queue.size
     invariant every start in starts { start < is_marked.size and is_marked[start] }
+
+    // The objects before `next` have been followed.
     invariant every at in 0..next { are_marked(rows[queue[at]], is_marked) }
 
     if queue.get(next + 16) is some(later) { heap.spans.prefetch(later) }

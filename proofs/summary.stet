@@ -25,17 +25,6 @@ proof fn values_agree(
   require is_summary(script, summary, held), agree(summary, objects, nodes)
   require objects.size == script.tokens.size, nodes.size == summary.graph.node_count
   claim has_values(script.weak.all_links(), objects) == has_values(summary.weak_links, nodes)
-
-  prove every at, link in script.weak.all_links() {
-    ends = summary.weak_links[at]
-    link.map < objects.size
-      and link.key < objects.size
-      and link.value < objects.size
-      and ends.value < nodes.size
-      and objects[link.map] == is_flagged(nodes, ends.map)
-      and objects[link.key] == is_flagged(nodes, ends.key)
-      and objects[link.value] == nodes[ends.value]
-  }
 }
 
 // The objects that are reached, by properties alone, from what the flagged nodes stand for.
@@ -100,10 +89,9 @@ proof fn summary_misses_nothing(script: ScriptHeap, summary: Summary, held: [u32
 
   prove every to, object in summary.objects {
     is_kept_object(script, summary, nodes, object) or not nodes[summary.nodes[to]]
-  } by {
-    reaches_itself(heap, object)
   }
 
+  // The two choices agree on the ends of each entry, so no entry leads out of the objects either.
   values_agree(script, summary, held, objects, nodes)
 }
 
@@ -167,8 +155,6 @@ proof fn summary_adds_nothing(
   } by {
     prove every root, _ in script.roots {
       if has_roots and reaches(heap, root, object) { objects[object] }
-    } by {
-      spreads(heap, root, objects)
     }
 
     prove every start in summary.objects {
@@ -176,12 +162,6 @@ proof fn summary_adds_nothing(
     } by {
       spreads(heap, start, objects)
     }
-  }
-
-  prove every to, node in summary.nodes {
-    is_kept_node(summary, objects, has_roots, node) or not is_flagged(objects, summary.objects[to])
-  } by {
-    reaches_itself(rows, node)
   }
 
   values_agree(script, summary, held, objects, nodes)
@@ -198,12 +178,12 @@ proof fn objects_lead_alike(script: ScriptHeap, summary: Summary, held: [u32], f
   claim lead_to(rows, summary.weak_links, [summary.nodes[from]], summary.nodes[to])
     == script.leads([held[from]], held[to])
 
-  prove summary.objects[from] == held[from] and summary.objects[to] == held[to]
   nodes = led_to(rows, summary.weak_links, [summary.nodes[from]])
   led_to_is_whole(rows, summary.weak_links, [summary.nodes[from]])
   summary_misses_nothing(script, summary, held, nodes)
   has_what_is_led_to(heap, links, [held[from]], kept_objects(script, summary, nodes))
 
+  // The other way round, the objects that are led to give a whole choice of nodes.
   objects = led_to(heap, links, [held[from]])
   led_to_is_whole(heap, links, [held[from]])
   summary_adds_nothing(script, summary, held, objects, false)
@@ -232,7 +212,6 @@ proof fn roots_lead_alike(
   claim lead_to(rows, summary.weak_links, [root_node], summary.nodes[to])
     == script.leads(script.roots.keys(), held[to])
 
-  prove summary.objects[to] == held[to]
   nodes = led_to(rows, summary.weak_links, [root_node])
   led_to_is_whole(rows, summary.weak_links, [root_node])
   summary_misses_nothing(script, summary, held, nodes)

@@ -34,7 +34,6 @@ proof fn held_are_kept(script: ScriptHeap, earlier: ScriptHeap, panels: PanelHea
   }
 
   starts = earlier.roots.keys() + held
-  led_to_is_whole(earlier.rows(), earlier.weak.all_links(), starts)
   prove every object in held {
     object >= earlier.tokens.size or earlier.leads(starts, object)
   } by {

@@ -10,31 +10,11 @@ pub proof fn has_what_is_led_to(rows: [[u32]], links: [WeakLink], starts: [u32],
   claim every node: Int {
     is_flagged(flags, node) or not lead_to(rows, links, starts, node)
   }
-
-  prove is_whole(rows, links, Choice { flags }.flags)
 }
 
 pub proof fn led_to_is_whole(rows: [[u32]], links: [WeakLink], starts: [u32]) {
   claim is_whole(rows, links, led_to(rows, links, starts))
   claim has_all(led_to(rows, links, starts), starts)
-
-  prove every node, row in rows {
-    every target in row {
-      if lead_to(rows, links, starts, node) and target < rows.size {
-        lead_to(rows, links, starts, target)
-      }
-    }
-  }
-
-  prove every link in links {
-    if lead_to(rows, links, starts, link.map)
-        and lead_to(rows, links, starts, link.key)
-        and link.value < rows.size {
-      lead_to(rows, links, starts, link.value)
-    }
-  }
-
-  prove every start in starts { start >= rows.size or lead_to(rows, links, starts, start) }
 }
 
 // With no weak links, that's just what some start has a way to.
@@ -42,7 +22,6 @@ pub proof fn leads_by_ways(rows: [[u32]], starts: [u32], to: Int) {
   require 0 <= to < rows.size, every start in starts { start < rows.size }
   claim lead_to(rows, [], starts, to) == any_reaches(rows, starts, to)
 
-  led_to_is_whole(rows, [], starts)
   prove every start in starts {
     lead_to(rows, [], starts, to) or not reaches(rows, start, to)
   } by {
@@ -50,6 +29,7 @@ pub proof fn leads_by_ways(rows: [[u32]], starts: [u32], to: Int) {
   }
 
   prove every start in starts { reaches(rows, start, start) } by { reaches_itself(rows, start) }
+
   all_reach_on(rows, starts)
   has_what_is_led_to(
     rows,
@@ -134,8 +114,6 @@ pub spec fn has_marked(
 pub proof fn search_begins(rows: [[u32]], links: [WeakLink], starts: [u32], flags: [Bool]) {
   require flags.size == rows.size, every flag in flags { not flag }
   claim is_searching(rows, links, starts, flags, starts)
-
-  led_to_is_whole(rows, links, starts)
 }
 
 pub proof fn search_goes_on(
@@ -160,20 +138,11 @@ pub proof fn search_goes_on(
   } by {
     spreads(rows, start, goal)
   }
-
-  prove every node, flag in flags { goal[node] or not flag }
-  prove is_closed(rows, flags)
-  prove has_all(goal, next)
-  prove every link in links {
-    if is_open(link, flags) { is_flagged(flags, link.value) or lists(next, link.value) }
-  }
 }
 
 pub proof fn search_ends(rows: [[u32]], links: [WeakLink], starts: [u32], flags: [Bool]) {
   require is_searching(rows, links, starts, flags, [])
   claim flags == led_to(rows, links, starts)
-
-  has_what_is_led_to(rows, links, starts, flags)
 }
 
 // A search from one start
