@@ -23,6 +23,31 @@ fn main() {
 }
 ```
 
+Script can remember a gallery without keeping it, in a weak map or by a weak reference:
+
+```stet
+import boutique/twoheaps { Heaps }
+
+fn main() {
+  var heaps = Heaps.new()
+  scrolled = heaps.new_weak_map()
+  heaps.root(scrolled)
+  gallery = heaps.new_panel()
+  wrapper = heaps.wrapper(gallery)
+  heaps.set_entry(scrolled, wrapper, :number(240))
+  last_seen = heaps.new_weak_reference(wrapper)
+  heaps.root(last_seen)
+
+  heaps.collect()
+  Console.print("kept: {heaps.get_entry(scrolled, wrapper) == :number(240)}")  // kept: true
+
+  heaps.release(gallery)
+  heaps.collect()
+  Console.print("entries: {heaps.entry_count(scrolled)}")  // entries: 0
+  Console.print("gone: {heaps.weak_target(last_seen) is none}")  // gone: true
+}
+```
+
 demo/main.stet tells the boutique's story at more length. Build and run it with `stet build demo/main.stet -o tmp/demo && tmp/demo`.
 
 ## The calls
@@ -30,6 +55,8 @@ demo/main.stet tells the boutique's story at more length. Build and run it with 
 |-|-|
 | Script objects | `new_object`, `root`, `unroot`, `has_object`, `object_count` |
 | Their properties, which hold a number, a text or an object | `set`, `get`, `delete`, `property_names` |
+| Weak references | `new_weak_reference`, `weak_target` |
+| Weak maps, whose entries hold a number, a text or an object | `new_weak_map`, `set_entry`, `get_entry`, `delete_entry`, `entry_count` |
 | Panels | `new_panel`, `retain`, `release`, `reference_count`, `has_panel`, `panel_count` |
 | The tree | `append_child`, `detach`, `parent`, `children` |
 | Other links between panels | `add_link`, `remove_link`, `links` |
@@ -40,11 +67,20 @@ demo/main.stet tells the boutique's story at more length. Build and run it with 
 
 An `Object` or a `Panel` is a handle, and keeps nothing alive. `root` keeps an object, and `retain` keeps a panel. A new panel comes retained once, and a new object isn't rooted. A call that's given a freed handle fails with a `Problem`. Use a handle only with the `Heaps` that made it, since that isn't checked: another `Heaps` may take it for one of its own things.
 
+Weak references and weak maps are script objects like any other, and start unrooted. A weak reference gives its target until that's freed, and none ever after. An entry keeps neither its map nor its key. It keeps its value just when both of those are reached, by any way through either heap, and it goes when either is freed. `trace_script` starts from every panel's wrapper, so a wrapper stays a key or a target as long as its panel lives. Using another object as one of these fails with `not_weak_map` or `not_weak_reference`, unless the call was also given a freed handle.
+
+In the condensed graph, an entry counts for a boundary object that alone reaches both its map and its key, and for the roots if they together reach both. A weak reference never counts.
+
 ## How a collection works
 1. **The panels report** their counts, their links, and which script objects they hold (heaps/panels.stet).
-2. **The script heap is condensed** to a graph of which boundary objects reach which. Those are the wrappers and the listeners. Cycles become one node, chains become one link, and what leads to no boundary object is left out (collector/condense.stet). With b boundary objects there are at most b(b + 1)/2 links, and never more than the heap has references and roots (collector/shrink.stet).
-3. **The two are joined.** A panel with more counts than known links is held from outside. What such panels and the script's roots reach is live (collector/join.stet).
+2. **The script heap is condensed** to a graph of which boundary objects reach which. Those are the wrappers and the listeners. Cycles become one node, chains become one link, and what leads to no boundary object is left out (collector/condense.stet). With b boundary objects there are at most b(b + 1)/2 links, and never more than the heap has references and roots (collector/shrink.stet). Entries raise those limits, as below.
+3. **The two are joined.** A panel with more counts than known links is held from outside. What such panels and the script's roots reach is live (collector/join.stet). An entry is followed once its map and its key have both been reached (collector/weak_links.stet).
 4. **The other panels are unlinked.** Counting and an ordinary trace then free them and their script objects.
+
+### Entries and the graph's size
+An entry that holds an object is one more link, which leads from its map and its key together. Its map, key and value are condensed as boundary objects are, though `boundary` doesn't list them. Other entries and weak references add nothing. Say that e entries hold objects, and that k objects are boundary objects or the map, key or value of one of those, so k is at most b + 3e.
+- There are never more links than the heap has references and roots, plus e.
+- If k is under 1,024, or e is 0, there are at most k(k + 1)/2 + e links. Otherwise only the first limit holds, since keeping to this one could take more than linear time.
 
 ## Speed
 test/large.stet builds heaps in seven shapes, and times their collections. On one core of a shared machine:
@@ -55,23 +91,28 @@ test/large.stet builds heaps in seven shapes, and times their collections. On on
 | A chain of a million objects | 0.04 s | 0.05 s |
 | A tree a million panels deep | 0.08 s | 0.12 s |
 | A million objects with random references | 0.32 s | 0.35 s |
+| 100,000 galleries chained by entries, in order (test/entries.stet) | 0.10 s | 0.09 s |
+| The same, shuffled | 0.21 s | 0.09 s |
 
-A collection visits both heaps whole, and takes linear time, with one exception. If a huge tangle lies between a few boundary objects, shrinking it takes a pass for each 64 of them, which came to 7 s for ten million objects. The same goes for `condense`, and `trace_script` takes linear time.
+A collection visits both heaps whole, and takes linear time, with one exception. If a huge tangle lies between a few boundary objects, shrinking it takes a pass for each 64 of them, which came to 7 s for ten million objects. The same goes for `condense`, and `trace_script` takes linear time. Entries add only linear time to all three, however they're chained, and the exception doesn't apply to a heap where one holds an object.
 
-`reached_from` and `reached_from_roots` take time for just the part of the condensed graph that's reached. Other calls take constant time for each thing that they add, list or free, except that removing a listener or a link scans that panel's own, and appending a panel takes time for its new parent's depth or for the panels inside it, whichever is less.
+`reached_from` and `reached_from_roots` take time for just the part of the condensed graph that's reached. An entry is in that part if its map or its key is reached, whichever of the two is in fewer entries, so a large map that many listeners share doesn't slow each of them down. Other calls take constant time on average for each thing that they add, list or free, except that removing a listener or a link scans that panel's own, and appending a panel takes time for its new parent's depth or for the panels inside it, whichever is less.
 
 Addresses have 32 bits, so a heap with about a billion things or references panics.
 
 ## What's proved
 These are claims in twoheaps.stet, about the calls that you make, in every state that the heaps can get into.
-- **The condensed graph is exact.** `boundary` has just the panels' wrappers and listeners. `reached_from` and `reached_from_roots` return just the boundary objects that a chain of properties leads to.
-- **A collection frees exactly what no root and no retained panel reaches,** through both heaps, and `freed_panels` has just the panels that it freed. What's kept has the same properties, children, links, listeners and wrapper. A kept panel does lose a dead parent, and the counts that dead panels had on it.
+- **The condensed graph is exact.** `boundary` has just the panels' wrappers and listeners. `reached_from` and `reached_from_roots` return just the boundary objects that are reached by properties, and by entries whose map and key are both reached.
+- **A collection frees exactly what no root and no retained panel reaches,** through both heaps and their entries, and `freed_panels` has just the panels that it freed. What's kept has the same properties, children, links, listeners and wrapper. A kept panel does lose a dead parent, and the counts that dead panels had on it.
 - **Each count is explained.** `reference_count` is a panel's retains, plus one each for its parent, its wrapper and every link to it. So the counts that no known link explains are just the retains. No call frees a retained panel, and nothing that a panel, a property or a root holds has been freed.
 - **A wrapper keeps its identity and its properties as long as its panel lives.** `wrapper` returns the same object, and `wrapped_panel` the same panel. For any object, `get` returns what `set` stored until that property is set again or deleted.
+- **An entry stays, with its value and all that the value reaches, as long as its map and its key both live.** `get_entry` returns what `set_entry` stored until that entry is set again or deleted, and `delete_entry` says whether it was there. A new map has no entries, and a new object is the key of none. `entry_count` is the number of entries that the map has.
+- **Nothing weak keeps an object.** Each object that a collection keeps is a root, a kept panel's wrapper or listener, a property of another kept object, or the value of an entry whose map and key are other kept objects.
+- **A weak reference or an entry never gives something freed, or what took its place.** `weak_target` returns the object that the reference was made for until that's freed, and then none.
 - An object is a root until `unroot` has been called as often as `root`, and no other call changes that. A new object, or a new wrapper, is one that wasn't there, and has no properties.
 - `children`, `links` and `listeners` return what was added to a panel and not yet removed or moved away, in order. No other call changes them while the panel lives. `parent` agrees with `children`.
 - `append_child` refuses two live panels just when the parent is the child or is inside it, and it never closes a cycle.
-- `trace_script` frees exactly the objects that no root and no panel's wrapper or listener reaches. No other call but `collect` frees an object.
+- `trace_script` frees exactly the objects that the roots and the panels' wrappers and listeners don't together reach. No other call but `collect` frees an object.
 - A call that fails changes nothing.
 - Once `has_object` or `has_panel` has said that a handle's thing is freed, no later call makes the handle valid again.
 - A heap takes a new slot for an object or a panel only when each of its slots is in use, or has been retired after two billion tenants (store/slots.stet).
@@ -80,12 +121,12 @@ The proofs stop here:
 - They cover calls that return. That a call ends and doesn't panic is only tested.
 - They assume the claims of Stet's own libraries, such as the search in `graph`.
 
-collector/live.stet says what a collection has to keep, and collector/reach.stet says what it means to reach an object. The lemmas are in the proofs/ folders.
+collector/live.stet says what a collection has to keep, and collector/reach.stet and collector/weak_links.stet say what it means to reach an object. The lemmas are in the proofs/ folders.
 
 ## What's tested, or checked as it runs
-- Random calls are compared with a plain version that sees both heaps as one graph (tests/plain.tests), with objects that are small and ones that are large enough to be indexed. That also covers what isn't proved: `property_names`, what `delete` returns, `object_count`, `panel_count`, the numbers in a `Collection`, and that the condensed graph's lists are in order and have no repeats.
-- The condensed graph's limits on size are only tested. The limit of b(b + 1)/2 links, and both ways of shrinking, are tested on the graph that `collect` and `condense` use. The graph is also compared with a plain search, on every heap of three objects and on random ones.
-- Speed is only tested. test/growth.stet fails if building a tree, or making a small call for each of many galleries, takes quadratic time. It leaves out removing many listeners or links from one panel, which does.
-- That each call refuses a freed handle is tested call by call.
-- Opening, closing and collecting galleries over and over needs no more slots or property cells (twoheaps.tests). That strings reuse their room is tested in store/.
+- Random calls are compared with a plain version that sees both heaps as one graph (tests/plain.tests), with objects that are small and ones that are large enough to be indexed, and with weak things and without. That also covers what isn't proved: `property_names`, what `delete` returns, `object_count`, `panel_count`, the numbers in a `Collection`, and that the condensed graph's lists are in order and have no repeats.
+- The condensed graph's limits on size are only tested. The limits by pairs, with entries and without, and both ways of shrinking, are tested on the graph that `collect` and `condense` use. The graph is also compared with a plain search, on every heap of three objects and on random ones.
+- Speed is only tested. test/growth.stet fails if building a tree, or making a small call for each of many galleries, takes quadratic time. It leaves out removing many listeners or links from one panel, which does. test/entries.stet fails if collecting or tracing a chain of 100,000 entries takes two seconds.
+- That each call refuses a freed handle is tested call by call, and so is which `Problem` a refused call gives.
+- Opening, closing and collecting galleries over and over needs no more slots or property cells (twoheaps.tests). Entries whose key or map was freed leave nothing in the tables, which is tested there too. That strings reuse their room is tested in store/.
 - Every collection also checks that no panel has more known links than counts, and that the panels that were freed are exactly those that it found dead. It panics if not. The proof of what a collection frees doesn't rest on the second check.
