@@ -1,7 +1,10 @@
 # Notes
 
 ## Open questions
-None.
+- **What should a swap do if the placeholder and the gallery both have wrappers?** The ticket makes
+  the placeholder's wrapper the gallery's, but rule 5 says that the gallery keeps its own, and a panel
+  has only one. For now that swap is refused with `both_wrapped`, after the ticket's four checks. So
+  if the placeholder has a wrapper, don't ask for the gallery's until after the swap.
 
 ## Rules that must always hold
 1. Nothing that a root or a retained panel reaches is freed or changed by a collection, except that
@@ -20,12 +23,19 @@ None.
 8. Nothing survives a collection only because it's a weak reference's target, an entry's key, or the
    value of an entry whose map or key is dead.
 9. A weak reference or an entry never gives something freed, or what took its place.
+10. After a swap, whatever in script held the placeholder holds the gallery.
+11. A swap frees no script object, and a refused swap changes nothing.
 
 ## Other rules
 - A child doesn't keep its parent alive. One that's held from outside survives its dead gallery, so
   `parent` gives the closed gallery before a collection, and none after it.
 - A wrapper is never dropped and made again, even if it has no properties. So a panel that has one is
-  only ever freed by a collection, and the wrapper stays a key or a target until then.
+  only ever freed by a collection, or by a swap that hands the wrapper on. The wrapper stays a key or
+  a target until a collection frees it.
+- Any link to a placeholder stops its swap: its own, its child's, the gallery's, or that of a dead
+  panel that hasn't been collected yet.
+- A swap doesn't retain anything. If the placeholder's parent was only held by way of the
+  placeholder's links or children, it's freed too, and so is the gallery unless something else holds it.
 - A handle from another `Heaps` isn't checked. It's taken for whatever has the same slot and
   generation. That goes for a `Heaps` that replaces an old one too, and for what's made after one is
   copied.
