@@ -49,6 +49,9 @@ pub table Problem    | message: Str {
   not_rooted         | "the script object isn't a root"
   not_weak_reference | "the script object isn't a weak reference"
   not_weak_map       | "the script object isn't a weak map"
+  no_parent          | "the placeholder has no parent"
+  still_held         | "the placeholder is retained, or a panel links to it"
+  both_wrapped       | "the placeholder and the gallery both have wrappers"
 }
 
 Problem is Shown {
@@ -630,6 +633,26 @@ pub fn Heaps.wrapped_panel(self, object: Object) -> Panel? fails Problem {
   }
 
   @panel_at(try @script.token(@object_slot(object)))
+}
+
+// Swapping
+
+// Puts the gallery in the placeholder's position, gives it the placeholder's listeners and wrapper,
+// and frees the placeholder. The gallery leaves any parent that it had, and keeps all that it
+// holds.
+pub fn Heaps.swap_panel(edit self, placeholder: Panel, gallery: Panel) fails Problem {
+  from = @panel_slot(placeholder)
+  to = @panel_slot(gallery)
+  if @panels.parent(from) is none { fail :no_parent }
+  if @panels.is_within(from, to) { fail :inside_itself }
+  if @panels.is_retained_or_linked(from) { fail :still_held }
+  if @panels.wrapper(from) is some(wrapper) {
+    // A panel has one wrapper, which has to stay the same object as long as the panel lives.
+    if @panels.wrapper(to) is not none { fail :both_wrapped }
+    @script.set_token(wrapper, to)
+  }
+
+  @panels.swap(from, to)
 }
 
 // Collecting

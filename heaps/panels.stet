@@ -272,7 +272,7 @@ pub fn PanelHeap.detach(edit self, panel: u32) -> Bool {
 
 // Searches up from the panel and down from the top by turns. Either search would settle it, so this
 // is quick unless the panel is deep and there's also a lot inside the top.
-fn PanelHeap.is_within(self, panel: u32, top: u32) -> Bool {
+pub fn PanelHeap.is_within(self, panel: u32, top: u32) -> Bool {
   proved require panel < @records.size and top < @records.size
   claim result == is_inside(@records, panel, top)
 
@@ -494,6 +494,61 @@ pub spec fn PanelHeap.are_held(self, tokens: [u32], end: Int) -> Bool {
     and every panel in 0..end {
       every token in @all()[panel].tokens() { tokens.has(token) }
     }
+}
+
+// Swapping
+
+// Whether a panel has a count besides its parent's and its wrapper's, from a retain or a link.
+pub fn PanelHeap.is_retained_or_linked(self, panel: u32) -> Bool {
+  @count(panel) > Int(@parent(panel) is not none) + Int(@wrapper(panel) is not none)
+}
+
+// Gives the gallery the placeholder's position, listeners and wrapper, and frees the placeholder.
+pub fn PanelHeap.swap(edit self, placeholder: u32, gallery: u32) {
+  if @parent(gallery) is none {
+    @records[gallery].count += 1
+  } else {
+    leave_parent(edit @records, gallery)
+  }
+
+  take_position(edit @records, placeholder, gallery)
+  listeners = @records[placeholder].listeners.take()
+  @records[gallery].listeners.extend(listeners)
+  if present(replace(edit @records[placeholder].wrapper, no_slot)) is some(token) {
+    @records[placeholder].count -= 1
+    @records[gallery].wrapper = token
+    @records[gallery].count += 1
+  }
+
+  // This comes last, since what the placeholder lets go of may be all that holds its parent.
+  @drop_reference(placeholder)
+}
+
+// Puts a panel that has no parent where a child is, and leaves both their counts to the caller.
+fn take_position(edit records: [Record], child: u32, successor: u32) {
+  parent = replace(edit records[child].parent, no_slot)
+  previous = replace(edit records[child].previous, no_slot)
+  next = replace(edit records[child].next, no_slot)
+  if previous == no_slot {
+    records[parent].first_child = successor
+  } else {
+    records[previous].next = successor
+  }
+
+  if next == no_slot {
+    records[parent].last_child = successor
+  } else {
+    records[next].previous = successor
+  }
+
+  records[successor].parent = parent
+  records[successor].previous = previous
+  records[successor].next = next
+  records[parent].children = proof_only(replaced(records[parent].children, child, successor))
+}
+
+pub spec fn replaced(items: [u32], item: u32, successor: u32) -> [u32] {
+  items.map(each => if each == item { successor } else { each })
 }
 
 // What the collector is told

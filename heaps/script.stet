@@ -149,6 +149,13 @@ pub spec fn ScriptHeap.has_added(self, earlier: ScriptHeap, object: u32, token: 
 
 pub fn ScriptHeap.token(self, object: u32) -> u32? { present(@tokens[object]) }
 
+// Makes a wrapper stand for another panel.
+pub fn ScriptHeap.set_token(edit self, wrapper: u32, token: u32) {
+  proved require @slots.is_taken(wrapper)
+
+  @tokens[wrapper] = token
+}
+
 pub fn ScriptHeap.set(edit self, object: u32, name: Str, value: Value) {
   proved require @slots.is_taken(object) and if value is :object(target) { @slots.is_taken(target) }
 

@@ -48,6 +48,8 @@ test "every call refuses a collected gallery, after a new one has taken its slot
   expect heaps.remove_listener(gone.panel, fresh.listener) fails :freed_panel
   expect heaps.listeners(gone.panel) fails :freed_panel
   expect heaps.wrapper(gone.panel) fails :freed_panel
+  expect heaps.swap_panel(gone.photo, fresh.panel) fails :freed_panel
+  expect heaps.swap_panel(fresh.photo, gone.panel) fails :freed_panel
 }
 
 expect "{Problem.freed_panel}" == "the panel has been freed"
