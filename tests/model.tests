@@ -1,7 +1,7 @@
 // Makes random calls on the package and on the plain version, and compares all that a caller sees.
 
 import random
-import twoheaps { Heaps, Object, Panel, Value }
+import twoheaps { Heaps, Object, Panel, Problem, Value }
 import ./plain { PlainHeaps, PlainObject, PlainPanel }
 
 type Trial {
@@ -39,6 +39,17 @@ test "both heaps behave like one plain graph" (seed: u32) {
   expect trial.heaps.panel_count() == 0 and trial.heaps.object_count() == 0
 }
 
+// Few of the swaps above can be made, so these are among panels that only their parents hold.
+test "swaps in a tangled tree behave like those in one plain graph" (seed: u32) {
+  var trial = Trial { rng: random.new(seed), name_count: 4, weak_share: 0.3 }
+  for step in 1..=30 {
+    for _ in 0..2 { trial.add_child() }
+    for _ in 0..4 { trial.change() }
+    trial.swap(trial.any_panel(), trial.any_panel())
+    if step % 10 == 0 { trial.collect() } else { trial.compare() }
+  }
+}
+
 fn Trial.collect(edit self) {
   @compare()
   @compare_condensed()
@@ -62,7 +73,7 @@ fn Trial.collect(edit self) {
 
 fn Trial.change(edit self) {
   object = @rng.choice(@plain.objects.keys()) else @add_object(@heaps.new_object(), none)
-  panel = @rng.choice(@plain.panels.keys()) else @add_panel()
+  panel = @any_panel()
   if @rng.chance(@weak_share) { return @change_weak(object) }
   if @rng.chance(0.5) { @change_object(object) } else { @change_panel(panel, object) }
 }
@@ -80,6 +91,27 @@ fn Trial.add_panel(edit self) -> Panel {
   @all_panels.push(panel)
   @plain.panels[panel] = PlainPanel {}
   panel
+}
+
+fn Trial.any_panel(edit self) -> Panel { @rng.choice(@plain.panels.keys()) else @add_panel() }
+
+// Makes a panel that only its parent holds. It may have a wrapper, a listener and a link.
+fn Trial.add_child(edit self) {
+  parent = @any_panel()
+  child = @add_panel()
+  var expected = PlainPanel { retains: 0 }
+  if @rng.chance(0.4) { expected.wrapper = @add_object(@heaps.wrapper(child), child) }
+  if @rng.chance(0.5) {
+    expected.listeners.push(@add_object(@heaps.new_object(), none))
+  }
+
+  if @rng.chance(0.3) { expected.links.push(@any_panel()) }
+  for listener in expected.listeners { @heaps.add_listener(child, listener) }
+  for target in expected.links { @heaps.add_link(child, target) }
+  @heaps.append_child(parent, child)
+  @heaps.release(child)
+  @plain.panels[parent].children.push(child)
+  @plain.panels[child] = expected
 }
 
 fn Trial.change_object(edit self, object: Object) {
@@ -169,7 +201,7 @@ fn Trial.set_entry(edit self, map: Object, key: Object, value: Value) {
 
 fn Trial.change_panel(edit self, panel: Panel, object: Object) {
   other = @rng.choice(@plain.panels.keys()) else panel
-  match @rng.below(24) {
+  match @rng.below(26) {
     0..=3 => _ = @add_panel()
     4 => {
       @heaps.retain(panel)
@@ -212,11 +244,19 @@ fn Trial.change_panel(edit self, panel: Panel, object: Object) {
       had = remove_last(edit @plain.panels[panel].listeners, listener)
       expect @heaps.remove_listener(panel, listener) == had
     }
+    22 | 23 => @swap(@rng.choice(@plain.panels[panel].children) else panel, other)
     else => if @plain.panels[panel].wrapper is none {
       wrapper = @add_object(@heaps.wrapper(panel), panel)
       @plain.panels[panel].wrapper = wrapper
     }
   }
+}
+
+fn Trial.swap(edit self, placeholder: Panel, gallery: Panel) {
+  var problem: Problem? = none
+  @heaps.swap_panel(placeholder, gallery) catch refusal { problem = refusal }
+  expect problem == @plain.swap_problem(placeholder, gallery)
+  if problem is none { @plain.swap(placeholder, gallery) }
 }
 
 fn remove_last<T: Equal + Plain>(edit items: List<T>, item: T) -> Bool {

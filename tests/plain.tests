@@ -1,7 +1,7 @@
 // The plain version: both heaps as one graph that it can see all of. It stores no counts, condenses
 // nothing and never reuses anything. It only uses the package's handles as names.
 
-import twoheaps { Object, Panel, Value }
+import twoheaps { Object, Panel, Problem, Value }
 
 pub data PlainObject {
   properties: Map<Text, Value> = Map(),
@@ -39,6 +39,37 @@ pub fn PlainHeaps.detach(edit self, child: Panel) -> Bool {
   parent = @parent(child) else return false
   @panels[parent].children.retain(each => each != child)
   true
+}
+
+pub fn PlainHeaps.swap_problem(self, placeholder: Panel, gallery: Panel) -> Problem? {
+  if @parent(placeholder) is none { return :no_parent }
+  if @is_within(placeholder, gallery) { return :inside_itself }
+  if @panels[placeholder].retains > 0 or @panels.any((_, panel) => panel.links.has(placeholder)) {
+    return :still_held
+  }
+
+  if [placeholder, gallery].all(panel => @panels[panel].wrapper is not none) {
+    return :both_wrapped
+  }
+
+  none
+}
+
+pub fn PlainHeaps.swap(edit self, placeholder: Panel, gallery: Panel) {
+  _ = @detach(gallery)
+  parent = @parent(placeholder) else panic("the swap isn't refused")
+  for edit child in @panels[parent].children {
+    if child == placeholder { child = gallery }
+  }
+
+  gone = @panels.swap_remove(placeholder) else panic("the swap isn't refused")
+  @panels[gallery].listeners.extend(gone.listeners)
+  if gone.wrapper is some(wrapper) {
+    @panels[gallery].wrapper = wrapper
+    @objects[wrapper].wraps = gallery
+  }
+
+  @free_uncounted()
 }
 
 pub fn PlainHeaps.count(self, panel: Panel) -> Int {
