@@ -1,0 +1,119 @@
+// Swaps many placeholders for galleries, and checks and times the swaps. If each took time for the
+// placeholder's siblings, the whole heap or the gallery's own listeners, they'd need minutes. An
+// argument sets another count.
+import random
+import twoheaps { Heaps, Object, Panel, Problem }
+
+data WrongAnswer { job: Text }
+data TooSlow { job: Text, took: Duration }
+
+type Placeholder { panel: Panel, wrapper: Object, listener: Object }
+
+fn add_child(edit heaps: Heaps, parent: Panel) -> Panel {
+  child = heaps.new_panel()
+  heaps.append_child(parent, child)
+  heaps.release(child)
+  child
+}
+
+fn add_listener(edit heaps: Heaps, panel: Panel) -> Object {
+  listener = heaps.new_object()
+  heaps.add_listener(panel, listener)
+  listener
+}
+
+// Each placeholder in a window gets a gallery of its own, in a shuffled order.
+fn swap_siblings(count: Int) {
+  job = "siblings, shuffled"
+  var heaps = Heaps.new(), rng = random.new(1)
+  window = heaps.new_panel()
+  others = List.filled_by(3, _ => add_child(edit heaps, window))
+  _ = heaps.new_panel()
+  placeholders = List.filled_by(count, _ => {
+    panel = add_child(edit heaps, window)
+    Placeholder { panel, wrapper: heaps.wrapper(panel), listener: add_listener(edit heaps, panel) }
+  })
+
+  galleries = List.filled_by(count, _ => heaps.new_panel())
+  var order = List.filled_by(count, at => at)
+  rng.shuffle(edit order)
+  time(job, count, () => {
+    for at in order { heaps.swap_panel(placeholders[at].panel, galleries[at]) }
+  })
+
+  for at, Placeholder { wrapper, listener, .. } in placeholders {
+    if heaps.wrapper(galleries[at]) != wrapper or heaps.listeners(galleries[at]) != [listener] {
+      fail WrongAnswer { job }
+    }
+  }
+
+  if heaps.children(window) != others + galleries
+      or (heaps.panel_count(), heaps.object_count()) != (count + 5, 2 * count) {
+    fail WrongAnswer { job }
+  }
+}
+
+// One gallery with many photos and links takes each position in turn, and gathers the listeners.
+fn swap_for_one_gallery(count: Int) {
+  job = "one large gallery"
+  var heaps = Heaps.new()
+  window = heaps.new_panel()
+  gallery = heaps.new_panel()
+  for _ in 0..count { heaps.add_link(gallery, add_child(edit heaps, gallery)) }
+  placeholders = List.filled_by(count, _ => add_child(edit heaps, window))
+  listeners = placeholders.map(panel => add_listener(edit heaps, panel))
+  time(job, count, () => {
+    for panel in placeholders { heaps.swap_panel(panel, gallery) }
+  })
+
+  if heaps.children(window) != [gallery] or heaps.listeners(gallery) != listeners {
+    fail WrongAnswer { job }
+  }
+}
+
+// The innermost of many nested panels is swapped over and over, and then the outermost.
+fn swap_nested(count: Int) {
+  job = "deep in a tree"
+  var heaps = Heaps.new()
+  window = heaps.new_panel()
+  outermost = add_child(edit heaps, window)
+  var innermost = outermost
+  for _ in 0..count { innermost = add_child(edit heaps, innermost) }
+  wrapper = heaps.wrapper(innermost)
+  time(job, count, () => {
+    for _ in 0..count {
+      gallery = heaps.new_panel()
+      heaps.swap_panel(innermost, gallery)
+      heaps.release(gallery)
+      innermost = gallery
+    }
+
+    heaps.swap_panel(outermost, innermost)
+  })
+
+  if heaps.panel_count() != 2 or heaps.wrapped_panel(wrapper) != innermost {
+    fail WrongAnswer { job }
+  }
+}
+
+fn time(job: Str, count: Int, work: fn() fails Problem) {
+  start = Clock.monotonic()
+  work()
+  took = Clock.monotonic() - start
+  Console.print("{job}: {count} swaps in {took.ms()} ms")
+  if took > 2s * count.ceil_div(100_000) { fail TooSlow { job, took } }
+}
+
+data BadCount {}
+
+fn main() {
+  count = match Env.args() {
+    [] => 100_000
+    [arg] if arg.to_int() is some(n) and n > 0 => n
+    else => fail BadCount {}
+  }
+
+  swap_siblings(count)
+  swap_for_one_gallery(count)
+  swap_nested(count)
+}
