@@ -498,20 +498,97 @@ pub spec fn PanelHeap.are_held(self, tokens: [u32], end: Int) -> Bool {
 
 // Swapping
 
+pub spec fn PanelHeap.is_linked_to(self, panel: u32) -> Bool {
+  any record in @records { record.links.has(panel) }
+}
+
 // Whether a panel has a count besides its parent's and its wrapper's, from a retain or a link.
 pub fn PanelHeap.is_retained_or_linked(self, panel: u32) -> Bool {
+  proved require panel < @all().size and @script_counts(panel) == Int(@wrapper(panel) is not none)
+  claim result == (@all()[panel].retains > 0 or @is_linked_to(panel)) by {
+    links_are_counted(all_links(@records), panel)
+  }
+
   @count(panel) > Int(@parent(panel) is not none) + Int(@wrapper(panel) is not none)
 }
 
 // Gives the gallery the placeholder's position, listeners and wrapper, and frees the placeholder.
 pub fn PanelHeap.swap(edit self, placeholder: u32, gallery: u32) {
+  proved require @is_sound() and @can_swap(placeholder, gallery)
+  proved require not is_inside(@all(), placeholder, gallery)
+  claim @is_sound() and @slots.only_freed(old @slots) and not @slots.is_taken(placeholder)
+  claim @has_swapped(old self, placeholder, gallery)
+  claim not is_inside(@all(), (old self).all()[placeholder].parent, gallery) by {
+    parent = (old @records)[placeholder].parent
+    inside_by_parent(old @records, placeholder, gallery)
+    makes_no_cycle(@records, old @records, parent, gallery)
+  }
+
+  @move_position(placeholder, gallery)
+  @move_script(placeholder, gallery)
+  prove @records[placeholder].count == 1 and @script_counts(placeholder) == 1
+  spec moved = self
+
+  // This comes last, since what the placeholder lets go of may be all that holds its parent.
+  @drop_reference(placeholder)
+  proof gains_no_parent(self, moved)
+  prove @records[placeholder].count == 0 by { gains_no_link(self, moved, placeholder) }
+}
+
+// Leaves the placeholder with no parent, but with the count that its parent had.
+fn PanelHeap.move_position(edit self, placeholder: u32, gallery: u32) {
+  proved require @is_sound() and @can_swap(placeholder, gallery)
+  claim @is_sound() and identical(@slots, old @slots)
+  claim @records[placeholder].count == (old @records)[placeholder].count
+  claim every panel, was in old @records {
+    now = @records[panel]
+    @script_counts(panel) == (old self).script_counts(panel) + Int(panel == placeholder)
+      and now.children == replaced(lacking(was.children, gallery), placeholder, gallery)
+      and (panel == gallery
+        or now.parent == if panel == placeholder { no_slot } else { was.parent })
+      and now.retains == was.retains
+      and now.wrapper == was.wrapper
+      and now.links == was.links
+      and now.listeners == was.listeners
+  }
+
   if @parent(gallery) is none {
     @records[gallery].count += 1
   } else {
     leave_parent(edit @records, gallery)
   }
 
+  prove every panel, was in old @records {
+    @records[panel].children == lacking(was.children, gallery)
+  } by {
+    lacks_the_only(@records[panel].children, was.children, gallery)
+  }
+
   take_position(edit @records, placeholder, gallery)
+  prove all_links(@records) == all_links(old @records)
+}
+
+// Hands the placeholder's listeners to the gallery, and its wrapper with the wrapper's count.
+fn PanelHeap.move_script(edit self, placeholder: u32, gallery: u32) {
+  proved require @is_sound() and @has_spare_count(placeholder) and @slots.is_taken(gallery)
+  proved require placeholder != gallery
+    and (@records[placeholder].wrapper == no_slot or @records[gallery].wrapper == no_slot)
+  claim @is_sound() and identical(@slots, old @slots)
+  claim all_links(@records) == all_links(old @records)
+  claim every panel, was in old @records {
+    now = @records[panel]
+    gone = (old @records)[placeholder]
+    gains = panel == gallery and gone.wrapper != no_slot
+    loses = panel == placeholder and gone.wrapper != no_slot
+    now == Record { ..was, count: now.count, wrapper: now.wrapper, listeners: now.listeners }
+      and now.count == was.count + Int(gains) - Int(loses)
+      and now.wrapper == (if gains { gone.wrapper } else if loses { no_slot } else { was.wrapper })
+      and if panel != placeholder {
+        now.listeners
+          == if panel == gallery { was.listeners + gone.listeners } else { was.listeners }
+      }
+  }
+
   listeners = @records[placeholder].listeners.take()
   @records[gallery].listeners.extend(listeners)
   if present(replace(edit @records[placeholder].wrapper, no_slot)) is some(token) {
@@ -520,15 +597,65 @@ pub fn PanelHeap.swap(edit self, placeholder: u32, gallery: u32) {
     @records[gallery].count += 1
   }
 
-  // This comes last, since what the placeholder lets go of may be all that holds its parent.
-  @drop_reference(placeholder)
+  prove all_links(@records) == all_links(old @records)
+}
+
+// Only its parent and its wrapper hold the placeholder, and at most one of the two has a wrapper.
+pub spec fn PanelHeap.can_swap(self, placeholder: u32, gallery: u32) -> Bool {
+  placeholder < @all().size
+    and gallery < @all().size
+    and placeholder != gallery
+    and @slots.is_taken(gallery)
+    and @all()[placeholder].parent != no_slot
+    and @all()[placeholder].count == 1 + Int(@all()[placeholder].wrapper != no_slot)
+    and (@all()[placeholder].wrapper == no_slot or @all()[gallery].wrapper == no_slot)
+}
+
+// The wrapper has moved with its count, and each panel that's left holds what a swap gives it.
+pub spec fn PanelHeap.has_swapped(
+  self,
+  earlier: PanelHeap,
+  placeholder: u32,
+  gallery: u32,
+) -> Bool {
+  require placeholder < earlier.all().size
+
+  gone = earlier.all()[placeholder]
+  @all().size == earlier.all().size and every panel, was in earlier.all() {
+    now = @all()[panel]
+    gains = panel == gallery and gone.wrapper != no_slot
+    loses = panel == placeholder and gone.wrapper != no_slot
+    now.retains == was.retains
+      and @script_counts(panel) == earlier.script_counts(panel) + Int(gains) - Int(loses)
+      and now.wrapper == (if gains { gone.wrapper } else if loses { no_slot } else { was.wrapper })
+      and if @slots.is_taken(panel) and panel != placeholder {
+        now.children == replaced(lacking(was.children, gallery), placeholder, gallery)
+          and now.links == was.links
+          and now.listeners
+            == if panel == gallery { was.listeners + gone.listeners } else { was.listeners }
+      }
+  }
 }
 
 // Puts a panel that has no parent where a child is, and leaves both their counts to the caller.
 fn take_position(edit records: [Record], child: u32, successor: u32) {
+  proved require is_tree(records) and child < records.size and records[child].parent != no_slot
+  proved require successor < records.size and records[successor].parent == no_slot
+  claim is_tree(records) and differ_in_tree(records, old records)
+  claim records[child].parent == no_slot
+    and records[successor].parent == (old records)[child].parent
+  claim every panel, was in old records {
+    records[panel].children == replaced(was.children, child, successor)
+      and (panel == child or panel == successor or records[panel].parent == was.parent)
+  }
+
+  spec siblings = records[records[child].parent].children
+  spec at = siblings.find_where(each => each == child) else 0
+  prove 0 <= at < siblings.size and siblings[at] == child
   parent = replace(edit records[child].parent, no_slot)
   previous = replace(edit records[child].previous, no_slot)
   next = replace(edit records[child].next, no_slot)
+  prove previous == child_at(siblings, at - 1) and next == child_at(siblings, at + 1)
   if previous == no_slot {
     records[parent].first_child = successor
   } else {
@@ -544,8 +671,24 @@ fn take_position(edit records: [Record], child: u32, successor: u32) {
   records[successor].parent = parent
   records[successor].previous = previous
   records[successor].next = next
-  records[parent].children = proof_only(replaced(records[parent].children, child, successor))
+  records[parent].children = proof_only(siblings.with_item_at(at, successor))
+  proof position_is_filled(records, old records, parent, at, successor)
+  prove every panel in 0..records.size { lists_children(records, panel) }
+  prove every panel, record in records {
+    record.parent == no_slot
+      or (record.parent < records.size and records[record.parent].children.has(u32(panel)))
+  }
+
+  // Only the parent's list has changed.
+  prove every panel, was in old records {
+    records[panel].children
+      == if panel == parent { siblings.with_item_at(at, successor) } else { was.children }
+  }
+
+  proof is_in_one_list(old records, child, at, successor)
 }
+
+pub spec fn lacking(items: [u32], item: u32) -> [u32] { items.filter(each => each != item) }
 
 pub spec fn replaced(items: [u32], item: u32, successor: u32) -> [u32] {
   items.map(each => if each == item { successor } else { each })

@@ -95,6 +95,96 @@ proof fn leaves_one_list(records: [Record], child: u32, at: Int) {
   }
 }
 
+// The child at `gap` has given its position to the successor, and its neighbors now point to that.
+proof fn position_is_filled(
+  records: [Record],
+  earlier: [Record],
+  parent: Int,
+  gap: Int,
+  successor: u32,
+) {
+  require records.size == earlier.size <= no_slot,
+    0 <= parent < records.size,
+    lists_children(earlier, parent)
+  require successor < records.size, earlier[successor].parent == no_slot
+
+  was = earlier[parent].children
+  before = child_at(was, gap - 1)
+  after = child_at(was, gap + 1)
+
+  require 0 <= gap < was.size, records[parent].children == was.with_item_at(gap, successor)
+  require records[parent].first_child
+    == if before == no_slot { successor } else { earlier[parent].first_child }
+  require records[parent].last_child
+    == if after == no_slot { successor } else { earlier[parent].last_child }
+  require records[successor].parent == parent,
+    records[successor].previous == before,
+    records[successor].next == after
+  require every panel, record in records {
+    panel == was[gap]
+      or panel == successor
+      or (record.parent == earlier[panel].parent
+        and record.previous == (if panel == after { successor } else { earlier[panel].previous })
+        and record.next == if panel == before { successor } else { earlier[panel].next })
+  }
+
+  claim lists_children(records, parent) and records[parent].children.has(successor)
+  claim every at, child in was { at == gap or records[parent].children.has(child) }
+
+  children = records[parent].children
+  prove every at, child in was {
+    children[at] == if at == gap { successor } else { child }
+  }
+
+  prove every at in -1..=children.size {
+    child_at(children, at) == if at == gap { successor } else { child_at(was, at) }
+  }
+
+  prove every at, child in children {
+    child < records.size
+      and records[child].parent == parent
+      and records[child].previous == child_at(children, at - 1)
+      and records[child].next == child_at(children, at + 1)
+  }
+}
+
+// Replacing a child wherever it is only changes one position, in its parent's list.
+proof fn is_in_one_list(records: [Record], child: u32, at: Int, successor: u32) {
+  require is_tree(records), child < records.size, records[child].parent < records.size
+
+  parent = records[child].parent
+  siblings = records[parent].children
+
+  require 0 <= at < siblings.size, siblings[at] == child
+
+  claim replaced(siblings, child, successor) == siblings.with_item_at(at, successor)
+  claim every panel, record in records {
+    panel == parent or replaced(record.children, child, successor) == record.children
+  }
+}
+
+// In a list with no repeats, the newest of an item is all of it.
+proof fn lacks_the_only(items: [u32], earlier: [u32], item: u32) {
+  require every later in 0..earlier.size {
+    every at in 0..later { earlier[at] != earlier[later] }
+  }
+
+  require lacks_newest(items, earlier, item) or (items == earlier and not earlier.has(item))
+  claim items == lacking(earlier, item)
+
+  if earlier.find_where(each => each == item) is some(at) {
+    (before, after) = (earlier[..at], earlier[at + 1..])
+    prove items == before + after
+    prove earlier == before + [item] + after
+    filter_all(before, each => each != item)
+    filter_all(after, each => each != item)
+    filter_join(before, [item], each => each != item)
+    filter_join(before + [item], after, each => each != item)
+  } else {
+    filter_all(earlier, each => each != item)
+  }
+}
+
 spec fn is_inside_any(records: [Record], panel: Int, tops: [u32]) -> Bool {
   any top in tops { is_inside(records, panel, top) }
 }
@@ -130,7 +220,10 @@ proof fn inside_by_child(records: [Record], panel: Int, top: Int) {
 // If only the child has a new parent, then what wasn't inside it still isn't.
 proof fn makes_no_cycle(records: [Record], earlier: [Record], panel: Int, child: Int) {
   require records.size == earlier.size, 0 <= panel < records.size, 0 <= child < records.size
-  require every each, was in earlier { each == child or records[each].parent == was.parent }
+  require every each, was in earlier {
+    each == child or records[each].parent == was.parent or records[each].parent == no_slot
+  }
+
   require not is_inside(earlier, panel, child)
   claim not is_inside(records, panel, child)
 
@@ -171,6 +264,10 @@ proof fn no_links_beyond(links: [[u32]], end: Int) {
   }
 
   claim count_links(links, end) == 0
+}
+
+proof fn links_are_counted(links: [[u32]], panel: u32) {
+  claim (count_links(links, panel) > 0) == any row in links { row.has(panel) }
 }
 
 proof fn links_replaced(records: [Record], earlier: [Record], panel: Int) {
@@ -233,6 +330,21 @@ spec fn PanelHeap.has_let_go(self, earlier: PanelHeap, panel: Int) -> Bool {
   @is_counted()
     and @is_letting_go(earlier, panel)
     and every each in 0..@records.size { @script_counts(each) == earlier.script_counts(each) }
+}
+
+proof fn gains_no_parent(heap: PanelHeap, earlier: PanelHeap) {
+  require heap.is_sound(), earlier.is_sound(), heap.has_only_freed(earlier)
+  claim every panel, was in earlier.records {
+    heap.records[panel].parent == was.parent or heap.records[panel].parent == no_slot
+  }
+}
+
+proof fn gains_no_link(heap: PanelHeap, earlier: PanelHeap, panel: u32) {
+  require heap.is_sound(), heap.has_only_freed(earlier), earlier.links_to(panel) == 0
+  claim heap.links_to(panel) == 0
+
+  links_are_counted(all_links(heap.records), panel)
+  links_are_counted(all_links(earlier.records), panel)
 }
 
 // The census
