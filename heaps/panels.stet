@@ -526,6 +526,8 @@ pub fn PanelHeap.swap(edit self, placeholder: u32, gallery: u32) {
 
   @move_position(placeholder, gallery)
   @move_script(placeholder, gallery)
+
+  // The placeholder only has the count that its parent had, which nothing holds now.
   prove @records[placeholder].count == 1 and @script_counts(placeholder) == 1
   spec moved = self
 

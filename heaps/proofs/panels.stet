@@ -132,14 +132,6 @@ proof fn position_is_filled(
   claim every at, child in was { at == gap or records[parent].children.has(child) }
 
   children = records[parent].children
-  prove every at, child in was {
-    children[at] == if at == gap { successor } else { child }
-  }
-
-  prove every at in -1..=children.size {
-    child_at(children, at) == if at == gap { successor } else { child_at(was, at) }
-  }
-
   prove every at, child in children {
     child < records.size
       and records[child].parent == parent
@@ -171,18 +163,6 @@ proof fn lacks_the_only(items: [u32], earlier: [u32], item: u32) {
 
   require lacks_newest(items, earlier, item) or (items == earlier and not earlier.has(item))
   claim items == lacking(earlier, item)
-
-  if earlier.find_where(each => each == item) is some(at) {
-    (before, after) = (earlier[..at], earlier[at + 1..])
-    prove items == before + after
-    prove earlier == before + [item] + after
-    filter_all(before, each => each != item)
-    filter_all(after, each => each != item)
-    filter_join(before, [item], each => each != item)
-    filter_join(before + [item], after, each => each != item)
-  } else {
-    filter_all(earlier, each => each != item)
-  }
 }
 
 spec fn is_inside_any(records: [Record], panel: Int, tops: [u32]) -> Bool {
@@ -344,7 +324,6 @@ proof fn gains_no_link(heap: PanelHeap, earlier: PanelHeap, panel: u32) {
   claim heap.links_to(panel) == 0
 
   links_are_counted(all_links(heap.records), panel)
-  links_are_counted(all_links(earlier.records), panel)
 }
 
 // The census
