@@ -48,6 +48,27 @@ fn main() {
 }
 ```
 
+When the real gallery is ready, one call swaps its placeholder for it:
+
+```stet
+import boutique/twoheaps { Heaps }
+
+fn main() {
+  var heaps = Heaps.new()
+  window = heaps.new_panel()
+  placeholder = heaps.new_panel()
+  heaps.append_child(window, placeholder)
+  heaps.release(placeholder)
+  wrapper = heaps.wrapper(placeholder)
+
+  gallery = heaps.new_panel()
+  heaps.swap_panel(placeholder, gallery)
+  Console.print("in place: {heaps.children(window) == [gallery]}")  // in place: true
+  Console.print("same wrapper: {heaps.wrapper(gallery) == wrapper}")  // same wrapper: true
+  Console.print("freed: {not heaps.has_panel(placeholder)}")  // freed: true
+}
+```
+
 demo/main.stet tells the boutique's story at more length. Build and run it with `stet build demo/main.stet -o tmp/demo && tmp/demo`.
 
 ## The calls
@@ -62,6 +83,7 @@ demo/main.stet tells the boutique's story at more length. Build and run it with 
 | Other links between panels | `add_link`, `remove_link`, `links` |
 | Panels that hold script | `add_listener`, `remove_listener`, `listeners` |
 | Script that holds panels | `wrapper`, `wrapped_panel` |
+| Swapping a placeholder for a gallery | `swap_panel` |
 | Freeing | `trace_script` runs the script heap's own collector, and `collect` collects both heaps |
 | Looking at the condensed graph | `condense`, whose result has `boundary`, `reached_from`, `reached_from_roots`, `node_count` and `link_count` |
 
@@ -70,6 +92,16 @@ An `Object` or a `Panel` is a handle, and keeps nothing alive. `root` keeps an o
 Weak references and weak maps are script objects like any other, and start unrooted. A weak reference gives its target until that's freed, and none ever after. An entry keeps neither its map nor its key. It keeps its value just when both of those are reached, by any way through either heap, and it goes when either is freed. `trace_script` starts from every panel's wrapper, so a wrapper stays a key or a target as long as its panel lives. Using another object as one of these fails with `not_weak_map` or `not_weak_reference`, unless the call was also given a freed handle.
 
 In the condensed graph, an entry counts for a boundary object that alone reaches both its map and its key, and for the roots if they together reach both. A weak reference never counts.
+
+### Swapping
+`swap_panel(placeholder, gallery)` puts the gallery in the placeholder's position among its parent's children. The gallery leaves any parent that it had, even the placeholder, and keeps its own children, links and retains. The placeholder's listeners follow the gallery's own. Its wrapper, if it has one, becomes the gallery's, and is still the same object, key and target. The placeholder is freed at once, and lets go of its other children and its links.
+
+A swap is refused with the first of these that applies:
+1. `freed_panel`: either panel has been freed.
+2. `no_parent`: the placeholder has no parent.
+3. `inside_itself`: the gallery is the placeholder, or contains it.
+4. `still_held`: the placeholder is retained, or some panel links to it.
+5. `both_wrapped`: each has a wrapper, and the gallery can't give up its own. So if the placeholder has one, don't ask for the gallery's until after the swap.
 
 ## How a collection works
 1. **The panels report** their counts, their links, and which script objects they hold (heaps/panels.stet).
@@ -96,7 +128,7 @@ test/large.stet builds heaps in seven shapes, and times their collections. On on
 
 A collection visits both heaps whole, and takes linear time, with one exception. If a huge tangle lies between a few boundary objects, shrinking it takes a pass for each 64 of them, which came to 7 s for ten million objects. The same goes for `condense`, and `trace_script` takes linear time. Entries add only linear time to all three, however they're chained, and the exception doesn't apply to a heap where one holds an object.
 
-`reached_from` and `reached_from_roots` take time for just the part of the condensed graph that's reached. An entry is in that part if its map or its key is reached, whichever of the two is in fewer entries, so a large map that many listeners share doesn't slow each of them down. Other calls take constant time on average for each thing that they add, list or free, except that removing a listener or a link scans that panel's own, and appending a panel takes time for its new parent's depth or for the panels inside it, whichever is less.
+`reached_from` and `reached_from_roots` take time for just the part of the condensed graph that's reached. An entry is in that part if its map or its key is reached, whichever of the two is in fewer entries, so a large map that many listeners share doesn't slow each of them down. Other calls take constant time on average for each thing that they add, list or free, except that removing a listener or a link scans that panel's own, and appending a panel takes time for its new parent's depth or for the panels inside it, whichever is less. A swap takes as long as appending the gallery there would, plus time for the listeners that it moves and for the panels that it frees, with their children and links. 100,000 shuffled swaps take 0.04 s (test/swaps.stet).
 
 Addresses have 32 bits, so a heap with about a billion things or references panics.
 
@@ -105,12 +137,14 @@ These are claims in twoheaps.stet, about the calls that you make, in every state
 - **The condensed graph is exact.** `boundary` has just the panels' wrappers and listeners. `reached_from` and `reached_from_roots` return just the boundary objects that are reached by properties, and by entries whose map and key are both reached.
 - **A collection frees exactly what no root and no retained panel reaches,** through both heaps and their entries, and `freed_panels` has just the panels that it freed. What's kept has the same properties, children, links, listeners and wrapper. A kept panel does lose a dead parent, and the counts that dead panels had on it.
 - **Each count is explained.** `reference_count` is a panel's retains, plus one each for its parent, its wrapper and every link to it. So the counts that no known link explains are just the retains. No call frees a retained panel, and nothing that a panel, a property or a root holds has been freed.
-- **A wrapper keeps its identity and its properties as long as its panel lives.** `wrapper` returns the same object, and `wrapped_panel` the same panel. For any object, `get` returns what `set` stored until that property is set again or deleted.
+- **A wrapper keeps its identity and its properties as long as its panel lives.** `wrapper` returns the same object, and `wrapped_panel` the same panel until a swap frees that one. For any object, `get` returns what `set` stored until that property is set again or deleted.
 - **An entry stays, with its value and all that the value reaches, as long as its map and its key both live.** `get_entry` returns what `set_entry` stored until that entry is set again or deleted, and `delete_entry` says whether it was there. A new map has no entries, and a new object is the key of none. `entry_count` is the number of entries that the map has.
 - **Nothing weak keeps an object.** Each object that a collection keeps is a root, a kept panel's wrapper or listener, a property of another kept object, or the value of an entry whose map and key are other kept objects.
 - **A weak reference or an entry never gives something freed, or what took its place.** `weak_target` returns the object that the reference was made for until that's freed, and then none.
+- **After a swap, whatever in script held the placeholder holds the gallery.** The placeholder's wrapper is the gallery's, and no other panel gains one. No script object is made or freed, and no property, entry, weak reference or root changes.
+- A swap is refused just as listed above, with that problem. Otherwise the placeholder is freed, and the gallery has left its parent for the placeholder's position, with the placeholder's listeners after its own. The panels that are left have no other change to their children, links, listeners or retains, and no cycle is closed.
 - An object is a root until `unroot` has been called as often as `root`, and no other call changes that. A new object, or a new wrapper, is one that wasn't there, and has no properties.
-- `children`, `links` and `listeners` return what was added to a panel and not yet removed or moved away, in order. No other call changes them while the panel lives. `parent` agrees with `children`.
+- `children`, `links` and `listeners` return what was added to a panel and not yet removed or moved away, in order. No other call but a swap changes them while the panel lives. `parent` agrees with `children`.
 - `append_child` refuses two live panels just when the parent is the child or is inside it, and it never closes a cycle.
 - `trace_script` frees exactly the objects that the roots and the panels' wrappers and listeners don't together reach. No other call but `collect` frees an object.
 - A call that fails changes nothing.
@@ -124,9 +158,9 @@ The proofs stop here:
 collector/live.stet says what a collection has to keep, and collector/reach.stet and collector/weak_links.stet say what it means to reach an object. The lemmas are in the proofs/ folders.
 
 ## What's tested, or checked as it runs
-- Random calls are compared with a plain version that sees both heaps as one graph (tests/plain.tests), with objects that are small and ones that are large enough to be indexed, and with weak things and without. That also covers what isn't proved: `property_names`, what `delete` returns, `object_count`, `panel_count`, the numbers in a `Collection`, and that the condensed graph's lists are in order and have no repeats.
+- Random calls are compared with a plain version that sees both heaps as one graph (tests/plain.tests), with objects that are small and ones that are large enough to be indexed, and with weak things and without. Swaps are among those calls, and have a run of their own in tangled trees. That also covers what isn't proved: `property_names`, what `delete` returns, `object_count`, `panel_count`, the numbers in a `Collection`, and that the condensed graph's lists are in order and have no repeats.
 - The condensed graph's limits on size are only tested. The limits by pairs, with entries and without, and both ways of shrinking, are tested on the graph that `collect` and `condense` use. The graph is also compared with a plain search, on every heap of three objects and on random ones.
-- Speed is only tested. test/growth.stet fails if building a tree, or making a small call for each of many galleries, takes quadratic time. It leaves out removing many listeners or links from one panel, which does. test/entries.stet fails if collecting or tracing a chain of 100,000 entries takes two seconds.
-- That each call refuses a freed handle is tested call by call, and so is which `Problem` a refused call gives.
+- Speed is only tested. test/growth.stet fails if building a tree, or making a small call for each of many galleries, takes quadratic time. It leaves out removing many listeners or links from one panel, which does. test/entries.stet fails if collecting or tracing a chain of 100,000 entries takes two seconds, and test/swaps.stet if 100,000 swaps do.
+- That each call refuses a freed handle is tested call by call, and so is which `Problem` a refused call gives. For a swap, both are proved too.
 - Opening, closing and collecting galleries over and over needs no more slots or property cells (twoheaps.tests). Entries whose key or map was freed leave nothing in the tables, which is tested there too. That strings reuse their room is tested in store/.
 - Every collection also checks that no panel has more known links than counts, and that the panels that were freed are exactly those that it found dead. It panics if not. The proof of what a collection frees doesn't rest on the second check.
