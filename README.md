@@ -137,22 +137,25 @@ These are claims in twoheaps.stet, about the calls that you make, in every state
 - **The condensed graph is exact.** `boundary` has just the panels' wrappers and listeners. `reached_from` and `reached_from_roots` return just the boundary objects that are reached by properties, and by entries whose map and key are both reached.
 - **A collection frees exactly what no root and no retained panel reaches,** through both heaps and their entries, and `freed_panels` has just the panels that it freed. What's kept has the same properties, children, links, listeners and wrapper. A kept panel does lose a dead parent, and the counts that dead panels had on it.
 - **Each count is explained.** `reference_count` is a panel's retains, plus one each for its parent, its wrapper and every link to it. So the counts that no known link explains are just the retains. No call frees a retained panel, and nothing that a panel, a property or a root holds has been freed.
-- **A wrapper keeps its identity and its properties as long as its panel lives.** `wrapper` returns the same object, and `wrapped_panel` the same panel until a swap frees that one. For any object, `get` returns what `set` stored until that property is set again or deleted.
+- **A wrapper keeps its identity and its properties as long as its panel lives.** `wrapper` always returns the same object for a panel. `wrapped_panel` returns that panel, until a swap hands the wrapper to a gallery. For any object, `get` returns what `set` stored until that property is set again or deleted.
 - **An entry stays, with its value and all that the value reaches, as long as its map and its key both live.** `get_entry` returns what `set_entry` stored until that entry is set again or deleted, and `delete_entry` says whether it was there. A new map has no entries, and a new object is the key of none. `entry_count` is the number of entries that the map has.
 - **Nothing weak keeps an object.** Each object that a collection keeps is a root, a kept panel's wrapper or listener, a property of another kept object, or the value of an entry whose map and key are other kept objects.
 - **A weak reference or an entry never gives something freed, or what took its place.** `weak_target` returns the object that the reference was made for until that's freed, and then none.
 - **After a swap, whatever in script held the placeholder holds the gallery.** The placeholder's wrapper is the gallery's, and no other panel gains one. No script object is made or freed, and no property, entry, weak reference or root changes.
-- A swap is refused just as listed above, with that problem. Otherwise the placeholder is freed, and the gallery has left its parent for the placeholder's position, with the placeholder's listeners after its own. The panels that are left have no other change to their children, links, listeners or retains, and no cycle is closed.
+- A swap is refused just when one of the five problems above applies, and gives the first that does.
+- Any other swap frees the placeholder. The gallery takes its position, and gets its listeners after its own. The panels that are left have no other change to their children, links, listeners or retains, and none ends up inside itself.
+- That isn't a promise that the gallery or its new parent survives the swap. A parent that was only held by way of the placeholder is freed with it. The gallery then has no parent, and is freed too unless something else holds it.
 - An object is a root until `unroot` has been called as often as `root`, and no other call changes that. A new object, or a new wrapper, is one that wasn't there, and has no properties.
 - `children`, `links` and `listeners` return what was added to a panel and not yet removed or moved away, in order. No other call but a swap changes them while the panel lives. `parent` agrees with `children`.
-- `append_child` refuses two live panels just when the parent is the child or is inside it, and it never closes a cycle.
+- `append_child` refuses two live panels just when the parent is the child or is inside it, and it never leaves a panel inside itself.
 - `trace_script` frees exactly the objects that the roots and the panels' wrappers and listeners don't together reach. No other call but `collect` frees an object.
 - A call that fails changes nothing.
 - Once `has_object` or `has_panel` has said that a handle's thing is freed, no later call makes the handle valid again.
-- A heap takes a new slot for an object or a panel only when each of its slots is in use, or has been retired after two billion tenants (store/slots.stet).
+- A new object or panel takes the place of a freed one if there is any, until that place has been used two billion times (store/slots.stet). Reusing the room of properties, texts and entries is only tested.
 
 The proofs stop here:
 - They cover calls that return. That a call ends and doesn't panic is only tested.
+- They're about one `Heaps`. A handle from another may be taken for one of its own things.
 - They assume the claims of Stet's own libraries, such as the search in `graph`.
 
 collector/live.stet says what a collection has to keep, and collector/reach.stet and collector/weak_links.stet say what it means to reach an object. The lemmas are in the proofs/ folders.
