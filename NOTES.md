@@ -1,11 +1,5 @@
 # Notes
 
-## Open questions
-- **What should a swap do if the placeholder and the gallery both have wrappers?** The ticket makes
-  the placeholder's wrapper the gallery's, but rule 5 says that the gallery keeps its own, and a panel
-  has only one. For now that swap is refused with `both_wrapped`, after the ticket's four checks. So
-  if the placeholder has a wrapper, don't ask for the gallery's until after the swap.
-
 ## Rules that must always hold
 1. Nothing that a root or a retained panel reaches is freed or changed by a collection, except that
    a kept panel loses a dead parent, and the counts that dead panels had on it, a kept weak map
@@ -25,6 +19,7 @@
 9. A weak reference or an entry never gives something freed, or what took its place.
 10. After a swap, whatever in script held the placeholder holds the gallery.
 11. A swap frees no script object, and a refused swap changes nothing.
+12. A swap is refused if both panels have wrappers.
 
 ## Other rules
 - A child doesn't keep its parent alive. One that's held from outside survives its dead gallery, so
