@@ -1,0 +1,166 @@
+// Builds large heaps with weak caches, and fails if a cache stalls reading the condensed graph, or
+// swells it, or loses a value.
+import random
+import twoheaps { Condensed, Heaps, Object, Panel, Value }
+
+const gallery_count = 100_000
+const limit = 2s
+
+data TooSlow { answered: Int }
+data TooManyLinks { count: Int }
+data Wrong { what: Text }
+
+fn check(what: Str, is_right: Bool) {
+  if not is_right { fail Wrong { what } }
+}
+
+type Gallery { wrapper: Object, listener: Object }
+
+// Each gallery's listener holds its wrapper and the shared object.
+fn open_galleries(edit heaps: Heaps, window: Panel, shared: Object) -> List<Gallery> {
+  List.filled_by(gallery_count, _ => {
+    panel = heaps.new_panel()
+    heaps.append_child(window, panel)
+    heaps.release(panel)
+    gallery = Gallery { wrapper: heaps.wrapper(panel), listener: heaps.new_object() }
+    heaps.set(gallery.listener, "gallery", :object(gallery.wrapper))
+    heaps.set(gallery.listener, "shared", :object(shared))
+    heaps.add_listener(panel, gallery.listener)
+    gallery
+  })
+}
+
+// Condenses, and checks that each listener reaches just itself and its wrapper.
+fn ask_about_each(heaps: Heaps, galleries: [Gallery]) -> ignorable Condensed {
+  start = Clock.monotonic()
+  condensed = heaps.condense()
+  for answered, Gallery { wrapper, listener } in galleries {
+    check("what a listener reaches", condensed.reached_from(listener) == [wrapper, listener])
+    if Clock.monotonic() - start > limit { fail TooSlow { answered } }
+  }
+
+  Console.print("  condensed and asked in {(Clock.monotonic() - start).ms()} ms")
+  condensed
+}
+
+// The listeners share a store, which holds every product and a cache with a value for each.
+fn shared_store(values_refer_back: Bool) {
+  Console.print("a shared store, with values that refer back: {values_refer_back}")
+  var heaps = Heaps.new()
+  (window, store, cache) = (heaps.new_panel(), heaps.new_object(), heaps.new_weak_map())
+  heaps.set(store, "cache", :object(cache))
+  galleries = open_galleries(edit heaps, window, store)
+  for n in 0..gallery_count {
+    (product, value) = (heaps.new_object(), heaps.new_object())
+    heaps.set(store, "product {n}", :object(product))
+    heaps.set_entry(cache, product, :object(value))
+    if values_refer_back {
+      heaps.set(value, "product", :object(product))
+      heaps.set(value, "store", :object(store))
+    }
+  }
+
+  ask_about_each(heaps, galleries)
+  check("what's kept", collect(edit heaps) == (0, 0) and heaps.entry_count(cache) == gallery_count)
+  heaps.release(window)
+  check("the window", not heaps.has_panel(window))
+  check("what's freed", collect(edit heaps) == (gallery_count, 4 * gallery_count + 2))
+}
+
+// Returns how many panels and objects were freed.
+fn collect(edit heaps: Heaps) -> (Int, Int) {
+  collection = heaps.collect()
+  (collection.freed_panels.size, collection.freed_object_count)
+}
+
+// Which end of the entries the listeners share.
+type End = map | key
+
+fn add_entry(edit heaps: Heaps, end: End, shared: Object, other: Object, value: Value) {
+  match end {
+    :map => heaps.set_entry(shared, other, value)
+    :key => heaps.set_entry(other, shared, value)
+  }
+}
+
+// Makes an object that holds each of these, and that each of them holds, so they're all on a cycle.
+fn add_catalog(edit heaps: Heaps, products: [Object]) -> Object {
+  catalog = heaps.new_object()
+  for n, product in products {
+    heaps.set(catalog, "product {n}", :object(product))
+    heaps.set(product, "catalog", :object(catalog))
+  }
+
+  catalog
+}
+
+// The listeners share one end of each thumbnail's entry. The other is a product in a rooted
+// catalog.
+fn thumbnails(end: End) {
+  Console.print("thumbnails that share a {end.name}")
+  var heaps = Heaps.new()
+  (window, shared) = (heaps.new_panel(), heaps.new_weak_map())
+  galleries = open_galleries(edit heaps, window, shared)
+  products = galleries.map(_ => if end is :map { heaps.new_object() } else { heaps.new_weak_map() })
+  catalog = add_catalog(edit heaps, products)
+  heaps.root(catalog)
+  for product in products {
+    value = heaps.new_object()
+    add_entry(edit heaps, end, shared, product, :object(value))
+  }
+
+  if end is :map {
+    (favorites, value) = (heaps.new_weak_map(), heaps.new_object())
+    heaps.root(favorites)
+    heaps.set_entry(favorites, products[0], :object(value))
+  }
+
+  check("what the roots reach", ask_about_each(heaps, galleries).reached_from_roots().is_empty())
+}
+
+// A million tangled objects lie between 3 listeners and 3 wrappers, beside an unrelated cache.
+fn tangle(entry_count: Int) {
+  Console.print("a tangle beside {entry_count} entries")
+  var heaps = Heaps.new(), rng = random.new(1)
+  panels = List.filled_by(3, _ => heaps.new_panel())
+  var objects = panels.map(panel => heaps.wrapper(panel))
+  for _ in 0..1_000_000 {
+    object = heaps.new_object()
+    heaps.set(object, "previous", :object(objects[objects.size - 1]))
+    for name in ["a", "b", "c"] {
+      heaps.set(object, name, :object(objects[rng.below(objects.size)]))
+    }
+
+    objects.push(object)
+  }
+
+  listeners = objects.last_items(3)
+  for at, listener in listeners { heaps.add_listener(panels[at], listener) }
+  cache = heaps.new_weak_map()
+  heaps.root(cache)
+  entries = List.filled_by(entry_count, _ => (heaps.new_object(), heaps.new_object()))
+  for (key, value) in entries {
+    heaps.root(key)
+    heaps.set_entry(cache, key, :object(value))
+  }
+
+  condensed = heaps.condense()
+  for listener in listeners {
+    reached = condensed.reached_from(listener)
+    check("what a listener reaches", objects[..3].all(wrapper => reached.has(wrapper)))
+  }
+
+  collection = heaps.collect()
+  count = max(condensed.link_count(), collection.link_count)
+  if count > 21 { fail TooManyLinks { count } }
+  check("what's kept", collection.freed_panels.is_empty() and collection.freed_object_count == 0)
+  for (key, value) in entries {
+    check("a value", heaps.get_entry(cache, key) == :object(value))
+  }
+}
+
+fn main() {
+  for values_refer_back in [false, true] { shared_store(values_refer_back) }
+  for end in End.all { thumbnails(end) }
+  for entry_count in [520, 10_000] { tangle(entry_count) }
+}
