@@ -1,7 +1,7 @@
 // Makes random calls on the package and on the plain version, and compares all that a caller sees.
 
 import random
-import twoheaps { Heaps, Object, Panel, Problem, Value }
+import twoheaps { Condensed, Heaps, Object, Panel, Problem, Value }
 import ./plain { PlainHeaps, PlainObject, PlainPanel }
 
 type Trial {
@@ -50,6 +50,25 @@ test "swaps in a tangled tree behave like those in one plain graph" (seed: u32) 
   }
 }
 
+// With few boundary objects among many entries, an entry often matters only by way of others.
+test "entries that lead to one another behave like those in one plain graph" (seed: u32) {
+  var trial = Trial { rng: random.new(seed), name_count: 4, weak_share: 0.3 }
+  for _ in 0..3 {
+    trial.add_child()
+    for _ in 0..12 { _ = trial.add_weak_map() }
+    for _ in 0..trial.rng.below(24) {
+      trial.set(trial.any_object(), "{trial.rng.below(4)}", :object(trial.any_object()))
+    }
+
+    for _ in 0..trial.rng.below(24) {
+      trial.set_entry(trial.any_weak_map(), trial.any_object(), :object(trial.any_object()))
+    }
+
+    for _ in 0..10 { trial.change() }
+    trial.collect()
+  }
+}
+
 fn Trial.collect(edit self) {
   @compare()
   @compare_condensed()
@@ -72,7 +91,7 @@ fn Trial.collect(edit self) {
 }
 
 fn Trial.change(edit self) {
-  object = @rng.choice(@plain.objects.keys()) else @add_object(@heaps.new_object(), none)
+  object = @any_object()
   panel = @any_panel()
   if @rng.chance(@weak_share) { return @change_weak(object) }
   if @rng.chance(0.5) { @change_object(object) } else { @change_panel(panel, object) }
@@ -92,6 +111,12 @@ fn Trial.add_panel(edit self) -> Panel {
   @plain.panels[panel] = PlainPanel {}
   panel
 }
+
+fn Trial.any_object(edit self) -> Object {
+  @rng.choice(@plain.objects.keys()) else @add_object(@heaps.new_object(), none)
+}
+
+fn Trial.any_weak_map(edit self) -> Object { @rng.choice(@plain.weak_maps()) else @add_weak_map() }
 
 fn Trial.any_panel(edit self) -> Panel { @rng.choice(@plain.panels.keys()) else @add_panel() }
 
@@ -157,7 +182,7 @@ fn Trial.set(edit self, object: Object, name: Str, value: Value) {
 }
 
 fn Trial.change_weak(edit self, object: Object) {
-  map = @rng.choice(@plain.weak_maps()) else @add_weak_map()
+  map = @any_weak_map()
   match @rng.below(16) {
     0 => {
       reference = @add_object(@heaps.new_weak_reference(object), none)
@@ -304,13 +329,32 @@ fn Trial.compare_condensed(self) {
   condensed = @heaps.condense()
   boundary = condensed.boundary()
   expect Set.of(boundary) == Set.of(@plain.boundary()) and boundary.size == Set.of(boundary).size
-  entries = @plain.object_entries()
-  kept = Set.of(boundary + entries.flat_map(((map, key, value)) => [map, key, value])).size
-  expect condensed.link_count() <= kept * (kept + 1) / 2 + entries.size
+  @check_size(condensed)
   expect condensed.reached_from_roots() == @reached_among(boundary, @plain.roots())
   for object in boundary {
     expect condensed.reached_from(object) == @reached_among(boundary, [object])
   }
+}
+
+// Only the entries that matter count toward the graph's limits, and the others add nothing to it.
+fn Trial.check_size(self, condensed: Condensed) {
+  entries = @plain.entries_that_matter()
+  ends = entries.flat_map(((map, key, value)) => [map, key, value])
+  kept = Set.of(@plain.boundary() + ends).size
+  expect condensed.link_count() <= kept * (kept + 1) / 2 + entries.size
+
+  references =
+    @plain.objects.values().sum(object => object.properties.count((_, held) => held is :object(_)))
+  expect condensed.link_count() <= references + @plain.roots().size + entries.size
+
+  var bare = copy @heaps
+  for (map, key, value) in @plain.object_entries() {
+    if not entries.has((map, key, value)) { bare.delete_entry(map, key) }
+  }
+
+  without = bare.condense()
+  expect condensed.node_count() == without.node_count()
+  expect condensed.link_count() == without.link_count()
 }
 
 fn Trial.reached_among(self, boundary: [Object], starts: [Object]) -> List<Object> {

@@ -140,6 +140,22 @@ pub fn PlainHeaps.object_entries(self) -> List<(Object, Object, Object)> {
   found
 }
 
+// An entry matters if its value is, or reaches by properties, a boundary object, or the map or key
+// of an entry that matters. This starts with none, and looks again until it finds no more.
+pub fn PlainHeaps.entries_that_matter(self) -> List<(Object, Object, Object)> {
+  var found = List<(Object, Object, Object)>()
+  loop {
+    goals = @boundary() + found.flat_map(((map, key, _)) => [map, key])
+    more = @object_entries().filter(((_, _, value)) => {
+      reached = @reached_strongly([Thing.object(value)], crosses: false)
+      goals.any(goal => reached.has(:object(goal)))
+    })
+
+    if more.size == found.size { return found }
+    found = more
+  }
+}
+
 // Starts again with the value of each entry whose map and key were reached, until that adds
 // nothing.
 fn PlainHeaps.reached(self, starts: [Thing], crosses: Bool = true) -> Set<Thing> {
