@@ -1114,10 +1114,11 @@ pub fn Condensed.reached_from_roots(self) -> List<Object> { @objects_reached(@ro
 
 // There's a node for the roots, one for each group of boundary objects that all reach each other,
 // and one for each junction that several of those share. The map, key and value of an entry that
-// holds an object have nodes as boundary objects do.
+// matters have nodes as boundary objects do.
 pub fn Condensed.node_count(self) -> Size { @graph.node_count }
 
-// An entry that holds an object counts as one link.
+// An entry counts as one link if it matters, which is when its value is, or reaches by properties,
+// a boundary object, or the map or key of an entry that matters.
 pub fn Condensed.link_count(self) -> Size { @graph.targets.size + @weak_links.count }
 
 fn Condensed.objects_reached(self, start: u32) -> List<Object> {

@@ -5,6 +5,7 @@
 
 import graph { Graph }
 import ../collector/condense { condense }
+import ../collector/matters { links_that_matter }
 import ../collector/reach {
   all_reach_on, any_reaches, count_in, is_closed, leads_downward, lists, rows_of, reaches,
   reaches_itself, spreads,
@@ -201,7 +202,7 @@ pub data Summary {
   held_nodes: List<u32>,
   // In order of their nodes.
   wrappers: List<Wrapper>,
-  // The entries that hold objects, by the nodes of their maps, keys and values.
+  // The entries that matter, by the nodes of their maps, keys and values.
   weak_links: List<WeakLink>,
   // The held objects, the ends of the weak links and then the wrappers, and the node of each.
   objects: ProofOnly<List<u32>>,
@@ -268,22 +269,24 @@ pub spec fn count_wrappers(wrappers: [Wrapper], token: Int) -> Int {
   wrappers.count(wrapper => wrapper.token == token)
 }
 
-// Entries may only add linear time, but each can add nodes to link directly, and bring a tangle
-// into the graph. So a heap that has any gets a fixed number of passes, which take about as long as
-// the rest of a collection.
+// Entries may only add linear time, but each that matters can add nodes to link directly, and bring
+// a tangle into the graph. So a heap that has any of those gets a fixed number of passes, which
+// take about as long as the rest of a collection.
 const max_passes_with_entries = 16
 
 // The boundary objects are the ones that are held from outside, and the wrappers.
 //
 // Whether an entry counts may depend on the panels, so that's left to whoever reads the summary.
-// Its map, key and value are condensed as if they were boundary objects, which gives each a node.
+// If it matters, its map, key and value are condensed as if they were boundary objects, which gives
+// each a node.
 pub fn ScriptHeap.summarize(self, held: [u32]) -> Summary {
   claim result.is_exact(self, held) and result.has_wrappers(self) and result.has_weak_links(self)
 
-  links = @weak.links()
+  wrapper_objects = @wrappers()
+  links = @entries_that_matter(held + wrapper_objects)
   ends = links.map(link => link.map) + links.map(link => link.key) + links.map(link => link.value)
   first_wrapper = held.size + ends.size
-  boundary = held + ends + @wrappers()
+  boundary = held + ends + wrapper_objects
   roots = @roots.keys()
   max_passes = if links.is_empty() { none } else { max_passes_with_entries }
   var condensed = shrink(condense(@properties.references, boundary, roots), max_passes)
@@ -330,6 +333,14 @@ pub fn ScriptHeap.summarize(self, held: [u32]) -> Summary {
     objects: proof_only(boundary),
     nodes: proof_only(nodes),
   }
+}
+
+fn ScriptHeap.entries_that_matter(self, boundary: [u32]) -> List<WeakLink> {
+  links = @weak.links()
+  if links.is_empty() { return links }
+  var is_cached = List.filled(@slots.end(), false)
+  _ = mark_from(@properties.references, links.map(link => link.value), edit is_cached)
+  links_that_matter(@properties.references, links, boundary, is_cached)
 }
 
 // Takes the nodes of all the maps, then of all the keys, and then of all the values.

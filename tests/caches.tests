@@ -55,11 +55,13 @@ test "an entry comes to matter when its value gets a property, but not in an ear
 
 test "entries that lead only to one another aren't in the graph, and still keep their values" {
   var heaps = Heaps.new()
-  Scene { map, key, .. } = set_scene(edit heaps)
+  Scene { map, key, closed, .. } = set_scene(edit heaps)
   other = heaps.new_object()
   heaps.set(other, "map", :object(map))
   heaps.set_entry(map, key, :object(other))
   heaps.set_entry(map, other, :object(key))
   expect heaps.condense().node_count() == 3 and heaps.condense().link_count() == 0
-  expect heaps.collect().freed_object_count == 0 and heaps.get_entry(map, key) == :object(other)
+  collection = heaps.collect()
+  expect collection.freed_panels == [closed] and collection.freed_object_count == 1
+  expect heaps.get_entry(map, key) == :object(other)
 }

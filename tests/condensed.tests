@@ -97,13 +97,27 @@ test "with entries, a shared list only becomes direct links if under 1,024 objec
   orders = add_orders(edit heaps, 300_000, wrappers)
   for at in 2..orders.size { heaps.set(orders[at - 2], "after_next", :object(orders[at])) }
   for order in orders[..2] { heaps.add_listener(heaps.new_panel(), order) }
-  for _ in 0..1017 { heaps.set_entry(map, heaps.new_object(), :object(map)) }
+  for _ in 0..1017 {
+    heaps.set_entry(map, heaps.new_object(), :object(wrappers[0]))
+  }
+
   expect heaps.condense().node_count() == 1023 + 1
   heaps.set_entry(map, heaps.new_object(), :text("no node"))
+  heaps.set_entry(map, heaps.new_object(), :object(heaps.new_object()))
   expect heaps.condense().node_count() == 1023 + 1
-  heaps.set_entry(map, heaps.new_object(), :object(map))
+  heaps.set_entry(map, heaps.new_object(), :object(wrappers[0]))
   left = heaps.condense()
   expect left.node_count() > 299_000 and left.link_count() <= 3 * 300_000 + 1018
+}
+
+test "a cache that leads nowhere doesn't stop direct links among over 1,024 boundary objects" {
+  var heaps = Heaps.new()
+  wrappers = add_wrappers(edit heaps, 1100)
+  orders = add_orders(edit heaps, 250_000, wrappers)
+  for at in 2..orders.size { heaps.set(orders[at - 2], "after_next", :object(orders[at])) }
+  for order in orders[..2] { heaps.add_listener(heaps.new_panel(), order) }
+  heaps.set_entry(heaps.new_weak_map(), heaps.new_object(), :object(heaps.new_object()))
+  expect heaps.condense().node_count() == 1100 + 2 + 1
 }
 
 // With this many wrappers, the graph is within its limit on links even before it's shrunk.
