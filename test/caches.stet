@@ -96,26 +96,32 @@ fn add_catalog(edit heaps: Heaps, products: [Object]) -> Object {
 
 // The listeners share one end of each thumbnail's entry. The other is a product in a rooted
 // catalog.
-fn thumbnails(end: End) {
-  Console.print("thumbnails that share a {end.name}")
+fn thumbnails(end: End, hold_wrappers: Bool) {
+  Console.print("thumbnails that share a {end.name}, and hold wrappers: {hold_wrappers}")
   var heaps = Heaps.new()
   (window, shared) = (heaps.new_panel(), heaps.new_weak_map())
   galleries = open_galleries(edit heaps, window, shared)
   products = galleries.map(_ => if end is :map { heaps.new_object() } else { heaps.new_weak_map() })
   catalog = add_catalog(edit heaps, products)
   heaps.root(catalog)
-  for product in products {
+  for at, product in products {
     value = heaps.new_object()
+    if hold_wrappers { heaps.set(value, "gallery", :object(galleries[at].wrapper)) }
     add_entry(edit heaps, end, shared, product, :object(value))
   }
 
+  var from_roots = List<Object>()
   if end is :map {
     (favorites, value) = (heaps.new_weak_map(), heaps.new_object())
     heaps.root(favorites)
     heaps.set_entry(favorites, products[0], :object(value))
+    if hold_wrappers {
+      heaps.set(value, "gallery", :object(galleries[0].wrapper))
+      from_roots.push(galleries[0].wrapper)
+    }
   }
 
-  check("what the roots reach", ask_about_each(heaps, galleries).reached_from_roots().is_empty())
+  check("what the roots reach", ask_about_each(heaps, galleries).reached_from_roots() == from_roots)
 }
 
 // A million tangled objects lie between 3 listeners and 3 wrappers, beside an unrelated cache.
@@ -161,6 +167,9 @@ fn tangle(entry_count: Int) {
 
 fn main() {
   for values_refer_back in [false, true] { shared_store(values_refer_back) }
-  for end in End.all { thumbnails(end) }
+  for end in End.all {
+    for hold_wrappers in [false, true] { thumbnails(end, hold_wrappers) }
+  }
+
   for entry_count in [520, 10_000] { tangle(entry_count) }
 }
