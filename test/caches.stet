@@ -1,7 +1,7 @@
 // Builds large heaps with weak caches, and fails if a cache stalls reading the condensed graph, or
 // swells it, or loses a value.
 import random
-import twoheaps { Condensed, Heaps, Object, Panel, Value }
+import twoheaps { Condensed, Heaps, Object, Panel }
 
 const gallery_count = 100_000
 const limit = 2s
@@ -31,10 +31,11 @@ fn open_galleries(edit heaps: Heaps, window: Panel, shared: Object) -> List<Gall
 }
 
 // Condenses, and checks that each listener reaches just itself and its wrapper.
-fn ask_about_each(heaps: Heaps, galleries: [Gallery]) -> ignorable Condensed {
+fn ask_about_each(heaps: Heaps, galleries: [Gallery], rounds: Int = 1) -> ignorable Condensed {
   start = Clock.monotonic()
   condensed = heaps.condense()
-  for answered, Gallery { wrapper, listener } in galleries {
+  for answered in 0..rounds * galleries.size {
+    Gallery { wrapper, listener } = galleries[answered % galleries.size]
     check("what a listener reaches", condensed.reached_from(listener) == [wrapper, listener])
     if Clock.monotonic() - start > limit { fail TooSlow { answered } }
   }
@@ -76,10 +77,10 @@ fn collect(edit heaps: Heaps) -> (Int, Int) {
 // Which end of the entries the listeners share.
 type End = map | key
 
-fn add_entry(edit heaps: Heaps, end: End, shared: Object, other: Object, value: Value) {
+fn add_entry(edit heaps: Heaps, end: End, shared: Object, other: Object, value: Object) {
   match end {
-    :map => heaps.set_entry(shared, other, value)
-    :key => heaps.set_entry(other, shared, value)
+    :map => heaps.set_entry(shared, other, :object(value))
+    :key => heaps.set_entry(other, shared, :object(value))
   }
 }
 
@@ -107,7 +108,7 @@ fn thumbnails(end: End, hold_wrappers: Bool) {
   for at, product in products {
     value = heaps.new_object()
     if hold_wrappers { heaps.set(value, "gallery", :object(galleries[at].wrapper)) }
-    add_entry(edit heaps, end, shared, product, :object(value))
+    add_entry(edit heaps, end, shared, product, value)
   }
 
   var from_roots = List<Object>()
@@ -122,6 +123,67 @@ fn thumbnails(end: End, hold_wrappers: Bool) {
   }
 
   check("what the roots reach", ask_about_each(heaps, galleries).reached_from_roots() == from_roots)
+}
+
+// The other entries that products are in. Each product is in fewer than the shared object, whether
+// that's counting all entries, or just those that matter, or both ways.
+table Others | product_count: Int | that_matter: Int | that_dont: Int | shared_that_dont: Int {
+  nothing    | gallery_count      | 0                | 0              | 0
+  favorites  | gallery_count      | 2                | 0              | 0
+  one_cache  | gallery_count      | 0                | 1              | 0
+  caches     | 700                | 0                | 700            | 0
+  tables     | 700                | 700              | 0              | 700
+}
+
+// The listeners share one end of an entry for each product, and reach no product. So those entries
+// may take no time, whatever cycles the products are on.
+fn unreached_products(end: End, others: Others, cycle_count: Int) {
+  Console.print("a shared {end.name}, with products in {others.name} and on {cycle_count} cycles")
+  var heaps = Heaps.new()
+  (window, shared) = (heaps.new_panel(), heaps.new_weak_map())
+  galleries = open_galleries(edit heaps, window, shared)
+  products = List.filled_by(others.product_count, _ => heaps.new_weak_map())
+  partners = List.filled_by(others.that_matter + others.that_dont, _ => heaps.new_weak_map())
+  dead_end = heaps.new_object()
+  for at, product in products {
+    add_entry(edit heaps, end, shared, product, galleries[at].wrapper)
+    for n, partner in partners {
+      value = if n < others.that_matter { galleries[at].wrapper } else { dead_end }
+      add_entry(edit heaps, end, partner, product, value)
+    }
+  }
+
+  for _ in 0..others.shared_that_dont {
+    other = heaps.new_weak_map()
+    add_entry(edit heaps, end, shared, other, dead_end)
+  }
+
+  if cycle_count > 0 {
+    for cycle in products.chunks(products.size / cycle_count) { _ = add_catalog(edit heaps, cycle) }
+  }
+
+  // With few products, it takes several rounds for a stall to show.
+  ask_about_each(heaps, galleries, rounds: if products.size < gallery_count { 8 } else { 1 })
+}
+
+// The listeners share a catalog, and each has an object of its own in entries with a few products.
+// Each product is in just one entry, but reaching one of them reaches them all.
+fn reached_products(end: End, products_each: Int) {
+  Console.print("a shared catalog, and a {end.name} for each listener with {products_each} of it")
+  var heaps = Heaps.new()
+  window = heaps.new_panel()
+  products = List.filled_by(products_each * gallery_count, _ => heaps.new_weak_map())
+  catalog = add_catalog(edit heaps, products)
+  galleries = open_galleries(edit heaps, window, catalog)
+  for at, Gallery { wrapper, listener } in galleries {
+    own = heaps.new_weak_map()
+    heaps.set(listener, "gallery", :object(own))
+    for product in products[at * products_each..(at + 1) * products_each] {
+      add_entry(edit heaps, end, own, product, wrapper)
+    }
+  }
+
+  ask_about_each(heaps, galleries)
 }
 
 // A million tangled objects lie between 3 listeners and 3 wrappers, beside an unrelated cache.
@@ -169,6 +231,10 @@ fn main() {
   for values_refer_back in [false, true] { shared_store(values_refer_back) }
   for end in End.all {
     for hold_wrappers in [false, true] { thumbnails(end, hold_wrappers) }
+    for products_each in [1, 3] { reached_products(end, products_each) }
+    for others in Others.all {
+      for cycle_count in 0..=2 { unreached_products(end, others, cycle_count) }
+    }
   }
 
   for entry_count in [520, 10_000] { tangle(entry_count) }
