@@ -1072,13 +1072,8 @@ pub fn Heaps.condense(self) -> Condensed {
   }
 
   members = group_by_node(nodes.values(), summary.graph.node_count)
-  Condensed {
-    weak_links: LinksByRarerEnd.new(summary.weak_links),
-    root_node,
-    graph: take summary.graph,
-    nodes,
-    members,
-  }
+  weak_links = LinksByRarerEnd.new(summary.weak_links, summary.entries, @script.weak.entries.keys())
+  Condensed { weak_links, root_node, graph: take summary.graph, nodes, members }
 }
 
 // For each node, the positions where it's in the list.

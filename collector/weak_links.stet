@@ -158,38 +158,83 @@ fn mark_from(graph: Graph, starts: [u32], edit is_marked: [Bool]) -> List<u32> {
 
 // Each weak link, under just the end that has fewer of them. Many small searches may each reach one
 // large map, and they mustn't each go through all of its entries.
+//
+// No one way of counting suits every search, so there's a listing for each way that differs. Any
+// one of them is enough for a search to go by.
 pub type LinksByRarerEnd {
-  links: Map<u32, List<WeakLink>>,
+  listings: List<Map<u32, List<WeakLink>>>,
   pub readonly count: Size,
   pub readonly all: ProofOnly<List<WeakLink>>,
 }
-  claim has_only(@links, @all)
-  claim every link in @all {
-    is_under(@links, link.map, link) or is_under(@links, link.key, link)
-  }
+  claim @all.is_empty() or not @listings.is_empty()
+  claim every listing in @listings { is_listing(listing, @all) }
 
-pub fn LinksByRarerEnd.new(links: [WeakLink]) -> LinksByRarerEnd {
+// `entries` are the same links between objects, and not nodes. `all_pairs` has the map and the key
+// of every entry in the heap, whether it matters or not.
+pub fn LinksByRarerEnd.new(
+  links: [WeakLink],
+  entries: [WeakLink],
+  all_pairs: [(u32, u32)],
+) -> LinksByRarerEnd {
+  require entries.size == links.size
   claim result.all == links
 
-  var uses = Map<u32, Int>(), by_end = Map<u32, List<WeakLink>>()
-  for link in links {
-    uses.increment(link.map)
-    uses.increment(link.key)
+  var choices = List<List<Bool>>()
+  if not links.is_empty() {
+    // The README's promise is about objects. It has to hold whichever entries are counted, since
+    // adding some that don't matter mustn't cause a stall.
+    choices.push_unique(flag_rarer_maps(entries, all_pairs))
+    choices.push_unique(flag_rarer_maps(entries, entries.map(entry => (entry.map, entry.key))))
+
+    // The objects on a cycle may be in few entries each, but a search reaches them all at once.
+    choices.push_unique(flag_rarer_maps(links, links.map(link => (link.map, link.key))))
   }
 
+  LinksByRarerEnd {
+    listings: choices.map(is_under_map => list_under_ends(links, is_under_map)),
+    count: links.size,
+    all: proof_only(copy links),
+  }
+}
+
+// Flags each link whose map is in fewer of the pairs than its key is.
+fn flag_rarer_maps(links: [WeakLink], pairs: [(u32, u32)]) -> List<Bool> {
+  var uses = Map<u32, Int>()
+  for (map, key) in pairs {
+    uses.increment(map)
+    if key != map { uses.increment(key) }
+  }
+
+  links.map(link => uses[link.map] < uses[link.key])
+}
+
+fn list_under_ends(links: [WeakLink], is_under_map: [Bool]) -> Map<u32, List<WeakLink>> {
+  claim is_listing(result, links)
+
+  var by_end = Map<u32, List<WeakLink>>()
   for at, link in links {
     invariant every done in links[..at] {
       is_under(by_end, done.map, done) or is_under(by_end, done.key, done)
     }
 
-    end = if uses[link.map] < uses[link.key] { link.map } else { link.key }
-    put_under(edit by_end, end, link)
+    put_under(edit by_end, if is_under_map[at] { link.map } else { link.key }, link)
   }
 
-  LinksByRarerEnd { links: by_end, count: links.size, all: proof_only(copy links) }
+  by_end
+}
+
+// What one listing has under the nodes that a search has reached.
+type Backlog {
+  // The nodes whose links haven't been looked at.
+  ends: List<u32> = [],
+  // How many links there are, with those that have been.
+  cost: Int = 0,
 }
 
 // The nodes that one start reaches. Unlike `find_reached`, it takes no time for the others.
+//
+// It always goes on by the listing that costs least so far, and ends when that has no backlog. So
+// it never looks at more links in any listing than the best one for this start has.
 pub fn list_reached(graph: Graph, by_end: LinksByRarerEnd, start: u32) -> List<u32> {
   spec rows = rows_of(graph)
   spec goal = led_to(rows, by_end.all, [start])
@@ -202,37 +247,29 @@ pub fn list_reached(graph: Graph, by_end: LinksByRarerEnd, start: u32) -> List<u
 
   proof led_to_is_whole(rows, by_end.all, [start])
   var reached = Set<u32>(), next: List<u32> = [start]
+  var backlogs = by_end.listings.map(_ => Backlog {})
 
   // For each node, the links that only wait for it.
   var waiting = Map<u32, List<WeakLink>>()
-  while next.pop() is some(node) {
+  loop {
     invariant are_on_the_way(goal, reached, next, waiting) and is_met(reached, next, start)
     invariant every done in reached {
       every target in rows[done] { is_met(reached, next, target) }
     }
 
-    invariant every link in by_end.all {
-      is_in_hand(reached, next, waiting, link) or is_unseen(reached, by_end, link)
+    invariant backlogs.size == by_end.listings.size and every at, listing in by_end.listings {
+      has_backlog(reached, next, waiting, listing, backlogs[at].ends)
     }
 
-    if not reached.add(node) { continue }
-    next.extend(links_from(graph, node))
-    if waiting.get(node) is some(links) { next.extend(links.map(link => link.value)) }
-    links = by_end.links.get(node) else continue
-    for at, link in links {
-      invariant are_on_the_way(goal, reached, next, waiting) and is_met(reached, next, start)
-      invariant every done in reached {
-        every target in rows[done] { is_met(reached, next, target) }
-      }
-
-      invariant every each in by_end.all {
-        is_in_hand(reached, next, waiting, each)
-          or is_unseen(reached, by_end, each)
-          or links[at..].has(each)
-      }
-
-      other = if link.map == node { link.key } else { link.map }
-      if reached.has(other) { next.push(link.value) } else { put_under(edit waiting, other, link) }
+    if next.pop() is some(node) {
+      if not reached.add(node) { continue }
+      next.extend(links_from(graph, node))
+      if waiting.get(node) is some(links) { next.extend(links.map(link => link.value)) }
+      add_to_backlogs(edit backlogs, by_end.listings, node)
+    } else {
+      cheapest = backlogs.find_min_by(backlog => backlog.cost) else break
+      end = backlogs[cheapest].ends.pop() else break
+      follow_or_wait(by_end.listings[cheapest][end], end, reached, edit next, edit waiting)
     }
   }
 
@@ -244,4 +281,26 @@ pub fn list_reached(graph: Graph, by_end: LinksByRarerEnd, start: u32) -> List<u
     range_list(0, rows.size).map(node => lists(order, node)),
   )
   order
+}
+
+fn add_to_backlogs(edit backlogs: [Backlog], listings: [Map<u32, List<WeakLink>>], node: u32) {
+  for at, listing in listings {
+    links = listing.get(node) else continue
+    backlogs[at].ends.push(node)
+    backlogs[at].cost += links.size
+  }
+}
+
+// Looks at the links under an end that has been reached.
+fn follow_or_wait(
+  links: [WeakLink],
+  end: u32,
+  reached: Set<u32>,
+  edit next: List<u32>,
+  edit waiting: Map<u32, List<WeakLink>>,
+) {
+  for link in links {
+    other = if link.map == end { link.key } else { link.map }
+    if reached.has(other) { next.push(link.value) } else { put_under(edit waiting, other, link) }
+  }
 }

@@ -54,6 +54,13 @@ spec fn has_only(by_end: Map<u32, List<WeakLink>>, links: [WeakLink]) -> Bool {
   }
 }
 
+// It has just these links, each under at least one of its ends.
+spec fn is_listing(by_end: Map<u32, List<WeakLink>>, links: [WeakLink]) -> Bool {
+  has_only(by_end, links) and every link in links {
+    is_under(by_end, link.map, link) or is_under(by_end, link.key, link)
+  }
+}
+
 spec fn is_open(link: WeakLink, flags: [Bool]) -> Bool {
   is_flagged(flags, link.map) and is_flagged(flags, link.key)
 }
@@ -181,8 +188,17 @@ spec fn is_in_hand(
     or (is_under(waiting, link.key, link) and not reached.has(link.key))
 }
 
-// The end that it's listed under hasn't been reached.
-spec fn is_unseen(reached: Set<u32>, by_end: LinksByRarerEnd, link: WeakLink) -> Bool {
-  (is_under(by_end.links, link.map, link) and not reached.has(link.map))
-    or (is_under(by_end.links, link.key, link) and not reached.has(link.key))
+// Each link that's under a reached node is in hand, unless that node is still in the backlog.
+spec fn has_backlog(
+  reached: Set<u32>,
+  next: [u32],
+  waiting: Map<u32, List<WeakLink>>,
+  listing: Map<u32, List<WeakLink>>,
+  ends: [u32],
+) -> Bool {
+  (every end in ends { reached.has(end) }) and every end in reached {
+    every link: WeakLink {
+      if is_under(listing, end, link) { ends.has(end) or is_in_hand(reached, next, waiting, link) }
+    }
+  }
 }
