@@ -11,6 +11,7 @@ part proofs/collect, proofs/summary, proofs/twoheaps
 import graph { Graph }
 import ./collector/join { Kept, find_dead_panels, fit_together, held_by, known_links }
 import ./collector/live { Things, is_live_object, is_live_panel }
+import ./collector/matters { matters, what_matters_has_ways_in }
 import ./collector/reach {
   any_reaches, count_in, has_link, is_closed, is_flagged, leads_downward, lists, reaches,
   reaches_itself, reaches_on, rows_are_edges, rows_of, spreads,

@@ -174,6 +174,17 @@ pub spec fn open_row(graph: Graph) -> [u32] { graph.targets[graph.first_edge(gra
 
 // These are Graph's own calls, with claims in terms of rows.
 
+pub fn graph_of(node_count: Size, links: [(Int, Int)]) -> Graph {
+  claim result.node_count == node_count
+  claim every from in 0..node_count {
+    every to in 0..node_count { has_link(rows_of(result), from, to) == links.has((from, to)) }
+  }
+
+  graph = Graph.from_edges(node_count, links) else panic("there are too many links for a graph")
+  proof rows_are_edges(graph)
+  graph
+}
+
 pub inline fn links_from(graph: Graph, node: Size) -> [u32] {
   claim node < graph.node_count and result == rows_of(graph)[node]
 

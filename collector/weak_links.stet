@@ -269,7 +269,8 @@ pub fn list_reached(graph: Graph, by_end: LinksByRarerEnd, start: u32) -> List<u
     } else {
       cheapest = backlogs.find_min_by(backlog => backlog.cost) else break
       end = backlogs[cheapest].ends.pop() else break
-      follow_or_wait(by_end.listings[cheapest][end], end, reached, edit next, edit waiting)
+      links = by_end.listings[cheapest][end]
+      follow_or_wait(links, end, reached, edit next, edit waiting, proof_only(goal))
     }
   }
 
@@ -284,7 +285,17 @@ pub fn list_reached(graph: Graph, by_end: LinksByRarerEnd, start: u32) -> List<u
 }
 
 fn add_to_backlogs(edit backlogs: [Backlog], listings: [Map<u32, List<WeakLink>>], node: u32) {
+  proved require backlogs.size == listings.size
+  claim every at, listing in listings {
+    backlogs[at].ends == (old backlogs)[at].ends + if listing.has(node) { [node] } else { [] }
+  }
+
   for at, listing in listings {
+    invariant every each, was in old backlogs {
+      backlogs[each].ends
+        == was.ends + if each < at and listings[each].has(node) { [node] } else { [] }
+    }
+
     links = listing.get(node) else continue
     backlogs[at].ends.push(node)
     backlogs[at].cost += links.size
@@ -298,8 +309,28 @@ fn follow_or_wait(
   reached: Set<u32>,
   edit next: List<u32>,
   edit waiting: Map<u32, List<WeakLink>>,
+  goal: ProofOnly<List<Bool>>,
 ) {
-  for link in links {
+  proved require are_on_the_way(goal, reached, next, waiting) and reached.has(end)
+  proved require has_values(links, goal) and are_within(links, goal.size)
+  proved require every link in links { link.map == end or link.key == end }
+  claim are_on_the_way(goal, reached, next, waiting)
+    and every node in old next { lists(next, node) }
+  claim every link: WeakLink {
+    if links.has(link) or is_in_hand(reached, old next, old waiting, link) {
+      is_in_hand(reached, next, waiting, link)
+    }
+  }
+
+  for at, link in links {
+    invariant are_on_the_way(goal, reached, next, waiting)
+      and every node in old next { lists(next, node) }
+    invariant every each: WeakLink {
+      if links[..at].has(each) or is_in_hand(reached, old next, old waiting, each) {
+        is_in_hand(reached, next, waiting, each)
+      }
+    }
+
     other = if link.map == end { link.key } else { link.map }
     if reached.has(other) { next.push(link.value) } else { put_under(edit waiting, other, link) }
   }

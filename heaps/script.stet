@@ -5,7 +5,9 @@
 
 import graph { Graph }
 import ../collector/condense { condense }
-import ../collector/matters { links_that_matter }
+import ../collector/matters {
+  has_what_matters, links_that_matter, matters, what_matters, what_matters_has_ways_in,
+}
 import ../collector/reach {
   all_reach_on, any_reaches, count_in, is_closed, leads_downward, lists, rows_of, reaches,
   reaches_itself, spreads,
@@ -56,6 +58,14 @@ pub spec fn ScriptHeap.rows(self) -> [[u32]] { @properties.references.rows() }
 // Whether these objects together reach another, by properties and entries.
 pub spec fn ScriptHeap.leads(self, starts: [u32], object: Int) -> Bool {
   lead_to(@rows(), @weak.all_links(), starts, object)
+}
+
+// These are just the entries that matter to those boundary objects.
+pub spec fn ScriptHeap.are_what_matters(self, entries: [WeakLink], boundary: [u32]) -> Bool {
+  links = @weak.all_links()
+  every link: WeakLink {
+    entries.has(link) == (links.has(link) and matters(@rows(), links, boundary, link.value))
+  }
 }
 
 // By properties alone.
@@ -247,13 +257,15 @@ pub spec fn Summary.has_wrappers(self, heap: ScriptHeap) -> Bool {
     }
 }
 
-// The summary has a weak link for each of the heap's, between the nodes of its ends.
+// The summary has a weak link for each entry that matters, between the nodes of its ends.
 pub spec fn Summary.has_weak_links(self, heap: ScriptHeap) -> Bool {
-  @weak_links.size == heap.weak.all_links().size and every at, link in heap.weak.all_links() {
-    @has_at(link.map, @weak_links[at].map)
-      and @has_at(link.key, @weak_links[at].key)
-      and @has_at(link.value, @weak_links[at].value)
-  }
+  heap.are_what_matters(@entries, @objects)
+    and @weak_links.size == @entries.size
+    and every at, link in @entries {
+      @has_at(link.map, @weak_links[at].map)
+        and @has_at(link.key, @weak_links[at].key)
+        and @has_at(link.value, @weak_links[at].value)
+    }
 }
 
 pub spec fn Summary.has_at(self, object: u32, node: u32) -> Bool {
@@ -285,9 +297,11 @@ pub fn ScriptHeap.summarize(self, held: [u32]) -> Summary {
 
   wrapper_objects = @wrappers()
   links = @entries_that_matter(held + wrapper_objects)
+  spec objects = wrapper_objects
   ends = links.map(link => link.map) + links.map(link => link.key) + links.map(link => link.value)
   first_wrapper = held.size + ends.size
   boundary = held + ends + wrapper_objects
+  proof ends_add_no_entry(self, links, held + objects, boundary)
   roots = @roots.keys()
   max_passes = if links.is_empty() { none } else { max_passes_with_entries }
   var condensed = shrink(condense(@properties.references, boundary, roots), max_passes)
@@ -295,7 +309,6 @@ pub fn ScriptHeap.summarize(self, held: [u32]) -> Summary {
   prove every object in boundary { any_reaches(@rows(), roots, object) == @roots_reach(object) }
 
   spec nodes = condensed.boundary_nodes
-  spec objects = boundary[first_wrapper..]
   var wrappers = List<Wrapper>()
   for at in first_wrapper..boundary.size {
     invariant wrappers.size == at - first_wrapper
@@ -338,11 +351,32 @@ pub fn ScriptHeap.summarize(self, held: [u32]) -> Summary {
 }
 
 fn ScriptHeap.entries_that_matter(self, boundary: [u32]) -> List<WeakLink> {
+  claim @are_what_matters(result, boundary)
+
   links = @weak.links()
   if links.is_empty() { return links }
   var is_cached = List.filled(@slots.end(), false)
   _ = mark_from(@properties.references, links.map(link => link.value), edit is_cached)
   links_that_matter(@properties.references, links, boundary, is_cached)
+}
+
+// The same entries matter if their maps, keys and values are taken for boundary objects.
+proof fn ends_add_no_entry(heap: ScriptHeap, entries: [WeakLink], boundary: [u32], wider: [u32]) {
+  links = heap.weak.all_links()
+
+  require heap.are_what_matters(entries, boundary), every object in boundary { wider.has(object) }
+  require every object in wider {
+    boundary.has(object) or any link in entries {
+      object == link.map or object == link.key or object == link.value
+    }
+  }
+
+  claim heap.are_what_matters(entries, wider)
+
+  what_matters_has_ways_in(heap.rows(), links, boundary)
+  has_what_matters(heap.rows(), links, wider, what_matters(heap.rows(), links, boundary))
+  what_matters_has_ways_in(heap.rows(), links, wider)
+  has_what_matters(heap.rows(), links, boundary, what_matters(heap.rows(), links, wider))
 }
 
 // Takes the nodes of all the maps, then of all the keys, and then of all the values.

@@ -1,6 +1,6 @@
 // Why entries count in the summary just when they do in the script heap. The map, key and value of
-// each has a node, so a whole choice of nodes gives a whole choice of objects, and the other way
-// round.
+// each that matters has a node, so a whole choice of nodes gives a whole choice of objects, and the
+// other way round.
 
 part of twoheaps
 
@@ -24,7 +24,7 @@ proof fn values_agree(
 ) {
   require is_summary(script, summary, held), agree(summary, objects, nodes)
   require objects.size == script.tokens.size, nodes.size == summary.graph.node_count
-  claim has_values(script.weak.all_links(), objects) == has_values(summary.weak_links, nodes)
+  claim has_values(summary.entries, objects) == has_values(summary.weak_links, nodes)
 }
 
 // The objects that are reached, by properties alone, from what the flagged nodes stand for.
@@ -37,10 +37,14 @@ spec fn is_kept_object(script: ScriptHeap, summary: Summary, nodes: [Bool], obje
     }
 }
 
+// Those, and all the objects that don't matter, so no entry that was left out leads out of them.
 spec fn kept_objects(script: ScriptHeap, summary: Summary, nodes: [Bool]) -> [Bool] {
   claim result.size == script.rows().size
 
-  range_list(0, script.rows().size).map(object => is_kept_object(script, summary, nodes, object))
+  range_list(0, script.rows().size).map(object => {
+    is_kept_object(script, summary, nodes, object)
+      or not matters(script.rows(), script.weak.all_links(), summary.objects, object)
+  })
 }
 
 proof fn summary_misses_nothing(script: ScriptHeap, summary: Summary, held: [u32], nodes: [Bool]) {
@@ -91,7 +95,8 @@ proof fn summary_misses_nothing(script: ScriptHeap, summary: Summary, held: [u32
     is_kept_object(script, summary, nodes, object) or not nodes[summary.nodes[to]]
   }
 
-  // The two choices agree on the ends of each entry, so no entry leads out of the objects either.
+  // The two choices agree on the ends of each entry that matters, so none leads out of the objects.
+  what_matters_has_ways_in(heap, script.weak.all_links(), summary.objects)
   values_agree(script, summary, held, objects, nodes)
 }
 
