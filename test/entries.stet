@@ -48,7 +48,8 @@ fn add_step(edit heaps: Heaps, chain: Chain, shared: Object) -> Step {
   }
 }
 
-fn run(chain: Chain, order: Order, length: Int) {
+// A chain of keys or maps is only in the collection's graph if it ends at a gallery.
+fn run(chain: Chain, order: Order, length: Int, ends_at_gallery: Bool) {
   var heaps = Heaps.new(), rng = random.new(1), steps = Map<Int, Step>()
   shared = heaps.new_weak_map()
   heaps.root(shared)
@@ -57,8 +58,13 @@ fn run(chain: Chain, order: Order, length: Int) {
     heaps.set_entry(steps[at].map, steps[at].key, :object(steps[at + 1].start))
   }
 
+  if ends_at_gallery {
+    last = add_step(edit heaps, :galleries, shared)
+    heaps.set(steps[length - 1].start, "gallery", :object(last.start))
+  }
+
   holder = hold(edit heaps, steps[0].start)
-  job = "{chain.name}, {order.name}"
+  job = "{chain.name}, {order.name}, ends at a gallery: {ends_at_gallery}"
   limit = 2s * length.ceil_div(100_000)
   before = (heaps.panel_count(), heaps.object_count())
   Console.print("{job}: {before.0} panels and {before.1} objects")
@@ -103,6 +109,8 @@ fn main() {
   }
 
   for chain in Chain.all {
-    for order in Order.all { run(chain, order, length) }
+    for order in Order.all {
+      for ends_at_gallery in [false, true] { run(chain, order, length, ends_at_gallery) }
+    }
   }
 }
