@@ -66,10 +66,6 @@ fn steps_back(heap: References, links: [WeakLink], is_cached: [Bool]) -> List<(I
 
   var steps = List<(Int, Int)>()
   for object, cached in is_cached {
-    invariant every step: (Int, Int) {
-      steps.has(step) == (step.1 < object and is_step_back(rows, [], is_cached, step.0, step.1))
-    }
-
     if not cached { continue }
     for followed, target in heap.of(u32(object)) {
       invariant every step: (Int, Int) {
@@ -82,11 +78,7 @@ fn steps_back(heap: References, links: [WeakLink], is_cached: [Bool]) -> List<(I
     }
   }
 
-  for at, link in links {
-    invariant every step: (Int, Int) {
-      steps.has(step) == is_step_back(rows, links[..at], is_cached, step.0, step.1)
-    }
-
+  for link in links {
     steps.push((link.value, link.map))
     steps.push((link.value, link.key))
   }

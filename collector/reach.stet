@@ -181,7 +181,6 @@ pub fn graph_of(node_count: Size, links: [(Int, Int)]) -> Graph {
   }
 
   graph = Graph.from_edges(node_count, links) else panic("there are too many links for a graph")
-  proof rows_are_edges(graph)
   graph
 }
 

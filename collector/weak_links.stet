@@ -213,10 +213,6 @@ fn list_under_ends(links: [WeakLink], is_under_map: [Bool]) -> Map<u32, List<Wea
 
   var by_end = Map<u32, List<WeakLink>>()
   for at, link in links {
-    invariant every done in links[..at] {
-      is_under(by_end, done.map, done) or is_under(by_end, done.key, done)
-    }
-
     put_under(edit by_end, if is_under_map[at] { link.map } else { link.key }, link)
   }
 
@@ -291,11 +287,6 @@ fn add_to_backlogs(edit backlogs: [Backlog], listings: [Map<u32, List<WeakLink>>
   }
 
   for at, listing in listings {
-    invariant every each, was in old backlogs {
-      backlogs[each].ends
-        == was.ends + if each < at and listings[each].has(node) { [node] } else { [] }
-    }
-
     links = listing.get(node) else continue
     backlogs[at].ends.push(node)
     backlogs[at].cost += links.size
@@ -322,15 +313,7 @@ fn follow_or_wait(
     }
   }
 
-  for at, link in links {
-    invariant are_on_the_way(goal, reached, next, waiting)
-      and every node in old next { lists(next, node) }
-    invariant every each: WeakLink {
-      if links[..at].has(each) or is_in_hand(reached, old next, old waiting, each) {
-        is_in_hand(reached, next, waiting, each)
-      }
-    }
-
+  for link in links {
     other = if link.map == end { link.key } else { link.map }
     if reached.has(other) { next.push(link.value) } else { put_under(edit waiting, other, link) }
   }

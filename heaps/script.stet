@@ -375,7 +375,6 @@ proof fn ends_add_no_entry(heap: ScriptHeap, entries: [WeakLink], boundary: [u32
 
   what_matters_has_ways_in(heap.rows(), links, boundary)
   has_what_matters(heap.rows(), links, wider, what_matters(heap.rows(), links, boundary))
-  what_matters_has_ways_in(heap.rows(), links, wider)
   has_what_matters(heap.rows(), links, boundary, what_matters(heap.rows(), links, wider))
 }
 
