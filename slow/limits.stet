@@ -1,0 +1,93 @@
+// Measures the slow cases that README.md lists, at two sizes each to show how the time grows. It
+// takes a few minutes: `stet build slow/limits.stet -o tmp/limits && tmp/limits`.
+import random
+import twoheaps { Heaps, Object, Panel }
+
+fn add_wrappers(edit heaps: Heaps, count: Int) -> List<Object> {
+  List.filled_by(count, _ => heaps.wrapper(heaps.new_panel()))
+}
+
+fn add_listener(edit heaps: Heaps, panel: Panel, captured: Object) {
+  listener = heaps.new_object()
+  heaps.set(listener, "captured", :object(captured))
+  heaps.add_listener(panel, listener)
+}
+
+fn ask_about_each(job: Str, heaps: Heaps, window: Panel) {
+  condensed = heaps.condense()
+  start = Clock.monotonic()
+  var longest = 0
+  for listener in heaps.listeners(window) {
+    longest = max(longest, condensed.reached_from(listener).size)
+  }
+
+  Console.print("{job}: {(Clock.monotonic() - start).ms()} ms, for at most {longest} objects each")
+}
+
+// Each order holds the one before it and a tab's wrapper, and has a listener.
+fn orders(count: Int) {
+  var heaps = Heaps.new(), previous: Object? = none
+  (window, tabs) = (heaps.new_panel(), add_wrappers(edit heaps, 3))
+  for n in 0..count {
+    order = heaps.new_object()
+    if previous is some(earlier) { heaps.set(order, "previous", :object(earlier)) }
+    heaps.set(order, "tab", :object(tabs[n % tabs.size]))
+    add_listener(edit heaps, window, order)
+    previous = order
+  }
+
+  ask_about_each("{count} orders", heaps, window)
+}
+
+// What the listeners' store holds of a cache, besides its map.
+type Held = keys | values
+
+// There's an entry for each listener, whose value holds the window's wrapper.
+fn shared_entries(held: Held, count: Int) {
+  var heaps = Heaps.new()
+  (window, store, cache) = (heaps.new_panel(), heaps.new_object(), heaps.new_weak_map())
+  wrapper = heaps.wrapper(window)
+  heaps.set(store, "cache", :object(cache))
+  for n in 0..count {
+    (key, value) = (heaps.new_object(), heaps.new_object())
+    heaps.set(value, "window", :object(wrapper))
+    heaps.set_entry(cache, key, :object(value))
+    heaps.set(store, "{n}", :object(if held is :keys { key } else { value }))
+    add_listener(edit heaps, window, store)
+  }
+
+  ask_about_each("{count} listeners that share as many {held.name}", heaps, window)
+}
+
+// Each object holds the one before it and two random earlier ones. The wrappers come before them
+// all, and as many of the last are listeners.
+fn tangle(size: Int, wrapper_count: Int) {
+  var heaps = Heaps.new(), rng = random.new(1)
+  var objects = add_wrappers(edit heaps, wrapper_count)
+  for _ in 0..size {
+    object = heaps.new_object()
+    heaps.set(object, "previous", :object(objects[objects.size - 1]))
+    for name in ["a", "b"] {
+      heaps.set(object, name, :object(objects[rng.below(objects.size)]))
+    }
+
+    objects.push(object)
+  }
+
+  window = heaps.new_panel()
+  for listener in objects.last_items(wrapper_count) { heaps.add_listener(window, listener) }
+  start = Clock.monotonic()
+  heaps.collect()
+  took = Clock.monotonic() - start
+  Console.print("{size} objects after {wrapper_count} wrappers: collected in {took.ms()} ms")
+}
+
+fn main() {
+  for count in [20_000, 40_000] { orders(count) }
+  for held in Held.all {
+    for count in [10_000, 20_000] { shared_entries(held, count) }
+  }
+
+  tangle(2_500_000, 1750)
+  tangle(10_000_000, 3500)
+}
