@@ -1,5 +1,11 @@
 # Notes
 
+## Open questions
+- **Should reaching an entry's value, or its commoner end, be free too?** Rule 14 is taken to be about
+  looking at the entry. The map, key and value of one that matters still have nodes, as the README's k
+  counts them, and a node takes time whenever it's reached. So listeners whose shared store holds
+  many such values are slow, though they reach no key. README.md has a figure.
+
 ## Rules that must always hold
 1. Nothing that a root or a retained panel reaches is freed or changed by a collection, except that
    a kept panel loses a dead parent, and the counts that dead panels had on it, a kept weak map
@@ -20,6 +26,11 @@
 10. After a swap, whatever in script held the placeholder holds the gallery.
 11. A swap frees no script object, and a refused swap changes nothing.
 12. A swap is refused if both panels have wrappers.
+13. An entry that doesn't matter, as README.md defines that, adds nothing to the condensed graph. So a
+    cache that leads to no wrapper or listener never slows reading it. Rule 7 still keeps its values.
+14. An entry that matters takes time in reading only if its map or its key is reached, whichever of
+    those two objects is in fewer entries, and whatever cycles they're on.
+15. Entries add only linear time to condensing, collecting and tracing.
 
 ## Other rules
 - A child doesn't keep its parent alive. One that's held from outside survives its dead gallery, so

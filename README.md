@@ -110,7 +110,9 @@ A swap is refused with the first of these that applies:
 4. **The other panels are unlinked.** Counting and an ordinary trace then free them and their script objects.
 
 ### Entries and the graph's size
-An entry that holds an object is one more link, which leads from its map and its key together. Its map, key and value are condensed as boundary objects are, though `boundary` doesn't list them. Other entries and weak references add nothing. Say that e entries hold objects, and that k objects are boundary objects or the map, key or value of one of those, so k is at most b + 3e.
+An entry *matters* if its value is, or reaches by properties, a boundary object, or the map or key of an entry that matters (collector/matters.stet). Entries that lead only to one another don't, and nor does a cache that leads to no wrapper or listener. Those add nothing to the graph, and the trace still keeps each value while its map and key live. Weak references add nothing either.
+
+An entry that matters is one more link, which leads from its map and its key together. Its map, key and value are condensed as boundary objects are, though `boundary` doesn't list them. Say that e entries matter, and that k objects are boundary objects or the map, key or value of one of those, so k is at most b + 3e.
 - There are never more links than the heap has references and roots, plus e.
 - If k is under 1,024, or e is 0, there are at most k(k + 1)/2 + e links. Otherwise only the first limit holds, since keeping to this one could take more than linear time.
 
@@ -126,11 +128,22 @@ test/large.stet builds heaps in seven shapes, and times their collections. On on
 | 100,000 galleries chained by entries, in order (test/entries.stet) | 0.10 s | 0.09 s |
 | The same, shuffled | 0.21 s | 0.09 s |
 
-A collection visits both heaps whole, and takes linear time, with one exception. If a huge tangle lies between a few boundary objects, shrinking it takes a pass for each 64 of them, which came to 7 s for ten million objects. The same goes for `condense`, and `trace_script` takes linear time. Entries add only linear time to all three, however they're chained, and the exception doesn't apply to a heap where one holds an object.
+A collection visits both heaps whole, and takes linear time, except for the tangles below. The same goes for `condense`, and `trace_script` takes linear time. Entries add only linear time to all three, however they're chained.
 
-`reached_from` and `reached_from_roots` take time for just the part of the condensed graph that's reached. An entry is in that part if its map or its key is reached, whichever of the two is in fewer entries, so a large map that many listeners share doesn't slow each of them down. Other calls take constant time on average for each thing that they add, list or free, except that removing a listener or a link scans that panel's own, and appending a panel takes time for its new parent's depth or for the panels inside it, whichever is less. A swap takes as long as appending the gallery there would, plus time for the listeners that it moves and for the panels that it frees, with their children and links. 100,000 shuffled swaps take 0.04 s (test/swaps.stet).
+`reached_from` and `reached_from_roots` take time for just the part of the condensed graph that's reached. An entry that doesn't matter is never in that part. One that matters is in it only if its map or its key is reached, whichever of those two objects is in fewer entries, so a large map that many listeners share doesn't slow each of them down. That holds whatever cycles the two are on, and whether you count all their entries or just those that matter. Condensing 100,000 galleries that share a cache, and asking about every listener, takes about 0.05 s (test/caches.stet).
+
+Other calls take constant time on average for each thing that they add, list or free, except that removing a listener or a link scans that panel's own, and appending a panel takes time for its new parent's depth or for the panels inside it, whichever is less. A swap takes as long as appending the gallery there would, plus time for the listeners that it moves and for the panels that it frees, with their children and links. 100,000 shuffled swaps take 0.04 s (test/swaps.stet).
 
 Addresses have 32 bits, so a heap with about a billion things or references panics.
+
+### What's slow
+slow/limits.stet measures each of these. On a busy machine they can take several times as long.
+
+**A short answer can be slow, even without entries.** Each call walks all the nodes that it reaches, and shares no work with other calls. So asking about n listeners that each reach n nodes takes quadratic time: twice as many take four times as long. Say that each order holds the order before it and one of three tabs' wrappers, and has a listener that holds it. Asking about 20,000 listeners took 3.4 s, and 40,000 took 14 s, for at most four objects each.
+
+**So can one whose listeners share many entries that matter,** and that's quadratic too. Say that n listeners hold a store, which holds a weak map and its n keys, and that each value holds the window's wrapper. Every answer then follows all n entries to find two objects. Asking about 10,000 listeners took 4.8 s, and 20,000 took 23 s. The map, key and value of such an entry are also nodes, which take time whenever they're reached by properties, even if the entry isn't looked at. If the store holds the values in place of the keys, the same questions take 2.0 s and 7.9 s.
+
+**Collecting or condensing a huge tangle takes more than linear time.** If the tangle has more links than the boundary objects have pairs, shrinking it takes a pass over it for each 64 boundary objects. So the time grows as the references times the boundary objects. At worst that's r√r for r references, where four times the heap takes eight times as long, or more as it outgrows the processor's caches. Say that after 3,500 wrappers come ten million objects, each holding the one before it and two random earlier ones, and that the last 3,500 are listeners. One collection took 23 s, and other runs have taken from 30 s to 83 s. With a quarter of the objects and half the wrappers and listeners, it took 1.7 s. A heap where some entry matters gets at most 16 passes, and may have a larger graph instead. One where none matters takes as long as it would without entries.
 
 ## What's proved
 These are claims in twoheaps.stet, about the calls that you make, in every state that the heaps can get into.
@@ -158,12 +171,12 @@ The proofs stop here:
 - They're about one `Heaps`. A handle from another may be taken for one of its own things.
 - They assume the claims of Stet's own libraries, such as the search in `graph`.
 
-collector/live.stet says what a collection has to keep, and collector/reach.stet and collector/weak_links.stet say what it means to reach an object. The lemmas are in the proofs/ folders.
+collector/live.stet says what a collection has to keep, and collector/reach.stet and collector/weak_links.stet say what it means to reach an object. Those count every entry, so leaving out the ones that don't matter is proved to change no answer. The lemmas are in the proofs/ folders.
 
 ## What's tested, or checked as it runs
 - Random calls are compared with a plain version that sees both heaps as one graph (tests/plain.tests), with objects that are small and ones that are large enough to be indexed, and with weak things and without. Swaps are among those calls, and have a run of their own in tangled trees. That also covers what isn't proved: `property_names`, what `delete` returns, `object_count`, `panel_count`, the numbers in a `Collection`, and that the condensed graph's lists are in order and have no repeats.
-- The condensed graph's limits on size are only tested. The limits by pairs, with entries and without, and both ways of shrinking, are tested on the graph that `collect` and `condense` use. The graph is also compared with a plain search, on every heap of three objects and on random ones.
-- Speed is only tested. test/growth.stet fails if building a tree, or making a small call for each of many galleries, takes quadratic time. It leaves out removing many listeners or links from one panel, which does. test/entries.stet fails if collecting or tracing a chain of 100,000 entries takes two seconds, and test/swaps.stet if 100,000 swaps do.
+- The condensed graph's limits on size are only tested. The limits by pairs, with entries and without, and both ways of shrinking, are tested on the graph that `collect` and `condense` use. On random heaps, the graph is checked against both limits, counted over the entries that the plain version says matter, and has to be the same size once the others are deleted. It's also compared with a plain search, on every heap of three objects and on random ones.
+- Speed is only tested. test/growth.stet fails if building a tree, or making a small call for each of many galleries, takes quadratic time. It leaves out removing many listeners or links from one panel, which does. test/entries.stet fails if collecting or tracing a chain of 100,000 entries takes two seconds, and test/swaps.stet if 100,000 swaps do. test/caches.stet fails if condensing and asking about 100,000 listeners does, for some forty ways of sharing a cache, or if an unrelated cache swells the graph.
 - That each call refuses a freed handle is tested call by call, and so is which `Problem` a refused call gives. For a swap, both are proved too.
 - Opening, closing and collecting galleries over and over needs no more slots or property cells (twoheaps.tests). Entries whose key or map was freed leave nothing in the tables, which is tested there too. That strings reuse their room is tested in store/.
 - Every collection also checks that no panel has more known links than counts, and that the panels that were freed are exactly those that it found dead. It panics if not. The proof of what a collection frees doesn't rest on the second check.
