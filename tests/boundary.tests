@@ -34,3 +34,17 @@ test "neither heap can free a closed gallery by itself" {
   expect heaps.panel_count() == 2 and heaps.object_count() == 2
   expect heaps.wrapped_panel(gallery.listener) is none
 }
+
+test "a wrapper that's twice another panel's listener keeps its own until both are removed" {
+  var heaps = Heaps.new()
+  (a, b) = (heaps.new_panel(), heaps.new_panel())
+  wrapper = heaps.wrapper(b)
+  for _ in 0..2 { heaps.add_listener(a, wrapper) }
+  heaps.release(b)
+  expect heaps.condense().boundary() == [wrapper] and heaps.reference_count(b) == 1
+  heaps.remove_listener(a, wrapper)
+  expect heaps.collect().freed_panels.is_empty()
+  heaps.remove_listener(a, wrapper)
+  collection = heaps.collect()
+  expect collection.freed_panels == [b] and collection.freed_object_count == 1
+}

@@ -115,3 +115,14 @@ test "a gallery is kept by any one of an object's properties, however many it ha
     heaps.delete(catalog, "{size - left}")
   }
 }
+
+test "collecting a copy of the heaps leaves the original as it was" {
+  var heaps = Heaps.new()
+  panel = heaps.new_panel()
+  wrapper = heaps.wrapper(panel)
+  heaps.set(wrapper, "product", :text("silk scarf"))
+  heaps.release(panel)
+  var other = copy heaps
+  expect other.collect().freed_panels == [panel] and other.object_count() == 0
+  expect heaps.wrapper(panel) == wrapper and heaps.get(wrapper, "product") == :text("silk scarf")
+}

@@ -138,3 +138,22 @@ test "what each listener of 150,000 galleries reaches can be read without a stal
     expect condensed.reached_from(gallery.listener) == [wrapper, gallery.listener]
   }
 }
+
+test "a graph outlasts the objects in it, and refuses those that take their slots" {
+  var heaps = Heaps.new()
+  (panel, listener) = (heaps.new_panel(), heaps.new_object())
+  wrapper = heaps.wrapper(panel)
+  heaps.set(listener, "gallery", :object(wrapper))
+  heaps.add_listener(panel, listener)
+  earlier = heaps.condense()
+  heaps.release(panel)
+  collection = heaps.collect()
+  expect collection.freed_panels == [panel] and collection.freed_object_count == 2
+  expect earlier.reached_from(listener) == [wrapper, listener]
+  for _ in 0..2 {
+    expect earlier.reached_from(heaps.new_object()) fails :not_boundary
+  }
+
+  later = heaps.condense()
+  expect later.boundary().is_empty() and later.node_count() == 1 and later.link_count() == 0
+}

@@ -169,3 +169,24 @@ test "if only the placeholder held its parent, the gallery lives just if script 
   expect heaps.has_panel(gallery) == is_wrapped
   expect heaps.panel_count() == heaps.object_count() == Int(is_wrapped)
 }
+
+test "a dead panel's link stops a swap until it's collected, and the tree is sound afterward" {
+  var heaps = Heaps.new()
+  window = heaps.new_panel()
+  placeholder = add_child(edit heaps, window)
+  closed = heaps.new_panel()
+  _ = heaps.wrapper(closed)
+  heaps.add_link(closed, placeholder)
+  heaps.release(closed)
+  gallery = heaps.new_panel()
+  expect heaps.swap_panel(placeholder, gallery) fails :still_held
+  collection = heaps.collect()
+  expect collection.freed_panels == [closed] and collection.freed_object_count == 1
+  heaps.swap_panel(placeholder, gallery)
+
+  newest = heaps.new_panel()
+  heaps.append_child(window, newest)
+  expect heaps.children(window) == [gallery, newest]
+  heaps.detach(gallery)
+  expect heaps.children(window) == [newest] and heaps.reference_count(gallery) == 1
+}

@@ -1,4 +1,4 @@
-import twoheaps { Heaps }
+import twoheaps { Heaps, Value }
 import ./helpers { rooted_weak_map, three_panels }
 
 test "a value that holds its own key lives as long as the key's gallery, and no longer" {
@@ -103,4 +103,38 @@ test "a thousand closed galleries in one rooted weak map are all freed" {
   for _ in 0..1000 {
     expect heaps.get_entry(positions, heaps.new_object()) is none
   }
+}
+
+test "a property and an entry each give back any value, with an empty name or the map as the key" {
+  var heaps = Heaps.new()
+  map = rooted_weak_map(edit heaps)
+  values: List<Value> = [
+    :number(Int.min_value()),
+    :number(Int.max_value()),
+    :number(4_294_967_295),
+    :text(""),
+    :text("crêpe"),
+    :object(map),
+  ]
+
+  for value in values {
+    heaps.set(map, "", value)
+    heaps.set_entry(map, map, value)
+    collection = heaps.collect()
+    expect collection.freed_panels.is_empty() and collection.freed_object_count == 0
+    expect heaps.get(map, "") == value and heaps.get_entry(map, map) == value
+    expect heaps.entry_count(map) == 1 and heaps.property_names(map) == [""]
+  }
+}
+
+test "a listener that's the map, key and value of one entry is one link, and goes with its panel" {
+  var heaps = Heaps.new()
+  (panel, map) = (heaps.new_panel(), heaps.new_weak_map())
+  heaps.add_listener(panel, map)
+  heaps.set_entry(map, map, :object(map))
+  condensed = heaps.condense()
+  expect condensed.reached_from(map) == [map]
+  expect condensed.node_count() == 2 and condensed.link_count() == 1
+  heaps.release(panel)
+  expect heaps.collect().freed_object_count == 1 and heaps.object_count() == 0
 }
