@@ -6,7 +6,8 @@
 
 pub module
 
-part proofs/collect, proofs/summary, proofs/twoheaps
+part collection, laws
+part proofs/collection, proofs/summary, proofs/twoheaps
 
 import graph { Graph }
 import ./collector/join { Kept, find_dead_panels, fit_together, held_by, known_links }
@@ -733,93 +734,6 @@ pub spec fn Heaps.reaches_object(self, object: Object) -> Bool {
   @has_object(object) and is_live_object(@script, @panels, object.handle.slot)
 }
 
-// What's reached, and so kept by `collect`, in terms of the calls that read the heaps.
-pub proof fn retained_is_kept_with_all_it_reaches(heaps: Heaps, panel: Panel, object: Object) {
-  claim if heaps.retains(panel) > 0 { heaps.reaches_panel(panel) }
-  claim if heaps.times_rooted(object) > 0 { heaps.reaches_object(object) }
-  claim if heaps.reaches_panel(panel) and heaps.children(panel) returns children {
-    every child in children { heaps.reaches_panel(child) }
-  }
-
-  claim if heaps.reaches_panel(panel) and heaps.links(panel) returns targets {
-    every target in targets { heaps.reaches_panel(target) }
-  }
-
-  claim if heaps.reaches_panel(panel) and heaps.listeners(panel) returns listeners {
-    every listener in listeners { heaps.reaches_object(listener) }
-  }
-
-  claim if heaps.is_wrapper(panel, object) {
-    heaps.reaches_panel(panel) == heaps.reaches_object(object)
-  }
-
-  claim every name: Text {
-    every target: Object {
-      if heaps.reaches_object(object) and heaps.has_property(object, name.bytes, :object(target)) {
-        heaps.reaches_object(target)
-      }
-    }
-  } by {
-    links_are_properties(heaps, object, target)
-  }
-
-  claim every key: Object {
-    if heaps.reaches_object(object)
-        and heaps.reaches_object(key)
-        and heaps.entry(object, key) is some(:object(value)) {
-      heaps.reaches_object(value)
-    }
-  }
-
-  live_is_enough(heaps.script, heaps.panels)
-  held_panels_exist(heaps.panels)
-}
-
-// Nothing is kept only because it's a weak reference's target, an entry's key, or the value of an
-// entry whose map or key is dead. Nor is it kept because it holds itself.
-pub proof fn kept_is_held_strongly(heaps: Heaps, object: Object) {
-  require heaps.reaches_object(object)
-  claim heaps.times_rooted(object) > 0
-    or (any panel: Panel {
-      heaps.reaches_panel(panel)
-        and (heaps.is_wrapper(panel, object) or heaps.listener_slots(panel).has(object.handle.slot))
-    })
-    or (any holder: Object {
-      holder != object
-        and heaps.reaches_object(holder)
-        and has_link(heaps.script.rows(), holder.handle.slot, object.handle.slot)
-    })
-    or any map: Object {
-      any key: Object {
-        map != object
-          and key != object
-          and heaps.reaches_object(map)
-          and heaps.reaches_object(key)
-          and heaps.entry(map, key) == :object(object)
-      }
-    }
-
-  slot = object.handle.slot
-  live_has_a_holder(heaps.script, heaps.panels, slot)
-  live_things_exist(heaps.script, heaps.panels)
-  prove every panel in 0..heaps.panels.all().size {
-    if is_live_panel(heaps.script, heaps.panels, panel) {
-      heaps.reaches_panel(heaps.panel_at(u32(panel)))
-    }
-  }
-
-  prove every each in 0..heaps.script.tokens.size {
-    if is_live_object(heaps.script, heaps.panels, each) {
-      heaps.reaches_object(heaps.object_at(u32(each)))
-    }
-  }
-
-  prove every link in heaps.script.weak.all_links() {
-    link.value != slot
-      or heaps.entry(heaps.object_at(link.map), heaps.object_at(link.key)) == :object(object)
-  }
-}
-
 // Frees everything in both heaps that can't be reached from a script root or a retained panel.
 pub fn Heaps.collect(edit self) -> ignorable Collection {
   claim every panel: Panel { @has_panel(panel) == (old self).reaches_panel(panel) }
@@ -860,55 +774,6 @@ pub fn Heaps.collect(edit self) -> ignorable Collection {
   }
 }
 
-// The heaps are only there for the claim. The collector goes by their reports alone.
-fn find_dead(
-  census: Census,
-  summary: Summary,
-  script: ProofOnly<ScriptHeap>,
-  panels: ProofOnly<PanelHeap>,
-) -> List<u32> {
-  proved require are_reports(script, panels, census, summary)
-  claim are_dead(script, panels, result)
-
-  dead = find_dead_panels(census, summary)
-  prove every kept: Kept {
-    if kept.is_enough(census, summary) {
-      every panel in 0..panels.all().size {
-        kept.panels[panel] or not is_live_panel(script, panels, panel)
-      }
-    }
-  } by {
-    reports_miss_nothing(script, panels, census, summary, kept)
-  }
-
-  proof live_is_enough(script, panels)
-  proof reports_add_nothing(script, panels, census, summary, live_things(script, panels))
-  dead
-}
-
-// Nothing is freed on the collector's word. With the dead panels unlinked, each heap frees what it
-// then finds unheld, by its own rules.
-fn free_dead(edit script: ScriptHeap, edit panels: PanelHeap, dead: [u32]) {
-  proved require are_joined(script, panels) and are_dead(script, panels, dead)
-  claim has_collected(script, panels, old script, old panels)
-
-  panels.unlink(dead)
-  spec unlinked = panels
-  trace_held(edit script, edit panels)
-  prove every object in 0..script.tokens.size {
-    is_live_object(old script, old panels, object) or not script.slots.is_taken(object)
-  } by {
-    trace_keeps_no_more(old script, old panels, unlinked, dead, object)
-  }
-
-  proof live_are_left(script, panels, old script, old panels)
-  prove every panel: Int {
-    is_live_panel(old script, old panels, panel) or not panels.slots.is_taken(panel)
-  } by {
-    dead_is_gone(script, panels, old script, old panels, panel)
-  }
-}
-
 // Runs the script heap's own collector. It has to keep whatever any panel holds, so a cycle through
 // a panel survives it.
 pub fn Heaps.trace_script(edit self) {
@@ -918,40 +783,6 @@ pub fn Heaps.trace_script(edit self) {
   }
 
   trace_held(edit @script, edit @panels)
-}
-
-// Frees the objects that no root or panel reaches, and gives back their counts on panels.
-fn trace_held(edit script: ScriptHeap, edit panels: PanelHeap) {
-  proved require are_joined(script, panels)
-  claim are_joined(script, panels) and panels.has_only_freed(old panels)
-  claim script.slots.only_freed((old script).slots) and identical(script.roots, (old script).roots)
-  claim script.has_kept_weak(old script)
-  claim every object in 0..script.tokens.size {
-    if is_traced(old script, old panels, object) {
-      script.has_kept(old script, object)
-    } else {
-      not script.slots.is_taken(object)
-    }
-  }
-
-  held = panels.held_tokens()
-  proof traces_from_held(script, panels, held)
-  freed_tokens = script.trace(held)
-  proof held_are_kept(script, old script, panels, held)
-  prove every token in freed_tokens { token < panels.all().size } by {
-    prove count_in(freed_tokens, token) > 0 and count_in((old script).tokens, token) > 0
-  }
-
-  for at, panel in freed_tokens {
-    invariant panels.is_sound() and panels.has_only_freed(old panels)
-    invariant every each in 0..panels.all().size {
-      panels.script_counts(each)
-        == count_in(script.tokens, each) + count_in(freed_tokens[at..], each)
-    }
-
-    prove count_in(freed_tokens[at..], panel) > 0
-    panels.drop_reference(panel)
-  }
 }
 
 // The condensed graph
@@ -971,26 +802,6 @@ pub type Condensed {
   claim are_within(@weak_links.all, @graph.node_count)
   claim @members.size == @graph.node_count and are_members(@members, @nodes.values())
 
-// The answers that a caller gets from the condensed graph are those of the script heap itself.
-pub proof fn condensed_graph_is_exact(heaps: Heaps, from: Object, to: Object) {
-  claim if heaps.condense() returns condensed and condensed.boundary() returns boundary {
-    boundary.has(to) == heaps.is_boundary(to)
-  }
-
-  claim if heaps.condense() returns condensed and condensed.reached_from_roots() returns reached {
-    reached.has(to) == (heaps.is_boundary(to) and heaps.roots_reach_in_script(to))
-  }
-
-  claim if heaps.condense() returns condensed and condensed.reached_from(from) returns reached {
-    heaps.is_boundary(from)
-      and reached.has(to) == (heaps.is_boundary(to) and heaps.reaches_in_script(from, to))
-  }
-
-  claim if heaps.condense() returns condensed and condensed.reached_from(from) fails {
-    not heaps.is_boundary(from)
-  }
-}
-
 // Whether an object is the wrapper or a listener of some panel.
 pub spec fn Heaps.is_boundary(self, object: Object) -> Bool {
   @has_object(object) and any record in @panels.all() { record.tokens().has(object.handle.slot) }
@@ -1000,30 +811,6 @@ pub spec fn Heaps.is_boundary(self, object: Object) -> Bool {
 // key it reaches too.
 pub spec fn Heaps.reaches_in_script(self, from: Object, to: Object) -> Bool {
   @script.leads([from.handle.slot], to.handle.slot)
-}
-
-// With no entries, that's a chain of properties.
-pub proof fn reaches_by_properties(heaps: Heaps, from: Object, to: Object) {
-  require heaps.has_object(from), heaps.has_object(to), heaps.script.weak.entries.is_empty()
-  claim heaps.reaches_in_script(from, to)
-    == reaches(heaps.script.rows(), from.handle.slot, to.handle.slot)
-  claim heaps.roots_reach_in_script(to) == heaps.script.roots_reach(to.handle.slot)
-
-  prove heaps.script.weak.all_links() == []
-
-  leads_by_ways(heaps.script.rows(), [from.handle.slot], to.handle.slot)
-  leads_by_ways(heaps.script.rows(), heaps.script.roots.keys(), to.handle.slot)
-}
-
-// The plain links of those ways are just the properties that hold objects.
-pub proof fn links_are_properties(heaps: Heaps, from: Object, to: Object) {
-  require heaps.has_object(from), heaps.has_object(to)
-  claim has_link(heaps.script.rows(), from.handle.slot, to.handle.slot)
-    == any entry in heaps.script.properties.entries()[from.handle.slot] {
-      heaps.has_property(from, entry.name, :object(to))
-    }
-
-  references_are_properties(heaps.script.properties)
 }
 
 pub spec fn Heaps.roots_reach_in_script(self, object: Object) -> Bool {
