@@ -30,7 +30,7 @@ import ./heaps/panels {
   Census, PanelHeap, has_a_holder, held_panels_exist, is_inside, lacking, lacks_newest, replaced,
 }
 import ./heaps/script { ScriptHeap, Summary }
-import ./store/properties { Entry, references_are_properties }
+import ./store/properties { Property, references_are_properties }
 import ./store/slots { Handle, no_slot }
 import ./store/weak { EntryValue }
 

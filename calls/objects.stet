@@ -54,12 +54,12 @@ pub fn Heaps.unroot(edit self, object: Object) fails Problem {
 // Whether `get` would return this value.
 pub spec fn Heaps.has_property(self, object: Object, name: [u8], value: Value) -> Bool {
   if not @has_object(object) { return false }
-  entries = @script.properties.entries()[object.handle.slot]
+  properties = @script.properties.all()[object.handle.slot]
   match value {
-    :number(number) => entries.has(Entry { name, value: :number(number) })
-    :text(text) => entries.has(Entry { name, value: :text(text.bytes) })
+    :number(number) => properties.has(Property { name, value: :number(number) })
+    :text(text) => properties.has(Property { name, value: :text(text.bytes) })
     :object(target) =>
-      @has_object(target) and entries.has(Entry { name, value: :object(target.handle.slot) })
+      @has_object(target) and properties.has(Property { name, value: :object(target.handle.slot) })
   }
 }
 

@@ -31,15 +31,15 @@ pub type ScriptHeap {
   pub readonly weak: WeakTables,
 }
   claim @properties.is_sound()
-  claim @tokens.size == @slots.end() == @properties.entries().size
+  claim @tokens.size == @slots.end() == @properties.all().size
   // A vacant slot has nothing left of its last object.
-  claim every object, entries in @properties.entries() {
-    @slots.is_taken(object) or (entries.is_empty() and @tokens[object] == no_slot)
+  claim every object, properties in @properties.all() {
+    @slots.is_taken(object) or (properties.is_empty() and @tokens[object] == no_slot)
   }
   // No property and no root refers to an object that was freed.
-  claim every entries in @properties.entries() {
-    every entry in entries {
-      if entry.value is :object(target) { @slots.is_taken(target) }
+  claim every properties in @properties.all() {
+    every property in properties {
+      if property.value is :object(target) { @slots.is_taken(target) }
     }
   }
   claim every root, times in @roots { @slots.is_taken(root) and times > 0 }
@@ -77,7 +77,7 @@ pub spec fn ScriptHeap.roots_reach(self, object: Int) -> Bool {
 pub spec fn ScriptHeap.has_kept(self, earlier: ScriptHeap, object: Int) -> Bool {
   @slots.is_same(earlier.slots, object)
     and @tokens[object] == earlier.tokens[object]
-    and @properties.entries()[object] == earlier.properties.entries()[object]
+    and @properties.all()[object] == earlier.properties.all()[object]
 }
 
 // The objects that are left are the same kinds of weak things, with the same entries among them.
@@ -153,7 +153,7 @@ pub spec fn ScriptHeap.has_added(self, earlier: ScriptHeap, object: u32, token: 
       } else {
         earlier.tokens + [token]
       })
-    and @properties.entries()[object].is_empty()
+    and @properties.all()[object].is_empty()
     and identical(@roots, earlier.roots)
     and every other in 0..earlier.tokens.size { other == object or @has_kept(earlier, other) }
 }
@@ -437,14 +437,14 @@ pub fn ScriptHeap.trace(edit self, held: [u32]) -> List<u32> {
   // Going down leaves the lowest slots to be reused first, so that new objects are near each other.
   for object in reverse 0..@slots.end() {
     invariant @properties.is_sound() and @slots.only_freed(old @slots)
-    invariant @tokens.size == @slots.end() == @properties.entries().size
-    invariant every each, entries in @properties.entries() {
+    invariant @tokens.size == @slots.end() == @properties.all().size
+    invariant every each, properties in @properties.all() {
       if each < object or is_marked[each] {
         @slots.is_same(old @slots, each)
           and @tokens[each] == (old @tokens)[each]
-          and entries == (old @properties).entries()[each]
+          and properties == (old @properties).all()[each]
       } else {
-        not @slots.is_taken(each) and @tokens[each] == no_slot and entries.is_empty()
+        not @slots.is_taken(each) and @tokens[each] == no_slot and properties.is_empty()
       }
     }
 
@@ -475,9 +475,9 @@ fn ScriptHeap.mark(self, held: [u32]) -> List<Bool> {
     if result[pair.0] and result[pair.1] and entry is :object(value) { result[value] }
   }
 
-  claim every object, entries in @properties.entries() {
-    every entry in entries {
-      if result[object] and entry.value is :object(target) { result[target] }
+  claim every object, properties in @properties.all() {
+    every property in properties {
+      if result[object] and property.value is :object(target) { result[target] }
     }
   }
 

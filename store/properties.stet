@@ -52,7 +52,7 @@ pub type Properties {
 }
 
 // A property as claims see it.
-pub spec data Entry { name: List<u8>, value: Content }
+pub spec data Property { name: List<u8>, value: Content }
 
 pub spec type Content = number(Int) | text(List<u8>) | object(Int)
 
@@ -65,10 +65,10 @@ pub spec fn Value.content(self) -> Content {
 }
 
 // Each object's properties.
-pub spec fn Properties.entries(self) -> [[Entry]] {
+pub spec fn Properties.all(self) -> [[Property]] {
   claim result.size == @references.spans.size
 
-  @rows().map(row => entries_of(@strings, row))
+  @rows().map(row => properties_of(@strings, row))
 }
 
 // Each method needs this, and makes it true again before it returns.
@@ -79,24 +79,23 @@ pub spec fn Properties.is_sound(self) -> Bool {
 
 // No other object's properties have changed.
 pub spec fn Properties.only_changed(self, earlier: Properties, object: Int) -> Bool {
-  @entries().size == earlier.entries().size and every other, entries in earlier.entries() {
-    other == object or @entries()[other] == entries
-  }
+  @all().size == earlier.all().size
+    and every other, own in earlier.all() { other == object or @all()[other] == own }
 }
 
 // The references that the tracer and the collector follow are the properties that hold objects.
 pub proof fn references_are_properties(properties: Properties) {
   require properties.is_sound()
-  claim every object, entries in properties.entries() {
-    properties.references.rows()[object].size == entries.size and every at, entry in entries {
+  claim every object, own in properties.all() {
+    properties.references.rows()[object].size == own.size and every at, property in own {
       properties.references.rows()[object][at]
-        == if entry.value is :object(target) { target } else { no_slot }
+        == if property.value is :object(target) { target } else { no_slot }
     }
   }
 }
 
 pub fn Properties.new() -> Properties {
-  claim result.is_sound() and result.entries().is_empty()
+  claim result.is_sound() and result.all().is_empty()
 
   Properties {
     references: References {},
@@ -111,26 +110,26 @@ pub fn Properties.new() -> Properties {
 
 // Makes room for one more object, which has no properties.
 pub fn Properties.add_object(edit self) {
-  proved require @is_sound() and @entries().size < no_slot
-  claim @is_sound() and @entries() == (old self).entries() + [[]]
+  proved require @is_sound() and @all().size < no_slot
+  claim @is_sound() and @all() == (old self).all() + [[]]
 
   @references.spans.push(Span {})
   @capacities.push(0)
 }
 
 pub fn Properties.get(self, object: u32, name: Str) -> Value? {
-  proved require @is_sound() and object < @entries().size
+  proved require @is_sound() and object < @all().size
   claim if result is some(value) {
-    @entries()[object].has(Entry { name: name.bytes, value: value.content() })
+    @all()[object].has(Property { name: name.bytes, value: value.content() })
   }
 
-  claim every entry in @entries()[object] {
-    if entry.name == name.bytes { result is some(value) and value.content() == entry.value }
+  claim every property in @all()[object] {
+    if property.name == name.bytes { result is some(value) and value.content() == property.value }
   }
 
   at = try @find(object, name)
   cell = @cells[at]
-  prove @entries()[object][at - @references.spans[object].start] == cell.entry(@strings)
+  prove @all()[object][at - @references.spans[object].start] == cell.property(@strings)
   match cell.kind {
     :number => :number(cell.payload)
     :text => :text(@strings.text(u32(cell.payload)))
@@ -144,15 +143,13 @@ pub fn Properties.names(self, object: u32) -> List<Text> {
 }
 
 pub fn Properties.set(edit self, object: u32, name: Str, value: Value) {
-  spec entry = Entry { name: name.bytes, value: value.content() }
+  spec property = Property { name: name.bytes, value: value.content() }
 
-  proved require @is_sound() and object < @entries().size
-  claim @is_sound() and @only_changed(old self, object) and @entries()[object].has(entry)
-  claim every was in (old self).entries()[object] {
-    was.name == name.bytes or @entries()[object].has(was)
-  }
+  proved require @is_sound() and object < @all().size
+  claim @is_sound() and @only_changed(old self, object) and @all()[object].has(property)
+  claim every was in (old self).all()[object] { was.name == name.bytes or @all()[object].has(was) }
 
-  claim every now in @entries()[object] { now == entry or (old self).entries()[object].has(now) }
+  claim every now in @all()[object] { now == property or (old self).all()[object].has(now) }
 
   spec rows = @rows()
   name_id = @strings.acquire(name)
@@ -162,7 +159,9 @@ pub fn Properties.set(edit self, object: u32, name: Str, value: Value) {
     :object(target) => Cell { name: name_id, kind: :object, payload: target }
   }
 
-  prove @rows() == rows and @strings.keeps_texts(old @strings) and cell.entry(@strings) == entry
+  prove @rows() == rows
+    and @strings.keeps_texts(old @strings)
+    and cell.property(@strings) == property
   prove every id: Int { @strings.uses(id) == (old @strings).uses(id) + cell.uses(id) }
   spec acquired = @strings
   proof row_is_counted(old @strings, rows, object)
@@ -188,22 +187,18 @@ pub fn Properties.set(edit self, object: u32, name: Str, value: Value) {
   prove indexes(@offsets, object, row)
   prove is_index(@offsets, @rows())
   prove are_targets(@rows(), @references.rows())
-  proof entry_is_set(@strings, acquired, old @strings, rows[object], row, offset, cell)
-  prove @entries()[object] == entries_of(@strings, row)
-  prove (old self).entries()[object] == entries_of(old @strings, rows[object])
+  proof property_is_set(@strings, acquired, old @strings, rows[object], row, offset, cell)
+  prove @all()[object] == properties_of(@strings, row)
+  prove (old self).all()[object] == properties_of(old @strings, rows[object])
 }
 
 // Returns false if there was no such property. The object's last property moves into the gap.
 pub fn Properties.delete(edit self, object: u32, name: Str) -> Bool {
-  proved require @is_sound() and object < @entries().size
+  proved require @is_sound() and object < @all().size
   claim @is_sound() and @only_changed(old self, object)
-  claim every was in (old self).entries()[object] {
-    was.name == name.bytes or @entries()[object].has(was)
-  }
+  claim every was in (old self).all()[object] { was.name == name.bytes or @all()[object].has(was) }
 
-  claim every now in @entries()[object] {
-    now.name != name.bytes and (old self).entries()[object].has(now)
-  }
+  claim every now in @all()[object] { now.name != name.bytes and (old self).all()[object].has(now) }
 
   at = @find(object, name) else return false
   span = @references.spans[object]
@@ -230,12 +225,12 @@ pub fn Properties.delete(edit self, object: u32, name: Str) -> Bool {
 
   proof counts_follow(@strings, old @strings, rows, object, row)
   prove are_targets(@rows(), @references.rows())
-  prove every i, now in @entries()[object] {
-    now == (old self).entries()[object][if i == offset { size - 1 } else { i }]
+  prove every i, now in @all()[object] {
+    now == (old self).all()[object][if i == offset { size - 1 } else { i }]
   }
 
-  prove every i, was in (old self).entries()[object] {
-    i == offset or was == @entries()[object][if i == size - 1 { offset } else { i }]
+  prove every i, was in (old self).all()[object] {
+    i == offset or was == @all()[object][if i == size - 1 { offset } else { i }]
   }
 
   true
@@ -243,8 +238,8 @@ pub fn Properties.delete(edit self, object: u32, name: Str) -> Bool {
 
 // Deletes all of an object's properties, and gives up its run.
 pub fn Properties.clear(edit self, object: u32) {
-  proved require @is_sound() and object < @entries().size
-  claim @is_sound() and @only_changed(old self, object) and @entries()[object].is_empty()
+  proved require @is_sound() and object < @all().size
+  claim @is_sound() and @only_changed(old self, object) and @all()[object].is_empty()
 
   spec rows = @rows()
   span = @references.spans[object]
@@ -271,13 +266,13 @@ fn Span.is_indexed(self) -> Bool { @end - @start > max_scanned }
 fn Properties.find(self, object: u32, name: Str) -> u32? {
   spec span = @references.spans[object]
 
-  proved require @is_sound() and object < @entries().size
+  proved require @is_sound() and object < @all().size
   claim if result is some(at) {
-    span.start <= at < span.end and @entries()[object][at - span.start].name == name.bytes
+    span.start <= at < span.end and @all()[object][at - span.start].name == name.bytes
   }
 
-  claim every offset, entry in @entries()[object] {
-    if entry.name == name.bytes { result is some(at) and at == span.start + offset }
+  claim every offset, property in @all()[object] {
+    if property.name == name.bytes { result is some(at) and at == span.start + offset }
   }
 
   proof row_is_counted(@strings, @rows(), object)

@@ -1,26 +1,26 @@
 // The script heap's strings. Each is stored once and known by a number, so that properties compare
 // names as numbers. A string is forgotten with its last use, or the table itself would leak.
 
-type Entry { text: Text, uses: Size }
+type CountedText { text: Text, uses: Size }
 
-pub type Strings { ids: Map<Text, u32>, entries: List<Entry>, vacant: List<u32> }
-  claim @entries.size <= 1 << 32
+pub type Strings { ids: Map<Text, u32>, texts: List<CountedText>, vacant: List<u32> }
+  claim @texts.size <= 1 << 32
   // A string that's in use has one number.
   claim every text, id in @ids {
-    id < @entries.size and @entries[id].text == text and @entries[id].uses > 0
+    id < @texts.size and @texts[id].text == text and @texts[id].uses > 0
   }
-  claim every id, entry in @entries { entry.uses == 0 or @ids.get(entry.text) == u32(id) }
-  claim every id in @vacant { id < @entries.size and @entries[id].uses == 0 }
+  claim every id, counted in @texts { counted.uses == 0 or @ids.get(counted.text) == u32(id) }
+  claim every id in @vacant { id < @texts.size and @texts[id].uses == 0 }
   claim every j in 0..@vacant.size {
     every i in 0..j { @vacant[i] != @vacant[j] }
   }
 
 pub spec fn Strings.uses(self, id: Int) -> Int {
-  if 0 <= id < @entries.size { @entries[id].uses } else { 0 }
+  if 0 <= id < @texts.size { @texts[id].uses } else { 0 }
 }
 
 pub spec fn Strings.bytes(self, id: Int) -> [u8] {
-  if 0 <= id < @entries.size { @entries[id].text.bytes } else { [] }
+  if 0 <= id < @texts.size { @texts[id].text.bytes } else { [] }
 }
 
 // Each number that's in use both now and earlier stands for the same string.
@@ -30,7 +30,7 @@ pub spec fn Strings.keeps_texts(self, earlier: Strings) -> Bool {
   }
 }
 
-pub fn Strings.new() -> Strings { Strings { ids: Map(), entries: [], vacant: [] } }
+pub fn Strings.new() -> Strings { Strings { ids: Map(), texts: [], vacant: [] } }
 
 pub fn Strings.count(self) -> Size { @ids.size }
 
@@ -43,7 +43,7 @@ pub fn Strings.find(self, text: Str) -> u32? {
   @ids.get(text)
 }
 
-pub fn Strings.text(self, id: u32) -> Str { @entries[id].text }
+pub fn Strings.text(self, id: u32) -> Str { @texts[id].text }
 
 // Counts one more use of a string, and returns its number.
 pub fn Strings.acquire(edit self, text: Str) -> u32 {
@@ -51,16 +51,16 @@ pub fn Strings.acquire(edit self, text: Str) -> u32 {
   claim every id: Int { @uses(id) == (old self).uses(id) + Int(id == result) }
 
   if @find(text) is some(known) {
-    @entries[known].uses += 1
+    @texts[known].uses += 1
     return known
   }
 
   id = @vacant.pop() else {
-    @entries.push(Entry { text: "", uses: 0 })
-    u32(@entries.size - 1)
+    @texts.push(CountedText { text: "", uses: 0 })
+    u32(@texts.size - 1)
   }
 
-  @entries[id] = Entry { text, uses: 1 }
+  @texts[id] = CountedText { text, uses: 1 }
   @ids[text] = id
   id
 }
@@ -69,9 +69,9 @@ pub fn Strings.release(edit self, id: u32) {
   claim @keeps_texts(old self)
   claim every other: Int { @uses(other) == (old self).uses(other) - Int(other == id) }
 
-  edit entry = @entries[id]
-  entry.uses -= 1
-  if entry.uses > 0 { return }
-  @ids.swap_remove(replace(edit entry.text, ""))
+  edit counted = @texts[id]
+  counted.uses -= 1
+  if counted.uses > 0 { return }
+  @ids.swap_remove(replace(edit counted.text, ""))
   @vacant.push(id)
 }

@@ -11,5 +11,5 @@ test "a string keeps its number until its last use ends" {
 test "a steady turnover of strings needs no more room" {
   var strings = Strings.new()
   for n in 0..100 { strings.release(strings.acquire("photo {n}")) }
-  expect strings.entries.size == 1
+  expect strings.texts.size == 1
 }

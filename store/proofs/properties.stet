@@ -199,16 +199,16 @@ proof fn counts_follow(
 
   claim are_counted(strings, rows.with_item_at(object, row))
   claim every other, cells in rows {
-    other == object or entries_of(strings, cells) == entries_of(earlier, cells)
+    other == object or properties_of(strings, cells) == properties_of(earlier, cells)
   }
 
   claim every cell in row {
-    if rows[object].has(cell) { cell.entry(strings) == cell.entry(earlier) }
+    if rows[object].has(cell) { cell.property(strings) == cell.property(earlier) }
   }
 
   new_rows = rows.with_item_at(object, row)
   prove every other, cells in rows {
-    other == object or entries_of(strings, cells) == entries_of(earlier, cells)
+    other == object or properties_of(strings, cells) == properties_of(earlier, cells)
   } by {
     row_is_counted(earlier, rows, other)
     row_is_counted(strings, new_rows, other)
@@ -218,10 +218,10 @@ proof fn counts_follow(
   row_is_counted(strings, new_rows, object)
 }
 
-// Entries
+// Properties
 
-spec fn Cell.entry(self, strings: Strings) -> Entry {
-  Entry {
+spec fn Cell.property(self, strings: Strings) -> Property {
+  Property {
     name: strings.bytes(@name),
     value: match @kind {
       :number => :number(@payload)
@@ -231,13 +231,13 @@ spec fn Cell.entry(self, strings: Strings) -> Entry {
   }
 }
 
-spec fn entries_of(strings: Strings, row: [Cell]) -> [Entry] {
-  row.map(cell => cell.entry(strings))
+spec fn properties_of(strings: Strings, row: [Cell]) -> [Property] {
+  row.map(cell => cell.property(strings))
 }
 
 // A cell has replaced the one with its name, or been added at the end. Its strings were acquired
 // before any were released.
-proof fn entry_is_set(
+proof fn property_is_set(
   strings: Strings,
   acquired: Strings,
   earlier: Strings,
@@ -255,19 +255,19 @@ proof fn entry_is_set(
   require (every each in was { each.has_strings(earlier) }),
     every each in row { each.has_strings(strings) }
 
-  entry = cell.entry(acquired)
+  property = cell.property(acquired)
 
-  claim entries_of(strings, row).has(entry)
-  claim every each in entries_of(earlier, was) {
-    each.name == entry.name or entries_of(strings, row).has(each)
+  claim properties_of(strings, row).has(property)
+  claim every each in properties_of(earlier, was) {
+    each.name == property.name or properties_of(strings, row).has(each)
   }
 
-  claim every each in entries_of(strings, row) {
-    each == entry or entries_of(earlier, was).has(each)
+  claim every each in properties_of(strings, row) {
+    each == property or properties_of(earlier, was).has(each)
   }
 
-  prove row[offset] == cell and cell.entry(strings) == entry
+  prove row[offset] == cell and cell.property(strings) == property
   prove every at, each in was {
-    at == offset or (row[at] == each and each.entry(strings) == each.entry(earlier))
+    at == offset or (row[at] == each and each.property(strings) == each.property(earlier))
   }
 }
