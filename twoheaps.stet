@@ -23,7 +23,7 @@ import ./collector/reach {
   reaches_itself, reaches_on, rows_are_edges, rows_of, spreads,
 }
 import ./collector/weak_links {
-  Choice, LinksByRarerEnd, are_within, has_all, has_values, has_what_is_led_to, is_whole, lead_to,
+  Choice, EntriesByRarerEnd, are_within, has_all, has_values, has_what_is_led_to, is_whole, lead_to,
   leads_by_ways, led_to, led_to_is_whole, list_reached,
 }
 import ./heaps/panels {

@@ -55,7 +55,7 @@ pub fn Heaps.collect(edit self) -> ignorable Collection {
     freed_panels,
     freed_object_count: objects_before - @object_count(),
     node_count: summary.graph.node_count,
-    link_count: summary.graph.targets.size + summary.weak_links.size,
+    link_count: summary.graph.targets.size + summary.entries.size,
   }
 }
 

@@ -7,14 +7,14 @@ part of twoheaps
 // entry counts for whatever reaches both its map and its key.
 pub type Condensed {
   graph: Graph,
-  weak_links: LinksByRarerEnd,
+  entries: EntriesByRarerEnd,
   root_node: u32,
   nodes: Map<Object, u32>,
   // For each node, where its objects are in `nodes`.
   members: List<List<Size>>,
 }
   claim @root_node < @graph.node_count and leads_downward(rows_of(@graph))
-  claim are_within(@weak_links.all, @graph.node_count)
+  claim are_within(@entries.all, @graph.node_count)
   claim @members.size == @graph.node_count and are_members(@members, @nodes.values())
 
 // Whether an object is the wrapper or a listener of some panel.
@@ -47,7 +47,7 @@ pub fn Heaps.condense(self) -> Condensed {
   root_node = u32(summary.root_node)
   prove every object in held { @script.slots.is_taken(object) }
   prove every to, object in held {
-    lead_to(rows_of(summary.graph), summary.weak_links, [root_node], summary.nodes[to])
+    lead_to(rows_of(summary.graph), summary.entries, [root_node], summary.nodes[to])
       == @script.leads(@script.roots.keys(), object)
   } by {
     roots_lead_alike(@script, summary, held, root_node, to)
@@ -55,7 +55,7 @@ pub fn Heaps.condense(self) -> Condensed {
 
   prove every to, object in held {
     every from, start in held {
-      lead_to(rows_of(summary.graph), summary.weak_links, [summary.nodes[from]], summary.nodes[to])
+      lead_to(rows_of(summary.graph), summary.entries, [summary.nodes[from]], summary.nodes[to])
         == @script.leads([start], object)
     }
   } by {
@@ -75,8 +75,9 @@ pub fn Heaps.condense(self) -> Condensed {
   }
 
   members = group_by_node(nodes.values(), summary.graph.node_count)
-  weak_links = LinksByRarerEnd.new(summary.weak_links, summary.entries, @script.weak.entries.keys())
-  Condensed { weak_links, root_node, graph: take summary.graph, nodes, members }
+  entries =
+    EntriesByRarerEnd.new(summary.entries, summary.object_entries, @script.weak.entries.keys())
+  Condensed { entries, root_node, graph: take summary.graph, nodes, members }
 }
 
 // For each node, the positions where it's in the list.
@@ -97,7 +98,7 @@ spec fn are_members(members: [List<Size>], nodes: [u32]) -> Bool {
 }
 
 spec fn Condensed.leads_to(self, start: u32, object: Object) -> Bool {
-  @nodes.get(object) is some(node) and lead_to(rows_of(@graph), @weak_links.all, [start], node)
+  @nodes.get(object) is some(node) and lead_to(rows_of(@graph), @entries.all, [start], node)
 }
 
 pub fn Condensed.boundary(self) -> List<Object> { @nodes.keys() }
@@ -117,14 +118,14 @@ pub fn Condensed.node_count(self) -> Size { @graph.node_count }
 
 // An entry counts as one link if it matters, which is when its value is, or reaches by properties,
 // a boundary object, or the map or key of an entry that matters.
-pub fn Condensed.link_count(self) -> Size { @graph.targets.size + @weak_links.count }
+pub fn Condensed.link_count(self) -> Size { @graph.targets.size + @entries.count }
 
 fn Condensed.objects_reached(self, start: u32) -> List<Object> {
   proved require start < @graph.node_count
   claim every object: Object { result.has(object) == @leads_to(start, object) }
 
   spec nodes = @nodes.values()
-  reached = list_reached(@graph, @weak_links, start)
+  reached = list_reached(@graph, @entries, start)
   var positions = List<Size>()
   for done, node in reached {
     invariant every at in positions { at < nodes.size and lists(reached, nodes[at]) }

@@ -6,7 +6,7 @@ part proofs/join
 import graph { Graph }
 import ../heaps/panels { Census }
 import ../heaps/script { Summary, Wrapper, are_in_order, count_wrappers }
-import ../store/weak { WeakLink }
+import ../store/weak { Entry }
 import ./reach {
   add_link, add_links, count_in, end_row, is_closed, leads_downward, links_from, lists, open_row,
   reaches, rows_are_edges, rows_of, spreads,
@@ -23,7 +23,7 @@ pub spec fn Kept.is_enough(self, census: Census, summary: Summary) -> Bool {
   fit_together(census, summary)
     and @panels.size == census.counts.size
     and is_closed(rows_of(summary.graph), @nodes)
-    and has_values(summary.weak_links, @nodes)
+    and has_values(summary.entries, @nodes)
     and @nodes[summary.root_node]
     and (every wrapper in summary.wrappers { @panels[wrapper.token] or not @nodes[wrapper.node] })
     and every panel, count in census.counts {
@@ -58,7 +58,7 @@ pub spec fn fit_together(census: Census, summary: Summary) -> Bool {
     and leads_downward(rows_of(summary.graph))
     and summary.held_nodes.size == census.holds.targets.size
     and (every node in summary.held_nodes { node < summary.graph.node_count })
-    and are_within(summary.weak_links, summary.graph.node_count)
+    and are_within(summary.entries, summary.graph.node_count)
     and are_in_order(summary.wrappers)
     and every wrapper in summary.wrappers {
       wrapper.node < summary.graph.node_count and wrapper.token < census.counts.size
@@ -86,8 +86,8 @@ pub fn find_dead_panels(census: Census, summary: Summary) -> List<u32> {
 
   root = census.counts.size + summary.root_node
   joint = joint_graph(census, summary)
-  weak_links = joint_weak_links(census.counts.size, summary.weak_links)
-  is_live = find_live(joint, weak_links, census.counts, root)
+  entries = joint_entries(census.counts.size, summary.entries)
+  is_live = find_live(joint, entries, census.counts, root)
   var dead = List<u32>()
   for panel, count in census.counts {
     invariant every each in dead {
@@ -105,7 +105,7 @@ pub fn find_dead_panels(census: Census, summary: Summary) -> List<u32> {
   prove live.panels + live.nodes == is_live
   prove live.is_enough(census, summary) by {
     joint_is_faithful(joint, census, summary, live)
-    shift_is_faithful(weak_links, summary.weak_links, live)
+    shift_is_faithful(entries, summary.entries, live)
   }
 
   prove every kept: Kept {
@@ -114,7 +114,7 @@ pub fn find_dead_panels(census: Census, summary: Summary) -> List<u32> {
     }
   } by {
     joint_is_faithful(joint, census, summary, kept)
-    shift_is_faithful(weak_links, summary.weak_links, kept)
+    shift_is_faithful(entries, summary.entries, kept)
   }
 
   dead
@@ -159,15 +159,15 @@ fn joint_graph(census: Census, summary: Summary) -> Graph {
   joint
 }
 
-// The summary's weak links, between its nodes in the joint graph. They never lead straight to a
+// The summary's entries, between its nodes in the joint graph. They never lead straight to a
 // panel, so they explain no count.
-fn joint_weak_links(first_node: Size, links: [WeakLink]) -> List<WeakLink> {
-  claim are_shifted(result, links, first_node)
+fn joint_entries(first_node: Size, entries: [Entry]) -> List<Entry> {
+  claim are_shifted(result, entries, first_node)
 
-  links.map(link => WeakLink {
-    map: u32(first_node + link.map),
-    key: u32(first_node + link.key),
-    value: u32(first_node + link.value),
+  entries.map(entry => Entry {
+    map: u32(first_node + entry.map),
+    key: u32(first_node + entry.key),
+    value: u32(first_node + entry.value),
   })
 }
 
@@ -213,13 +213,13 @@ inline fn link_wrapped(edit joint: Graph, wrappers: [Wrapper], first: Int, node:
 }
 
 // Flags the nodes that are reached from the root, or from a panel with an unexplained count.
-fn find_live(joint: Graph, weak_links: [WeakLink], counts: [Size], root: Size) -> List<Bool> {
+fn find_live(joint: Graph, entries: [Entry], counts: [Size], root: Size) -> List<Bool> {
   require counts.size <= root < joint.node_count
-  claim keeps_enough(joint, counts, root, result) and has_values(weak_links, result)
+  claim keeps_enough(joint, counts, root, result) and has_values(entries, result)
 
   // No dead cycle is kept: whatever else would be enough to keep has all of these nodes too.
   claim every other: List<Bool> {
-    if keeps_enough(joint, counts, root, other) and has_values(weak_links, other) {
+    if keeps_enough(joint, counts, root, other) and has_values(entries, other) {
       every node in 0..joint.node_count {
         if result[node] { other[node] }
       }
@@ -234,18 +234,16 @@ fn find_live(joint: Graph, weak_links: [WeakLink], counts: [Size], root: Size) -
 
   var starts = unexplained_panels(joint.targets, counts)
   starts.push(u32(root))
-  is_live = find_reached(joint, weak_links, starts)
-  proof led_to_is_whole(rows_of(joint), weak_links, starts)
+  is_live = find_reached(joint, entries, starts)
+  proof led_to_is_whole(rows_of(joint), entries, starts)
   prove every other: List<Bool> {
     every node in 0..joint.node_count {
-      if keeps_enough(joint, counts, root, other)
-          and has_values(weak_links, other)
-          and is_live[node] {
+      if keeps_enough(joint, counts, root, other) and has_values(entries, other) and is_live[node] {
         other[node]
       }
     }
   } by {
-    has_what_is_led_to(rows_of(joint), weak_links, starts, other)
+    has_what_is_led_to(rows_of(joint), entries, starts, other)
   }
 
   is_live

@@ -14,7 +14,7 @@ pub spec data Things { panels: List<Bool>, objects: List<Bool> }
 // is held by its map and its key together, and a weak reference holds nothing.
 pub spec fn Things.is_enough(self, script: ScriptHeap, panels: PanelHeap) -> Bool {
   @panels.size == panels.all().size
-    and is_whole(script.rows(), script.weak.all_links(), @objects)
+    and is_whole(script.rows(), script.weak.all_object_entries(), @objects)
     and (every root, _ in script.roots { is_flagged(@objects, root) })
     and (every object, token in script.tokens {
       token == no_slot or is_flagged(@panels, token) or not is_flagged(@objects, object)

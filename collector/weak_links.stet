@@ -1,9 +1,9 @@
-// Searches that follow weak links too, each of which needs both its map and its key to be reached.
+// Searches that follow entries too, each of which needs both its map and its key to be reached.
 
 part proofs/weak_links
 
 import graph { Graph }
-import ../store/weak { WeakLink }
+import ../store/weak { Entry }
 import ./reach {
   all_are_reached, any_reaches, is_closed, is_flagged, leads_downward, links_from, lists, reaches,
   reaches_itself, all_reach_on, rows_of, spreads,
@@ -17,93 +17,93 @@ pub spec fn has_all(flags: [Bool], nodes: [u32]) -> Bool {
   every node in nodes { node >= flags.size or flags[node] }
 }
 
-// The flags include the value of each link whose map and key are both flagged.
-pub spec fn has_values(links: [WeakLink], flags: [Bool]) -> Bool {
-  every link in links {
-    if is_flagged(flags, link.map) and is_flagged(flags, link.key) and link.value < flags.size {
-      flags[link.value]
+// The flags include the value of each entry whose map and key are both flagged.
+pub spec fn has_values(entries: [Entry], flags: [Bool]) -> Bool {
+  every entry in entries {
+    if is_flagged(flags, entry.map) and is_flagged(flags, entry.key) and entry.value < flags.size {
+      flags[entry.value]
     }
   }
 }
 
-// No link of either kind leads out of the flags.
-pub spec fn is_whole(rows: [[u32]], links: [WeakLink], flags: [Bool]) -> Bool {
-  is_closed(rows, flags) and has_values(links, flags)
+// No edge or entry leads out of the flags.
+pub spec fn is_whole(rows: [[u32]], entries: [Entry], flags: [Bool]) -> Bool {
+  is_closed(rows, flags) and has_values(entries, flags)
 }
 
 // Whether the starts together reach a node: no whole choice has them and not it.
-pub spec fn lead_to(rows: [[u32]], links: [WeakLink], starts: [u32], to: Int) -> Bool {
+pub spec fn lead_to(rows: [[u32]], entries: [Entry], starts: [u32], to: Int) -> Bool {
   opaque
   every choice: Choice {
-    if is_whole(rows, links, choice.flags) and has_all(choice.flags, starts) {
+    if is_whole(rows, entries, choice.flags) and has_all(choice.flags, starts) {
       is_flagged(choice.flags, to)
     }
   }
 }
 
 // Flags all that the starts lead to.
-pub spec fn led_to(rows: [[u32]], links: [WeakLink], starts: [u32]) -> [Bool] {
+pub spec fn led_to(rows: [[u32]], entries: [Entry], starts: [u32]) -> [Bool] {
   claim result.size == rows.size
 
-  range_list(0, rows.size).map(node => lead_to(rows, links, starts, node))
+  range_list(0, rows.size).map(node => lead_to(rows, entries, starts, node))
 }
 
-pub spec fn are_within(links: [WeakLink], size: Int) -> Bool {
-  every link in links { link.map < size and link.key < size and link.value < size }
+pub spec fn are_within(entries: [Entry], size: Int) -> Bool {
+  every entry in entries { entry.map < size and entry.key < size and entry.value < size }
 }
 
-// The weak links of which each node is the map or the key. With it a search looks at a link twice
+// The entries of which each node is the map or the key. With it a search looks at an entry twice
 // at most, where going over all of them until nothing changes would take quadratic time.
-pub type LinksByEnd { links: Map<u32, List<WeakLink>> }
+pub type EntriesByEnd { entries: Map<u32, List<Entry>> }
 
-pub spec fn LinksByEnd.is_of(self, links: [WeakLink]) -> Bool {
-  has_only(@links, links) and every link in links {
-    is_under(@links, link.map, link) and is_under(@links, link.key, link)
+pub spec fn EntriesByEnd.is_of(self, entries: [Entry]) -> Bool {
+  has_only(@entries, entries) and every entry in entries {
+    is_under(@entries, entry.map, entry) and is_under(@entries, entry.key, entry)
   }
 }
 
-pub fn LinksByEnd.new(links: [WeakLink]) -> LinksByEnd {
-  claim result.is_of(links)
+pub fn EntriesByEnd.new(entries: [Entry]) -> EntriesByEnd {
+  claim result.is_of(entries)
 
-  var by_end = Map<u32, List<WeakLink>>()
-  for at, link in links {
-    invariant every done in links[..at] {
+  var by_end = Map<u32, List<Entry>>()
+  for at, entry in entries {
+    invariant every done in entries[..at] {
       is_under(by_end, done.map, done) and is_under(by_end, done.key, done)
     }
 
-    put_under(edit by_end, link.map, link)
-    put_under(edit by_end, link.key, link)
+    put_under(edit by_end, entry.map, entry)
+    put_under(edit by_end, entry.key, entry)
   }
 
-  LinksByEnd { links: by_end }
+  EntriesByEnd { entries: by_end }
 }
 
-fn put_under(edit by_end: Map<u32, List<WeakLink>>, end: u32, link: WeakLink) {
+fn put_under(edit by_end: Map<u32, List<Entry>>, end: u32, entry: Entry) {
   claim every node: u32 {
-    every each: WeakLink {
+    every each: Entry {
       is_under(by_end, node, each)
-        == (is_under(old by_end, node, each) or (node == end and each == link))
+        == (is_under(old by_end, node, each) or (node == end and each == entry))
     }
   }
 
-  by_end.get_or_insert(end, []).push(link)
+  by_end.get_or_insert(end, []).push(entry)
 }
 
 // The values that a search goes on to, now that it has reached these nodes.
-pub fn LinksByEnd.next_values(self, newest: [u32], is_reached: [Bool]) -> List<u32> {
+pub fn EntriesByEnd.next_values(self, newest: [u32], is_reached: [Bool]) -> List<u32> {
   claim @has_next_values(newest, is_reached, result)
 
   var values = List<u32>()
-  if @links.is_empty() { return values }
+  if @entries.is_empty() { return values }
   for at, node in newest {
-    links = @links.get(node) else continue
-    for seen, link in links {
+    entries = @entries.get(node) else continue
+    for seen, entry in entries {
       invariant @has_next_values(newest[..at], is_reached, values)
-      invariant every done in links[..seen] {
+      invariant every done in entries[..seen] {
         lists(values, done.value) or not is_open(done, is_reached)
       }
 
-      if is_reached[link.map] and is_reached[link.key] { values.push(link.value) }
+      if is_reached[entry.map] and is_reached[entry.key] { values.push(entry.value) }
     }
   }
 
@@ -111,36 +111,36 @@ pub fn LinksByEnd.next_values(self, newest: [u32], is_reached: [Bool]) -> List<u
 }
 
 // Flags the nodes that the starts reach together.
-pub fn find_reached(graph: Graph, links: [WeakLink], starts: [u32]) -> List<Bool> {
+pub fn find_reached(graph: Graph, entries: [Entry], starts: [u32]) -> List<Bool> {
   spec rows = rows_of(graph)
 
-  claim result == led_to(rows, links, starts)
+  claim result == led_to(rows, entries, starts)
   claim every start in starts { start < result.size }
 
-  // The search panics if it meets a link to a node that isn't there.
+  // The search panics if it meets an edge to a node that isn't there.
   claim every node, row in rows {
     every target in row { target < rows.size or not result[node] }
   }
 
-  by_end = LinksByEnd.new(links)
+  by_end = EntriesByEnd.new(entries)
   var is_reached = List.filled(graph.node_count, false), next = copy starts
-  proof search_begins(rows, links, starts, is_reached)
+  proof search_begins(rows, entries, starts, is_reached)
   while not next.is_empty() {
-    // Each round goes on from the values of the links that the one before has opened.
-    invariant is_searching(rows, links, starts, is_reached, next)
+    // Each round goes on from the values of the entries that the one before has opened.
+    invariant is_searching(rows, entries, starts, is_reached, next)
 
     spec before = is_reached
     spec from = next
     newest = mark_from(graph, next, edit is_reached)
     next = by_end.next_values(newest, is_reached)
-    proof search_goes_on(rows, links, starts, by_end, before, from, is_reached, newest, next)
+    proof search_goes_on(rows, entries, starts, by_end, before, from, is_reached, newest, next)
   }
 
-  proof search_ends(rows, links, starts, is_reached)
+  proof search_ends(rows, entries, starts, is_reached)
   is_reached
 }
 
-// Marks all that the starts reach without weak links, and returns the nodes that weren't marked
+// Marks all that the starts reach without entries, and returns the nodes that weren't marked
 // yet.
 fn mark_from(graph: Graph, starts: [u32], edit is_marked: [Bool]) -> List<u32> {
   spec rows = rows_of(graph)
@@ -156,64 +156,66 @@ fn mark_from(graph: Graph, starts: [u32], edit is_marked: [Bool]) -> List<u32> {
   order
 }
 
-// Each weak link, under just the end that has fewer of them. Many small searches may each reach one
+// Each entry, under just the end that has fewer of them. Many small searches may each reach one
 // large map, and they mustn't each go through all of its entries.
 //
 // No one way of counting suits every search, so there's a listing for each way that differs. Any
 // one of them is enough for a search to go by.
-pub type LinksByRarerEnd {
-  listings: List<Map<u32, List<WeakLink>>>,
+pub type EntriesByRarerEnd {
+  listings: List<Map<u32, List<Entry>>>,
   pub readonly count: Size,
-  pub readonly all: ProofOnly<List<WeakLink>>,
+  pub readonly all: ProofOnly<List<Entry>>,
 }
   claim @all.is_empty() or not @listings.is_empty()
   claim every listing in @listings { is_listing(listing, @all) }
 
-// `entries` are the same links between objects, and not nodes. `all_pairs` has the map and the key
-// of every entry in the heap, whether it matters or not.
-pub fn LinksByRarerEnd.new(
-  links: [WeakLink],
-  entries: [WeakLink],
+// `object_entries` are the same entries between objects, and not nodes. `all_pairs` has the map and
+// the key of every entry in the heap, whether it matters or not.
+pub fn EntriesByRarerEnd.new(
+  entries: [Entry],
+  object_entries: [Entry],
   all_pairs: [(u32, u32)],
-) -> LinksByRarerEnd {
-  require entries.size == links.size
-  claim result.all == links
+) -> EntriesByRarerEnd {
+  require object_entries.size == entries.size
+  claim result.all == entries
 
   var choices = List<List<Bool>>()
-  if not links.is_empty() {
+  if not entries.is_empty() {
     // The README's promise is about objects. It has to hold whichever entries are counted, since
     // adding some that don't matter mustn't cause a stall.
-    choices.push_unique(flag_rarer_maps(entries, all_pairs))
-    choices.push_unique(flag_rarer_maps(entries, entries.map(entry => (entry.map, entry.key))))
+    choices.push_unique(flag_rarer_maps(object_entries, all_pairs))
+    choices.push_unique(
+      flag_rarer_maps(object_entries, object_entries.map(entry => (entry.map, entry.key)))
+    )
 
     // The objects on a cycle may be in few entries each, but a search reaches them all at once.
-    choices.push_unique(flag_rarer_maps(links, links.map(link => (link.map, link.key))))
+    choices.push_unique(flag_rarer_maps(entries, entries.map(entry => (entry.map, entry.key))))
   }
 
-  LinksByRarerEnd {
-    listings: choices.map(is_under_map => list_under_ends(links, is_under_map)),
-    count: links.size,
-    all: proof_only(copy links),
+  EntriesByRarerEnd {
+    listings: choices.map(is_under_map => list_under_ends(entries, is_under_map)),
+    count: entries.size,
+    all: proof_only(copy entries),
   }
 }
 
-// Flags each link whose map is in fewer of the pairs than its key is.
-fn flag_rarer_maps(links: [WeakLink], pairs: [(u32, u32)]) -> List<Bool> {
+// Flags each entry whose map is in fewer of the pairs than its key is.
+fn flag_rarer_maps(entries: [Entry], pairs: [(u32, u32)]) -> List<Bool> {
   var uses = Map<u32, Int>()
   for (map, key) in pairs {
     uses.increment(map)
     if key != map { uses.increment(key) }
   }
 
-  links.map(link => uses[link.map] < uses[link.key])
+  entries.map(entry => uses[entry.map] < uses[entry.key])
 }
 
-fn list_under_ends(links: [WeakLink], is_under_map: [Bool]) -> Map<u32, List<WeakLink>> {
-  claim is_listing(result, links)
+fn list_under_ends(entries: [Entry], is_under_map: [Bool]) -> Map<u32, List<Entry>> {
+  claim is_listing(result, entries)
 
-  var by_end = Map<u32, List<WeakLink>>()
-  for at, link in links {
-    put_under(edit by_end, if is_under_map[at] { link.map } else { link.key }, link)
+  var by_end = Map<u32, List<Entry>>()
+  for at, entry in entries {
+    put_under(edit by_end, if is_under_map[at] { entry.map } else { entry.key }, entry)
   }
 
   by_end
@@ -221,17 +223,17 @@ fn list_under_ends(links: [WeakLink], is_under_map: [Bool]) -> Map<u32, List<Wea
 
 // What one listing has under the nodes that a search has reached.
 type Backlog {
-  // The nodes whose links haven't been looked at.
+  // The nodes whose entries haven't been looked at.
   ends: List<u32> = [],
-  // How many links there are, with those that have been.
+  // How many entries there are, with those that have been.
   cost: Int = 0,
 }
 
 // The nodes that one start reaches. Unlike `find_reached`, it takes no time for the others.
 //
 // It always goes on by the listing that costs least so far, and ends when that has no backlog. So
-// it never looks at more links in any listing than the best one for this start has.
-pub fn list_reached(graph: Graph, by_end: LinksByRarerEnd, start: u32) -> List<u32> {
+// it never looks at more entries in any listing than the best one for this start has.
+pub fn list_reached(graph: Graph, by_end: EntriesByRarerEnd, start: u32) -> List<u32> {
   spec rows = rows_of(graph)
   spec goal = led_to(rows, by_end.all, [start])
 
@@ -245,8 +247,8 @@ pub fn list_reached(graph: Graph, by_end: LinksByRarerEnd, start: u32) -> List<u
   var reached = Set<u32>(), next: List<u32> = [start]
   var backlogs = by_end.listings.map(_ => Backlog {})
 
-  // For each node, the links that only wait for it.
-  var waiting = Map<u32, List<WeakLink>>()
+  // For each node, the entries that only wait for it.
+  var waiting = Map<u32, List<Entry>>()
   loop {
     invariant are_on_the_way(goal, reached, next, waiting) and is_met(reached, next, start)
     invariant every done in reached {
@@ -260,13 +262,13 @@ pub fn list_reached(graph: Graph, by_end: LinksByRarerEnd, start: u32) -> List<u
     if next.pop() is some(node) {
       if not reached.add(node) { continue }
       next.extend(links_from(graph, node))
-      if waiting.get(node) is some(links) { next.extend(links.map(link => link.value)) }
+      if waiting.get(node) is some(entries) { next.extend(entries.map(entry => entry.value)) }
       add_to_backlogs(edit backlogs, by_end.listings, node)
     } else {
       cheapest = backlogs.find_min_by(backlog => backlog.cost) else break
       end = backlogs[cheapest].ends.pop() else break
-      links = by_end.listings[cheapest][end]
-      follow_or_wait(links, end, reached, edit next, edit waiting, proof_only(goal))
+      entries = by_end.listings[cheapest][end]
+      follow_or_wait(entries, end, reached, edit next, edit waiting, proof_only(goal))
     }
   }
 
@@ -280,41 +282,41 @@ pub fn list_reached(graph: Graph, by_end: LinksByRarerEnd, start: u32) -> List<u
   order
 }
 
-fn add_to_backlogs(edit backlogs: [Backlog], listings: [Map<u32, List<WeakLink>>], node: u32) {
+fn add_to_backlogs(edit backlogs: [Backlog], listings: [Map<u32, List<Entry>>], node: u32) {
   proved require backlogs.size == listings.size
   claim every at, listing in listings {
     backlogs[at].ends == (old backlogs)[at].ends + if listing.has(node) { [node] } else { [] }
   }
 
   for at, listing in listings {
-    links = listing.get(node) else continue
+    entries = listing.get(node) else continue
     backlogs[at].ends.push(node)
-    backlogs[at].cost += links.size
+    backlogs[at].cost += entries.size
   }
 }
 
-// Looks at the links under an end that has been reached.
+// Looks at the entries under an end that has been reached.
 fn follow_or_wait(
-  links: [WeakLink],
+  entries: [Entry],
   end: u32,
   reached: Set<u32>,
   edit next: List<u32>,
-  edit waiting: Map<u32, List<WeakLink>>,
+  edit waiting: Map<u32, List<Entry>>,
   goal: ProofOnly<List<Bool>>,
 ) {
   proved require are_on_the_way(goal, reached, next, waiting) and reached.has(end)
-  proved require has_values(links, goal) and are_within(links, goal.size)
-  proved require every link in links { link.map == end or link.key == end }
+  proved require has_values(entries, goal) and are_within(entries, goal.size)
+  proved require every entry in entries { entry.map == end or entry.key == end }
   claim are_on_the_way(goal, reached, next, waiting)
     and every node in old next { lists(next, node) }
-  claim every link: WeakLink {
-    if links.has(link) or is_in_hand(reached, old next, old waiting, link) {
-      is_in_hand(reached, next, waiting, link)
+  claim every entry: Entry {
+    if entries.has(entry) or is_in_hand(reached, old next, old waiting, entry) {
+      is_in_hand(reached, next, waiting, entry)
     }
   }
 
-  for link in links {
-    other = if link.map == end { link.key } else { link.map }
-    if reached.has(other) { next.push(link.value) } else { put_under(edit waiting, other, link) }
+  for entry in entries {
+    other = if entry.map == end { entry.key } else { entry.map }
+    if reached.has(other) { next.push(entry.value) } else { put_under(edit waiting, other, entry) }
   }
 }

@@ -40,9 +40,9 @@ proof fn live_is_enough(script: ScriptHeap, panels: PanelHeap) {
     }
   }
 
-  prove every link in script.weak.all_links() {
-    if is_live_object(script, panels, link.map) and is_live_object(script, panels, link.key) {
-      is_live_object(script, panels, link.value)
+  prove every entry in script.weak.all_object_entries() {
+    if is_live_object(script, panels, entry.map) and is_live_object(script, panels, entry.key) {
+      is_live_object(script, panels, entry.value)
     }
   }
 
@@ -76,12 +76,12 @@ proof fn live_has_a_holder(script: ScriptHeap, panels: PanelHeap, object: u32) {
     or (any holder, flag in live.objects {
       flag and holder != object and has_link(script.rows(), holder, object)
     })
-    or any link in script.weak.all_links() {
-      link.value == object
-        and link.map != object
-        and link.key != object
-        and is_flagged(live.objects, link.map)
-        and is_flagged(live.objects, link.key)
+    or any entry in script.weak.all_object_entries() {
+      entry.value == object
+        and entry.map != object
+        and entry.key != object
+        and is_flagged(live.objects, entry.map)
+        and is_flagged(live.objects, entry.key)
     }
 
   live_is_enough(script, panels)
@@ -122,7 +122,7 @@ spec fn are_reports(
   are_joined(script, panels)
     and census.is_of(panels)
     and summary.is_exact(script, census.holds.targets)
-    and summary.has_weak_links(script)
+    and summary.has_entries(script)
     and summary.has_wrappers(script)
 }
 
@@ -316,9 +316,9 @@ proof fn live_are_left(
     prove script.properties.all()[object][at].value == :object(target)
   }
 
-  prove every link in was_script.weak.all_links() {
-    if script.slots.is_taken(link.map) and script.slots.is_taken(link.key) {
-      script.slots.is_taken(link.value)
+  prove every entry in was_script.weak.all_object_entries() {
+    if script.slots.is_taken(entry.map) and script.slots.is_taken(entry.key) {
+      script.slots.is_taken(entry.value)
     }
   }
 

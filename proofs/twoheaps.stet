@@ -48,7 +48,7 @@ proof fn held_are_kept(script: ScriptHeap, earlier: ScriptHeap, panels: PanelHea
 
 // It has the roots and all that any panel holds, and no property or entry leads out of it.
 spec fn is_enough_to_trace(script: ScriptHeap, panels: PanelHeap, choice: Choice) -> Bool {
-  is_whole(script.rows(), script.weak.all_links(), choice.flags)
+  is_whole(script.rows(), script.weak.all_object_entries(), choice.flags)
     and has_all(choice.flags, script.roots.keys())
     and every record in panels.all() { has_all(choice.flags, record.tokens()) }
 }
@@ -72,7 +72,7 @@ proof fn traces_from_held(script: ScriptHeap, panels: PanelHeap, held: [u32]) {
 
   prove every choice: Choice {
     is_enough_to_trace(script, panels, choice)
-      == (is_whole(script.rows(), script.weak.all_links(), choice.flags)
+      == (is_whole(script.rows(), script.weak.all_object_entries(), choice.flags)
         and has_all(choice.flags, starts))
   }
 }

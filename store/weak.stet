@@ -8,7 +8,7 @@ pub type EntryValue = number(Int) | text(Text) | object(u32)
 
 // An entry that holds an object, as a search sees it. It leads to its value only from both its map
 // and its key. The three are slots in the script heap, and nodes in a graph that's made from it.
-pub data WeakLink { map: u32, key: u32, value: u32 }
+pub data Entry { map: u32, key: u32, value: u32 }
 
 pub type WeakTables {
   // Each weak reference's target. A handle stops working when its object is freed, so a trace has
@@ -46,15 +46,15 @@ pub spec fn WeakTables.has_put(
 }
 
 // These are the entries that hold objects.
-pub spec fn WeakTables.all_links(self) -> [WeakLink] {
+pub spec fn WeakTables.all_object_entries(self) -> [Entry] {
   opaque
 
-  claim every link in result { @entries.get((link.map, link.key)) == :object(link.value) }
+  claim every entry in result { @entries.get((entry.map, entry.key)) == :object(entry.value) }
   claim every pair, held in @entries {
-    if held is :object(value) { result.has(WeakLink { map: pair.0, key: pair.1, value }) }
+    if held is :object(value) { result.has(Entry { map: pair.0, key: pair.1, value }) }
   }
 
-  @entries.entry_list().filter_map(entry => link_of(entry.key, entry.value))
+  @entries.entry_list().filter_map(each => object_entry(each.key, each.value))
 }
 
 pub fn WeakTables.new() -> WeakTables {
@@ -87,15 +87,15 @@ pub fn WeakTables.delete(edit self, map: u32, key: u32) -> Bool {
   true
 }
 
-pub fn WeakTables.links(self) -> List<WeakLink> {
-  claim result == @all_links()
+pub fn WeakTables.object_entries(self) -> List<Entry> {
+  claim result == @all_object_entries()
 
-  @entries.filter_map((pair, held) => link_of(pair, held))
+  @entries.filter_map((pair, held) => object_entry(pair, held))
 }
 
-fn link_of(pair: (u32, u32), held: EntryValue) -> WeakLink? {
+fn object_entry(pair: (u32, u32), held: EntryValue) -> Entry? {
   :object(value) = held else return none
-  WeakLink { map: pair.0, key: pair.1, value }
+  Entry { map: pair.0, key: pair.1, value }
 }
 
 // Forgets the weak references and maps that aren't marked, and the entries whose map or key isn't.

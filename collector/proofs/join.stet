@@ -36,17 +36,17 @@ spec fn are_counts(joint: Graph, census: Census, summary: Summary) -> Bool {
   }
 }
 
-spec fn are_shifted(shifted: [WeakLink], links: [WeakLink], first_node: Int) -> Bool {
-  shifted.size == links.size and every at, link in links {
-    shifted[at].map == first_node + link.map
-      and shifted[at].key == first_node + link.key
-      and shifted[at].value == first_node + link.value
+spec fn are_shifted(shifted: [Entry], entries: [Entry], first_node: Int) -> Bool {
+  shifted.size == entries.size and every at, entry in entries {
+    shifted[at].map == first_node + entry.map
+      and shifted[at].key == first_node + entry.key
+      and shifted[at].value == first_node + entry.value
   }
 }
 
-proof fn shift_is_faithful(shifted: [WeakLink], links: [WeakLink], kept: Kept) {
-  require are_shifted(shifted, links, kept.panels.size)
-  claim has_values(shifted, kept.panels + kept.nodes) == has_values(links, kept.nodes)
+proof fn shift_is_faithful(shifted: [Entry], entries: [Entry], kept: Kept) {
+  require are_shifted(shifted, entries, kept.panels.size)
+  claim has_values(shifted, kept.panels + kept.nodes) == has_values(entries, kept.nodes)
 }
 
 // Flags on the joint graph are enough just when they're enough for the reports that it was made of.
@@ -63,7 +63,7 @@ proof fn joint_is_faithful(joint: Graph, census: Census, summary: Summary, kept:
     census.counts,
     first_node + summary.root_node,
     kept.panels + kept.nodes,
-  ) and has_values(summary.weak_links, kept.nodes)) == kept.is_enough(census, summary)
+  ) and has_values(summary.entries, kept.nodes)) == kept.is_enough(census, summary)
 
   rows = rows_of(joint)
   flags = kept.panels + kept.nodes
