@@ -19,7 +19,7 @@ import ./collector/join { Kept, find_dead_panels, fit_together, held_by, known_l
 import ./collector/live { Things, is_live_object, is_live_panel }
 import ./collector/matters { matters, what_matters_has_ways_in }
 import ./collector/reach {
-  any_reaches, count_in, has_link, is_closed, is_flagged, leads_downward, lists, reaches,
+  any_reaches, count_in, has_edge, is_closed, is_flagged, leads_downward, lists, reaches,
   reaches_itself, reaches_on, rows_are_edges, rows_of, spreads,
 }
 import ./collector/weak_links {

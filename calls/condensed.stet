@@ -116,8 +116,9 @@ pub fn Condensed.reached_from_roots(self) -> List<Object> { @objects_reached(@ro
 // matters have nodes as boundary objects do.
 pub fn Condensed.node_count(self) -> Size { @graph.node_count }
 
-// An entry counts as one link if it matters, which is when its value is, or reaches by properties,
-// a boundary object, or the map or key of an entry that matters.
+// The graph's links are its edges, and have nothing to do with a panel's `links`. An entry counts
+// as one more if it matters, which is when its value is, or reaches by properties, a boundary
+// object, or the map or key of an entry that matters.
 pub fn Condensed.link_count(self) -> Size { @graph.targets.size + @entries.count }
 
 fn Condensed.objects_reached(self, start: u32) -> List<Object> {

@@ -5,7 +5,7 @@
 // - one that leads to no node is forgotten,
 // - one that leads to a single node is taken for that node,
 // - and one that leads to several becomes a junction, which is a node with no boundary object. With
-//   it, n listeners that share a way to m wrappers need n + m links, and not n * m.
+//   it, n listeners that share a way to m wrappers need n + m edges, and not n * m.
 
 part proofs/condense
 
@@ -13,12 +13,11 @@ import graph { Graph }
 import ../store/properties { References }
 import ../store/slots { no_slot }
 import ./reach {
-  add_links, any_reaches, end_row, has_link, leads_downward, open_row, reaches,
-  reaches_by_first_link, reaches_by_link, reaches_itself, reaches_on, reaches_through, rows_of,
-  spreads,
+  add_edges, any_reaches, end_row, has_edge, leads_downward, open_row, reaches, way_has_first_edge,
+  edge_is_a_way, reaches_itself, reaches_on, reaches_through, rows_of, spreads,
 }
 
-// The graph has no cycles: each link leads to a lower node, and no link is there twice.
+// The graph has no cycles: each edge leads to a lower node, and no edge is there twice.
 pub data Condensation {
   graph: Graph,
   // The node of each boundary object, in the order given. Objects on one cycle share a node.
@@ -296,7 +295,7 @@ fn Search.add_node(edit self, first_successor: Size) -> u32 {
   claim open_row(@graph).is_empty() and @is_listed == old @is_listed + [false]
   claim result == old @graph.node_count and @graph.node_count == result + 1
 
-  add_links(edit @graph, @successors[first_successor..])
+  add_edges(edit @graph, @successors[first_successor..])
   end_row(edit @graph)
   @is_listed.push(false)
   u32(@graph.node_count - 1)

@@ -8,7 +8,7 @@ import ../heaps/panels { Census }
 import ../heaps/script { Summary, Wrapper, are_in_order, count_wrappers }
 import ../store/weak { Entry }
 import ./reach {
-  add_link, add_links, count_in, end_row, is_closed, leads_downward, links_from, lists, open_row,
+  add_edge, add_edges, count_in, end_row, is_closed, leads_downward, edges_from, lists, open_row,
   reaches, rows_are_edges, rows_of, spreads,
 }
 import ./weak_links {
@@ -28,7 +28,7 @@ pub spec fn Kept.is_enough(self, census: Census, summary: Summary) -> Bool {
     and (every wrapper in summary.wrappers { @panels[wrapper.token] or not @nodes[wrapper.node] })
     and every panel, count in census.counts {
       if @panels[panel] {
-        (every target in rows_of(census.links)[panel] { @panels[target] })
+        (every target in rows_of(census.held_panels)[panel] { @panels[target] })
           and every node in held_by(census, summary, panel) { @nodes[node] }
       } else {
         count <= known_links(census, summary, panel)
@@ -37,26 +37,27 @@ pub spec fn Kept.is_enough(self, census: Census, summary: Summary) -> Bool {
 }
 
 pub spec fn known_links(census: Census, summary: Summary, panel: Int) -> Int {
-  rows_of(census.links).sum(row => count_in(row, panel)) + count_wrappers(summary.wrappers, panel)
+  rows_of(census.held_panels).sum(row => count_in(row, panel))
+    + count_wrappers(summary.wrappers, panel)
 }
 
 // The nodes of the objects that a panel holds.
 pub spec fn held_by(census: Census, summary: Summary, panel: Int) -> [u32] {
-  if not (0 <= panel < census.holds.node_count) { return [] }
-  from = census.holds.first_edge(panel)
-  to = census.holds.first_edge(panel + 1)
+  if not (0 <= panel < census.held_tokens.node_count) { return [] }
+  from = census.held_tokens.first_edge(panel)
+  to = census.held_tokens.first_edge(panel + 1)
   if from <= to <= summary.held_nodes.size { summary.held_nodes[from..to] } else { [] }
 }
 
 // Each report only names panels and nodes that exist.
 pub spec fn fit_together(census: Census, summary: Summary) -> Bool {
-  census.links.node_count == census.holds.node_count == census.counts.size
-    and (every row in rows_of(census.links) {
+  census.held_panels.node_count == census.held_tokens.node_count == census.counts.size
+    and (every row in rows_of(census.held_panels) {
       every target in row { target < census.counts.size }
     })
     and summary.root_node < summary.graph.node_count
     and leads_downward(rows_of(summary.graph))
-    and summary.held_nodes.size == census.holds.targets.size
+    and summary.held_nodes.size == census.held_tokens.targets.size
     and (every node in summary.held_nodes { node < summary.graph.node_count })
     and are_within(summary.entries, summary.graph.node_count)
     and are_in_order(summary.wrappers)
@@ -126,18 +127,20 @@ fn joint_graph(census: Census, summary: Summary) -> Graph {
   claim is_joint(rows_of(result), census, summary) and are_counts(result, census, summary)
 
   first_node = census.counts.size
-  spec links = rows_of(census.links)
+  spec held_panels = rows_of(census.held_panels)
   var joint = Graph.new()
   for panel in 0..first_node {
     invariant joint.node_count == panel and open_row(joint).is_empty()
     invariant every done, row in rows_of(joint) { is_panel_row(row, census, summary, done) }
     invariant every each in 0..first_node {
-      count_in(joint.targets, each) == links[..panel].sum(row => count_in(row, each))
+      count_in(joint.targets, each) == held_panels[..panel].sum(row => count_in(row, each))
     }
 
-    add_links(edit joint, links_from(census.links, panel))
-    held = summary.held_nodes[census.holds.first_edge(panel)..census.holds.first_edge(panel + 1)]
-    link_nodes(edit joint, first_node, held)
+    add_edges(edit joint, edges_from(census.held_panels, panel))
+    held = summary.held_nodes[
+      census.held_tokens.first_edge(panel)..census.held_tokens.first_edge(panel + 1)
+    ]
+    add_node_edges(edit joint, first_node, held)
     end_row(edit joint)
   }
 
@@ -147,11 +150,12 @@ fn joint_graph(census: Census, summary: Summary) -> Graph {
 
     invariant every each in 0..first_node {
       count_in(joint.targets, each)
-        == links.sum(row => count_in(row, each)) + count_wrappers(summary.wrappers[..next], each)
+        == held_panels.sum(row => count_in(row, each))
+          + count_wrappers(summary.wrappers[..next], each)
     }
 
-    link_nodes(edit joint, first_node, links_from(summary.graph, node))
-    next = link_wrapped(edit joint, summary.wrappers, next, node)
+    add_node_edges(edit joint, first_node, edges_from(summary.graph, node))
+    next = add_wrapper_edges(edit joint, summary.wrappers, next, node)
     end_row(edit joint)
   }
 
@@ -171,8 +175,8 @@ fn joint_entries(first_node: Size, entries: [Entry]) -> List<Entry> {
   })
 }
 
-// Adds a link to each of these nodes of the summary.
-inline fn link_nodes(edit joint: Graph, first_node: Size, nodes: [u32]) {
+// Adds an edge to each of these nodes of the summary.
+inline fn add_node_edges(edit joint: Graph, first_node: Size, nodes: [u32]) {
   claim rows_of(joint) == rows_of(old joint)
   claim every target: Int {
     lists(open_row(joint), target)
@@ -183,12 +187,12 @@ inline fn link_nodes(edit joint: Graph, first_node: Size, nodes: [u32]) {
     count_in(joint.targets, panel) == count_in(old joint.targets, panel)
   }
 
-  for node in nodes { add_link(edit joint, u32(first_node + node)) }
+  for node in nodes { add_edge(edit joint, u32(first_node + node)) }
 }
 
-// Adds a link to the panel of each of a node's wrappers. Those begin at `first`, and it returns
+// Adds an edge to the panel of each of a node's wrappers. Those begin at `first`, and it returns
 // where they end.
-inline fn link_wrapped(edit joint: Graph, wrappers: [Wrapper], first: Int, node: Int) -> Int {
+inline fn add_wrapper_edges(edit joint: Graph, wrappers: [Wrapper], first: Int, node: Int) -> Int {
   proved require are_in_order(wrappers) and 0 <= first <= wrappers.size
   proved require every at, wrapper in wrappers { (at < first) == (wrapper.node < node) }
   claim rows_of(joint) == rows_of(old joint) and first <= result <= wrappers.size
@@ -205,7 +209,7 @@ inline fn link_wrapped(edit joint: Graph, wrappers: [Wrapper], first: Int, node:
 
   var next = first
   while wrappers.get(next) is some(wrapper) and wrapper.node == node {
-    add_link(edit joint, wrapper.token)
+    add_edge(edit joint, wrapper.token)
     next += 1
   }
 

@@ -7,7 +7,7 @@ part proofs/matters
 import ../store/properties { References }
 import ../store/slots { no_slot }
 import ../store/weak { Entry }
-import ./reach { graph_of, has_link, is_closed, is_flagged, lists, rows_of }
+import ./reach { graph_of, has_edge, is_closed, is_flagged, lists, rows_of }
 import ./weak_links {
   Choice, are_within, find_reached, has_all, has_what_is_led_to, led_to, led_to_is_whole,
 }

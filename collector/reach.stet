@@ -1,12 +1,12 @@
 // What it means for one thing to reach another, and the calls on a Graph that have claims in those
 // terms.
 //
-// Claims see any graph as rows, where a node's row has the nodes that it links to.
+// Claims see any graph as rows, where a node's row has the nodes that its edges lead to.
 
 import graph { Graph }
 
-// A number in a row that isn't a node, such as no_slot, is no link.
-pub spec fn has_link(rows: [[u32]], from: Int, to: Int) -> Bool {
+// A number in a row that isn't a node, such as no_slot, is no edge.
+pub spec fn has_edge(rows: [[u32]], from: Int, to: Int) -> Bool {
   0 <= from < rows.size and 0 <= to < rows.size and any target in rows[from] { target == to }
 }
 
@@ -16,10 +16,10 @@ spec fn is_way(rows: [[u32]], way: Way, from: Int, to: Int) -> Bool {
   way.nodes.size > 0
     and way.nodes[0] == from
     and way.nodes[way.nodes.size - 1] == to
-    and every at in 1..way.nodes.size { has_link(rows, way.nodes[at - 1], way.nodes[at]) }
+    and every at in 1..way.nodes.size { has_edge(rows, way.nodes[at - 1], way.nodes[at]) }
 }
 
-// Whether there's a way from one node to another, along any number of links or none.
+// Whether there's a way from one node to another, along any number of edges or none.
 pub spec fn reaches(rows: [[u32]], from: Int, to: Int) -> Bool {
   opaque
   any way: Way { is_way(rows, way, from, to) }
@@ -38,7 +38,7 @@ pub spec fn is_flagged(flags: [Bool], at: Int) -> Bool { 0 <= at < flags.size an
 // How many times a number is in a list.
 pub spec fn count_in(items: [u32], item: Int) -> Int { items.count(each => each == item) }
 
-// Each link leads to a lower node, so there are no cycles.
+// Each edge leads to a lower node, so there are no cycles.
 pub spec fn leads_downward(rows: [[u32]]) -> Bool {
   every node, row in rows {
     every target in row { target < node }
@@ -51,8 +51,8 @@ pub proof fn reaches_itself(rows: [[u32]], node: Int) {
   prove is_way(rows, Way { nodes: [node] }, node, node)
 }
 
-pub proof fn reaches_by_link(rows: [[u32]], from: Int, to: Int) {
-  require has_link(rows, from, to)
+pub proof fn edge_is_a_way(rows: [[u32]], from: Int, to: Int) {
+  require has_edge(rows, from, to)
   claim reaches(rows, from, to)
 
   prove is_way(rows, Way { nodes: [from, to] }, from, to)
@@ -73,7 +73,7 @@ pub proof fn reaches_through(rows: [[u32]], from: Int, middle: Int, to: Int) {
   }
 }
 
-// The flags include all that a flagged node links to.
+// The flags include all that a flagged node has an edge to.
 pub spec fn is_closed(rows: [[u32]], flags: [Bool]) -> Bool {
   flags.size == rows.size and every node, row in rows {
     every target in row {
@@ -82,7 +82,7 @@ pub spec fn is_closed(rows: [[u32]], flags: [Bool]) -> Bool {
   }
 }
 
-// To show that something is true of all that a node reaches, show that each link passes it on.
+// To show that something is true of all that a node reaches, show that each edge passes it on.
 pub proof fn spreads(rows: [[u32]], from: Int, flags: [Bool]) {
   require is_closed(rows, flags), 0 <= from < rows.size, flags[from]
   claim every to in 0..rows.size {
@@ -90,19 +90,19 @@ pub proof fn spreads(rows: [[u32]], from: Int, flags: [Bool]) {
   }
 }
 
-// All that a reached node links to is reached.
+// All that a reached node has an edge to is reached.
 pub proof fn reaches_on(rows: [[u32]], from: Int) {
   claim every node, row in rows {
     every target in row {
       if reaches(rows, from, node) and target < rows.size { reaches(rows, from, target) }
     }
   } by {
-    reaches_by_link(rows, node, target)
+    edge_is_a_way(rows, node, target)
     reaches_through(rows, from, node, target)
   }
 }
 
-pub proof fn reaches_by_first_link(rows: [[u32]], from: Int, to: Int) {
+pub proof fn way_has_first_edge(rows: [[u32]], from: Int, to: Int) {
   require 0 <= from < rows.size,
     0 <= to < rows.size,
     from != to,
@@ -112,7 +112,7 @@ pub proof fn reaches_by_first_link(rows: [[u32]], from: Int, to: Int) {
   prove every target in rows[from] {
     if reaches(rows, target, to) { reaches(rows, from, to) }
   } by {
-    reaches_by_link(rows, from, target)
+    edge_is_a_way(rows, from, target)
     reaches_through(rows, from, target, to)
   }
 
@@ -169,35 +169,35 @@ pub proof fn rows_are_edges(graph: Graph) {
   }
 }
 
-// The links that have been added since the last node was ended.
+// The edges that have been added since the last node was ended.
 pub spec fn open_row(graph: Graph) -> [u32] { graph.targets[graph.first_edge(graph.node_count)..] }
 
 // These are Graph's own calls, with claims in terms of rows.
 
-pub fn graph_of(node_count: Size, links: [(Int, Int)]) -> Graph {
+pub fn graph_of(node_count: Size, edges: [(Int, Int)]) -> Graph {
   claim result.node_count == node_count
   claim every from in 0..node_count {
-    every to in 0..node_count { has_link(rows_of(result), from, to) == links.has((from, to)) }
+    every to in 0..node_count { has_edge(rows_of(result), from, to) == edges.has((from, to)) }
   }
 
-  graph = Graph.from_edges(node_count, links) else panic("there are too many links for a graph")
+  graph = Graph.from_edges(node_count, edges) else panic("there are too many edges for a graph")
   graph
 }
 
-pub inline fn links_from(graph: Graph, node: Size) -> [u32] {
+pub inline fn edges_from(graph: Graph, node: Size) -> [u32] {
   claim node < graph.node_count and result == rows_of(graph)[node]
 
   graph.successors(node)
 }
 
-pub inline fn add_links(edit graph: Graph, targets: [u32]) {
+pub inline fn add_edges(edit graph: Graph, targets: [u32]) {
   claim rows_of(graph) == rows_of(old graph) and open_row(graph) == open_row(old graph) + targets
   claim graph.targets == old graph.targets + targets
 
-  for target in targets { add_link(edit graph, target) }
+  for target in targets { add_edge(edit graph, target) }
 }
 
-pub inline fn add_link(edit graph: Graph, target: u32) {
+pub inline fn add_edge(edit graph: Graph, target: u32) {
   claim rows_of(graph) == rows_of(old graph) and open_row(graph) == open_row(old graph) + [target]
   claim graph.targets == old graph.targets + [target]
 
@@ -211,12 +211,12 @@ pub inline fn end_row(edit graph: Graph) {
   graph.end_node()
 }
 
-// A search that only lists starts, and nodes that earlier ones link to, lists no more than is
-// reached.
+// A search that only lists starts, and nodes that earlier ones have an edge to, lists no more than
+// is reached.
 pub proof fn all_are_reached(rows: [[u32]], starts: [u32], order: [u32], end: Int) {
   require 0 <= end <= order.size
   require every at, node in order {
-    starts.has(node) or any earlier in 0..at { has_link(rows, order[earlier], node) }
+    starts.has(node) or any earlier in 0..at { has_edge(rows, order[earlier], node) }
   }
 
   decreases end
@@ -230,7 +230,7 @@ pub proof fn all_are_reached(rows: [[u32]], starts: [u32], order: [u32], end: In
     reaches_itself(rows, node)
     prove every start in starts {
       every earlier in 0..end - 1 {
-        if reaches(rows, start, order[earlier]) and has_link(rows, order[earlier], node) {
+        if reaches(rows, start, order[earlier]) and has_edge(rows, order[earlier], node) {
           reaches(rows, start, node)
         }
       }

@@ -8,11 +8,11 @@ part proofs/shrink
 import graph { Graph }
 import ./condense { Condensation }
 import ./reach {
-  add_link, add_links, end_row, leads_downward, links_from, open_row, reaches, reaches_by_link,
+  add_edge, add_edges, end_row, leads_downward, edges_from, open_row, reaches, edge_is_a_way,
   reaches_itself, reaches_on, reaches_through, rows_of, spreads,
 }
 
-// With b boundary objects, the result has at most b * (b + 1) / 2 links, however large the heap is.
+// With b boundary objects, the result has at most b * (b + 1) / 2 edges, however large the heap is.
 // It never has more than it was given.
 //
 // The first of those limits can take a pass over the graph for each 64 nodes that aren't junctions.
@@ -26,7 +26,7 @@ pub fn shrink(condensed: Condensation, max_passes: Int? = none) -> Condensation 
   kept_count = is_kept.count(kept => kept)
   if max_passes is some(passes) and kept_count.ceil_div(64) > passes { return merged }
   pair_count = kept_count * (kept_count - 1) / 2
-  if merged.graph.targets.size > pair_count { link_directly(merged, is_kept) } else { merged }
+  if merged.graph.targets.size > pair_count { connect_directly(merged, is_kept) } else { merged }
 }
 
 // Flags the nodes that aren't junctions.
@@ -42,7 +42,7 @@ fn kept_nodes(condensed: Condensation) -> List<Bool> {
 const no_node: u32 = 0xffff_ffff
 
 // Finds the node that each one is to be merged into, which may be itself. A junction is merged if
-// all the links to it come from one node, or from junctions that are merged into that node.
+// all the edges to it come from one node, or from junctions that are merged into that node.
 fn find_owners(graph: Graph, is_kept: [Bool]) -> List<u32> {
   claim result.size == graph.node_count
   claim every node, kept in is_kept {
@@ -52,7 +52,7 @@ fn find_owners(graph: Graph, is_kept: [Bool]) -> List<u32> {
   var owners =
     List.filled_by(graph.node_count, node => if is_kept[node] { u32(node) } else { no_node })
 
-  // Links lead downward, so a node's owner is settled by the time that it's reached.
+  // Edges lead downward, so a node's owner is settled by the time that it's reached.
   for node in reverse 0..graph.node_count {
     owner = owners[node]
     for target in graph.successors(node) {
@@ -67,7 +67,7 @@ fn find_owners(graph: Graph, is_kept: [Bool]) -> List<u32> {
   owners
 }
 
-// Takes linear time, and leaves each junction with at least two links in.
+// Takes linear time, and leaves each junction with at least two edges in.
 fn merge_junctions(condensed: Condensation) -> Condensation {
   proved require condensed.is_well_formed()
   claim result.is_like(condensed)
@@ -112,7 +112,7 @@ fn merge_junctions(condensed: Condensation) -> Condensation {
         }
       }
 
-      for followed, target in links_from(condensed.graph, node) {
+      for followed, target in edges_from(condensed.graph, node) {
         invariant every at in open_row(graph) {
           at < kept.size and is_next(rows, is_kept, owner, kept[at])
         }
@@ -130,7 +130,7 @@ fn merge_junctions(condensed: Condensation) -> Condensation {
 
         if replace(edit last_reached_from[target], owner) == owner { continue }
         if owners[target] == target {
-          add_link(edit graph, renumbered[target])
+          add_edge(edit graph, renumbered[target])
         } else {
           waiting.push(target)
         }
@@ -159,9 +159,9 @@ fn merge_junctions(condensed: Condensation) -> Condensation {
   merged
 }
 
-// Removes every junction, and links each kept node to those that it reached through junctions. It
-// takes a pass over the graph for each 64 kept nodes, and is only used when they're few.
-fn link_directly(condensed: Condensation, is_kept: [Bool]) -> Condensation {
+// Removes every junction, and connects each kept node to those that it reached through junctions.
+// It takes a pass over the graph for each 64 kept nodes, and is only used when they're few.
+fn connect_directly(condensed: Condensation, is_kept: [Bool]) -> Condensation {
   proved require condensed.is_well_formed() and keeps_boundary(condensed, is_kept)
   claim result.is_like(condensed)
 
@@ -177,10 +177,10 @@ fn link_directly(condensed: Condensation, is_kept: [Bool]) -> Condensation {
     spec nodes = nodes + [u32(node)]
   }
 
-  // The kept nodes of this pass that a link to each node leads to, as a bit for each.
+  // The kept nodes of this pass that an edge to each node leads to, as a bit for each.
   var leads_to = List.filled(is_kept.size, u64(0))
   for pass in 0..rows.size.ceil_div(64) {
-    // Each pass finishes every row's links to the next 64 kept nodes.
+    // Each pass finishes every row's edges to the next 64 kept nodes.
     invariant every at, row in rows {
       is_row(old_rows, is_kept, nodes, nodes[at], row, min(at, 64 * pass))
     }
@@ -203,7 +203,7 @@ fn link_directly(condensed: Condensation, is_kept: [Bool]) -> Condensation {
       }
 
       var bits: u64 = 0
-      for followed, target in links_from(condensed.graph, node) {
+      for followed, target in edges_from(condensed.graph, node) {
         invariant are_ends(old_rows, is_kept, nodes, first, old_rows[node][..followed], bits)
 
         bits |= leads_to[target]
@@ -231,17 +231,17 @@ fn link_directly(condensed: Condensation, is_kept: [Bool]) -> Condensation {
   for at, row in rows {
     invariant rows_of(graph) == rows[..at] and open_row(graph).is_empty()
 
-    add_links(edit graph, row)
+    add_edges(edit graph, row)
     end_row(edit graph)
   }
 
-  linked = Condensation {
+  connected = Condensation {
     graph,
     boundary_nodes: condensed.boundary_nodes.map(node => renumbered[node]),
   }
 
-  proof contraction_is_like(condensed, linked, is_kept, nodes, renumbered)
-  linked
+  proof contraction_is_like(condensed, connected, is_kept, nodes, renumbered)
+  connected
 }
 
 // Pushes the position of each bit that's set, plus `first`.

@@ -41,7 +41,7 @@ test "each way of shrinking is exact" (seed: u32) {
   shape = random_shape(seed, 200, each(6, 150))
   condensed = shape.condensed()
   expect is_exact(shape, merge_junctions(condensed))
-  expect is_exact(shape, link_directly(condensed, kept_nodes(condensed)))
+  expect is_exact(shape, connect_directly(condensed, kept_nodes(condensed)))
 }
 
 test "a shrunk graph is exact, and no larger than its heap or its boundary's pairs" (seed: u32) {

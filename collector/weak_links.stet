@@ -5,7 +5,7 @@ part proofs/weak_links
 import graph { Graph }
 import ../store/weak { Entry }
 import ./reach {
-  all_are_reached, any_reaches, is_closed, is_flagged, leads_downward, links_from, lists, reaches,
+  all_are_reached, any_reaches, is_closed, is_flagged, leads_downward, edges_from, lists, reaches,
   reaches_itself, all_reach_on, rows_of, spreads,
 }
 
@@ -261,7 +261,7 @@ pub fn list_reached(graph: Graph, by_end: EntriesByRarerEnd, start: u32) -> List
 
     if next.pop() is some(node) {
       if not reached.add(node) { continue }
-      next.extend(links_from(graph, node))
+      next.extend(edges_from(graph, node))
       if waiting.get(node) is some(entries) { next.extend(entries.map(entry => entry.value)) }
       add_to_backlogs(edit backlogs, by_end.listings, node)
     } else {

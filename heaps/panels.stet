@@ -8,8 +8,8 @@ part proofs/panels
 
 import graph { Graph }
 import ../collector/reach {
-  add_link, add_links, count_in, end_row, lists, open_row, reaches, reaches_by_first_link,
-  reaches_by_link, reaches_itself, reaches_on, reaches_through, rows_of, spreads,
+  add_edge, add_edges, count_in, end_row, lists, open_row, reaches, way_has_first_edge,
+  edge_is_a_way, reaches_itself, reaches_on, reaches_through, rows_of, spreads,
 }
 import ../store/slots { Slots, no_slot, present }
 
@@ -182,8 +182,8 @@ pub fn PanelHeap.children(self, panel: u32) -> List<u32> {
   children
 }
 
-// Adds a link to each of a panel's children, without making a list of them.
-fn PanelHeap.link_children(self, panel: Size, edit graph: Graph) {
+// Adds an edge to each of a panel's children, without making a list of them.
+fn PanelHeap.add_child_edges(self, panel: Size, edit graph: Graph) {
   spec children = @records[panel].children
 
   proved require panel < @records.size
@@ -195,7 +195,7 @@ fn PanelHeap.link_children(self, panel: Size, edit graph: Graph) {
   while child != no_slot {
     invariant 0 <= at <= children.size and child == child_at(children, at)
 
-    add_link(edit graph, child)
+    add_edge(edit graph, child)
     child = @records[child].next
     spec at += 1
   }
@@ -702,52 +702,53 @@ pub spec fn replaced(items: [u32], item: u32, successor: u32) -> [u32] {
 pub data Census {
   counts: List<Size>,
   // The panels that each panel holds, as children or by links.
-  links: Graph,
+  held_panels: Graph,
   // The tokens that each panel holds. They aren't nodes, so this is only for its rows.
-  holds: Graph,
+  held_tokens: Graph,
 }
 
-// A census tells of every count and every hold, and its links explain all of a panel's count but
-// its retains and script's.
+// A census tells of every count and every hold, and its held panels explain all of a panel's count
+// but its retains and script's.
 pub spec fn Census.is_of(self, heap: PanelHeap) -> Bool {
-  @counts.size == @links.node_count == @holds.node_count == heap.all().size
-    and heap.are_held(@holds.targets, heap.all().size)
+  @counts.size == @held_panels.node_count == @held_tokens.node_count == heap.all().size
+    and heap.are_held(@held_tokens.targets, heap.all().size)
     and every panel, record in heap.all() {
       @counts[panel] == record.count
-        and rows_of(@links)[panel] == record.children + record.links
-        and rows_of(@holds)[panel] == record.tokens()
+        and rows_of(@held_panels)[panel] == record.children + record.links
+        and rows_of(@held_tokens)[panel] == record.tokens()
         and record.count
           == record.retains
             + heap.script_counts(panel)
-            + rows_of(@links).sum(row => count_in(row, panel))
+            + rows_of(@held_panels).sum(row => count_in(row, panel))
     }
 }
 
 pub fn PanelHeap.census(self) -> Census {
   claim result.is_of(self)
 
-  var census = Census { counts: [], links: Graph.new(), holds: Graph.new() }
+  var census = Census { counts: [], held_panels: Graph.new(), held_tokens: Graph.new() }
   for panel, record in @records {
     invariant census.counts == @records[..panel].map(each => each.count)
-    invariant rows_of(census.links) == @records[..panel].map(each => each.children + each.links)
-    invariant rows_of(census.holds) == @records[..panel].map(each => each.tokens())
-    invariant open_row(census.links).is_empty() and open_row(census.holds).is_empty()
-    invariant @are_held(census.holds.targets, panel)
+    invariant rows_of(census.held_panels)
+      == @records[..panel].map(each => each.children + each.links)
+    invariant rows_of(census.held_tokens) == @records[..panel].map(each => each.tokens())
+    invariant open_row(census.held_panels).is_empty() and open_row(census.held_tokens).is_empty()
+    invariant @are_held(census.held_tokens.targets, panel)
 
     census.counts.push(record.count)
-    @link_children(panel, edit census.links)
-    add_links(edit census.links, record.links)
-    end_row(edit census.links)
-    if record.wrapper != no_slot { add_link(edit census.holds, record.wrapper) }
-    add_links(edit census.holds, record.listeners)
-    end_row(edit census.holds)
+    @add_child_edges(panel, edit census.held_panels)
+    add_edges(edit census.held_panels, record.links)
+    end_row(edit census.held_panels)
+    if record.wrapper != no_slot { add_edge(edit census.held_tokens, record.wrapper) }
+    add_edges(edit census.held_tokens, record.listeners)
+    end_row(edit census.held_tokens)
   }
 
   prove every panel, record in @records {
-    rows_of(census.links).sum(row => count_in(row, panel))
+    rows_of(census.held_panels).sum(row => count_in(row, panel))
       == Int(record.parent != no_slot) + @links_to(panel)
   } by {
-    holds_add_up(@records, rows_of(census.links), panel, @records.size)
+    holds_add_up(@records, rows_of(census.held_panels), panel, @records.size)
   }
 
   census

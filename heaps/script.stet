@@ -282,9 +282,9 @@ pub spec fn count_wrappers(wrappers: [Wrapper], token: Int) -> Int {
   wrappers.count(wrapper => wrapper.token == token)
 }
 
-// Entries may only add linear time, but each that matters can add nodes to link directly, and bring
-// a tangle into the graph. So a heap that has any of those gets a fixed number of passes, which
-// take about as long as the rest of a collection.
+// Entries may only add linear time, but each that matters can add nodes to connect directly, and
+// bring a tangle into the graph. So a heap that has any of those gets a fixed number of passes,
+// which take about as long as the rest of a collection.
 const max_passes_with_entries = 16
 
 // The boundary objects are the ones that are held from outside, and the wrappers.

@@ -74,7 +74,7 @@ proof fn live_has_a_holder(script: ScriptHeap, panels: PanelHeap, object: u32) {
   claim script.roots.has(object)
     or (any panel, record in panels.all() { live.panels[panel] and record.tokens().has(object) })
     or (any holder, flag in live.objects {
-      flag and holder != object and has_link(script.rows(), holder, object)
+      flag and holder != object and has_edge(script.rows(), holder, object)
     })
     or any entry in script.weak.all_object_entries() {
       entry.value == object
@@ -121,7 +121,7 @@ spec fn are_reports(
 ) -> Bool {
   are_joined(script, panels)
     and census.is_of(panels)
-    and summary.is_exact(script, census.holds.targets)
+    and summary.is_exact(script, census.held_tokens.targets)
     and summary.has_entries(script)
     and summary.has_wrappers(script)
 }
@@ -146,7 +146,7 @@ proof fn holds_line_up(
 ) {
   require are_reports(script, panels, census, summary), 0 <= panel < panels.all().size
 
-  first = census.holds.first_edge(panel)
+  first = census.held_tokens.first_edge(panel)
   tokens = panels.all()[panel].tokens()
 
   claim held_by(census, summary, panel).size == tokens.size
@@ -156,7 +156,7 @@ proof fn holds_line_up(
       and summary.nodes[first + at] == held_by(census, summary, panel)[at]
   }
 
-  rows_are_edges(census.holds)
+  rows_are_edges(census.held_tokens)
 }
 
 // What's enough for the reports has all the live panels.
@@ -175,7 +175,7 @@ proof fn reports_miss_nothing(
   heap = script.rows()
   things = Things { panels: kept.panels, objects: kept_objects(script, summary, kept.nodes) }
   reports_fit(script, panels, census, summary)
-  summary_misses_nothing(script, summary, census.holds.targets, kept.nodes)
+  summary_misses_nothing(script, summary, census.held_tokens.targets, kept.nodes)
   prove every panel, record in panels.all() {
     every at, object in record.tokens() {
       is_flagged(things.objects, object) or not kept.panels[panel]
@@ -205,7 +205,7 @@ proof fn reports_add_nothing(
 
   kept = as_reported(summary, things)
   reports_fit(script, panels, census, summary)
-  summary_adds_nothing(script, summary, census.holds.targets, things.objects, true)
+  summary_adds_nothing(script, summary, census.held_tokens.targets, things.objects, true)
   prove every panel, record in panels.all() {
     every at, node in held_by(census, summary, panel) {
       is_flagged(kept.nodes, node) or not things.panels[panel]

@@ -1,8 +1,8 @@
 // Why the search's graph is exact.
 //
-// No way is invented, since each node has a first object, and a link between two nodes is a way
+// No way is invented, since each node has a first object, and an edge between two nodes is a way
 // between theirs. No way is lost, since each reference of a closed object stays within its node,
-// follows a link, or leads where there's no boundary object.
+// follows an edge, or leads where there's no boundary object.
 
 part of condense
 
@@ -39,7 +39,7 @@ spec fn are_open(heap: [[u32]], states: [u32], open: [u32]) -> Bool {
     }
 }
 
-// Each link stands for a way through the heap.
+// Each edge stands for a way through the heap.
 spec fn are_ways(heap: [[u32]], rows: [[u32]], firsts: [u32]) -> Bool {
   firsts.size == rows.size and every node, row in rows {
     every target in row {
@@ -83,7 +83,7 @@ spec fn is_covered(rows: [[u32]], from: u32, to: u32) -> Bool {
   to == leads_nowhere
     or (has_node(from)
       and has_node(to)
-      and (from == to or has_link(rows, from - first_closed, to - first_closed)))
+      and (from == to or has_edge(rows, from - first_closed, to - first_closed)))
 }
 
 // Frames
@@ -298,7 +298,7 @@ proof fn all_reach_next(search: Search, heap: References, frame: Frame) {
   own = search.open[frame.state - first_open]
   target = heap.targets[frame.next]
   last = search.open[search.open.size - 1]
-  reaches_by_link(heap.rows(), own, target)
+  edge_is_a_way(heap.rows(), own, target)
   reaches_through(heap.rows(), last, own, target)
 }
 
@@ -471,8 +471,8 @@ proof fn step_up_closed(
   prove after.successors[frame.first_successor..] == ours + nodes_of(state)
 }
 
-// A component's objects all take one state, which is a new node that links to all that they found,
-// or else is all that they found.
+// A component's objects all take one state, which is a new node with an edge to all that they
+// found, or else is all that they found.
 proof fn component_closed(
   before: Search,
   after: Search,
@@ -537,7 +537,7 @@ proof fn component_closed(
 
 // The end
 
-// `rows` is the search's graph with one more node, which links to the nodes of the roots.
+// `rows` is the search's graph with one more node, which has an edge to the nodes of the roots.
 proof fn finished_is_exact(search: Search, heap: [[u32]], roots: [u32], rows: [[u32]]) {
   require search.is_sound(heap), rows == rows_of(search.graph) + [search.successors]
   require are_nodes_of(search.states, roots, search.successors)
@@ -566,7 +566,7 @@ proof fn finished_is_exact(search: Search, heap: [[u32]], roots: [u32], rows: [[
       == any_reaches(heap, roots, object)
   } by {
     node = search.states[object] - first_closed
-    reaches_by_first_link(rows, rows.size - 1, node)
+    way_has_first_edge(rows, rows.size - 1, node)
     prove every root in roots {
       reaches(heap, root, object)
         == (has_node(search.states[root])

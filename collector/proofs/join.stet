@@ -11,9 +11,9 @@ spec fn is_joint(rows: [[u32]], census: Census, summary: Summary) -> Bool {
 }
 
 spec fn is_panel_row(row: [u32], census: Census, summary: Summary, panel: Int) -> Bool {
-  0 <= panel < census.links.node_count and every target: Int {
+  0 <= panel < census.held_panels.node_count and every target: Int {
     lists(row, target)
-      == (lists(rows_of(census.links)[panel], target)
+      == (lists(rows_of(census.held_panels)[panel], target)
         or lists(held_by(census, summary, panel), target - census.counts.size))
   }
 }

@@ -40,7 +40,7 @@ spec fn is_turned_around(
 ) -> Bool {
   backward.size == rows.size and every from in 0..rows.size {
     every to in 0..rows.size {
-      has_link(backward, from, to) == is_step_back(rows, entries, is_cached, from, to)
+      has_edge(backward, from, to) == is_step_back(rows, entries, is_cached, from, to)
     }
   }
 }

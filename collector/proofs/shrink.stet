@@ -1,11 +1,11 @@
 // Why shrinking changes nothing that a boundary object or the roots reach.
 //
-// Both ways of shrinking make a contraction. They keep some nodes, and link each of those to the
+// Both ways of shrinking make a contraction. They keep some nodes, and connect each of those to the
 // kept nodes that it reached through dropped ones alone.
 
 part of shrink
 
-// Whether a link to `from` ends up at the kept node `to`, by way of dropped nodes alone.
+// Whether an edge to `from` ends up at the kept node `to`, by way of dropped nodes alone.
 spec fn ends_at(rows: [[u32]], is_kept: [Bool], from: Int, to: Int) -> Bool {
   claim if result { 0 <= to <= from and to < is_kept.size and is_kept[to] }
   decreases from
@@ -98,7 +98,7 @@ proof fn reaches_its_end(rows: [[u32]], is_kept: [Bool], from: Int, to: Int) {
       and rows[from].first_where(target => target < from and ends_at(rows, is_kept, target, to))
         is some(target) {
     reaches_its_end(rows, is_kept, target, to)
-    reaches_by_link(rows, from, target)
+    edge_is_a_way(rows, from, target)
     reaches_through(rows, from, target, to)
   }
 }
@@ -109,7 +109,7 @@ proof fn reaches_its_next(rows: [[u32]], is_kept: [Bool], from: Int, to: Int) {
 
   if rows[from].first_where(target => ends_at(rows, is_kept, target, to)) is some(target) {
     reaches_its_end(rows, is_kept, target, to)
-    reaches_by_link(rows, from, target)
+    edge_is_a_way(rows, from, target)
     reaches_through(rows, from, target, to)
   }
 }
@@ -141,7 +141,7 @@ proof fn none_is_invented(
   spreads(new_rows, from, kept.map(node => reaches(rows, kept[from], node)))
 }
 
-// In the new graph, `from` reaches each kept node at which a link to `node` ends.
+// In the new graph, `from` reaches each kept node at which an edge to `node` ends.
 spec fn reaches_ends(
   rows: [[u32]],
   is_kept: [Bool],
@@ -182,8 +182,8 @@ proof fn none_is_lost(
 
 // Merging
 
-// The search from an owner has only met nodes that lead where the owner does, and has linked it to
-// those that are kept.
+// The search from an owner has only met nodes that lead where the owner does, and has connected it
+// to those that are kept.
 spec fn has_met(
   rows: [[u32]],
   is_kept: [Bool],
@@ -214,7 +214,7 @@ spec fn are_met(targets: [u32], reached_from: [u32], owner: u32) -> Bool {
   every target in targets { target < reached_from.size and reached_from[target] == owner }
 }
 
-// Once a search has met all that the dropped nodes which it met link to, it has met their ends.
+// Once a search has met all that the dropped nodes which it met lead to, it has met their ends.
 proof fn end_is_met(
   rows: [[u32]],
   is_kept: [Bool],
@@ -239,7 +239,7 @@ proof fn end_is_met(
   }
 }
 
-// Linking directly
+// Connecting directly
 
 spec fn has_bit(bits: u64, at: Int) -> Bool {
   opaque
@@ -251,7 +251,7 @@ proof fn bits_of_one(shift: Int) {
   claim every at in 0..64 { has_bit(u64(1 << shift), at) == (at == shift) }
 }
 
-// The bits say at which of the 64 kept nodes from `first` the links to these targets end.
+// The bits say at which of the 64 kept nodes from `first` the edges to these targets end.
 spec fn are_ends(
   rows: [[u32]],
   is_kept: [Bool],

@@ -178,7 +178,7 @@ proof fn inside_by_parent(records: [Record], panel: Int, top: Int) {
     == (panel == top or (parent != no_slot and is_inside(records, parent, top)))
 
   reaches_itself(parents_of(records), top)
-  if panel != top { reaches_by_first_link(parents_of(records), panel, top) }
+  if panel != top { way_has_first_edge(parents_of(records), panel, top) }
 }
 
 proof fn inside_by_child(records: [Record], panel: Int, top: Int) {
