@@ -19,12 +19,13 @@ import ./collector/join { Kept, find_dead_panels, fit_together, held_by, known_l
 import ./collector/live { Things, is_live_object, is_live_panel }
 import ./collector/matters { matters, what_matters_has_ways_in }
 import ./collector/reach {
-  any_reaches, count_in, has_edge, is_closed, is_flagged, leads_downward, lists, reaches,
-  reaches_itself, reaches_on, rows_are_edges, rows_of, spreads,
+  any_reaches_by_edges, count_in, has_edge, is_closed, is_flagged, leads_downward, lists,
+  reaches_by_edges, reaches_itself, reaches_on, rows_are_edges, rows_of, spreads,
 }
 import ./collector/weak_links {
-  Choice, EntriesByRarerEnd, are_within, has_all, has_values, has_what_is_led_to, is_whole, lead_to,
-  leads_by_ways, led_to, led_to_is_whole, list_reached,
+  Choice, EntriesByRarerEnd, are_within, has_all, has_values, has_what_is_reached, is_whole,
+  reaches_with_entries, edges_alone_without_entries, reached_with_entries, reached_is_whole,
+  list_reached,
 }
 import ./heaps/panels {
   Census, PanelHeap, has_a_holder, held_panels_exist, is_inside, lacking, lacks_newest, replaced,

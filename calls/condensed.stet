@@ -25,20 +25,20 @@ pub spec fn Heaps.is_boundary(self, object: Object) -> Bool {
 // Whether there's a way from one object to another, by properties, and by the entries whose map and
 // key it reaches too.
 pub spec fn Heaps.reaches_in_script(self, from: Object, to: Object) -> Bool {
-  @script.leads([from.handle.slot], to.handle.slot)
+  @script.reaches_with_entries([from.handle.slot], to.handle.slot)
 }
 
 pub spec fn Heaps.roots_reach_in_script(self, object: Object) -> Bool {
-  @script.leads(@script.roots.keys(), object.handle.slot)
+  @script.reaches_with_entries(@script.roots.keys(), object.handle.slot)
 }
 
 // Makes the graph that `collect` would use, and changes nothing.
 pub fn Heaps.condense(self) -> Condensed {
   claim every object: Object { result.nodes.has(object) == @is_boundary(object) }
   claim every to, _ in result.nodes {
-    result.leads_to(result.root_node, to) == @roots_reach_in_script(to)
+    result.reaches_with_entries(result.root_node, to) == @roots_reach_in_script(to)
       and every from, node in result.nodes {
-        result.leads_to(node, to) == @reaches_in_script(from, to)
+        result.reaches_with_entries(node, to) == @reaches_in_script(from, to)
       }
   }
 
@@ -47,19 +47,23 @@ pub fn Heaps.condense(self) -> Condensed {
   root_node = u32(summary.root_node)
   prove every object in held { @script.slots.is_taken(object) }
   prove every to, object in held {
-    lead_to(rows_of(summary.graph), summary.entries, [root_node], summary.nodes[to])
-      == @script.leads(@script.roots.keys(), object)
+    reaches_with_entries(rows_of(summary.graph), summary.entries, [root_node], summary.nodes[to])
+      == @script.reaches_with_entries(@script.roots.keys(), object)
   } by {
-    roots_lead_alike(@script, summary, held, root_node, to)
+    roots_reach_alike(@script, summary, held, root_node, to)
   }
 
   prove every to, object in held {
     every from, start in held {
-      lead_to(rows_of(summary.graph), summary.entries, [summary.nodes[from]], summary.nodes[to])
-        == @script.leads([start], object)
+      reaches_with_entries(
+        rows_of(summary.graph),
+        summary.entries,
+        [summary.nodes[from]],
+        summary.nodes[to],
+      ) == @script.reaches_with_entries([start], object)
     }
   } by {
-    objects_lead_alike(@script, summary, held, from, to)
+    objects_reach_alike(@script, summary, held, from, to)
   }
 
   var nodes = Map<Object, u32>()
@@ -97,8 +101,9 @@ spec fn are_members(members: [List<Size>], nodes: [u32]) -> Bool {
     }
 }
 
-spec fn Condensed.leads_to(self, start: u32, object: Object) -> Bool {
-  @nodes.get(object) is some(node) and lead_to(rows_of(@graph), @entries.all, [start], node)
+spec fn Condensed.reaches_with_entries(self, start: u32, object: Object) -> Bool {
+  @nodes.get(object) is some(node)
+    and reaches_with_entries(rows_of(@graph), @entries.all, [start], node)
 }
 
 pub fn Condensed.boundary(self) -> List<Object> { @nodes.keys() }
@@ -123,7 +128,7 @@ pub fn Condensed.link_count(self) -> Size { @graph.targets.size + @entries.count
 
 fn Condensed.objects_reached(self, start: u32) -> List<Object> {
   proved require start < @graph.node_count
-  claim every object: Object { result.has(object) == @leads_to(start, object) }
+  claim every object: Object { result.has(object) == @reaches_with_entries(start, object) }
 
   spec nodes = @nodes.values()
   reached = list_reached(@graph, @entries, start)
@@ -137,9 +142,9 @@ fn Condensed.objects_reached(self, start: u32) -> List<Object> {
 
   positions.sort()
   objects = positions.map(at => @nodes.key_at(at))
-  prove every object in objects { @leads_to(start, object) }
+  prove every object in objects { @reaches_with_entries(start, object) }
   prove every object: Object {
-    if @nodes.position(object) is some(at) and @leads_to(start, object) {
+    if @nodes.position(object) is some(at) and @reaches_with_entries(start, object) {
       positions.has(at) and objects.has(object)
     }
   }

@@ -13,8 +13,8 @@ import graph { Graph }
 import ../store/properties { References }
 import ../store/slots { no_slot }
 import ./reach {
-  add_edges, any_reaches, end_row, has_edge, leads_downward, open_row, reaches, way_has_first_edge,
-  edge_is_a_way, reaches_itself, reaches_on, reaches_through, rows_of, spreads,
+  add_edges, any_reaches_by_edges, end_row, has_edge, leads_downward, open_row, reaches_by_edges,
+  way_has_first_edge, edge_is_a_way, reaches_itself, reaches_on, reaches_through, rows_of, spreads,
 }
 
 // The graph has no cycles: each edge leads to a lower node, and no edge is there twice.
@@ -32,9 +32,11 @@ pub fn Condensation.root_node(self) -> Size { @graph.node_count - 1 }
 pub spec fn Condensation.is_exact(self, heap: [[u32]], boundary: [u32], roots: [u32]) -> Bool {
   rows = rows_of(@graph)
   @is_well_formed() and @boundary_nodes.size == boundary.size and every to, object in boundary {
-    reaches(rows, rows.size - 1, @boundary_nodes[to]) == any_reaches(heap, roots, object)
+    reaches_by_edges(rows, rows.size - 1, @boundary_nodes[to])
+        == any_reaches_by_edges(heap, roots, object)
       and every from, start in boundary {
-        reaches(rows, @boundary_nodes[from], @boundary_nodes[to]) == reaches(heap, start, object)
+        reaches_by_edges(rows, @boundary_nodes[from], @boundary_nodes[to])
+          == reaches_by_edges(heap, start, object)
       }
   }
 }
@@ -46,11 +48,11 @@ pub spec fn Condensation.is_like(self, other: Condensation) -> Bool {
   @is_well_formed()
     and @boundary_nodes.size == other.boundary_nodes.size
     and every to, node in other.boundary_nodes {
-      reaches(rows, rows.size - 1, @boundary_nodes[to])
-          == reaches(other_rows, other_rows.size - 1, node)
+      reaches_by_edges(rows, rows.size - 1, @boundary_nodes[to])
+          == reaches_by_edges(other_rows, other_rows.size - 1, node)
         and every from, start in other.boundary_nodes {
-          reaches(rows, @boundary_nodes[from], @boundary_nodes[to])
-            == reaches(other_rows, start, node)
+          reaches_by_edges(rows, @boundary_nodes[from], @boundary_nodes[to])
+            == reaches_by_edges(other_rows, start, node)
         }
     }
 }
@@ -152,7 +154,7 @@ fn Search.visit(edit self, heap: References, start: u32) {
   claim start < @states.size and @states[start] >= first_closed
   claim @successors == old @successors + nodes_of(@states[start])
 
-  if @states[start] >= first_closed { return @lead_to(@states[start]) }
+  if @states[start] >= first_closed { return @add_successor(@states[start]) }
   var frame = @enter(heap, start)
   loop {
     invariant @is_at(heap, frame, frame.next, start, base) and @extends(old self, 0, base)
@@ -165,7 +167,7 @@ fn Search.visit(edit self, heap: References, start: u32) {
       if target == no_slot { continue }
       state = @states[target]
       if state >= first_closed {
-        @lead_to(state)
+        @add_successor(state)
         proof step_past(before, self, heap, was, frame, start, base)
       } else if state >= first_open {
         frame.low = min(frame.low, state)
@@ -195,7 +197,7 @@ fn Search.visit(edit self, heap: References, start: u32) {
 
 inline fn Search.enter(edit self, heap: References, object: u32) -> Frame {
   proved require @is_sound(heap.rows()) and object < @states.size and @states[object] < first_open
-  proved require every earlier in @open { reaches(heap.rows(), earlier, object) }
+  proved require every earlier in @open { reaches_by_edges(heap.rows(), earlier, object) }
   claim @is_sound(heap.rows()) and @extends(old self, old @open.size, @successors.size)
   claim @open == old @open + [object] and @successors == old @successors and @frames == old @frames
   claim result.state == first_open + old @open.size and result.first_successor == @successors.size
@@ -224,7 +226,7 @@ inline fn Search.enter(edit self, heap: References, object: u32) -> Frame {
   }
 }
 
-inline fn Search.lead_to(edit self, closed_state: u32) {
+inline fn Search.add_successor(edit self, closed_state: u32) {
   if closed_state != leads_nowhere { @successors.push(closed_state - first_closed) }
 }
 
@@ -257,7 +259,7 @@ inline fn Search.close(edit self, first: Frame, heap: ProofOnly<References>) {
 
   @open.truncate(position)
   @successors.truncate(from)
-  @lead_to(state)
+  @add_successor(state)
   proof component_closed(old self, self, heap, first, found, state)
 }
 

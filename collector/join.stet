@@ -9,10 +9,10 @@ import ../heaps/script { Summary, Wrapper, are_in_order, count_wrappers }
 import ../store/weak { Entry }
 import ./reach {
   add_edge, add_edges, count_in, end_row, is_closed, leads_downward, edges_from, lists, open_row,
-  reaches, rows_are_edges, rows_of, spreads,
+  reaches_by_edges, rows_are_edges, rows_of, spreads,
 }
 import ./weak_links {
-  are_within, find_reached, has_all, has_values, has_what_is_led_to, led_to_is_whole,
+  are_within, find_reached, has_all, has_values, has_what_is_reached, reached_is_whole,
 }
 
 // A choice of panels, and of the summary's nodes, with a flag for each.
@@ -239,7 +239,7 @@ fn find_live(joint: Graph, entries: [Entry], counts: [Size], root: Size) -> List
   var starts = unexplained_panels(joint.targets, counts)
   starts.push(u32(root))
   is_live = find_reached(joint, entries, starts)
-  proof led_to_is_whole(rows_of(joint), entries, starts)
+  proof reached_is_whole(rows_of(joint), entries, starts)
   prove every other: List<Bool> {
     every node in 0..joint.node_count {
       if keeps_enough(joint, counts, root, other) and has_values(entries, other) and is_live[node] {
@@ -247,7 +247,7 @@ fn find_live(joint: Graph, entries: [Entry], counts: [Size], root: Size) -> List
       }
     }
   } by {
-    has_what_is_led_to(rows_of(joint), entries, starts, other)
+    has_what_is_reached(rows_of(joint), entries, starts, other)
   }
 
   is_live

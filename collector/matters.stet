@@ -9,7 +9,8 @@ import ../store/slots { no_slot }
 import ../store/weak { Entry }
 import ./reach { graph_of, has_edge, is_closed, is_flagged, lists, rows_of }
 import ./weak_links {
-  Choice, are_within, find_reached, has_all, has_what_is_led_to, led_to, led_to_is_whole,
+  Choice, are_within, find_reached, has_all, has_what_is_reached, reached_with_entries,
+  reached_is_whole,
 }
 
 // The flags have the boundary, each object that refers to a flagged one, and the map and key of

@@ -20,13 +20,13 @@ spec fn is_way(rows: [[u32]], way: Way, from: Int, to: Int) -> Bool {
 }
 
 // Whether there's a way from one node to another, along any number of edges or none.
-pub spec fn reaches(rows: [[u32]], from: Int, to: Int) -> Bool {
+pub spec fn reaches_by_edges(rows: [[u32]], from: Int, to: Int) -> Bool {
   opaque
   any way: Way { is_way(rows, way, from, to) }
 }
 
-pub spec fn any_reaches(rows: [[u32]], starts: [u32], to: Int) -> Bool {
-  any start in starts { reaches(rows, start, to) }
+pub spec fn any_reaches_by_edges(rows: [[u32]], starts: [u32], to: Int) -> Bool {
+  any start in starts { reaches_by_edges(rows, start, to) }
 }
 
 pub spec fn lists(items: [u32], item: Int) -> Bool {
@@ -46,26 +46,26 @@ pub spec fn leads_downward(rows: [[u32]]) -> Bool {
 }
 
 pub proof fn reaches_itself(rows: [[u32]], node: Int) {
-  claim reaches(rows, node, node)
+  claim reaches_by_edges(rows, node, node)
 
   prove is_way(rows, Way { nodes: [node] }, node, node)
 }
 
 pub proof fn edge_is_a_way(rows: [[u32]], from: Int, to: Int) {
   require has_edge(rows, from, to)
-  claim reaches(rows, from, to)
+  claim reaches_by_edges(rows, from, to)
 
   prove is_way(rows, Way { nodes: [from, to] }, from, to)
 }
 
 pub proof fn reaches_through(rows: [[u32]], from: Int, middle: Int, to: Int) {
-  require reaches(rows, from, middle), reaches(rows, middle, to)
-  claim reaches(rows, from, to)
+  require reaches_by_edges(rows, from, middle), reaches_by_edges(rows, middle, to)
+  claim reaches_by_edges(rows, from, to)
 
   prove every first: Way {
     every second: Way {
       if is_way(rows, first, from, middle) and is_way(rows, second, middle, to) {
-        reaches(rows, from, to)
+        reaches_by_edges(rows, from, to)
       }
     }
   } by {
@@ -86,7 +86,7 @@ pub spec fn is_closed(rows: [[u32]], flags: [Bool]) -> Bool {
 pub proof fn spreads(rows: [[u32]], from: Int, flags: [Bool]) {
   require is_closed(rows, flags), 0 <= from < rows.size, flags[from]
   claim every to in 0..rows.size {
-    if reaches(rows, from, to) { flags[to] }
+    if reaches_by_edges(rows, from, to) { flags[to] }
   }
 }
 
@@ -94,7 +94,9 @@ pub proof fn spreads(rows: [[u32]], from: Int, flags: [Bool]) {
 pub proof fn reaches_on(rows: [[u32]], from: Int) {
   claim every node, row in rows {
     every target in row {
-      if reaches(rows, from, node) and target < rows.size { reaches(rows, from, target) }
+      if reaches_by_edges(rows, from, node) and target < rows.size {
+        reaches_by_edges(rows, from, target)
+      }
     }
   } by {
     edge_is_a_way(rows, node, target)
@@ -107,16 +109,16 @@ pub proof fn way_has_first_edge(rows: [[u32]], from: Int, to: Int) {
     0 <= to < rows.size,
     from != to,
     every target in rows[from] { target < rows.size }
-  claim reaches(rows, from, to) == any_reaches(rows, rows[from], to)
+  claim reaches_by_edges(rows, from, to) == any_reaches_by_edges(rows, rows[from], to)
 
   prove every target in rows[from] {
-    if reaches(rows, target, to) { reaches(rows, from, to) }
+    if reaches_by_edges(rows, target, to) { reaches_by_edges(rows, from, to) }
   } by {
     edge_is_a_way(rows, from, target)
     reaches_through(rows, from, target, to)
   }
 
-  prove every target in rows[from] { reaches(rows, target, target) } by {
+  prove every target in rows[from] { reaches_by_edges(rows, target, target) } by {
     reaches_itself(rows, target)
   }
 
@@ -124,19 +126,20 @@ pub proof fn way_has_first_edge(rows: [[u32]], from: Int, to: Int) {
   spreads(
     rows,
     from,
-    range_list(0, rows.size).map(node => node == from or any_reaches(rows, rows[from], node)),
+    range_list(0, rows.size)
+      .map(node => node == from or any_reaches_by_edges(rows, rows[from], node)),
   )
 }
 
 pub proof fn all_reach_on(rows: [[u32]], starts: [u32]) {
   claim every node, row in rows {
     every target in row {
-      if any_reaches(rows, starts, node) and target < rows.size {
-        any_reaches(rows, starts, target)
+      if any_reaches_by_edges(rows, starts, node) and target < rows.size {
+        any_reaches_by_edges(rows, starts, target)
       }
     }
   } by {
-    if starts.first_where(start => reaches(rows, start, node)) is some(start) {
+    if starts.first_where(start => reaches_by_edges(rows, start, node)) is some(start) {
       reaches_on(rows, start)
     }
   }
@@ -221,7 +224,7 @@ pub proof fn all_are_reached(rows: [[u32]], starts: [u32], order: [u32], end: In
 
   decreases end
   claim every at in 0..end {
-    any start in starts { reaches(rows, start, order[at]) }
+    any start in starts { reaches_by_edges(rows, start, order[at]) }
   }
 
   if end > 0 {
@@ -230,8 +233,8 @@ pub proof fn all_are_reached(rows: [[u32]], starts: [u32], order: [u32], end: In
     reaches_itself(rows, node)
     prove every start in starts {
       every earlier in 0..end - 1 {
-        if reaches(rows, start, order[earlier]) and has_edge(rows, order[earlier], node) {
-          reaches(rows, start, node)
+        if reaches_by_edges(rows, start, order[earlier]) and has_edge(rows, order[earlier], node) {
+          reaches_by_edges(rows, start, node)
         }
       }
     } by {

@@ -8,8 +8,8 @@ part proofs/shrink
 import graph { Graph }
 import ./condense { Condensation }
 import ./reach {
-  add_edge, add_edges, end_row, leads_downward, edges_from, open_row, reaches, edge_is_a_way,
-  reaches_itself, reaches_on, reaches_through, rows_of, spreads,
+  add_edge, add_edges, end_row, leads_downward, edges_from, open_row, reaches_by_edges,
+  edge_is_a_way, reaches_itself, reaches_on, reaches_through, rows_of, spreads,
 }
 
 // With b boundary objects, the result has at most b * (b + 1) / 2 edges, however large the heap is.
@@ -178,7 +178,7 @@ fn connect_directly(condensed: Condensation, is_kept: [Bool]) -> Condensation {
   }
 
   // The kept nodes of this pass that an edge to each node leads to, as a bit for each.
-  var leads_to = List.filled(is_kept.size, u64(0))
+  var end_bits = List.filled(is_kept.size, u64(0))
   for pass in 0..rows.size.ceil_div(64) {
     // Each pass finishes every row's edges to the next 64 kept nodes.
     invariant every at, row in rows {
@@ -188,7 +188,7 @@ fn connect_directly(condensed: Condensation, is_kept: [Bool]) -> Condensation {
     first = 64 * pass
     for node, kept in is_kept {
       invariant every done in 0..node {
-        are_own_ends(old_rows, is_kept, nodes, first, done, leads_to[done])
+        are_own_ends(old_rows, is_kept, nodes, first, done, end_bits[done])
       }
 
       invariant every at, row in rows {
@@ -206,17 +206,17 @@ fn connect_directly(condensed: Condensation, is_kept: [Bool]) -> Condensation {
       for followed, target in edges_from(condensed.graph, node) {
         invariant are_ends(old_rows, is_kept, nodes, first, old_rows[node][..followed], bits)
 
-        bits |= leads_to[target]
+        bits |= end_bits[target]
       }
 
       if not kept {
-        leads_to[node] = bits
+        end_bits[node] = bits
         continue
       }
 
       row = Int(renumbered[node])
       proof if first <= row < first + 64 { bits_of_one(row - first) }
-      leads_to[node] = if first <= row < first + 64 { u64(1) << (row - first) } else { 0 }
+      end_bits[node] = if first <= row < first + 64 { u64(1) << (row - first) } else { 0 }
       prove every at in first..min(first + 64, nodes.size) {
         has_bit(bits, at - first) == is_next(old_rows, is_kept, node, nodes[at])
           and (at < row or not has_bit(bits, at - first))

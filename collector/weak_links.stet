@@ -5,8 +5,8 @@ part proofs/weak_links
 import graph { Graph }
 import ../store/weak { Entry }
 import ./reach {
-  all_are_reached, any_reaches, is_closed, is_flagged, leads_downward, edges_from, lists, reaches,
-  reaches_itself, all_reach_on, rows_of, spreads,
+  all_are_reached, any_reaches_by_edges, is_closed, is_flagged, leads_downward, edges_from, lists,
+  reaches_by_edges, reaches_itself, all_reach_on, rows_of, spreads,
 }
 
 // Some of a graph's nodes, with a flag for each.
@@ -32,7 +32,7 @@ pub spec fn is_whole(rows: [[u32]], entries: [Entry], flags: [Bool]) -> Bool {
 }
 
 // Whether the starts together reach a node: no whole choice has them and not it.
-pub spec fn lead_to(rows: [[u32]], entries: [Entry], starts: [u32], to: Int) -> Bool {
+pub spec fn reaches_with_entries(rows: [[u32]], entries: [Entry], starts: [u32], to: Int) -> Bool {
   opaque
   every choice: Choice {
     if is_whole(rows, entries, choice.flags) and has_all(choice.flags, starts) {
@@ -41,11 +41,11 @@ pub spec fn lead_to(rows: [[u32]], entries: [Entry], starts: [u32], to: Int) -> 
   }
 }
 
-// Flags all that the starts lead to.
-pub spec fn led_to(rows: [[u32]], entries: [Entry], starts: [u32]) -> [Bool] {
+// Flags all that the starts reach.
+pub spec fn reached_with_entries(rows: [[u32]], entries: [Entry], starts: [u32]) -> [Bool] {
   claim result.size == rows.size
 
-  range_list(0, rows.size).map(node => lead_to(rows, entries, starts, node))
+  range_list(0, rows.size).map(node => reaches_with_entries(rows, entries, starts, node))
 }
 
 pub spec fn are_within(entries: [Entry], size: Int) -> Bool {
@@ -114,7 +114,7 @@ pub fn EntriesByEnd.next_values(self, newest: [u32], is_reached: [Bool]) -> List
 pub fn find_reached(graph: Graph, entries: [Entry], starts: [u32]) -> List<Bool> {
   spec rows = rows_of(graph)
 
-  claim result == led_to(rows, entries, starts)
+  claim result == reached_with_entries(rows, entries, starts)
   claim every start in starts { start < result.size }
 
   // The search panics if it meets an edge to a node that isn't there.
@@ -131,7 +131,7 @@ pub fn find_reached(graph: Graph, entries: [Entry], starts: [u32]) -> List<Bool>
 
     spec before = is_reached
     spec from = next
-    newest = mark_from(graph, next, edit is_reached)
+    newest = mark_by_edges(graph, next, edit is_reached)
     next = by_end.next_values(newest, is_reached)
     proof search_goes_on(rows, entries, starts, by_end, before, from, is_reached, newest, next)
   }
@@ -142,7 +142,7 @@ pub fn find_reached(graph: Graph, entries: [Entry], starts: [u32]) -> List<Bool>
 
 // Marks all that the starts reach without entries, and returns the nodes that weren't marked
 // yet.
-fn mark_from(graph: Graph, starts: [u32], edit is_marked: [Bool]) -> List<u32> {
+fn mark_by_edges(graph: Graph, starts: [u32], edit is_marked: [Bool]) -> List<u32> {
   spec rows = rows_of(graph)
 
   claim has_marked(rows, starts, old is_marked, is_marked, result)
@@ -235,15 +235,15 @@ type Backlog {
 // it never looks at more entries in any listing than the best one for this start has.
 pub fn list_reached(graph: Graph, by_end: EntriesByRarerEnd, start: u32) -> List<u32> {
   spec rows = rows_of(graph)
-  spec goal = led_to(rows, by_end.all, [start])
+  spec goal = reached_with_entries(rows, by_end.all, [start])
 
   proved require start < rows.size and leads_downward(rows) and are_within(by_end.all, rows.size)
   claim every node in result { node < rows.size }
   claim every node in 0..rows.size {
-    lists(result, node) == lead_to(rows, by_end.all, [start], node)
+    lists(result, node) == reaches_with_entries(rows, by_end.all, [start], node)
   }
 
-  proof led_to_is_whole(rows, by_end.all, [start])
+  proof reached_is_whole(rows, by_end.all, [start])
   var reached = Set<u32>(), next: List<u32> = [start]
   var backlogs = by_end.listings.map(_ => Backlog {})
 
@@ -273,7 +273,7 @@ pub fn list_reached(graph: Graph, by_end: EntriesByRarerEnd, start: u32) -> List
   }
 
   order = reached.keys()
-  proof has_what_is_led_to(
+  proof has_what_is_reached(
     rows,
     by_end.all,
     [start],

@@ -8,7 +8,7 @@ part proofs/panels
 
 import graph { Graph }
 import ../collector/reach {
-  add_edge, add_edges, count_in, end_row, lists, open_row, reaches, way_has_first_edge,
+  add_edge, add_edges, count_in, end_row, lists, open_row, reaches_by_edges, way_has_first_edge,
   edge_is_a_way, reaches_itself, reaches_on, reaches_through, rows_of, spreads,
 }
 import ../store/slots { Slots, no_slot, present }
@@ -204,7 +204,7 @@ fn PanelHeap.add_child_edges(self, panel: Size, edit graph: Graph) {
 // Whether going from parent to parent leads from a panel to the top, in any number of steps or
 // none.
 pub spec fn is_inside(records: [Record], panel: Int, top: Int) -> Bool {
-  reaches(parents_of(records), panel, top)
+  reaches_by_edges(parents_of(records), panel, top)
 }
 
 spec fn parents_of(records: [Record]) -> [[u32]] {

@@ -25,7 +25,9 @@ proof fn held_are_kept(script: ScriptHeap, earlier: ScriptHeap, panels: PanelHea
   require are_joined(earlier, panels), panels.are_held(held, panels.all().size)
   require script.tokens.size == earlier.tokens.size
   require every object in 0..earlier.tokens.size {
-    if earlier.leads(earlier.roots.keys() + held, object) { script.has_kept(earlier, object) }
+    if earlier.reaches_with_entries(earlier.roots.keys() + held, object) {
+      script.has_kept(earlier, object)
+    }
   }
 
   claim every record in panels.all() {
@@ -35,7 +37,7 @@ proof fn held_are_kept(script: ScriptHeap, earlier: ScriptHeap, panels: PanelHea
 
   starts = earlier.roots.keys() + held
   prove every object in held {
-    object >= earlier.tokens.size or earlier.leads(starts, object)
+    object >= earlier.tokens.size or earlier.reaches_with_entries(starts, object)
   } by {
     prove starts.has(object)
   }
@@ -67,7 +69,7 @@ proof fn traces_from_held(script: ScriptHeap, panels: PanelHeap, held: [u32]) {
   require panels.are_held(held, panels.all().size)
 
   claim every object: Int {
-    is_traced(script, panels, object) == script.leads(starts, object)
+    is_traced(script, panels, object) == script.reaches_with_entries(starts, object)
   }
 
   prove every choice: Choice {

@@ -8,7 +8,7 @@ part of condense
 
 spec fn has_node(state: u32) -> Bool { first_closed <= state < leads_nowhere }
 
-// What `lead_to` adds to the successors.
+// What `add_successor` adds to the successors.
 spec fn nodes_of(state: u32) -> [u32] {
   if has_node(state) { [u32(state - first_closed)] } else { [] }
 }
@@ -35,7 +35,7 @@ spec fn are_open(heap: [[u32]], states: [u32], open: [u32]) -> Bool {
       }
     })
     and every later in 0..open.size {
-      every at in 0..=later { reaches(heap, open[at], open[later]) }
+      every at in 0..=later { reaches_by_edges(heap, open[at], open[later]) }
     }
 }
 
@@ -43,7 +43,7 @@ spec fn are_open(heap: [[u32]], states: [u32], open: [u32]) -> Bool {
 spec fn are_ways(heap: [[u32]], rows: [[u32]], firsts: [u32]) -> Bool {
   firsts.size == rows.size and every node, row in rows {
     every target in row {
-      target < node and reaches(heap, firsts[node], firsts[target])
+      target < node and reaches_by_edges(heap, firsts[node], firsts[target])
     }
   }
 }
@@ -71,8 +71,8 @@ spec fn stands_for(heap: [[u32]], firsts: [u32], state: u32, object: Int, bounda
   if has_node(state) {
     node = state - first_closed
     node < firsts.size
-      and reaches(heap, object, firsts[node])
-      and (not is_boundary or reaches(heap, firsts[node], object))
+      and reaches_by_edges(heap, object, firsts[node])
+      and (not is_boundary or reaches_by_edges(heap, firsts[node], object))
   } else {
     not is_boundary
   }
@@ -109,10 +109,10 @@ spec fn Search.is_frame(
       object < heap.spans.size
         and heap.spans[object].start <= followed <= frame.end <= heap.targets.size
         and frame.end == heap.spans[object].end
-        and reaches(heap.rows(), @open[open_end - 1], object)
-        and reaches(heap.rows(), object, @open[frame.low - first_open])
+        and reaches_by_edges(heap.rows(), @open[open_end - 1], object)
+        and reaches_by_edges(heap.rows(), object, @open[frame.low - first_open])
         and (every node in found {
-          node < @firsts.size and reaches(heap.rows(), object, @firsts[node])
+          node < @firsts.size and reaches_by_edges(heap.rows(), object, @firsts[node])
         })
         and (every at in position..open_end { frame.has_boundary or not @boundary.has(@open[at]) })
         and (every at in heap.spans[object].start..followed {
@@ -293,7 +293,9 @@ proof fn all_reach_next(search: Search, heap: References, frame: Frame) {
   require search.is_sound(heap.rows()), frame.next < frame.end
   require search.is_frame(heap, frame, search.open.size, search.successors.size, frame.next)
   require heap.targets[frame.next] < heap.spans.size
-  claim every object in search.open { reaches(heap.rows(), object, heap.targets[frame.next]) }
+  claim every object in search.open {
+    reaches_by_edges(heap.rows(), object, heap.targets[frame.next])
+  }
 
   own = search.open[frame.state - first_open]
   target = heap.targets[frame.next]
@@ -407,7 +409,7 @@ proof fn step_up_open(
   theirs = before.successors[finished.first_successor..]
   found = before.successors[was.first_successor..]
   prove found == ours + theirs
-  prove every node in theirs { reaches(rows, own, before.firsts[node]) }
+  prove every node in theirs { reaches_by_edges(rows, own, before.firsts[node]) }
 
   all_are_noted(before, heap, finished)
 }
@@ -462,7 +464,7 @@ proof fn step_up_closed(
   )
   prove after.is_frame(heap, frame, middle, finished.first_successor, frame.next - 1)
   own = after.open[frame.state - first_open]
-  prove reaches(heap.rows(), own, child)
+  prove reaches_by_edges(heap.rows(), own, child)
   if has_node(state) {
     reaches_through(heap.rows(), own, child, after.firsts[state - first_closed])
   }
@@ -546,31 +548,35 @@ proof fn finished_is_exact(search: Search, heap: [[u32]], roots: [u32], rows: [[
   claim every object in search.boundary {
     node = search.states[object] - first_closed
     node < rows.size - 1
-      and reaches(rows, rows.size - 1, node) == any_reaches(heap, roots, object)
+      and reaches_by_edges(rows, rows.size - 1, node) == any_reaches_by_edges(heap, roots, object)
       and every start in search.boundary {
-        reaches(rows, search.states[start] - first_closed, node) == reaches(heap, start, object)
+        reaches_by_edges(rows, search.states[start] - first_closed, node)
+          == reaches_by_edges(heap, start, object)
       }
   }
 
   prove every object in search.boundary {
     every start in search.boundary {
-      reaches(rows, search.states[start] - first_closed, search.states[object] - first_closed)
-        == reaches(heap, start, object)
+      reaches_by_edges(
+        rows,
+        search.states[start] - first_closed,
+        search.states[object] - first_closed,
+      ) == reaches_by_edges(heap, start, object)
     }
   } by {
     way_is_exact(search, heap, rows, start, object)
   }
 
   prove every object in search.boundary {
-    reaches(rows, rows.size - 1, search.states[object] - first_closed)
-      == any_reaches(heap, roots, object)
+    reaches_by_edges(rows, rows.size - 1, search.states[object] - first_closed)
+      == any_reaches_by_edges(heap, roots, object)
   } by {
     node = search.states[object] - first_closed
     way_has_first_edge(rows, rows.size - 1, node)
     prove every root in roots {
-      reaches(heap, root, object)
+      reaches_by_edges(heap, root, object)
         == (has_node(search.states[root])
-          and reaches(rows, search.states[root] - first_closed, node))
+          and reaches_by_edges(rows, search.states[root] - first_closed, node))
     } by {
       way_is_exact(search, heap, rows, root, object)
     }
@@ -582,9 +588,13 @@ proof fn way_is_exact(search: Search, heap: [[u32]], rows: [[u32]], start: u32, 
   require search.is_sound(heap), rows == rows_of(search.graph) + [search.successors]
   require start < heap.size, search.states[start] >= first_closed
   require search.boundary.has(object), search.states[object] >= first_closed
-  claim reaches(heap, start, object)
+  claim reaches_by_edges(heap, start, object)
     == (has_node(search.states[start])
-      and reaches(rows, search.states[start] - first_closed, search.states[object] - first_closed))
+      and reaches_by_edges(
+        rows,
+        search.states[start] - first_closed,
+        search.states[object] - first_closed,
+      ))
 
   states = search.states
   firsts = search.firsts
@@ -593,15 +603,17 @@ proof fn way_is_exact(search: Search, heap: [[u32]], rows: [[u32]], start: u32, 
     // No way is invented.
     prove every node, row in rows_of(search.graph) {
       every target in row {
-        if reaches(heap, start, firsts[node]) { reaches(heap, start, firsts[target]) }
+        if reaches_by_edges(heap, start, firsts[node]) {
+          reaches_by_edges(heap, start, firsts[target])
+        }
       }
     } by {
-      if reaches(heap, start, firsts[node]) {
+      if reaches_by_edges(heap, start, firsts[node]) {
         reaches_through(heap, start, firsts[node], firsts[target])
       }
     }
 
-    spreads(rows, from, firsts.map(first => reaches(heap, start, first)) + [false])
+    spreads(rows, from, firsts.map(first => reaches_by_edges(heap, start, first)) + [false])
   }
 
   // No way is lost.
@@ -614,7 +626,7 @@ proof fn way_is_exact(search: Search, heap: [[u32]], rows: [[u32]], start: u32, 
     start,
     states.map(
       state => state == leads_nowhere
-        or (has_start and has_node(state) and reaches(rows, from, state - first_closed))
+        or (has_start and has_node(state) and reaches_by_edges(rows, from, state - first_closed))
     ),
   )
 }

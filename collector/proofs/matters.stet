@@ -52,7 +52,7 @@ proof fn reached_is_what_matters(
   is_cached: [Bool],
   backward: [[u32]],
 ) {
-  is_reached = led_to(backward, [], boundary)
+  is_reached = reached_with_entries(backward, [], boundary)
 
   require is_closed(rows, is_cached), is_turned_around(rows, entries, is_cached, backward)
   require rows.size <= no_slot,
@@ -64,10 +64,10 @@ proof fn reached_is_what_matters(
   }
 
   what_matters_has_ways_in(rows, entries, boundary)
-  has_what_is_led_to(backward, [], boundary, what_matters(rows, entries, boundary))
+  has_what_is_reached(backward, [], boundary, what_matters(rows, entries, boundary))
 
   // The objects that weren't read may matter too, but no value is one or refers to one.
-  led_to_is_whole(backward, [], boundary)
+  reached_is_whole(backward, [], boundary)
   has_what_matters(
     rows,
     entries,

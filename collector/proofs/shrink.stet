@@ -80,7 +80,7 @@ proof fn contraction_is_like(
   new_rows = rows_of(after.graph)
   prove every from in 0..kept.size {
     every to in 0..kept.size {
-      reaches(new_rows, from, to) == reaches(rows, kept[from], kept[to])
+      reaches_by_edges(new_rows, from, to) == reaches_by_edges(rows, kept[from], kept[to])
     }
   } by {
     none_is_invented(rows, is_kept, kept, renumbered, new_rows, from)
@@ -91,7 +91,7 @@ proof fn contraction_is_like(
 proof fn reaches_its_end(rows: [[u32]], is_kept: [Bool], from: Int, to: Int) {
   require ends_at(rows, is_kept, from, to)
   decreases from
-  claim reaches(rows, from, to)
+  claim reaches_by_edges(rows, from, to)
 
   reaches_itself(rows, from)
   if not is_kept[from]
@@ -105,7 +105,7 @@ proof fn reaches_its_end(rows: [[u32]], is_kept: [Bool], from: Int, to: Int) {
 
 proof fn reaches_its_next(rows: [[u32]], is_kept: [Bool], from: Int, to: Int) {
   require is_next(rows, is_kept, from, to)
-  claim reaches(rows, from, to)
+  claim reaches_by_edges(rows, from, to)
 
   if rows[from].first_where(target => ends_at(rows, is_kept, target, to)) is some(target) {
     reaches_its_end(rows, is_kept, target, to)
@@ -125,20 +125,22 @@ proof fn none_is_invented(
   require is_kept.size == rows.size, is_numbering(is_kept, rows.size, kept, renumbered)
   require is_contraction(rows, is_kept, kept, new_rows), 0 <= from < kept.size
   claim every to in 0..kept.size {
-    if reaches(new_rows, from, to) { reaches(rows, kept[from], kept[to]) }
+    if reaches_by_edges(new_rows, from, to) { reaches_by_edges(rows, kept[from], kept[to]) }
   }
 
   reaches_itself(rows, kept[from])
   prove every at, row in new_rows {
     every target in row {
-      if reaches(rows, kept[from], kept[at]) { reaches(rows, kept[from], kept[target]) }
+      if reaches_by_edges(rows, kept[from], kept[at]) {
+        reaches_by_edges(rows, kept[from], kept[target])
+      }
     }
   } by {
     reaches_its_next(rows, is_kept, kept[at], kept[target])
     reaches_through(rows, kept[from], kept[at], kept[target])
   }
 
-  spreads(new_rows, from, kept.map(node => reaches(rows, kept[from], node)))
+  spreads(new_rows, from, kept.map(node => reaches_by_edges(rows, kept[from], node)))
 }
 
 // In the new graph, `from` reaches each kept node at which an edge to `node` ends.
@@ -151,7 +153,7 @@ spec fn reaches_ends(
   node: Int,
 ) -> Bool {
   every to, end in kept {
-    if ends_at(rows, is_kept, node, end) { reaches(new_rows, from, to) }
+    if ends_at(rows, is_kept, node, end) { reaches_by_edges(new_rows, from, to) }
   }
 }
 
@@ -166,7 +168,7 @@ proof fn none_is_lost(
   require is_kept.size == rows.size, is_numbering(is_kept, rows.size, kept, renumbered)
   require leads_downward(rows), is_contraction(rows, is_kept, kept, new_rows), 0 <= from < kept.size
   claim every to in 0..kept.size {
-    if reaches(rows, kept[from], kept[to]) { reaches(new_rows, from, to) }
+    if reaches_by_edges(rows, kept[from], kept[to]) { reaches_by_edges(new_rows, from, to) }
   }
 
   reaches_itself(new_rows, from)

@@ -1,41 +1,43 @@
-// Why the searches find just what their starts lead to.
+// Why the searches find just what their starts reach.
 
 part of weak_links
 
-// What's led to
+// What's reached
 
-// To show that something is true of all that's led to, show that edges and entries pass it on.
-pub proof fn has_what_is_led_to(rows: [[u32]], entries: [Entry], starts: [u32], flags: [Bool]) {
+// To show that something is true of all that's reached, show that edges and entries pass it on.
+pub proof fn has_what_is_reached(rows: [[u32]], entries: [Entry], starts: [u32], flags: [Bool]) {
   require is_whole(rows, entries, flags), has_all(flags, starts)
   claim every node: Int {
-    is_flagged(flags, node) or not lead_to(rows, entries, starts, node)
+    is_flagged(flags, node) or not reaches_with_entries(rows, entries, starts, node)
   }
 }
 
-pub proof fn led_to_is_whole(rows: [[u32]], entries: [Entry], starts: [u32]) {
-  claim is_whole(rows, entries, led_to(rows, entries, starts))
-  claim has_all(led_to(rows, entries, starts), starts)
+pub proof fn reached_is_whole(rows: [[u32]], entries: [Entry], starts: [u32]) {
+  claim is_whole(rows, entries, reached_with_entries(rows, entries, starts))
+  claim has_all(reached_with_entries(rows, entries, starts), starts)
 }
 
 // With no entries, that's just what some start has a way to.
-pub proof fn leads_by_ways(rows: [[u32]], starts: [u32], to: Int) {
+pub proof fn edges_alone_without_entries(rows: [[u32]], starts: [u32], to: Int) {
   require 0 <= to < rows.size, every start in starts { start < rows.size }
-  claim lead_to(rows, [], starts, to) == any_reaches(rows, starts, to)
+  claim reaches_with_entries(rows, [], starts, to) == any_reaches_by_edges(rows, starts, to)
 
   prove every start in starts {
-    lead_to(rows, [], starts, to) or not reaches(rows, start, to)
+    reaches_with_entries(rows, [], starts, to) or not reaches_by_edges(rows, start, to)
   } by {
-    spreads(rows, start, led_to(rows, [], starts))
+    spreads(rows, start, reached_with_entries(rows, [], starts))
   }
 
-  prove every start in starts { reaches(rows, start, start) } by { reaches_itself(rows, start) }
+  prove every start in starts { reaches_by_edges(rows, start, start) } by {
+    reaches_itself(rows, start)
+  }
 
   all_reach_on(rows, starts)
-  has_what_is_led_to(
+  has_what_is_reached(
     rows,
     [],
     starts,
-    range_list(0, rows.size).map(node => any_reaches(rows, starts, node)),
+    range_list(0, rows.size).map(node => any_reaches_by_edges(rows, starts, node)),
   )
 }
 
@@ -85,7 +87,7 @@ pub spec fn EntriesByEnd.has_next_values(self, nodes: [u32], flags: [Bool], valu
 
 // A search in rounds
 
-// Between rounds, all that's marked or next is led to, and only what's next is still to be
+// Between rounds, all that's marked or next is within reach, and only what's next is still to be
 // followed.
 pub spec fn is_searching(
   rows: [[u32]],
@@ -96,8 +98,10 @@ pub spec fn is_searching(
 ) -> Bool {
   opaque
   is_closed(rows, flags)
-    and (every node, flag in flags { lead_to(rows, entries, starts, node) or not flag })
-    and has_all(led_to(rows, entries, starts), next)
+    and (every node, flag in flags {
+      reaches_with_entries(rows, entries, starts, node) or not flag
+    })
+    and has_all(reached_with_entries(rows, entries, starts), next)
     and (every start in starts { is_flagged(flags, start) or lists(next, start) })
     and every entry in entries {
       if is_open(entry, flags) { is_flagged(flags, entry.value) or lists(next, entry.value) }
@@ -116,7 +120,7 @@ pub spec fn has_marked(
     and (every start in starts { is_flagged(flags, start) })
     and (every node, flag in flags { flag == (before[node] or lists(newest, node)) })
     and every node in newest {
-      node < rows.size and any_reaches(rows, starts, node) and has_all(flags, rows[node])
+      node < rows.size and any_reaches_by_edges(rows, starts, node) and has_all(flags, rows[node])
     }
 }
 
@@ -140,10 +144,10 @@ pub proof fn search_goes_on(
   require has_marked(rows, from, before, flags, newest), by_end.has_next_values(newest, flags, next)
   claim is_searching(rows, entries, starts, flags, next)
 
-  goal = led_to(rows, entries, starts)
-  led_to_is_whole(rows, entries, starts)
+  goal = reached_with_entries(rows, entries, starts)
+  reached_is_whole(rows, entries, starts)
   prove every start in from {
-    every node in newest { goal[node] or not reaches(rows, start, node) }
+    every node in newest { goal[node] or not reaches_by_edges(rows, start, node) }
   } by {
     spreads(rows, start, goal)
   }
@@ -151,7 +155,7 @@ pub proof fn search_goes_on(
 
 pub proof fn search_ends(rows: [[u32]], entries: [Entry], starts: [u32], flags: [Bool]) {
   require is_searching(rows, entries, starts, flags, [])
-  claim flags == led_to(rows, entries, starts)
+  claim flags == reached_with_entries(rows, entries, starts)
 }
 
 // A search from one start
