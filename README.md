@@ -106,7 +106,7 @@ A swap is refused with the first of these that applies:
 ## How a collection works
 1. **The panels report** their counts, their links, and which script objects they hold (heaps/panels.stet).
 2. **The script heap is condensed** to a graph of which boundary objects reach which. Those are the wrappers and the listeners. Cycles become one node, chains become one link, and what leads to no boundary object is left out (collector/condense.stet). With b boundary objects there are at most b(b + 1)/2 links, and never more than the heap has references and roots (collector/shrink.stet). Entries raise those limits, as below.
-3. **The two are joined.** A panel with more counts than known links is held from outside. What such panels and the script's roots reach is live (collector/join.stet). An entry is followed once its map and its key have both been reached (collector/weak_links.stet).
+3. **The two are joined.** A panel with more counts than known links is held from outside. What such panels and the script's roots reach is live (collector/join.stet). An entry is followed once its map and its key have both been reached (collector/rounds.stet).
 4. **The other panels are unlinked.** Counting and an ordinary trace then free them and their script objects.
 
 ### Entries and the graph's size
@@ -171,7 +171,7 @@ The proofs stop here:
 - They're about one `Heaps`. A handle from another may be taken for one of its own things.
 - They assume the claims of Stet's own libraries, such as the search in `graph`.
 
-collector/live.stet says what a collection has to keep, and collector/reach.stet and collector/weak_links.stet say what it means to reach an object. Those count every entry, so leaving out the ones that don't matter is proved to change no answer. The lemmas are in the proofs/ folders.
+collector/live.stet says what a collection has to keep, and collector/reach.stet and collector/reach_entries.stet say what it means to reach an object. Those count every entry, so leaving out the ones that don't matter is proved to change no answer. The lemmas are in the proofs/ folders.
 
 ## What's tested, or checked as it runs
 - Random calls are compared with a plain version that sees both heaps as one graph (tests/plain.tests), with objects that are small and ones that are large enough to be indexed, and with weak things and without. Swaps are among those calls, and have a run of their own in tangled trees. That also covers what isn't proved: `property_names`, what `delete` returns, `object_count`, `panel_count`, the numbers in a `Collection`, and that the condensed graph's lists are in order and have no repeats.

@@ -22,10 +22,11 @@ import ./collector/reach {
   any_reaches_by_edges, count_in, has_edge, is_closed, is_flagged, leads_downward, lists,
   reaches_by_edges, reaches_itself, reaches_on, rows_are_edges, rows_of, spreads,
 }
-import ./collector/weak_links {
-  Choice, EntriesByRarerEnd, are_within, has_all, has_values, has_what_is_reached, is_whole,
-  reaches_with_entries, edges_alone_without_entries, reached_with_entries, reached_is_whole,
-  list_reached,
+import ./collector/one_start { list_reached }
+import ./collector/rarer_ends { EntriesByRarerEnd }
+import ./collector/reach_entries {
+  Choice, are_within, edges_alone_without_entries, has_all, has_values, has_what_is_reached,
+  is_whole, reached_is_whole, reached_with_entries, reaches_with_entries,
 }
 import ./heaps/panels {
   Census, PanelHeap, has_a_holder, held_panels_exist, is_inside, lacking, lacks_newest, replaced,

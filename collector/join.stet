@@ -11,9 +11,8 @@ import ./reach {
   add_edge, add_edges, count_in, end_row, is_closed, leads_downward, edges_from, lists, open_row,
   reaches_by_edges, rows_are_edges, rows_of, spreads,
 }
-import ./weak_links {
-  are_within, find_reached, has_all, has_values, has_what_is_reached, reached_is_whole,
-}
+import ./reach_entries { are_within, has_all, has_values, has_what_is_reached, reached_is_whole }
+import ./rounds { find_reached }
 
 // A choice of panels, and of the summary's nodes, with a flag for each.
 pub spec data Kept { panels: List<Bool>, nodes: List<Bool> }

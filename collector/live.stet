@@ -5,7 +5,7 @@ import ../heaps/panels { PanelHeap }
 import ../heaps/script { ScriptHeap }
 import ../store/slots { no_slot }
 import ./reach { is_flagged }
-import ./weak_links { is_whole }
+import ./reach_entries { is_whole }
 
 // A choice of panels and objects, with a flag for each slot.
 pub spec data Things { panels: List<Bool>, objects: List<Bool> }

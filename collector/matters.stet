@@ -8,10 +8,10 @@ import ../store/properties { References }
 import ../store/slots { no_slot }
 import ../store/weak { Entry }
 import ./reach { graph_of, has_edge, is_closed, is_flagged, lists, rows_of }
-import ./weak_links {
-  Choice, are_within, find_reached, has_all, has_what_is_reached, reached_with_entries,
-  reached_is_whole,
+import ./reach_entries {
+  Choice, are_within, has_all, has_what_is_reached, reached_is_whole, reached_with_entries,
 }
+import ./rounds { find_reached }
 
 // The flags have the boundary, each object that refers to a flagged one, and the map and key of
 // each entry whose value is flagged.

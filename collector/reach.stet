@@ -1,5 +1,5 @@
-// What it means for one thing to reach another, and the calls on a Graph that have claims in those
-// terms.
+// What it means for one thing to reach another by edges alone, and the calls on a Graph that have
+// claims in those terms. In the script heap, an edge is a property that holds an object.
 //
 // Claims see any graph as rows, where a node's row has the nodes that its edges lead to.
 

@@ -13,9 +13,11 @@ import ../collector/reach {
   reaches_by_edges, reaches_itself, spreads,
 }
 import ../collector/shrink { shrink }
-import ../collector/weak_links {
-  EntriesByEnd, are_within, has_marked, is_searching, reaches_with_entries, reached_with_entries,
-  reached_is_whole, search_begins, search_ends, search_goes_on,
+import ../collector/reach_entries {
+  are_within, reached_is_whole, reached_with_entries, reaches_with_entries,
+}
+import ../collector/rounds {
+  EntriesByEnd, has_marked, is_searching, search_begins, search_ends, search_goes_on,
 }
 import ../store/properties { Properties, References, Value, references_are_properties }
 import ../store/slots { Slots, no_slot, present }
