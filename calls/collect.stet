@@ -35,7 +35,7 @@ pub fn Heaps.collect(edit self) -> ignorable Collection {
   }
 
   census = @panels.census()
-  summary = @script.summarize(census.held_tokens.targets)
+  summary = summarize(@script, census.held_tokens.targets)
   dead = find_dead(census, summary, proof_only(@script), proof_only(@panels))
   freed_panels = dead.map(panel => @panel_at(panel))
   prove every panel: Panel {

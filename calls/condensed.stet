@@ -43,7 +43,7 @@ pub fn Heaps.condense(self) -> Condensed {
   }
 
   held = @panels.held_tokens()
-  summary = @script.summarize(held)
+  summary = summarize(@script, held)
   root_node = u32(summary.root_node)
   prove every object in held { @script.slots.is_taken(object) }
   prove every to, object in held {

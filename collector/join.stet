@@ -5,7 +5,7 @@ part proofs/join
 
 import graph { Graph }
 import ../heaps/panels { Census }
-import ../heaps/script { Summary, Wrapper, are_in_order, count_wrappers }
+import ../heaps/summary { Summary, Wrapper, are_in_order, count_wrappers }
 import ../store/weak { Entry }
 import ./reach {
   add_edge, add_edges, count_in, end_row, is_closed, leads_downward, edges_from, lists, open_row,
