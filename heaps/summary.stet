@@ -1,5 +1,7 @@
 // Makes the script heap's report to the collector, which is its condensed graph.
 
+part proofs/summary
+
 import graph { Graph }
 import ../collector/condense { condense }
 import ../collector/matters {
@@ -26,7 +28,7 @@ pub data Summary {
   // The entries that matter, and the same by the nodes of their maps, keys and values.
   object_entries: List<Entry>,
   entries: List<Entry>,
-  // The held objects, the ends of the entries and then the wrappers, and the node of each.
+  // All the objects that have a node, with the held ones first, and the node of each.
   objects: ProofOnly<List<u32>>,
   nodes: ProofOnly<List<u32>>,
 }
@@ -116,15 +118,19 @@ const max_passes_with_entries = 16
 pub fn summarize(heap: ScriptHeap, held: [u32]) -> Summary {
   claim result.is_exact(heap, held) and result.has_wrappers(heap) and result.has_entries(heap)
 
-  wrapper_objects = heap.wrappers()
-  entries = entries_that_matter(heap, held + wrapper_objects)
-  spec objects = wrapper_objects
-  ends = entries.map(entry => entry.map)
-    + entries.map(entry => entry.key)
-    + entries.map(entry => entry.value)
-  first_wrapper = held.size + ends.size
-  boundary = held + ends + wrapper_objects
-  proof ends_add_no_entry(heap, entries, held + objects, boundary)
+  wrappers = heap.wrappers()
+  entries = entries_that_matter(heap, held, wrappers)
+  spec held_or_wrappers = held + wrappers
+  objects = Groups {
+    held,
+    maps: entries.map(entry => entry.map),
+    keys: entries.map(entry => entry.key),
+    values: entries.map(entry => entry.value),
+    wrappers,
+  }
+
+  boundary = objects.flatten()
+  proof ends_add_no_entry(heap, entries, held_or_wrappers, boundary)
   roots = heap.roots.keys()
   max_passes = if entries.is_empty() { none } else { max_passes_with_entries }
   var condensed = shrink(condense(heap.properties.references, boundary, roots), max_passes)
@@ -133,86 +139,95 @@ pub fn summarize(heap: ScriptHeap, held: [u32]) -> Summary {
     any_reaches_by_edges(heap.rows(), roots, object) == heap.roots_reach_by_edges(object)
   }
 
-  spec nodes = condensed.boundary_nodes
-  var wrappers = List<Wrapper>()
-  for at in first_wrapper..boundary.size {
-    invariant wrappers.size == at - first_wrapper
-    invariant every i, wrapper in wrappers {
-      wrapper.node == nodes[first_wrapper + i] and wrapper.token == heap.tokens[objects[i]]
-    }
-
-    wrappers.push(Wrapper { node: condensed.boundary_nodes[at], token: heap.tokens[boundary[at]] })
-  }
-
-  prove every at in first_wrapper..boundary.size {
-    wrappers[at - first_wrapper] == Wrapper { node: nodes[at], token: heap.tokens[boundary[at]] }
-  }
-
-  wrappers.sort_by_int(wrapper => wrapper.node)
-  node_entries = entries_of_ends(condensed.boundary_nodes[held.size..first_wrapper])
-  prove every i, entry in entries {
-    at = held.size + i
-    boundary[at] == entry.map
-      and boundary[at + entries.size] == entry.key
-      and boundary[at + 2 * entries.size] == entry.value
-      and node_entries[i] == Entry {
-        map: nodes[at],
-        key: nodes[at + entries.size],
-        value: nodes[at + 2 * entries.size],
-      }
-  }
-
-  condensed.boundary_nodes.truncate(held.size)
+  root_node = condensed.root_node()
+  spec boundary_nodes = condensed.boundary_nodes
+  var nodes = objects.regroup(take condensed.boundary_nodes)
+  proof groups_line_up(objects, nodes)
   Summary {
-    root_node: condensed.root_node(),
     graph: take condensed.graph,
-    held_nodes: take condensed.boundary_nodes,
-    wrappers,
+    root_node,
+    wrappers: place_wrappers(heap, objects.wrappers, nodes.wrappers),
+    entries: List.filled_by(entries.size, at => nodes.entry(at)),
     object_entries: entries,
-    entries: node_entries,
+    held_nodes: take nodes.held,
     objects: proof_only(boundary),
-    nodes: proof_only(nodes),
+    nodes: proof_only(boundary_nodes),
   }
 }
 
-fn entries_that_matter(heap: ScriptHeap, boundary: [u32]) -> List<Entry> {
-  claim are_what_matters(heap, result, boundary)
+// The objects that get a node, grouped by why they get one, or else the nodes that they got. An
+// entry's map, key and value are at the same position in their three lists.
+data Groups {
+  held: List<u32>,
+  maps: List<u32>,
+  keys: List<u32>,
+  values: List<u32>,
+  wrappers: List<u32>,
+}
+
+fn Groups.entry(self, at: Size) -> Entry {
+  Entry { map: @maps[at], key: @keys[at], value: @values[at] }
+}
+
+// Condensing takes one list of objects, and gives one list with the node of each.
+fn Groups.flatten(self) -> List<u32> {
+  claim result == @all()
+
+  @held + @maps + @keys + @values + @wrappers
+}
+
+// Sorts the nodes of the flattened objects back into their groups.
+fn Groups.regroup(self, take nodes: List<u32>) -> Groups {
+  proved require nodes.size == @all().size
+  claim result.has_same_sizes(self) and result.all() == old nodes
+
+  wrappers = nodes.split_off(nodes.size - @wrappers.size)
+  values = nodes.split_off(nodes.size - @values.size)
+  keys = nodes.split_off(nodes.size - @keys.size)
+  maps = nodes.split_off(nodes.size - @maps.size)
+  Groups { held: nodes, maps, keys, values, wrappers }
+}
+
+// Pairs each wrapper's token with its node, in order of the nodes.
+fn place_wrappers(heap: ScriptHeap, objects: [u32], nodes: [u32]) -> List<Wrapper> {
+  proved require nodes.size == objects.size
+    and every object in objects { object < heap.tokens.size }
+  claim are_in_order(result)
+  claim every wrapper in result {
+    any at, object in objects {
+      wrapper == Wrapper { node: nodes[at], token: heap.tokens[object] }
+    }
+  }
+
+  claim every at, object in objects {
+    result.has(Wrapper { node: nodes[at], token: heap.tokens[object] })
+  }
+
+  claim every token in 0..no_slot {
+    count_wrappers(result, token)
+      == objects.count(object => heap.tokens.get(object) is some(each) and each == token)
+  }
+
+  var wrappers = List<Wrapper>()
+  for at, object in objects {
+    invariant wrappers.size == at and every done, wrapper in wrappers {
+      wrapper == Wrapper { node: nodes[done], token: heap.tokens[objects[done]] }
+    }
+
+    wrappers.push(Wrapper { node: nodes[at], token: heap.tokens[object] })
+  }
+
+  wrappers.sort_by_int(wrapper => wrapper.node)
+  wrappers
+}
+
+fn entries_that_matter(heap: ScriptHeap, held: [u32], wrappers: [u32]) -> List<Entry> {
+  claim are_what_matters(heap, result, held + wrappers)
 
   entries = heap.weak.object_entries()
   if entries.is_empty() { return entries }
   var is_cached = List.filled(heap.slots.end(), false)
-  _ = mark_by_properties(
-    heap.properties.references,
-    entries.map(entry => entry.value),
-    edit is_cached,
-  )
-  keep_what_matters(heap.properties.references, entries, boundary, is_cached)
-}
-
-// The same entries matter if their maps, keys and values are taken for boundary objects.
-proof fn ends_add_no_entry(heap: ScriptHeap, chosen: [Entry], boundary: [u32], wider: [u32]) {
-  entries = heap.weak.all_object_entries()
-
-  require are_what_matters(heap, chosen, boundary), every object in boundary { wider.has(object) }
-  require every object in wider {
-    boundary.has(object) or any entry in chosen {
-      object == entry.map or object == entry.key or object == entry.value
-    }
-  }
-
-  claim are_what_matters(heap, chosen, wider)
-
-  what_matters_has_ways_in(heap.rows(), entries, boundary)
-  has_what_matters(heap.rows(), entries, wider, what_matters(heap.rows(), entries, boundary))
-  has_what_matters(heap.rows(), entries, boundary, what_matters(heap.rows(), entries, wider))
-}
-
-// Takes the nodes of all the maps, then of all the keys, and then of all the values.
-fn entries_of_ends(nodes: [u32]) -> List<Entry> {
-  count = nodes.size / 3
-  List.filled_by(count, at => Entry {
-    map: nodes[at],
-    key: nodes[count + at],
-    value: nodes[2 * count + at],
-  })
+  references = heap.properties.references
+  _ = mark_by_properties(references, entries.map(entry => entry.value), edit is_cached)
+  keep_what_matters(references, entries, held + wrappers, is_cached)
 }
