@@ -32,7 +32,7 @@ import ./heaps/panels {
   Census, PanelHeap, has_a_holder, held_panels_exist, is_inside, lacking, lacks_newest, replaced,
 }
 import ./heaps/script { ScriptHeap }
-import ./heaps/summary { Summary, summarize }
+import ./heaps/summary { Summary, by_nodes, by_objects, summarize }
 import ./store/properties { Property, references_are_properties }
 import ./store/slots { Handle, no_slot }
 import ./store/weak { EntryValue }

@@ -47,8 +47,12 @@ pub fn Heaps.condense(self) -> Condensed {
   root_node = u32(summary.root_node)
   prove every object in held { @script.slots.is_taken(object) }
   prove every to, object in held {
-    reaches_with_entries(rows_of(summary.graph), summary.entries, [root_node], summary.nodes[to])
-      == @script.reaches_with_entries(@script.roots.keys(), object)
+    reaches_with_entries(
+      rows_of(summary.graph),
+      by_nodes(summary.entries),
+      [root_node],
+      summary.nodes[to],
+    ) == @script.reaches_with_entries(@script.roots.keys(), object)
   } by {
     roots_reach_alike(@script, summary, held, root_node, to)
   }
@@ -57,7 +61,7 @@ pub fn Heaps.condense(self) -> Condensed {
     every from, start in held {
       reaches_with_entries(
         rows_of(summary.graph),
-        summary.entries,
+        by_nodes(summary.entries),
         [summary.nodes[from]],
         summary.nodes[to],
       ) == @script.reaches_with_entries([start], object)
@@ -79,8 +83,7 @@ pub fn Heaps.condense(self) -> Condensed {
   }
 
   members = group_by_node(nodes.values(), summary.graph.node_count)
-  entries =
-    EntriesByRarerEnd.new(summary.entries, summary.object_entries, @script.weak.entries.keys())
+  entries = EntriesByRarerEnd.new(summary.entries, @script.weak)
   Condensed { entries, root_node, graph: take summary.graph, nodes, members }
 }
 

@@ -5,7 +5,7 @@ part proofs/join
 
 import graph { Graph }
 import ../heaps/panels { Census }
-import ../heaps/summary { Summary, Wrapper, are_in_order, count_wrappers }
+import ../heaps/summary { PlacedEntry, Summary, Wrapper, are_in_order, by_nodes, count_wrappers }
 import ../store/weak { Entry }
 import ./reach {
   add_edge, add_edges, count_in, end_row, is_closed, leads_downward, edges_from, lists, open_row,
@@ -22,7 +22,7 @@ pub spec fn Kept.is_enough(self, census: Census, summary: Summary) -> Bool {
   fit_together(census, summary)
     and @panels.size == census.counts.size
     and is_closed(rows_of(summary.graph), @nodes)
-    and has_values(summary.entries, @nodes)
+    and has_values(by_nodes(summary.entries), @nodes)
     and @nodes[summary.root_node]
     and (every wrapper in summary.wrappers { @panels[wrapper.token] or not @nodes[wrapper.node] })
     and every panel, count in census.counts {
@@ -58,7 +58,7 @@ pub spec fn fit_together(census: Census, summary: Summary) -> Bool {
     and leads_downward(rows_of(summary.graph))
     and summary.held_nodes.size == census.held_tokens.targets.size
     and (every node in summary.held_nodes { node < summary.graph.node_count })
-    and are_within(summary.entries, summary.graph.node_count)
+    and are_within(by_nodes(summary.entries), summary.graph.node_count)
     and are_in_order(summary.wrappers)
     and every wrapper in summary.wrappers {
       wrapper.node < summary.graph.node_count and wrapper.token < census.counts.size
@@ -105,7 +105,7 @@ pub fn find_dead_panels(census: Census, summary: Summary) -> List<u32> {
   prove live.panels + live.nodes == is_live
   prove live.is_enough(census, summary) by {
     joint_is_faithful(joint, census, summary, live)
-    shift_is_faithful(entries, summary.entries, live)
+    shift_is_faithful(entries, by_nodes(summary.entries), live)
   }
 
   prove every kept: Kept {
@@ -114,7 +114,7 @@ pub fn find_dead_panels(census: Census, summary: Summary) -> List<u32> {
     }
   } by {
     joint_is_faithful(joint, census, summary, kept)
-    shift_is_faithful(entries, summary.entries, kept)
+    shift_is_faithful(entries, by_nodes(summary.entries), kept)
   }
 
   dead
@@ -164,13 +164,13 @@ fn joint_graph(census: Census, summary: Summary) -> Graph {
 
 // The summary's entries, between its nodes in the joint graph. They never lead straight to a
 // panel, so they explain no count.
-fn joint_entries(first_node: Size, entries: [Entry]) -> List<Entry> {
-  claim are_shifted(result, entries, first_node)
+fn joint_entries(first_node: Size, entries: [PlacedEntry]) -> List<Entry> {
+  claim are_shifted(result, by_nodes(entries), first_node)
 
   entries.map(entry => Entry {
-    map: u32(first_node + entry.map),
-    key: u32(first_node + entry.key),
-    value: u32(first_node + entry.value),
+    map: u32(first_node + entry.nodes.map),
+    key: u32(first_node + entry.nodes.key),
+    value: u32(first_node + entry.nodes.value),
   })
 }
 

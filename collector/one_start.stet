@@ -25,19 +25,19 @@ type Backlog {
 //
 // It always goes on by the listing that costs least so far, and ends when that has no backlog. So
 // it never looks at more entries in any listing than the best one for this start has.
-pub fn list_reached(graph: Graph, by_end: EntriesByRarerEnd, start: u32) -> List<u32> {
+pub fn list_reached(graph: Graph, listed: EntriesByRarerEnd, start: u32) -> List<u32> {
   spec rows = rows_of(graph)
-  spec goal = reached_with_entries(rows, by_end.all, [start])
+  spec goal = reached_with_entries(rows, listed.all, [start])
 
-  proved require start < rows.size and leads_downward(rows) and are_within(by_end.all, rows.size)
+  proved require start < rows.size and leads_downward(rows) and are_within(listed.all, rows.size)
   claim every node in result { node < rows.size }
   claim every node in 0..rows.size {
-    lists(result, node) == reaches_with_entries(rows, by_end.all, [start], node)
+    lists(result, node) == reaches_with_entries(rows, listed.all, [start], node)
   }
 
-  proof reached_is_whole(rows, by_end.all, [start])
+  proof reached_is_whole(rows, listed.all, [start])
   var reached = Set<u32>(), next: List<u32> = [start]
-  var backlogs = by_end.listings.map(_ => Backlog {})
+  var backlogs = listed.listings.map(_ => Backlog {})
 
   // For each node, the entries that only wait for it.
   var waiting = Listing()
@@ -47,7 +47,7 @@ pub fn list_reached(graph: Graph, by_end: EntriesByRarerEnd, start: u32) -> List
       every target in rows[done] { is_met(reached, next, target) }
     }
 
-    invariant backlogs.size == by_end.listings.size and every at, listing in by_end.listings {
+    invariant backlogs.size == listed.listings.size and every at, listing in listed.listings {
       has_backlog(reached, next, waiting, listing, backlogs[at].ends)
     }
 
@@ -55,11 +55,11 @@ pub fn list_reached(graph: Graph, by_end: EntriesByRarerEnd, start: u32) -> List
       if not reached.add(node) { continue }
       next.extend(edges_from(graph, node))
       if waiting.get(node) is some(entries) { next.extend(entries.map(entry => entry.value)) }
-      add_to_backlogs(edit backlogs, by_end.listings, node)
+      add_to_backlogs(edit backlogs, listed.listings, node)
     } else {
       cheapest = backlogs.find_min_by(backlog => backlog.cost) else break
       end = backlogs[cheapest].ends.pop() else break
-      entries = by_end.listings[cheapest][end]
+      entries = listed.listings[cheapest][end]
       follow_or_wait(entries, end, reached, edit next, edit waiting, proof_only(goal))
     }
   }
@@ -67,7 +67,7 @@ pub fn list_reached(graph: Graph, by_end: EntriesByRarerEnd, start: u32) -> List
   order = reached.keys()
   proof has_what_is_reached(
     rows,
-    by_end.all,
+    listed.all,
     [start],
     range_list(0, rows.size).map(node => lists(order, node)),
   )

@@ -1,13 +1,29 @@
 // Chooses the end that each entry is listed under, for the search from one start.
+//
+// Many small searches may each reach one large map, or one key of many maps, and they mustn't each
+// go through all of its entries. An entry needs both its ends, so it's enough to list it under the
+// one that's in fewer entries.
 
-import ../store/weak { Entry }
+import ../heaps/summary { PlacedEntry, by_nodes }
+import ../store/weak { Entry, WeakTables }
 import ./listing { Listing, has_only, is_under, put_under }
 
-// Each entry, under just the end that has fewer of them. Many small searches may each reach one
-// large map, and they mustn't each go through all of its entries.
-//
-// No one way of counting suits every search, so there's a listing for each way that differs. Any
-// one of them is enough for a search to go by.
+// The ways to count an end's entries. Each prevents a stall that the other two allow. The stalls
+// are told here with a shared map, and go just the same for a shared key.
+type Counting =
+  // All the entries that the object is in. The listeners share a map whose keys they don't reach.
+  // It's in more entries than they are, but fewer that matter (`tables` in test/caches.stet).
+  | all_of_object
+  // Just those that matter. The keys of the shared map are in many caches, and on one cycle, so
+  // either other count makes the map look rarer than they are (`caches`, there).
+  | mattering_of_object
+  // Those that matter at the object's node. The listeners reach a cycle of keys that are in one
+  // entry each. Each looks rare by itself, but a search reaches them all at once
+  // (`reached_products`).
+  | mattering_of_node
+
+// The entries that matter, each under its rarer end. There's a listing for each way of counting
+// that comes out differently. Any one of them has every entry, so a search goes by the cheapest.
 pub type EntriesByRarerEnd {
   pub readonly listings: List<Listing>,
   pub readonly count: Size,
@@ -16,61 +32,61 @@ pub type EntriesByRarerEnd {
   claim @all.is_empty() or not @listings.is_empty()
   claim every listing in @listings { is_listing(listing, @all) }
 
-// `object_entries` are the same entries between objects, and not nodes. `all_pairs` has the map and
-// the key of every entry in the heap, whether it matters or not.
-pub fn EntriesByRarerEnd.new(
-  entries: [Entry],
-  object_entries: [Entry],
-  all_pairs: [(u32, u32)],
-) -> EntriesByRarerEnd {
-  require object_entries.size == entries.size
-  claim result.all == entries
+pub fn EntriesByRarerEnd.new(entries: [PlacedEntry], weak: WeakTables) -> EntriesByRarerEnd {
+  claim result.all == by_nodes(entries)
 
   var choices = List<List<Bool>>()
   if not entries.is_empty() {
-    // The README's promise is about objects. It has to hold whichever entries are counted, since
-    // adding some that don't matter mustn't cause a stall.
-    choices.push_unique(flag_rarer_maps(object_entries, all_pairs))
-    choices.push_unique(
-      flag_rarer_maps(object_entries, object_entries.map(entry => (entry.map, entry.key)))
-    )
-
-    // The objects on a cycle may be in few entries each, but a search reaches them all at once.
-    choices.push_unique(flag_rarer_maps(entries, entries.map(entry => (entry.map, entry.key))))
+    for counting in Counting.all {
+      choices.push_unique(flag_rarer_maps(entries, weak, counting))
+    }
   }
 
+  in_graph = entries.map(entry => entry.nodes)
   EntriesByRarerEnd {
-    listings: choices.map(is_under_map => list_under_ends(entries, is_under_map)),
+    listings: choices.map(is_under_map => list_under_ends(in_graph, is_under_map)),
     count: entries.size,
-    all: proof_only(copy entries),
+    all: proof_only(in_graph),
   }
 }
 
-// Flags each entry whose map is in fewer of the pairs than its key is.
-fn flag_rarer_maps(entries: [Entry], pairs: [(u32, u32)]) -> List<Bool> {
+// Flags each entry whose map is in fewer entries than its key is.
+fn flag_rarer_maps(entries: [PlacedEntry], weak: WeakTables, counting: Counting) -> List<Bool> {
+  ends = match counting {
+    :all_of_object | :mattering_of_object =>
+      entries.map(entry => (entry.objects.map, entry.objects.key))
+    :mattering_of_node => entries.map(entry => (entry.nodes.map, entry.nodes.key))
+  }
+
+  uses = if counting is :all_of_object { count_uses(weak.entries.keys()) } else { count_uses(ends) }
+  ends.map(((map, key)) => uses[map] < uses[key])
+}
+
+// How many of the pairs each map or key is in.
+fn count_uses(pairs: [(u32, u32)]) -> Map<u32, Int> {
   var uses = Map<u32, Int>()
   for (map, key) in pairs {
     uses.increment(map)
     if key != map { uses.increment(key) }
   }
 
-  entries.map(entry => uses[entry.map] < uses[entry.key])
+  uses
 }
 
 fn list_under_ends(entries: [Entry], is_under_map: [Bool]) -> Listing {
   claim is_listing(result, entries)
 
-  var by_end = Listing()
+  var listing = Listing()
   for at, entry in entries {
-    put_under(edit by_end, if is_under_map[at] { entry.map } else { entry.key }, entry)
+    put_under(edit listing, if is_under_map[at] { entry.map } else { entry.key }, entry)
   }
 
-  by_end
+  listing
 }
 
 // It has just these entries, each under at least one of its ends.
-pub spec fn is_listing(by_end: Listing, entries: [Entry]) -> Bool {
-  has_only(by_end, entries) and every entry in entries {
-    is_under(by_end, entry.map, entry) or is_under(by_end, entry.key, entry)
+pub spec fn is_listing(listing: Listing, entries: [Entry]) -> Bool {
+  has_only(listing, entries) and every entry in entries {
+    is_under(listing, entry.map, entry) or is_under(listing, entry.key, entry)
   }
 }

@@ -17,6 +17,19 @@ import ./script { ScriptHeap, mark_by_properties }
 
 pub data Wrapper { node: u32, token: u32 }
 
+// An entry that matters, and where it is in the graph.
+pub data PlacedEntry {
+  // The nodes of its map, key and value, which is what the searches follow.
+  nodes: Entry,
+  // Their slots. At run time these are only read to choose the listings of a `Condensed`
+  // (collector/rarer_ends.stet), so they can change its speed and never an answer.
+  objects: Entry,
+}
+
+pub spec fn by_nodes(entries: [PlacedEntry]) -> [Entry] { entries.map(entry => entry.nodes) }
+
+pub spec fn by_objects(entries: [PlacedEntry]) -> [Entry] { entries.map(entry => entry.objects) }
+
 // All that the collector is told: the condensed graph, and where the boundary objects are in it.
 pub data Summary {
   graph: Graph,
@@ -25,9 +38,7 @@ pub data Summary {
   held_nodes: List<u32>,
   // In order of their nodes.
   wrappers: List<Wrapper>,
-  // The entries that matter, and the same by the nodes of their maps, keys and values.
-  object_entries: List<Entry>,
-  entries: List<Entry>,
+  entries: List<PlacedEntry>,
   // All the objects that have a node, with the held ones first, and the node of each.
   objects: ProofOnly<List<u32>>,
   nodes: ProofOnly<List<u32>>,
@@ -71,15 +82,13 @@ pub spec fn Summary.has_wrappers(self, heap: ScriptHeap) -> Bool {
     }
 }
 
-// The summary has each entry that matters, by the nodes of its ends.
+// The summary has each entry that matters, at the nodes of its map, key and value.
 pub spec fn Summary.has_entries(self, heap: ScriptHeap) -> Bool {
-  are_what_matters(heap, @object_entries, @objects)
-    and @entries.size == @object_entries.size
-    and every at, entry in @object_entries {
-      @has_at(entry.map, @entries[at].map)
-        and @has_at(entry.key, @entries[at].key)
-        and @has_at(entry.value, @entries[at].value)
-    }
+  are_what_matters(heap, by_objects(@entries), @objects) and every entry in @entries {
+    @has_at(entry.objects.map, entry.nodes.map)
+      and @has_at(entry.objects.key, entry.nodes.key)
+      and @has_at(entry.objects.value, entry.nodes.value)
+  }
 }
 
 // These are just the entries that matter to those boundary objects.
@@ -147,8 +156,7 @@ pub fn summarize(heap: ScriptHeap, held: [u32]) -> Summary {
     graph: take condensed.graph,
     root_node,
     wrappers: place_wrappers(heap, objects.wrappers, nodes.wrappers),
-    entries: List.filled_by(entries.size, at => nodes.entry(at)),
-    object_entries: entries,
+    entries: place_entries(entries, nodes),
     held_nodes: take nodes.held,
     objects: proof_only(boundary),
     nodes: proof_only(boundary_nodes),
@@ -163,10 +171,6 @@ data Groups {
   keys: List<u32>,
   values: List<u32>,
   wrappers: List<u32>,
-}
-
-fn Groups.entry(self, at: Size) -> Entry {
-  Entry { map: @maps[at], key: @keys[at], value: @values[at] }
 }
 
 // Condensing takes one list of objects, and gives one list with the node of each.
@@ -186,6 +190,13 @@ fn Groups.regroup(self, take nodes: List<u32>) -> Groups {
   keys = nodes.split_off(nodes.size - @keys.size)
   maps = nodes.split_off(nodes.size - @maps.size)
   Groups { held: nodes, maps, keys, values, wrappers }
+}
+
+fn place_entries(entries: [Entry], nodes: Groups) -> List<PlacedEntry> {
+  List.filled_by(entries.size, at => PlacedEntry {
+    nodes: Entry { map: nodes.maps[at], key: nodes.keys[at], value: nodes.values[at] },
+    objects: entries[at],
+  })
 }
 
 // Pairs each wrapper's token with its node, in order of the nodes.

@@ -24,7 +24,8 @@ proof fn values_agree(
 ) {
   require is_summary(script, summary, held), agree(summary, objects, nodes)
   require objects.size == script.tokens.size, nodes.size == summary.graph.node_count
-  claim has_values(summary.object_entries, objects) == has_values(summary.entries, nodes)
+  claim has_values(by_objects(summary.entries), objects)
+    == has_values(by_nodes(summary.entries), nodes)
 }
 
 // The objects that are reached, by properties alone, from what the flagged nodes stand for.
@@ -52,7 +53,7 @@ proof fn summary_misses_nothing(script: ScriptHeap, summary: Summary, held: [u32
   rows = rows_of(summary.graph)
   objects = kept_objects(script, summary, nodes)
 
-  require is_summary(script, summary, held), is_whole(rows, summary.entries, nodes)
+  require is_summary(script, summary, held), is_whole(rows, by_nodes(summary.entries), nodes)
 
   claim is_whole(heap, script.weak.all_object_entries(), objects) and agree(summary, objects, nodes)
   claim if nodes[summary.root_node] {
@@ -140,7 +141,7 @@ proof fn summary_adds_nothing(
     every root, _ in script.roots { is_flagged(objects, root) }
   }
 
-  claim is_whole(rows, summary.entries, nodes) and agree(summary, objects, nodes)
+  claim is_whole(rows, by_nodes(summary.entries), nodes) and agree(summary, objects, nodes)
   claim if has_roots { nodes[summary.root_node] }
 
   reaches_itself(rows, summary.root_node)
@@ -192,11 +193,15 @@ proof fn objects_reach_alike(
   require is_summary(script, summary, held), 0 <= from < held.size, 0 <= to < held.size
   require held[from] < heap.size, held[to] < heap.size
 
-  claim reaches_with_entries(rows, summary.entries, [summary.nodes[from]], summary.nodes[to])
-    == script.reaches_with_entries([held[from]], held[to])
+  claim reaches_with_entries(
+    rows,
+    by_nodes(summary.entries),
+    [summary.nodes[from]],
+    summary.nodes[to],
+  ) == script.reaches_with_entries([held[from]], held[to])
 
-  nodes = reached_with_entries(rows, summary.entries, [summary.nodes[from]])
-  reached_is_whole(rows, summary.entries, [summary.nodes[from]])
+  nodes = reached_with_entries(rows, by_nodes(summary.entries), [summary.nodes[from]])
+  reached_is_whole(rows, by_nodes(summary.entries), [summary.nodes[from]])
   summary_misses_nothing(script, summary, held, nodes)
   has_what_is_reached(heap, entries, [held[from]], kept_objects(script, summary, nodes))
 
@@ -206,7 +211,7 @@ proof fn objects_reach_alike(
   summary_adds_nothing(script, summary, held, objects, false)
   has_what_is_reached(
     rows,
-    summary.entries,
+    by_nodes(summary.entries),
     [summary.nodes[from]],
     kept_nodes(summary, objects, false),
   )
@@ -226,16 +231,21 @@ proof fn roots_reach_alike(
   require is_summary(script, summary, held), root_node == summary.root_node
   require 0 <= to < held.size, held[to] < heap.size
 
-  claim reaches_with_entries(rows, summary.entries, [root_node], summary.nodes[to])
+  claim reaches_with_entries(rows, by_nodes(summary.entries), [root_node], summary.nodes[to])
     == script.reaches_with_entries(script.roots.keys(), held[to])
 
-  nodes = reached_with_entries(rows, summary.entries, [root_node])
-  reached_is_whole(rows, summary.entries, [root_node])
+  nodes = reached_with_entries(rows, by_nodes(summary.entries), [root_node])
+  reached_is_whole(rows, by_nodes(summary.entries), [root_node])
   summary_misses_nothing(script, summary, held, nodes)
   has_what_is_reached(heap, entries, script.roots.keys(), kept_objects(script, summary, nodes))
 
   objects = reached_with_entries(heap, entries, script.roots.keys())
   reached_is_whole(heap, entries, script.roots.keys())
   summary_adds_nothing(script, summary, held, objects, true)
-  has_what_is_reached(rows, summary.entries, [root_node], kept_nodes(summary, objects, true))
+  has_what_is_reached(
+    rows,
+    by_nodes(summary.entries),
+    [root_node],
+    kept_nodes(summary, objects, true),
+  )
 }

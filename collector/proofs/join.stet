@@ -63,7 +63,7 @@ proof fn joint_is_faithful(joint: Graph, census: Census, summary: Summary, kept:
     census.counts,
     first_node + summary.root_node,
     kept.panels + kept.nodes,
-  ) and has_values(summary.entries, kept.nodes)) == kept.is_enough(census, summary)
+  ) and has_values(by_nodes(summary.entries), kept.nodes)) == kept.is_enough(census, summary)
 
   rows = rows_of(joint)
   flags = kept.panels + kept.nodes
