@@ -236,14 +236,9 @@ pub fn PanelHeap.append_child(edit self, parent: u32, child: u32) -> Bool {
   }
 
   if @is_within(parent, child) { return false }
-  if @parent(child) is none {
-    @records[child].count += 1
-  } else {
-    leave_parent(edit @records, child)
-  }
-
+  ready_for_new_parent(edit @records, child)
   spec left = @records
-  join_parent(edit @records, parent, child)
+  join_parent(edit @records, parent, child, no_slot)
   prove @records[parent].children[..left[parent].children.size] == left[parent].children
   prove all_links(@records) == all_links(old @records)
   true
@@ -317,23 +312,46 @@ pub fn PanelHeap.is_within(self, panel: u32, top: u32) -> Bool {
   true
 }
 
-// Puts a child at the end of a parent's list, and leaves its count to the caller.
-fn join_parent(edit records: [Record], parent: u32, child: u32) {
+// Leaves a panel with no parent, and with the count that its next parent will own. That's the old
+// parent's if it had one, so a panel that's moved is never unheld on the way.
+inline fn ready_for_new_parent(edit records: [Record], panel: u32) {
+  if records[panel].parent == no_slot {
+    records[panel].count += 1
+  } else {
+    leave_parent(edit records, panel)
+  }
+}
+
+// Puts a child in a parent's list just before `next`, or at the end if that's no_slot. It leaves
+// the child's count to the caller.
+fn join_parent(edit records: [Record], parent: u32, child: u32, next: u32) {
   proved require is_tree(records) and child < records.size and records[child].parent == no_slot
-  claim is_tree(records) and differ_in_tree(records, old records) and parent < records.size
+  proved require parent < records.size
+  proved require next == no_slot or (next < records.size and records[next].parent == parent)
+
+  spec siblings = (old records)[parent].children
+  spec at = position_of(siblings, next)
+
+  claim is_tree(records) and differ_in_tree(records, old records)
   claim every panel, was in old records {
     records[panel].parent == (if panel == child { parent } else { was.parent })
       and records[panel].children
-        == if panel == parent { was.children + [child] } else { was.children }
+        == if panel == parent { inserted(siblings, at, child) } else { was.children }
   }
 
-  last = replace(edit records[parent].last_child, child)
-  if last == no_slot { records[parent].first_child = child } else { records[last].next = child }
+  prove 0 <= at <= siblings.size and next == child_at(siblings, at)
+  previous = if next == no_slot { records[parent].last_child } else { records[next].previous }
+  prove previous == child_at(siblings, at - 1)
   records[child].parent = parent
-  records[child].previous = last
-  records[parent].children = proof_only(records[parent].children + [child])
-  prove lists_children(records, parent)
-  prove every panel in 0..records.size { panel == parent or lists_children(records, panel) }
+  make_neighbors(edit records, parent, previous, child)
+  make_neighbors(edit records, parent, child, next)
+  records[parent].children = proof_only(inserted(siblings, at, child))
+  proof gap_is_filled(records, old records, parent, at, child)
+  prove every panel in 0..records.size { lists_children(records, panel) }
+  prove every panel, record in records {
+    record.parent == no_slot
+      or (record.parent < records.size and records[record.parent].children.has(u32(panel)))
+  }
 }
 
 // Takes a child out of its parent's list, and leaves its count to the caller.
@@ -356,18 +374,7 @@ fn leave_parent(edit records: [Record], child: u32) {
   previous = replace(edit records[child].previous, no_slot)
   next = replace(edit records[child].next, no_slot)
   prove previous == child_at(siblings, at - 1) and next == child_at(siblings, at + 1)
-  if previous == no_slot {
-    records[parent].first_child = next
-  } else {
-    records[previous].next = next
-  }
-
-  if next == no_slot {
-    records[parent].last_child = previous
-  } else {
-    records[next].previous = previous
-  }
-
+  make_neighbors(edit records, parent, previous, next)
   records[parent].children = proof_only(siblings.without(at))
   proof gap_is_closed(records, old records, parent, at)
   prove every panel in 0..records.size { lists_children(records, panel) }
@@ -383,6 +390,12 @@ fn leave_parent(edit records: [Record], child: u32) {
   }
 
   proof leaves_one_list(old records, child, at)
+}
+
+// Points two of a parent's children at each other. Either may be no_slot, for that end of the list.
+inline fn make_neighbors(edit records: [Record], parent: u32, left: u32, right: u32) {
+  if left == no_slot { records[parent].first_child = right } else { records[left].next = right }
+  if right == no_slot { records[parent].last_child = left } else { records[right].previous = left }
 }
 
 // Links
@@ -554,12 +567,7 @@ fn PanelHeap.move_position(edit self, placeholder: u32, gallery: u32) {
       and now.listeners == was.listeners
   }
 
-  if @parent(gallery) is none {
-    @records[gallery].count += 1
-  } else {
-    leave_parent(edit @records, gallery)
-  }
-
+  ready_for_new_parent(edit @records, gallery)
   prove every panel, was in old @records {
     @records[panel].children == lacking(was.children, gallery)
   } by {
@@ -651,43 +659,20 @@ fn take_position(edit records: [Record], child: u32, successor: u32) {
       and (panel == child or panel == successor or records[panel].parent == was.parent)
   }
 
-  spec siblings = records[records[child].parent].children
-  spec at = siblings.find_where(each => each == child) else 0
-  prove 0 <= at < siblings.size and siblings[at] == child
-  parent = replace(edit records[child].parent, no_slot)
-  previous = replace(edit records[child].previous, no_slot)
-  next = replace(edit records[child].next, no_slot)
-  prove previous == child_at(siblings, at - 1) and next == child_at(siblings, at + 1)
-  if previous == no_slot {
-    records[parent].first_child = successor
-  } else {
-    records[previous].next = successor
-  }
-
-  if next == no_slot {
-    records[parent].last_child = successor
-  } else {
-    records[next].previous = successor
-  }
-
-  records[successor].parent = parent
-  records[successor].previous = previous
-  records[successor].next = next
-  records[parent].children = proof_only(siblings.with_item_at(at, successor))
-  proof position_is_filled(records, old records, parent, at, successor)
-  prove every panel in 0..records.size { lists_children(records, panel) }
-  prove every panel, record in records {
-    record.parent == no_slot
-      or (record.parent < records.size and records[record.parent].children.has(u32(panel)))
-  }
-
-  // Only the parent's list has changed.
+  parent = records[child].parent
+  join_parent(edit records, parent, successor, child)
+  spec joined = records
+  leave_parent(edit records, child)
   prove every panel, was in old records {
-    records[panel].children
-      == if panel == parent { siblings.with_item_at(at, successor) } else { was.children }
+    records[panel].children == replaced(was.children, child, successor)
+  } by {
+    if panel == parent {
+      prove lists_children(old records, panel) and lists_children(joined, panel)
+      takes_its_place(records[panel].children, was.children, child, successor)
+    } else {
+      prove not was.children.has(child) and records[panel].children == was.children
+    }
   }
-
-  proof is_in_one_list(old records, child, at, successor)
 }
 
 pub spec fn lacking(items: [u32], item: u32) -> [u32] { items.filter(each => each != item) }

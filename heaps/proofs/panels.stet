@@ -95,64 +95,86 @@ proof fn leaves_one_list(records: [Record], child: u32, at: Int) {
   }
 }
 
-// The child at `gap` has given its position to the successor, and its neighbors now point to that.
-proof fn position_is_filled(
-  records: [Record],
-  earlier: [Record],
-  parent: Int,
-  gap: Int,
-  successor: u32,
-) {
+// Where a child is among its siblings, or the end of the list if it isn't there.
+spec fn position_of(children: [u32], child: u32) -> Int {
+  children.find_where(each => each == child) else children.size
+}
+
+spec fn inserted(children: [u32], at: Int, child: u32) -> [u32] {
+  require 0 <= at <= children.size
+
+  children[..at] + [child] + children[at..]
+}
+
+// A child has joined its parent at `gap`, and its neighbors now point to it.
+proof fn gap_is_filled(records: [Record], earlier: [Record], parent: Int, gap: Int, child: u32) {
   require records.size == earlier.size <= no_slot,
     0 <= parent < records.size,
     lists_children(earlier, parent)
-  require successor < records.size, earlier[successor].parent == no_slot
+  require child < records.size, earlier[child].parent == no_slot
 
   was = earlier[parent].children
   before = child_at(was, gap - 1)
-  after = child_at(was, gap + 1)
+  after = child_at(was, gap)
 
-  require 0 <= gap < was.size, records[parent].children == was.with_item_at(gap, successor)
+  require 0 <= gap <= was.size, records[parent].children == inserted(was, gap, child)
   require records[parent].first_child
-    == if before == no_slot { successor } else { earlier[parent].first_child }
+    == if before == no_slot { child } else { earlier[parent].first_child }
   require records[parent].last_child
-    == if after == no_slot { successor } else { earlier[parent].last_child }
-  require records[successor].parent == parent,
-    records[successor].previous == before,
-    records[successor].next == after
+    == if after == no_slot { child } else { earlier[parent].last_child }
+  require records[child].parent == parent,
+    records[child].previous == before,
+    records[child].next == after
   require every panel, record in records {
-    panel == was[gap]
-      or panel == successor
+    panel == child
       or (record.parent == earlier[panel].parent
-        and record.previous == (if panel == after { successor } else { earlier[panel].previous })
-        and record.next == if panel == before { successor } else { earlier[panel].next })
+        and record.previous == (if panel == after { child } else { earlier[panel].previous })
+        and record.next == if panel == before { child } else { earlier[panel].next })
   }
 
-  claim lists_children(records, parent) and records[parent].children.has(successor)
-  claim every at, child in was { at == gap or records[parent].children.has(child) }
+  claim lists_children(records, parent) and records[parent].children.has(child)
+  claim every each in was { records[parent].children.has(each) }
 
   children = records[parent].children
-  prove every at, child in children {
-    child < records.size
-      and records[child].parent == parent
-      and records[child].previous == child_at(children, at - 1)
-      and records[child].next == child_at(children, at + 1)
+  prove every at, each in was {
+    children[if at < gap { at } else { at + 1 }] == each
+  }
+
+  prove every at in -1..=children.size {
+    child_at(children, at)
+      == if at == gap {
+        child
+      } else {
+        child_at(was, if at < gap { at } else { at - 1 })
+      }
+  }
+
+  prove every at, each in children {
+    each < records.size
+      and records[each].parent == parent
+      and records[each].previous == child_at(children, at - 1)
+      and records[each].next == child_at(children, at + 1)
   }
 }
 
-// Replacing a child wherever it is only changes one position, in its parent's list.
-proof fn is_in_one_list(records: [Record], child: u32, at: Int, successor: u32) {
-  require is_tree(records), child < records.size, records[child].parent < records.size
+// Putting a successor just before a child, and then taking the child out, replaces it.
+proof fn takes_its_place(children: [u32], was: [u32], child: u32, successor: u32) {
+  at = position_of(was, child)
 
-  parent = records[child].parent
-  siblings = records[parent].children
+  require was.has(child),
+    child != successor,
+    every later in 0..was.size {
+      every earlier in 0..later { was[earlier] != was[later] }
+    }
 
-  require 0 <= at < siblings.size, siblings[at] == child
+  require lacks_newest(children, inserted(was, at, successor), child)
 
-  claim replaced(siblings, child, successor) == siblings.with_item_at(at, successor)
-  claim every panel, record in records {
-    panel == parent or replaced(record.children, child, successor) == record.children
-  }
+  claim children == replaced(was, child, successor)
+
+  joined = inserted(was, at, successor)
+  prove joined[at + 1] == child
+  prove every i, each in joined { each != child or i == at + 1 }
+  prove children == joined.without(at + 1)
 }
 
 // In a list with no repeats, the newest of an item is all of it.
