@@ -35,20 +35,18 @@ import ./heaps/script { ScriptHeap }
 import ./heaps/summary { Summary, by_nodes, by_objects, summarize }
 import ./store/properties { Property, references_are_properties }
 import ./store/slots { Handle, no_slot }
-import ./store/weak { EntryValue }
+import ./values
 
 // Refers to a script object. Use it only with the Heaps that it came from.
-pub type Object { handle: Handle }
-
-pub Object is Equal
+pub type Object = values.Object
 
 // Refers to a panel. Use it only with the Heaps that it came from.
 pub type Panel { handle: Handle }
 
 pub Panel is Equal
 
-// What a property or a weak map's entry holds.
-pub type Value = number(Int) | text(Text) | object(Object)
+// What a property or a weak map's entry holds: `:number(Int)`, `:text(Text)` or `:object(Object)`.
+pub type Value = values.Value
 
 pub table Problem    | message: Str {
   freed_object       | "the script object has been freed"
@@ -154,6 +152,10 @@ fn Heaps.object_at(self, slot: u32) -> Object { Object { handle: @script.slots.h
 fn Heaps.object_slot(self, object: Object) -> u32 {
   if not @has_object(object) { fail Problem.freed_object }
   object.handle.slot
+}
+
+fn Heaps.check_value(self, value: Value) {
+  if value is :object(target) and not @has_object(target) { fail Problem.freed_object }
 }
 
 fn Heaps.panel_at(self, slot: u32) -> Panel { Panel { handle: @panels.slots.handle(slot) } }

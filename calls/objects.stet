@@ -89,12 +89,8 @@ pub fn Heaps.set(edit self, object: Object, name: Str, value: Value) fails Probl
   claim if succeeds { @has_property(object, name.bytes, value) }
   claim @has_only_changed(old self, object, name)
 
-  slot = @object_slot(object)
-  match value {
-    :number(number) => @script.set(slot, name, :number(number))
-    :text(text) => @script.set(slot, name, :text(text))
-    :object(target) => @script.set(slot, name, :object(@object_slot(target)))
-  }
+  @check_value(value)
+  @script.set(@object_slot(object), name, value)
 }
 
 pub fn Heaps.get(self, object: Object, name: Str) -> Value? fails Problem {
@@ -105,11 +101,7 @@ pub fn Heaps.get(self, object: Object, name: Str) -> Value? fails Problem {
     }
   }
 
-  match try @script.properties.get(@object_slot(object), name) {
-    :number(number) => :number(number)
-    :text(text) => :text(text)
-    :object(target) => :object(@object_at(target))
-  }
+  @script.properties.get(@object_slot(object), name, @script.slots)
 }
 
 // Deletes a property, and returns whether the object had it.

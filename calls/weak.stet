@@ -40,11 +40,7 @@ pub spec fn Heaps.is_weak_map(self, object: Object) -> Bool {
 // What `get_entry` returns. There's no entry if the map or the key has been freed.
 pub spec fn Heaps.entry(self, map: Object, key: Object) -> Value? {
   if not (@has_object(map) and @has_object(key)) { return none }
-  match try @script.weak.entries.get((map.handle.slot, key.handle.slot)) {
-    :number(number) => :number(number)
-    :text(text) => :text(text)
-    :object(target) => :object(@object_at(target))
-  }
+  @script.weak.entries.get((map.handle.slot, key.handle.slot))
 }
 
 // Every entry but this one is as it was.
@@ -77,13 +73,8 @@ pub fn Heaps.set_entry(edit self, map: Object, key: Object, value: Value) fails 
   claim @has_other_entries(old self, map, key)
 
   key_slot = @object_slot(key)
-  held: EntryValue = match value {
-    :number(number) => :number(number)
-    :text(text) => :text(text)
-    :object(target) => :object(@object_slot(target))
-  }
-
-  @script.set_entry(@weak_map_slot(map), key_slot, held)
+  @check_value(value)
+  @script.set_entry(@weak_map_slot(map), key_slot, value)
 }
 
 pub fn Heaps.get_entry(self, map: Object, key: Object) -> Value? fails Problem {
@@ -94,11 +85,7 @@ pub fn Heaps.get_entry(self, map: Object, key: Object) -> Value? fails Problem {
   claim if succeeds and result is some(:object(value)) { @has_object(value) }
 
   key_slot = @object_slot(key)
-  match try @script.weak.entries.get((@weak_map_slot(map), key_slot)) {
-    :number(number) => :number(number)
-    :text(text) => :text(text)
-    :object(target) => :object(@object_at(target))
-  }
+  @script.weak.entries.get((@weak_map_slot(map), key_slot))
 }
 
 // Deletes a key's entry, and returns whether the map had one.

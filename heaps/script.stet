@@ -1,4 +1,4 @@
-// The script heap, which traces its objects. It takes slots that are known to be in use.
+// The script heap, which traces its objects. It takes slots and values that are known to be in use.
 //
 // It can't see inside a panel. A wrapper has a token for its panel, which this module only stores
 // and gives back.
@@ -10,9 +10,10 @@ import ../collector/reach_entries { reached_is_whole, reaches_with_entries }
 import ../collector/rounds {
   EntriesByEnd, has_marked, is_searching, search_begins, search_ends, search_goes_on,
 }
-import ../store/properties { Properties, References, Value, references_are_properties }
+import ../store/properties { Properties, References, references_are_properties }
 import ../store/slots { Slots, no_slot, present }
-import ../store/weak { EntryValue, WeakTables }
+import ../store/weak { WeakTables }
+import ../values { Value }
 
 pub type ScriptHeap {
   pub readonly slots: Slots,
@@ -42,7 +43,7 @@ pub type ScriptHeap {
   }
   claim every map, _ in @weak.sizes { @slots.is_taken(map) }
   claim every pair, held in @weak.entries {
-    @slots.is_taken(pair.1) and if held is :object(value) { @slots.is_taken(value) }
+    @slots.is_taken(pair.1) and if held is :object(value) { @slots.has(value.handle) }
   }
 
 // The objects that each object refers to.
@@ -152,7 +153,8 @@ pub fn ScriptHeap.set_token(edit self, wrapper: u32, token: u32) {
 }
 
 pub fn ScriptHeap.set(edit self, object: u32, name: Str, value: Value) {
-  proved require @slots.is_taken(object) and if value is :object(target) { @slots.is_taken(target) }
+  proved require @slots.is_taken(object)
+    and if value is :object(target) { @slots.has(target.handle) }
 
   @properties.set(object, name, value)
 }
@@ -163,9 +165,9 @@ pub fn ScriptHeap.delete(edit self, object: u32, name: Str) -> Bool {
   @properties.delete(object, name)
 }
 
-pub fn ScriptHeap.set_entry(edit self, map: u32, key: u32, take value: EntryValue) {
+pub fn ScriptHeap.set_entry(edit self, map: u32, key: u32, take value: Value) {
   proved require @weak.sizes.has(map) and @slots.is_taken(key)
-  proved require if value is :object(target) { @slots.is_taken(target) }
+  proved require if value is :object(target) { @slots.has(target.handle) }
 
   @weak.set(map, key, value)
 }
@@ -273,7 +275,7 @@ fn ScriptHeap.mark(self, held: [u32]) -> List<Bool> {
   }
 
   claim every pair, stored in @weak.entries {
-    if result[pair.0] and result[pair.1] and stored is :object(value) { result[value] }
+    if result[pair.0] and result[pair.1] and stored is :object(value) { result[value.handle.slot] }
   }
 
   claim every object, properties in @properties.all() {

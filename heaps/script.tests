@@ -1,11 +1,17 @@
+import ../values { Object }
+
+fn ScriptHeap.value_of(self, object: u32) -> Value {
+  :object(Object { handle: @slots.handle(object) })
+}
+
 test "a trace keeps an entry's value just when it keeps both the map and the key" {
   var heap = ScriptHeap.new()
   map = heap.allocate_weak_map()
   key = heap.allocate()
   value = heap.allocate()
-  heap.set_entry(map, key, :object(value))
-  heap.set(value, "map", :object(map))
-  heap.set(value, "key", :object(key))
+  heap.set_entry(map, key, heap.value_of(value))
+  heap.set(value, "map", heap.value_of(map))
+  heap.set(value, "key", heap.value_of(key))
   (holds_map, holds_key) = (each(false, true), each(false, true))
   _ = heap.trace([map].filter(_ => holds_map) + [key].filter(_ => holds_key))
   expect heap.slots.is_used(map) == holds_map and heap.slots.is_used(key) == holds_key
@@ -20,9 +26,9 @@ test "one trace follows entries whose keys and maps are the values of later ones
   inner = heap.allocate_weak_map()
   key = heap.allocate()
   value = heap.allocate()
-  heap.set_entry(inner, key, :object(value))
-  heap.set_entry(outer, key, :object(inner))
-  heap.set_entry(outer, outer, :object(key))
+  heap.set_entry(inner, key, heap.value_of(value))
+  heap.set_entry(outer, key, heap.value_of(inner))
+  heap.set_entry(outer, outer, heap.value_of(key))
   _ = heap.trace([outer])
   expect heap.slots.used_count == 4 and heap.weak.entries.size == 3
   expect heap.delete_entry(outer, outer)

@@ -3,13 +3,12 @@
 
 part proofs/properties
 
-import ./slots { no_slot }
+import ../values { Object, Value }
+import ./slots { Slots, no_slot }
 import ./strings { Strings }
 
 // An object with more properties than this finds them by hashing, and the rest by scanning.
 const max_scanned = 8
-
-pub type Value = number(Int) | text(Str) | object(u32)
 
 // Where an object's cells are.
 pub data Span { start: u32 = 0, end: u32 = 0 }
@@ -56,11 +55,11 @@ pub spec data Property { name: List<u8>, value: Content }
 
 pub spec type Content = number(Int) | text(List<u8>) | object(Int)
 
-pub spec fn Value.content(self) -> Content {
-  match self {
+pub spec fn content_of(value: Value) -> Content {
+  match value {
     :number(number) => :number(number)
     :text(text) => :text(text.bytes)
-    :object(object) => :object(object)
+    :object(object) => :object(object.handle.slot)
   }
 }
 
@@ -117,15 +116,20 @@ pub fn Properties.add_object(edit self) {
   @capacities.push(0)
 }
 
-pub fn Properties.get(self, object: u32, name: Str) -> Value? {
+// A cell only has room for an object's slot, so the rest of its handle comes from `slots`.
+pub fn Properties.get(self, object: u32, name: Str, slots: Slots) -> Value? {
   proved require @is_sound() and object < @all().size
   claim if result is some(value) {
-    @all()[object].has(Property { name: name.bytes, value: value.content() })
+    @all()[object].has(Property { name: name.bytes, value: content_of(value) })
   }
 
   claim every property in @all()[object] {
-    if property.name == name.bytes { result is some(value) and value.content() == property.value }
+    if property.name == name.bytes {
+      result is some(value) and content_of(value) == property.value
+    }
   }
+
+  claim if result is some(:object(target)) { target.handle == slots.handle(target.handle.slot) }
 
   at = try @find(object, name)
   cell = @cells[at]
@@ -133,7 +137,7 @@ pub fn Properties.get(self, object: u32, name: Str) -> Value? {
   match cell.kind {
     :number => :number(cell.payload)
     :text => :text(@strings.text(u32(cell.payload)))
-    :object => :object(u32(cell.payload))
+    :object => :object(Object { handle: slots.handle(u32(cell.payload)) })
   }
 }
 
@@ -143,7 +147,7 @@ pub fn Properties.names(self, object: u32) -> List<Text> {
 }
 
 pub fn Properties.set(edit self, object: u32, name: Str, value: Value) {
-  spec property = Property { name: name.bytes, value: value.content() }
+  spec property = Property { name: name.bytes, value: content_of(value) }
 
   proved require @is_sound() and object < @all().size
   claim @is_sound() and @only_changed(old self, object) and @all()[object].has(property)
@@ -156,7 +160,7 @@ pub fn Properties.set(edit self, object: u32, name: Str, value: Value) {
   cell = match value {
     :number(number) => Cell { name: name_id, kind: :number, payload: number }
     :text(text) => Cell { name: name_id, kind: :text, payload: @strings.acquire(text) }
-    :object(target) => Cell { name: name_id, kind: :object, payload: target }
+    :object(target) => Cell { name: name_id, kind: :object, payload: target.handle.slot }
   }
 
   prove @rows() == rows
@@ -176,7 +180,7 @@ pub fn Properties.set(edit self, object: u32, name: Str, value: Value) {
     rows[object].with_item_at(offset, cell)
   }
 
-  @write(object, at, cell, if value is :object(target) { target } else { no_slot })
+  @write(object, at, cell, if value is :object(target) { target.handle.slot } else { no_slot })
   prove @rows() == rows.with_item_at(object, row)
   prove every id: Int {
     @strings.uses(id) == (old @strings).uses(id) - uses_in(rows[object], id) + uses_in(row, id)

@@ -1,10 +1,8 @@
 // What makes some script objects weak references or weak maps. It's kept apart from the properties,
 // so no trace follows it by accident, and other objects pay nothing for it.
 
+import ../values { Value }
 import ./slots { Handle }
-
-// What an entry holds.
-pub type EntryValue = number(Int) | text(Text) | object(u32)
 
 // An entry that holds an object, as a search sees it. It leads to its value only from both its map
 // and its key. The three are slots in the script heap, and nodes in a graph that's made from it.
@@ -17,7 +15,7 @@ pub type WeakTables {
   // How many entries each weak map has.
   pub readonly sizes: Map<u32, Size>,
   // By map and key. With one table for all the maps, any of them can reuse the room of another's.
-  pub readonly entries: Map<(u32, u32), EntryValue>,
+  pub readonly entries: Map<(u32, u32), Value>,
 }
   claim every pair, _ in @entries { @sizes.has(pair.0) }
   claim every map, size in @sizes { size == @count_entries(map) }
@@ -38,7 +36,7 @@ pub spec fn WeakTables.has_put(
   earlier: WeakTables,
   map: u32,
   key: u32,
-  value: EntryValue?,
+  value: Value?,
 ) -> Bool {
   @has_same_kinds(earlier) and every pair: (u32, u32) {
     @entries.get(pair) == if pair == (map, key) { value } else { earlier.entries.get(pair) }
@@ -49,9 +47,15 @@ pub spec fn WeakTables.has_put(
 pub spec fn WeakTables.all_object_entries(self) -> [Entry] {
   opaque
 
-  claim every entry in result { @entries.get((entry.map, entry.key)) == :object(entry.value) }
+  claim every entry in result {
+    @entries.get((entry.map, entry.key)) is some(:object(value))
+      and value.handle.slot == entry.value
+  }
+
   claim every pair, held in @entries {
-    if held is :object(value) { result.has(Entry { map: pair.0, key: pair.1, value }) }
+    if held is :object(value) {
+      result.has(Entry { map: pair.0, key: pair.1, value: value.handle.slot })
+    }
   }
 
   @entries.entry_list().filter_map(each => object_entry(each.key, each.value))
@@ -71,7 +75,7 @@ pub fn WeakTables.add_map(edit self, map: u32) {
   @sizes[map] = 0
 }
 
-pub fn WeakTables.set(edit self, map: u32, key: u32, take value: EntryValue) {
+pub fn WeakTables.set(edit self, map: u32, key: u32, take value: Value) {
   proved require @sizes.has(map)
   claim @has_put(old self, map, key, old value)
 
@@ -93,9 +97,9 @@ pub fn WeakTables.object_entries(self) -> List<Entry> {
   @entries.filter_map((pair, held) => object_entry(pair, held))
 }
 
-fn object_entry(pair: (u32, u32), held: EntryValue) -> Entry? {
+fn object_entry(pair: (u32, u32), held: Value) -> Entry? {
   :object(value) = held else return none
-  Entry { map: pair.0, key: pair.1, value }
+  Entry { map: pair.0, key: pair.1, value: value.handle.slot }
 }
 
 // Forgets the weak references and maps that aren't marked, and the entries whose map or key isn't.
