@@ -26,6 +26,20 @@ proof fn values_agree(
   require objects.size == script.tokens.size, nodes.size == summary.graph.node_count
   claim has_values(by_objects(summary.entries), objects)
     == has_values(by_nodes(summary.entries), nodes)
+
+  // These steps keep the search short enough for an importer's `stet prove`.
+  prove are_within(by_objects(summary.entries), objects.size) by {
+    prove are_within(script.weak.all_object_entries(), objects.size)
+    prove every entry in by_objects(summary.entries) { script.weak.all_object_entries().has(entry) }
+  }
+
+  // Each entry's three objects are flagged just when their nodes are.
+  prove every entry in summary.entries {
+    is_flagged(objects, entry.objects.map) == is_flagged(nodes, entry.nodes.map)
+      and is_flagged(objects, entry.objects.key) == is_flagged(nodes, entry.nodes.key)
+      and is_flagged(objects, entry.objects.value) == is_flagged(nodes, entry.nodes.value)
+      and entry.nodes.value < nodes.size
+  }
 }
 
 // The objects that are reached, by properties alone, from what the flagged nodes stand for.
