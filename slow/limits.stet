@@ -2,6 +2,7 @@
 // takes a few minutes: `stet build slow/limits.stet -o tmp/limits && tmp/limits`.
 import random
 import twoheaps { Heaps, Object, Panel }
+import ../support/timing { Timer }
 
 fn add_wrappers(edit heaps: Heaps, count: Int) -> List<Object> {
   List.filled_by(count, _ => heaps.wrapper(heaps.new_panel()))
@@ -15,13 +16,13 @@ fn add_listener(edit heaps: Heaps, panel: Panel, captured: Object) {
 
 fn ask_about_each(job: Str, heaps: Heaps, window: Panel) {
   condensed = heaps.condense()
-  start = Clock.monotonic()
+  timer = Timer(job)
   var longest = 0
   for listener in heaps.listeners(window) {
     longest = max(longest, condensed.reached_from(listener).size)
   }
 
-  Console.print("{job}: {(Clock.monotonic() - start).ms()} ms, for at most {longest} objects each")
+  Console.print("{job}: {timer.elapsed().ms()} ms, for at most {longest} objects each")
 }
 
 // Each order holds the one before it and a tab's wrapper, and has a listener.
@@ -76,10 +77,10 @@ fn tangle(size: Int, wrapper_count: Int) {
 
   window = heaps.new_panel()
   for listener in objects.last_items(wrapper_count) { heaps.add_listener(window, listener) }
-  start = Clock.monotonic()
+  job = "{size} objects after {wrapper_count} wrappers"
+  timer = Timer(job)
   heaps.collect()
-  took = Clock.monotonic() - start
-  Console.print("{size} objects after {wrapper_count} wrappers: collected in {took.ms()} ms")
+  Console.print("{job}: collected in {timer.elapsed().ms()} ms")
 }
 
 fn main() {

@@ -2,17 +2,12 @@
 // swells it, or loses a value.
 import random
 import twoheaps { Condensed, Heaps, Object, Panel }
+import ../support/timing { Timer, check }
 
 const gallery_count = 100_000
 const limit = 2s
 
-data TooSlow { answered: Int }
 data TooManyLinks { count: Int }
-data Wrong { what: Text }
-
-fn check(what: Str, is_right: Bool) {
-  if not is_right { fail Wrong { what } }
-}
 
 type Gallery { wrapper: Object, listener: Object }
 
@@ -32,15 +27,15 @@ fn open_galleries(edit heaps: Heaps, window: Panel, shared: Object) -> List<Gall
 
 // Condenses, and checks that each listener reaches just itself and its wrapper.
 fn ask_about_each(heaps: Heaps, galleries: [Gallery], rounds: Int = 1) -> ignorable Condensed {
-  start = Clock.monotonic()
+  timer = Timer("condensing, and asking about each listener", limit)
   condensed = heaps.condense()
   for answered in 0..rounds * galleries.size {
     Gallery { wrapper, listener } = galleries[answered % galleries.size]
     check("what a listener reaches", condensed.reached_from(listener) == [wrapper, listener])
-    if Clock.monotonic() - start > limit { fail TooSlow { answered } }
+    timer.check()
   }
 
-  Console.print("  condensed and asked in {(Clock.monotonic() - start).ms()} ms")
+  timer.report("condensed and asked")
   condensed
 }
 

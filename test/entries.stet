@@ -3,9 +3,7 @@
 // sets another length.
 import random
 import twoheaps { Heaps, Object, Panel }
-
-data WrongCount { job: Text }
-data TooSlow { job: Text, took: Duration }
+import ../support/timing { Timer, check, linear_limit, size_argument }
 
 // What leads from one entry to the next.
 type Chain = galleries | keys | maps
@@ -65,18 +63,21 @@ fn run(chain: Chain, order: Order, length: Int, ends_at_gallery: Bool) {
 
   holder = hold(edit heaps, steps[0].start)
   job = "{chain.name}, {order.name}, ends at a gallery: {ends_at_gallery}"
-  limit = 2s * length.ceil_div(100_000)
   before = (heaps.panel_count(), heaps.object_count())
   Console.print("{job}: {before.0} panels and {before.1} objects")
-  time(job, "traced", limit, () => heaps.trace_script())
-  time(job, "kept", limit, () => heaps.collect())
-  if (heaps.panel_count(), heaps.object_count()) != before { fail WrongCount { job } }
+  tracing = Timer(job, linear_limit(length))
+  heaps.trace_script()
+  tracing.report("traced")
+  keeping = Timer(job, linear_limit(length))
+  heaps.collect()
+  keeping.report("kept")
+  check(job, (heaps.panel_count(), heaps.object_count()) == before)
 
   heaps.release(holder)
-  time(job, "freed", limit, () => heaps.collect())
-  if (heaps.panel_count(), heaps.object_count(), heaps.entry_count(shared)) != (0, 1, 0) {
-    fail WrongCount { job }
-  }
+  freeing = Timer(job, linear_limit(length))
+  heaps.collect()
+  freeing.report("freed")
+  check(job, (heaps.panel_count(), heaps.object_count(), heaps.entry_count(shared)) == (0, 1, 0))
 }
 
 // Returns a retained panel that holds the object. For a wrapper, that's its own.
@@ -91,23 +92,8 @@ fn hold(edit heaps: Heaps, object: Object) -> Panel {
   panel
 }
 
-fn time(job: Str, what: Str, limit: Duration, work: fn()) {
-  start = Clock.monotonic()
-  work()
-  took = Clock.monotonic() - start
-  Console.print("  {what} in {took.ms()} ms")
-  if took > limit { fail TooSlow { job, took } }
-}
-
-data BadLength {}
-
 fn main() {
-  length = match Env.args() {
-    [] => 100_000
-    [arg] if arg.to_int() is some(n) and n > 0 => n
-    else => fail BadLength {}
-  }
-
+  length = size_argument(100_000)
   for chain in Chain.all {
     for order in Order.all {
       for ends_at_gallery in [false, true] { run(chain, order, length, ends_at_gallery) }

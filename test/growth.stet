@@ -3,20 +3,10 @@
 // quadratic, so a slow machine doesn't change the verdict.
 import random
 import twoheaps { Condensed, Heaps, Object, Panel }
+import ../support/timing { Timer, check }
 
 const size = 400_000
 const limit = 15s
-
-data TooSlow { job: Text }
-data WrongAnswer { calls: Text }
-
-type Timer { job: Text, start: MonotonicTime }
-
-fn Timer.new(job: Str) -> Timer { Timer { job, start: Clock.monotonic() } }
-
-fn Timer.check(self) {
-  if Clock.monotonic() - @start > limit { fail TooSlow { job: @job } }
-}
 
 // The order in which a tree's panels are given their parents.
 type Order = top_down | bottom_up | leaves_first | shuffled
@@ -35,7 +25,7 @@ fn build_tree(spread: Int, order: Order) {
     :shuffled => rng.shuffle(edit edges)
   }
 
-  timer = Timer("building a tree of spread {spread}, {order.name}")
+  timer = Timer("building a tree of spread {spread}, {order.name}", limit)
   for (parent, child) in edges {
     heaps.append_child(panels[parent], panels[child])
     timer.check()
@@ -49,7 +39,7 @@ fn move_tree(tree_size: Int, depth: Int) {
   _ = add_chain(edit heaps, tree, tree_size)
   window = heaps.new_panel()
   parents = [add_chain(edit heaps, window, depth), add_chain(edit heaps, window, depth)]
-  timer = Timer("moving {tree_size} panels at a depth of {depth}")
+  timer = Timer("moving {tree_size} panels at a depth of {depth}", limit)
   for round in 0..size {
     heaps.append_child(parents[round % 2], tree)
     timer.check()
@@ -79,7 +69,7 @@ fn call_on_each_gallery(calls: Calls) {
   galleries = List.filled_by(size, _ => open_gallery(edit heaps, window))
   heaps.root(galleries[0].listener)
   condensed = heaps.condense()
-  timer = Timer("the calls for {calls.name}")
+  timer = Timer("the calls for {calls.name}", limit)
   for gallery in galleries {
     call(edit heaps, calls, gallery, window, condensed)
     timer.check()
@@ -134,7 +124,7 @@ fn call(edit heaps: Heaps, calls: Calls, gallery: Gallery, window: Panel, conden
     }
   }
 
-  if not is_right { fail WrongAnswer { calls: calls.name } }
+  check(calls.name, is_right)
 }
 
 // Every gallery's listener reaches one object, which is the map or the key of an entry for each.
@@ -143,7 +133,7 @@ fn remember_each_gallery(shares_map: Bool) {
   window = heaps.new_panel()
   shared = heaps.new_weak_map()
   galleries = List.filled_by(size, _ => open_gallery(edit heaps, window))
-  timer = Timer("the calls for weak things")
+  timer = Timer("the calls for weak things", limit)
   var entries = List<(Object, Object)>()
   for Gallery { panel, listener } in galleries {
     own = heaps.new_weak_map()
@@ -156,18 +146,15 @@ fn remember_each_gallery(shares_map: Bool) {
     is_right = heaps.get_entry(map, key) == :object(wrapper)
       and heaps.entry_count(map) == (if shares_map { entries.size } else { 1 })
       and heaps.weak_target(heaps.new_weak_reference(wrapper)) == wrapper
-    if not is_right { fail WrongAnswer { calls: "weak things" } }
+    check("weak things", is_right)
     timer.check()
   }
 
   condensed = heaps.condense()
-  reading = Timer("reading a graph with entries, and deleting them")
+  reading = Timer("reading a graph with entries, and deleting them", limit)
   for at, (map, key) in entries {
-    if condensed.reached_from(galleries[at].listener).size != 2
-        or not heaps.delete_entry(map, key) {
-      fail WrongAnswer { calls: "weak things" }
-    }
-
+    check("weak things", condensed.reached_from(galleries[at].listener).size == 2)
+    check("weak things", heaps.delete_entry(map, key))
     reading.check()
   }
 }

@@ -2,6 +2,7 @@
 // quadratic time, and checks and times their collections. An argument sets another size.
 import random
 import twoheaps { Heaps, Object, Panel }
+import ../support/timing { Timer, size_argument }
 
 data WrongCount { shape: Text, freed_panels: Int, freed_objects: Int }
 
@@ -119,7 +120,7 @@ fn wide_object(edit heaps: Heaps, window: Panel, size: Int) {
 fn run(shape: Shape, size: Int) {
   var heaps = Heaps.new()
   window = heaps.new_panel()
-  start = Clock.monotonic()
+  timer = Timer(shape.name)
   match shape {
     :galleries => galleries(edit heaps, window, size)
     :deep_tree => deep_tree(edit heaps, window, size)
@@ -132,16 +133,16 @@ fn run(shape: Shape, size: Int) {
 
   _ = heaps.wrapper(window)
   Console.print("{shape.name}: {heaps.panel_count()} panels and {heaps.object_count()} objects")
-  Console.print("  built in {(Clock.monotonic() - start).ms()} ms")
+  timer.report("built")
   collect(edit heaps, shape, 0, 0)
   heaps.release(window)
   collect(edit heaps, shape, heaps.panel_count(), heaps.object_count())
 }
 
 fn collect(edit heaps: Heaps, shape: Shape, dead_panels: Int, dead_objects: Int) {
-  start = Clock.monotonic()
+  timer = Timer(shape.name)
   collection = heaps.collect()
-  took = Clock.monotonic() - start
+  took = timer.elapsed()
   freed_panels = collection.freed_panels.size
   freed_objects = collection.freed_object_count
   if freed_panels != dead_panels or freed_objects != dead_objects {
@@ -152,14 +153,7 @@ fn collect(edit heaps: Heaps, shape: Shape, dead_panels: Int, dead_objects: Int)
   Console.print("  {if dead_panels == 0 { "kept" } else { "freed" }} in {took.ms()} ms, by {graph}")
 }
 
-data BadSize {}
-
 fn main() {
-  size = match Env.args() {
-    [] => 1_000_000
-    [arg] if arg.to_int() is some(n) and n > 0 => n
-    else => fail BadSize {}
-  }
-
+  size = size_argument(1_000_000)
   for shape in Shape.all { run(shape, size) }
 }

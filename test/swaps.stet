@@ -2,10 +2,8 @@
 // placeholder's siblings, the whole heap or the gallery's own listeners, they'd need minutes. An
 // argument sets another count.
 import random
-import twoheaps { Heaps, Object, Panel, Problem }
-
-data WrongAnswer { job: Text }
-data TooSlow { job: Text, took: Duration }
+import twoheaps { Heaps, Object, Panel }
+import ../support/timing { Timer, check, linear_limit, size_argument }
 
 type Placeholder { panel: Panel, wrapper: Object, listener: Object }
 
@@ -37,20 +35,17 @@ fn swap_siblings(count: Int) {
   galleries = List.filled_by(count, _ => heaps.new_panel())
   var order = List.filled_by(count, at => at)
   rng.shuffle(edit order)
-  time(job, count, () => {
-    for at in order { heaps.swap_panel(placeholders[at].panel, galleries[at]) }
-  })
+  timer = Timer(job, linear_limit(count))
+  for at in order { heaps.swap_panel(placeholders[at].panel, galleries[at]) }
+  timer.report("{job}: {count} swaps")
 
   for at, Placeholder { wrapper, listener, .. } in placeholders {
-    if heaps.wrapper(galleries[at]) != wrapper or heaps.listeners(galleries[at]) != [listener] {
-      fail WrongAnswer { job }
-    }
+    check(job, heaps.wrapper(galleries[at]) == wrapper)
+    check(job, heaps.listeners(galleries[at]) == [listener])
   }
 
-  if heaps.children(window) != others + galleries
-      or (heaps.panel_count(), heaps.object_count()) != (count + 5, 2 * count) {
-    fail WrongAnswer { job }
-  }
+  check(job, heaps.children(window) == others + galleries)
+  check(job, (heaps.panel_count(), heaps.object_count()) == (count + 5, 2 * count))
 }
 
 // One gallery with many photos and links takes each position in turn, and gathers the listeners.
@@ -62,13 +57,11 @@ fn swap_for_one_gallery(count: Int) {
   for _ in 0..count { heaps.add_link(gallery, add_child(edit heaps, gallery)) }
   placeholders = List.filled_by(count, _ => add_child(edit heaps, window))
   listeners = placeholders.map(panel => add_listener(edit heaps, panel))
-  time(job, count, () => {
-    for panel in placeholders { heaps.swap_panel(panel, gallery) }
-  })
+  timer = Timer(job, linear_limit(count))
+  for panel in placeholders { heaps.swap_panel(panel, gallery) }
+  timer.report("{job}: {count} swaps")
 
-  if heaps.children(window) != [gallery] or heaps.listeners(gallery) != listeners {
-    fail WrongAnswer { job }
-  }
+  check(job, heaps.children(window) == [gallery] and heaps.listeners(gallery) == listeners)
 }
 
 // The innermost of many nested panels is swapped over and over, and then the outermost.
@@ -80,39 +73,22 @@ fn swap_nested(count: Int) {
   var innermost = outermost
   for _ in 0..count { innermost = add_child(edit heaps, innermost) }
   wrapper = heaps.wrapper(innermost)
-  time(job, count, () => {
-    for _ in 0..count {
-      gallery = heaps.new_panel()
-      heaps.swap_panel(innermost, gallery)
-      heaps.release(gallery)
-      innermost = gallery
-    }
-
-    heaps.swap_panel(outermost, innermost)
-  })
-
-  if heaps.panel_count() != 2 or heaps.wrapped_panel(wrapper) != innermost {
-    fail WrongAnswer { job }
+  timer = Timer(job, linear_limit(count))
+  for _ in 0..count {
+    gallery = heaps.new_panel()
+    heaps.swap_panel(innermost, gallery)
+    heaps.release(gallery)
+    innermost = gallery
   }
-}
 
-fn time(job: Str, count: Int, work: fn() fails Problem) {
-  start = Clock.monotonic()
-  work()
-  took = Clock.monotonic() - start
-  Console.print("{job}: {count} swaps in {took.ms()} ms")
-  if took > 2s * count.ceil_div(100_000) { fail TooSlow { job, took } }
-}
+  heaps.swap_panel(outermost, innermost)
+  timer.report("{job}: {count} swaps")
 
-data BadCount {}
+  check(job, heaps.panel_count() == 2 and heaps.wrapped_panel(wrapper) == innermost)
+}
 
 fn main() {
-  count = match Env.args() {
-    [] => 100_000
-    [arg] if arg.to_int() is some(n) and n > 0 => n
-    else => fail BadCount {}
-  }
-
+  count = size_argument(100_000)
   swap_siblings(count)
   swap_for_one_gallery(count)
   swap_nested(count)
