@@ -1,6 +1,6 @@
 // What a caller can't see: how much room the heaps have taken.
 
-import ./tests/helpers { open_gallery, rooted_weak_map }
+import ./support/scenes { open_gallery, rooted_weak_map }
 
 fn Heaps.room(self) -> (Size, Size, Size) {
   (@script.slots.end(), @panels.slots.end(), @script.properties.references.targets.size)

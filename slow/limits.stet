@@ -1,18 +1,8 @@
 // Measures the slow cases that README.md lists, at two sizes each to show how the time grows. It
 // takes a few minutes: `stet build slow/limits.stet -o tmp/limits && tmp/limits`.
-import random
 import twoheaps { Heaps, Object, Panel }
+import ../support/scenes { add_listener, add_tangle, add_wrappers }
 import ../support/timing { Timer }
-
-fn add_wrappers(edit heaps: Heaps, count: Int) -> List<Object> {
-  List.filled_by(count, _ => heaps.wrapper(heaps.new_panel()))
-}
-
-fn add_listener(edit heaps: Heaps, panel: Panel, captured: Object) {
-  listener = heaps.new_object()
-  heaps.set(listener, "captured", :object(captured))
-  heaps.add_listener(panel, listener)
-}
 
 fn ask_about_each(job: Str, heaps: Heaps, window: Panel) {
   condensed = heaps.condense()
@@ -63,18 +53,9 @@ fn shared_entries(held: Held, count: Int) {
 // Each object holds the one before it and two random earlier ones. The wrappers come before them
 // all, and as many of the last are listeners.
 fn tangle(size: Int, wrapper_count: Int) {
-  var heaps = Heaps.new(), rng = random.new(1)
-  var objects = add_wrappers(edit heaps, wrapper_count)
-  for _ in 0..size {
-    object = heaps.new_object()
-    heaps.set(object, "previous", :object(objects[objects.size - 1]))
-    for name in ["a", "b"] {
-      heaps.set(object, name, :object(objects[rng.below(objects.size)]))
-    }
-
-    objects.push(object)
-  }
-
+  var heaps = Heaps.new()
+  wrappers = add_wrappers(edit heaps, wrapper_count)
+  objects = add_tangle(edit heaps, wrappers, size, ["a", "b"])
   window = heaps.new_panel()
   for listener in objects.last_items(wrapper_count) { heaps.add_listener(window, listener) }
   job = "{size} objects after {wrapper_count} wrappers"

@@ -1,7 +1,7 @@
 // Builds large heaps with weak caches, and fails if a cache stalls reading the condensed graph, or
 // swells it, or loses a value.
-import random
 import twoheaps { Condensed, Heaps, Object, Panel }
+import ../support/scenes { Gallery, add_tangle, open_gallery, rooted_weak_map }
 import ../support/timing { Timer, check }
 
 const gallery_count = 100_000
@@ -9,18 +9,12 @@ const limit = 2s
 
 data TooManyLinks { count: Int }
 
-type Gallery { wrapper: Object, listener: Object }
-
 // Each gallery's listener holds its wrapper and the shared object.
 fn open_galleries(edit heaps: Heaps, window: Panel, shared: Object) -> List<Gallery> {
   List.filled_by(gallery_count, _ => {
-    panel = heaps.new_panel()
-    heaps.append_child(window, panel)
-    heaps.release(panel)
-    gallery = Gallery { wrapper: heaps.wrapper(panel), listener: heaps.new_object() }
-    heaps.set(gallery.listener, "gallery", :object(gallery.wrapper))
+    gallery = open_gallery(edit heaps, window, photo_count: 0)
+    heaps.release(gallery.panel)
     heaps.set(gallery.listener, "shared", :object(shared))
-    heaps.add_listener(panel, gallery.listener)
     gallery
   })
 }
@@ -30,7 +24,7 @@ fn ask_about_each(heaps: Heaps, galleries: [Gallery], rounds: Int = 1) -> ignora
   timer = Timer("condensing, and asking about each listener", limit)
   condensed = heaps.condense()
   for answered in 0..rounds * galleries.size {
-    Gallery { wrapper, listener } = galleries[answered % galleries.size]
+    Gallery { wrapper, listener, .. } = galleries[answered % galleries.size]
     check("what a listener reaches", condensed.reached_from(listener) == [wrapper, listener])
     timer.check()
   }
@@ -170,7 +164,7 @@ fn reached_products(end: End, products_each: Int) {
   products = List.filled_by(products_each * gallery_count, _ => heaps.new_weak_map())
   catalog = add_catalog(edit heaps, products)
   galleries = open_galleries(edit heaps, window, catalog)
-  for at, Gallery { wrapper, listener } in galleries {
+  for at, Gallery { wrapper, listener, .. } in galleries {
     own = heaps.new_weak_map()
     heaps.set(listener, "gallery", :object(own))
     for product in products[at * products_each..(at + 1) * products_each] {
@@ -184,23 +178,13 @@ fn reached_products(end: End, products_each: Int) {
 // A million tangled objects lie between 3 listeners and 3 wrappers, beside an unrelated cache.
 fn tangle(entry_count: Int) {
   Console.print("a tangle beside {entry_count} entries")
-  var heaps = Heaps.new(), rng = random.new(1)
+  var heaps = Heaps.new()
   panels = List.filled_by(3, _ => heaps.new_panel())
-  var objects = panels.map(panel => heaps.wrapper(panel))
-  for _ in 0..1_000_000 {
-    object = heaps.new_object()
-    heaps.set(object, "previous", :object(objects[objects.size - 1]))
-    for name in ["a", "b", "c"] {
-      heaps.set(object, name, :object(objects[rng.below(objects.size)]))
-    }
-
-    objects.push(object)
-  }
-
+  wrappers = panels.map(panel => heaps.wrapper(panel))
+  objects = add_tangle(edit heaps, wrappers, 1_000_000, ["a", "b", "c"])
   listeners = objects.last_items(3)
   for at, listener in listeners { heaps.add_listener(panels[at], listener) }
-  cache = heaps.new_weak_map()
-  heaps.root(cache)
+  cache = rooted_weak_map(edit heaps)
   entries = List.filled_by(entry_count, _ => (heaps.new_object(), heaps.new_object()))
   for (key, value) in entries {
     heaps.root(key)
@@ -210,7 +194,7 @@ fn tangle(entry_count: Int) {
   condensed = heaps.condense()
   for listener in listeners {
     reached = condensed.reached_from(listener)
-    check("what a listener reaches", objects[..3].all(wrapper => reached.has(wrapper)))
+    check("what a listener reaches", wrappers.all(wrapper => reached.has(wrapper)))
   }
 
   collection = heaps.collect()

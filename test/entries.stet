@@ -3,6 +3,7 @@
 // sets another length.
 import random
 import twoheaps { Heaps, Object, Panel }
+import ../support/scenes { add_child, rooted_weak_map }
 import ../support/timing { Timer, check, linear_limit, size_argument }
 
 // What leads from one entry to the next.
@@ -28,10 +29,9 @@ type Step { start: Object, map: Object, key: Object }
 fn add_step(edit heaps: Heaps, chain: Chain, shared: Object) -> Step {
   match chain {
     :galleries => {
-      (gallery, child) = (heaps.new_panel(), heaps.new_panel())
-      heaps.append_child(gallery, child)
+      gallery = heaps.new_panel()
+      child = add_child(edit heaps, gallery)
       step = Step { start: heaps.wrapper(gallery), map: shared, key: heaps.wrapper(child) }
-      heaps.release(child)
       heaps.release(gallery)
       step
     }
@@ -49,8 +49,7 @@ fn add_step(edit heaps: Heaps, chain: Chain, shared: Object) -> Step {
 // A chain of keys or maps is only in the collection's graph if it ends at a gallery.
 fn run(chain: Chain, order: Order, length: Int, ends_at_gallery: Bool) {
   var heaps = Heaps.new(), rng = random.new(1), steps = Map<Int, Step>()
-  shared = heaps.new_weak_map()
-  heaps.root(shared)
+  shared = rooted_weak_map(edit heaps)
   for at in positions(order, length, edit rng) { steps[at] = add_step(edit heaps, chain, shared) }
   for at in positions(order, length - 1, edit rng) {
     heaps.set_entry(steps[at].map, steps[at].key, :object(steps[at + 1].start))

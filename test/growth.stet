@@ -3,6 +3,7 @@
 // quadratic, so a slow machine doesn't change the verdict.
 import random
 import twoheaps { Condensed, Heaps, Object, Panel }
+import ../support/scenes { Gallery, open_gallery }
 import ../support/timing { Timer, check }
 
 const size = 400_000
@@ -61,12 +62,10 @@ fn add_chain(edit heaps: Heaps, top: Panel, length: Int) -> Panel {
 // Every call but those that visit a whole heap. Each one here changes or lists just a few things.
 type Calls = condensed | objects | properties | counts | tree | links | listeners | wrappers
 
-type Gallery { panel: Panel, listener: Object }
-
 fn call_on_each_gallery(calls: Calls) {
   var heaps = Heaps.new()
   window = heaps.new_panel()
-  galleries = List.filled_by(size, _ => open_gallery(edit heaps, window))
+  galleries = List.filled_by(size, _ => open_gallery(edit heaps, window, photo_count: 0))
   heaps.root(galleries[0].listener)
   condensed = heaps.condense()
   timer = Timer("the calls for {calls.name}", limit)
@@ -76,17 +75,8 @@ fn call_on_each_gallery(calls: Calls) {
   }
 }
 
-fn open_gallery(edit heaps: Heaps, window: Panel) -> Gallery {
-  panel = add_chain(edit heaps, window, 1)
-  listener = heaps.new_object()
-  wrapper = heaps.wrapper(panel)
-  heaps.set(listener, "gallery", :object(wrapper))
-  heaps.add_listener(panel, listener)
-  Gallery { panel, listener }
-}
-
 fn call(edit heaps: Heaps, calls: Calls, gallery: Gallery, window: Panel, condensed: Condensed) {
-  Gallery { panel, listener } = gallery
+  Gallery { panel, listener, .. } = gallery
   is_right = match calls {
     :condensed =>
       condensed.reached_from(listener).size == 2 and condensed.reached_from_roots().size == 2
@@ -132,10 +122,10 @@ fn remember_each_gallery(shares_map: Bool) {
   var heaps = Heaps.new()
   window = heaps.new_panel()
   shared = heaps.new_weak_map()
-  galleries = List.filled_by(size, _ => open_gallery(edit heaps, window))
+  galleries = List.filled_by(size, _ => open_gallery(edit heaps, window, photo_count: 0))
   timer = Timer("the calls for weak things", limit)
   var entries = List<(Object, Object)>()
-  for Gallery { panel, listener } in galleries {
+  for Gallery { panel, listener, .. } in galleries {
     own = heaps.new_weak_map()
     heaps.set(listener, "shared", :object(shared))
     heaps.set(listener, "gallery", :object(own))

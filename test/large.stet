@@ -2,28 +2,16 @@
 // quadratic time, and checks and times their collections. An argument sets another size.
 import random
 import twoheaps { Heaps, Object, Panel }
+import ../support/scenes { add_child, add_listener }
 import ../support/timing { Timer, size_argument }
 
 data WrongCount { shape: Text, freed_panels: Int, freed_objects: Int }
 
 type Shape = galleries | deep_tree | long_chain | shared_store | tangle | ladder | wide_object
 
-fn add_child(edit heaps: Heaps, parent: Panel) -> Panel {
-  child = heaps.new_panel()
-  heaps.append_child(parent, child)
-  heaps.release(child)
-  child
-}
-
 fn add_wrapped_child(edit heaps: Heaps, parent: Panel) -> Object {
   child = add_child(edit heaps, parent)
   heaps.wrapper(child)
-}
-
-fn add_listener(edit heaps: Heaps, panel: Panel, captured: Object) {
-  listener = heaps.new_object()
-  heaps.set(listener, "captured", :object(captured))
-  heaps.add_listener(panel, listener)
 }
 
 // Galleries of five panels and ten objects each.

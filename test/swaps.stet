@@ -3,22 +3,10 @@
 // argument sets another count.
 import random
 import twoheaps { Heaps, Object, Panel }
+import ../support/scenes { add_child, add_listener }
 import ../support/timing { Timer, check, linear_limit, size_argument }
 
 type Placeholder { panel: Panel, wrapper: Object, listener: Object }
-
-fn add_child(edit heaps: Heaps, parent: Panel) -> Panel {
-  child = heaps.new_panel()
-  heaps.append_child(parent, child)
-  heaps.release(child)
-  child
-}
-
-fn add_listener(edit heaps: Heaps, panel: Panel) -> Object {
-  listener = heaps.new_object()
-  heaps.add_listener(panel, listener)
-  listener
-}
 
 // Each placeholder in a window gets a gallery of its own, in a shuffled order.
 fn swap_siblings(count: Int) {

@@ -1,5 +1,5 @@
 import twoheaps { Heaps }
-import ./helpers { open_gallery }
+import ../support/scenes { open_gallery }
 
 test "a listener lives while a panel holds it" {
   var heaps = Heaps.new()

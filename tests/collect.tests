@@ -1,5 +1,5 @@
 import twoheaps { Heaps }
-import ./helpers { add_child, open_gallery }
+import ../support/scenes { add_child, open_gallery }
 
 test "empty heaps have nothing to collect" {
   var heaps = Heaps.new()
@@ -13,9 +13,9 @@ test "a closed gallery is freed on both sides, and an open one is kept" {
   open = open_gallery(edit heaps)
   heaps.release(closed.panel)
   collection = heaps.collect()
-  expect collection.freed_panels == [closed.panel, closed.photo]
+  expect collection.freed_panels == [closed.panel, closed.photos[0]]
   expect collection.freed_object_count == 2 and not heaps.has_object(closed.listener)
-  expect heaps.children(open.panel) == [open.photo]
+  expect heaps.children(open.panel) == [open.photos[0]]
     and heaps.listeners(open.panel) == [open.listener]
 }
 
@@ -25,12 +25,12 @@ test "an unexplained count keeps all that its panel reaches, through both heaps"
   second = open_gallery(edit heaps)
   wrapper = heaps.wrapper(second.panel)
   heaps.set(first.listener, "related", :object(wrapper))
-  heaps.add_link(first.photo, first.panel)
-  heaps.retain(first.photo)  // An animation that the collector knows nothing of.
+  heaps.add_link(first.photos[0], first.panel)
+  heaps.retain(first.photos[0])  // An animation that the collector knows nothing of.
   heaps.release(first.panel)
   heaps.release(second.panel)
   expect heaps.collect().freed_panels.is_empty() and heaps.object_count() == 4
-  heaps.release(first.photo)
+  heaps.release(first.photos[0])
   expect heaps.collect().freed_panels.size == 4 and heaps.object_count() == 0
 }
 
@@ -51,11 +51,11 @@ test "a dead gallery gives back its counts on what survives it" {
   window = heaps.new_panel()
   gallery = open_gallery(edit heaps)
   heaps.add_link(gallery.panel, window)
-  heaps.retain(gallery.photo)
+  heaps.retain(gallery.photos[0])
   heaps.release(gallery.panel)
   expect heaps.collect().freed_panels == [gallery.panel]
-  expect heaps.reference_count(window) == 1 and heaps.reference_count(gallery.photo) == 1
-  expect heaps.parent(gallery.photo) is none
+  expect heaps.reference_count(window) == 1 and heaps.reference_count(gallery.photos[0]) == 1
+  expect heaps.parent(gallery.photos[0]) is none
 }
 
 test "a cycle of panels alone is collected" {

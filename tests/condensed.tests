@@ -1,5 +1,5 @@
 import twoheaps { Heaps, Object }
-import ./helpers { ThreePanels, open_gallery, three_panels }
+import ../support/scenes { ThreePanels, add_listener, add_wrappers, open_gallery, three_panels }
 
 test "the condensed graph has the ways through script, and none through a panel" {
   var heaps = Heaps.new()
@@ -63,8 +63,12 @@ fn add_orders(edit heaps: Heaps, count: Int, wrappers: [Object]) -> List<Object>
   orders
 }
 
-fn add_wrappers(edit heaps: Heaps, count: Int) -> List<Object> {
-  List.filled_by(count, _ => heaps.wrapper(heaps.new_panel()))
+// Makes such a list, where each order refers to the one after next too. So the first two orders
+// both reach the rest, and neither owns it. Returns those two.
+fn add_shared_orders(edit heaps: Heaps, count: Int, wrappers: [Object]) -> List<Object> {
+  orders = add_orders(edit heaps, count, wrappers)
+  for at in 2..orders.size { heaps.set(orders[at - 2], "after_next", :object(orders[at])) }
+  copy orders[..2]
 }
 
 // Checks the size of the graph that `condense` shows, and of the one that `collect` uses.
@@ -78,15 +82,9 @@ fn expect_graph(edit heaps: Heaps, node_count: Int, link_count: Int) {
 test "a list that two listeners share becomes direct links, however long it is" {
   var heaps = Heaps.new()
   wrappers = add_wrappers(edit heaps, 3)
-  orders = add_orders(edit heaps, each(30, 1000), wrappers)
-  for at in 2..orders.size { heaps.set(orders[at - 2], "after_next", :object(orders[at])) }
+  orders = add_shared_orders(edit heaps, each(30, 1000), wrappers)
   panel = heaps.new_panel()
-  for order in orders[..2] {
-    listener = heaps.new_object()
-    heaps.set(listener, "orders", :object(order))
-    heaps.add_listener(panel, listener)
-  }
-
+  for order in orders { add_listener(edit heaps, panel, order) }
   expect_graph(edit heaps, node_count: 3 + 2 + 1, link_count: 3 * 2)
 }
 
@@ -94,9 +92,8 @@ test "with entries, a shared list only becomes direct links if under 1,024 objec
   var heaps = Heaps.new()
   map = heaps.new_weak_map()
   wrappers = add_wrappers(edit heaps, 3)
-  orders = add_orders(edit heaps, 300_000, wrappers)
-  for at in 2..orders.size { heaps.set(orders[at - 2], "after_next", :object(orders[at])) }
-  for order in orders[..2] { heaps.add_listener(heaps.new_panel(), order) }
+  orders = add_shared_orders(edit heaps, 300_000, wrappers)
+  for order in orders { heaps.add_listener(heaps.new_panel(), order) }
   for _ in 0..1017 {
     heaps.set_entry(map, heaps.new_object(), :object(wrappers[0]))
   }
@@ -113,9 +110,8 @@ test "with entries, a shared list only becomes direct links if under 1,024 objec
 test "a cache that leads nowhere doesn't stop direct links among over 1,024 boundary objects" {
   var heaps = Heaps.new()
   wrappers = add_wrappers(edit heaps, 1100)
-  orders = add_orders(edit heaps, 250_000, wrappers)
-  for at in 2..orders.size { heaps.set(orders[at - 2], "after_next", :object(orders[at])) }
-  for order in orders[..2] { heaps.add_listener(heaps.new_panel(), order) }
+  orders = add_shared_orders(edit heaps, 250_000, wrappers)
+  for order in orders { heaps.add_listener(heaps.new_panel(), order) }
   heaps.set_entry(heaps.new_weak_map(), heaps.new_object(), :object(heaps.new_object()))
   expect heaps.condense().node_count() == 1100 + 2 + 1
 }

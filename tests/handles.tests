@@ -1,5 +1,5 @@
 import twoheaps { Heaps, Problem }
-import ./helpers { open_gallery }
+import ../support/scenes { open_gallery }
 
 test "every call refuses a collected gallery, after a new one has taken its slots" {
   var heaps = Heaps.new()
@@ -34,10 +34,10 @@ test "every call refuses a collected gallery, after a new one has taken its slot
   expect heaps.reference_count(gone.panel) fails :freed_panel
   expect heaps.retain(gone.panel) fails :freed_panel
   expect heaps.release(gone.panel) fails :freed_panel
-  expect heaps.append_child(gone.panel, fresh.photo) fails :freed_panel
-  expect heaps.append_child(fresh.panel, gone.photo) fails :freed_panel
-  expect heaps.detach(gone.photo) fails :freed_panel
-  expect heaps.parent(gone.photo) fails :freed_panel
+  expect heaps.append_child(gone.panel, fresh.photos[0]) fails :freed_panel
+  expect heaps.append_child(fresh.panel, gone.photos[0]) fails :freed_panel
+  expect heaps.detach(gone.photos[0]) fails :freed_panel
+  expect heaps.parent(gone.photos[0]) fails :freed_panel
   expect heaps.children(gone.panel) fails :freed_panel
   expect heaps.add_link(gone.panel, fresh.panel) fails :freed_panel
   expect heaps.add_link(fresh.panel, gone.panel) fails :freed_panel
@@ -48,8 +48,8 @@ test "every call refuses a collected gallery, after a new one has taken its slot
   expect heaps.remove_listener(gone.panel, fresh.listener) fails :freed_panel
   expect heaps.listeners(gone.panel) fails :freed_panel
   expect heaps.wrapper(gone.panel) fails :freed_panel
-  expect heaps.swap_panel(gone.photo, fresh.panel) fails :freed_panel
-  expect heaps.swap_panel(fresh.photo, gone.panel) fails :freed_panel
+  expect heaps.swap_panel(gone.photos[0], fresh.panel) fails :freed_panel
+  expect heaps.swap_panel(fresh.photos[0], gone.panel) fails :freed_panel
 }
 
 expect "{Problem.freed_panel}" == "the panel has been freed"

@@ -1,6 +1,6 @@
 import random
 import twoheaps { Heaps }
-import ./helpers { add_child }
+import ../support/scenes { add_child }
 
 test "the last release frees a tree at once, apart from what's held from elsewhere" {
   var heaps = Heaps.new()

@@ -1,5 +1,5 @@
 import twoheaps { Heaps, Object, Panel }
-import ./helpers { add_child, rooted_weak_map }
+import ../support/scenes { add_child, rooted_weak_map }
 
 // The window and the gallery are retained once, and only the window holds its three children.
 data Screen { window: Panel, a: Panel, placeholder: Panel, b: Panel, gallery: Panel }

@@ -1,5 +1,5 @@
 import twoheaps { Heaps, Value }
-import ./helpers { rooted_weak_map, three_panels }
+import ../support/scenes { rooted_weak_map, three_panels }
 
 test "a value that holds its own key lives as long as the key's gallery, and no longer" {
   var heaps = Heaps.new()
