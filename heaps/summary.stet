@@ -129,17 +129,12 @@ pub fn summarize(heap: ScriptHeap, held: [u32]) -> Summary {
 
   wrappers = heap.wrappers()
   entries = entries_that_matter(heap, held, wrappers)
-  spec held_or_wrappers = held + wrappers
-  objects = Groups {
-    held,
-    maps: entries.map(entry => entry.map),
-    keys: entries.map(entry => entry.key),
-    values: entries.map(entry => entry.value),
-    wrappers,
-  }
-
+  maps = entries.map(entry => entry.map)
+  keys = entries.map(entry => entry.key)
+  values = entries.map(entry => entry.value)
+  objects = Groups { held, maps, keys, values, wrappers }
   boundary = objects.flatten()
-  proof ends_add_no_entry(heap, entries, held_or_wrappers, boundary)
+  proof ends_add_no_entry(heap, entries, held + wrappers, boundary)
   roots = heap.roots.keys()
   max_passes = if entries.is_empty() { none } else { max_passes_with_entries }
   var condensed = shrink(condense(heap.properties.references, boundary, roots), max_passes)
@@ -148,30 +143,22 @@ pub fn summarize(heap: ScriptHeap, held: [u32]) -> Summary {
     any_reaches_by_edges(heap.rows(), roots, object) == heap.roots_reach_by_edges(object)
   }
 
-  root_node = condensed.root_node()
-  spec boundary_nodes = condensed.boundary_nodes
-  var nodes = objects.regroup(take condensed.boundary_nodes)
+  nodes = objects.regroup(condensed.boundary_nodes)
   proof groups_line_up(objects, nodes)
   Summary {
+    root_node: condensed.root_node(),
     graph: take condensed.graph,
-    root_node,
-    wrappers: place_wrappers(heap, objects.wrappers, nodes.wrappers),
+    held_nodes: nodes.held,
+    wrappers: place_wrappers(heap, wrappers, nodes.wrappers),
     entries: place_entries(entries, nodes),
-    held_nodes: take nodes.held,
     objects: proof_only(boundary),
-    nodes: proof_only(boundary_nodes),
+    nodes: proof_only(condensed.boundary_nodes),
   }
 }
 
 // The objects that get a node, grouped by why they get one, or else the nodes that they got. An
 // entry's map, key and value are at the same position in their three lists.
-data Groups {
-  held: List<u32>,
-  maps: List<u32>,
-  keys: List<u32>,
-  values: List<u32>,
-  wrappers: List<u32>,
-}
+data Groups { held: [u32], maps: [u32], keys: [u32], values: [u32], wrappers: [u32] }
 
 // Condensing takes one list of objects, and gives one list with the node of each.
 fn Groups.flatten(self) -> List<u32> {
@@ -181,15 +168,20 @@ fn Groups.flatten(self) -> List<u32> {
 }
 
 // Sorts the nodes of the flattened objects back into their groups.
-fn Groups.regroup(self, take nodes: List<u32>) -> Groups {
+fn Groups.regroup(self, nodes: [u32]) -> Groups {
   proved require nodes.size == @all().size
-  claim result.has_same_sizes(self) and result.all() == old nodes
+  claim result.has_same_sizes(self) and result.all() == nodes
 
-  wrappers = nodes.split_off(nodes.size - @wrappers.size)
-  values = nodes.split_off(nodes.size - @values.size)
-  keys = nodes.split_off(nodes.size - @keys.size)
-  maps = nodes.split_off(nodes.size - @maps.size)
-  Groups { held: nodes, maps, keys, values, wrappers }
+  (held, after_held) = cut_like(nodes, @held)
+  (maps, after_maps) = cut_like(after_held, @maps)
+  (keys, after_keys) = cut_like(after_maps, @keys)
+  (values, wrappers) = cut_like(after_keys, @values)
+  Groups { held, maps, keys, values, wrappers }
+}
+
+// The nodes of one group's objects, and those that follow.
+fn cut_like(nodes: [u32], group: [u32]) -> ([u32], [u32]) {
+  (nodes[..group.size], nodes[group.size..])
 }
 
 fn place_entries(entries: [Entry], nodes: Groups) -> List<PlacedEntry> {
