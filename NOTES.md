@@ -44,8 +44,5 @@
 - A boundary object reaches itself, and a way may pass through other boundary objects.
 - A `Condensed` is a snapshot, and later changes to the heaps don't show in it.
 - `reached_from` and `reached_from_roots` list objects in the order of `boundary`.
-- Removing 100,000 listeners or links from one panel, oldest first, takes about 3 s, and twice as many
-  take four times as long.
-- The heaps reuse freed room, but don't give it back until they're dropped. So a collection takes
-  time for the largest that they've ever been. An object keeps the room of its deleted properties
-  until it's freed. The room of an entry that's gone can go to any weak map.
+- An object keeps the room of its deleted properties until it's freed. The room of an entry that's
+  gone can go to any weak map.

@@ -1,5 +1,5 @@
-// Measures the slow cases that README.md lists, at two sizes each to show how the time grows. It
-// takes a few minutes: `stet build slow/limits.stet -o tmp/limits && tmp/limits`.
+// Measures the first four of README.md's slow cases, at two sizes each to show how the time grows.
+// It takes a few minutes: `stet build slow/limits.stet -o tmp/limits && tmp/limits`.
 import twoheaps { Heaps, Object, Panel }
 import ../support/scenes { add_listener, add_tangle, add_wrappers }
 import ../support/timing { Timer }
