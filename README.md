@@ -100,7 +100,7 @@ The graph's `boundary` lists those objects, and `reached_from` and `reached_from
 - **Nothing weak keeps an object.** Each object that a collection keeps is a root, a kept panel's wrapper or listener, a property of another kept object, or the value of an entry whose map and key are other kept objects.
 - **A trace frees exactly the objects that the roots and the boundary objects don't together reach.** No other call but `collect` frees an object.
 - **The condensed graph is exact.** `boundary`, `reached_from` and `reached_from_roots` return just the objects that are described above.
-- **Each count is explained.** `reference_count` is a panel's retains, plus one each for its parent, its wrapper and every link to it. No call frees a root or a retained panel, and only the calls that are meant to can change how often something is rooted or retained.
+- **Each count is explained.** `reference_count` is a panel's retains, plus one each for its parent, its wrapper and every link to it. An object stays a root until `unroot` has been called as often as `root`, and the same goes for retaining and releasing a panel. No call frees either.
 - **A wrapper keeps its identity and its properties as long as its panel lives,** and `wrapped_panel` returns that panel.
 - **What you store stays.** `get` and `get_entry` return what was set, until it's set again or deleted. An entry lasts as long as its map and its key both live, and `entry_count` and `delete_entry` agree with it. A new object has no properties or entries.
 - **The tree is what you built.** `children`, `links` and `listeners` return what was added and not yet removed or moved, in order, and `parent` agrees with `children`. `append_child` refuses two live panels just when the parent is the child or is inside it, and never leaves a panel inside itself.
