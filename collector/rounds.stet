@@ -74,9 +74,11 @@ pub fn find_reached(graph: Graph, entries: [Entry], starts: [u32]) -> List<Bool>
 
   by_end = EntriesByEnd.new(entries)
   var is_reached = List.filled(graph.node_count, false), next = copy starts
+
+  // Nothing is flagged yet, so the starts are all that's still to be followed.
   proof search_begins(rows, entries, starts, is_reached)
   while not next.is_empty() {
-    // The starts of this round are in `next`.
+    // Each round goes on from the values of the entries that the one before has opened.
     invariant is_searching(rows, entries, starts, is_reached, next)
 
     spec before = is_reached

@@ -661,16 +661,12 @@ fn take_position(edit records: [Record], child: u32, successor: u32) {
 
   parent = records[child].parent
   join_parent(edit records, parent, successor, child)
-  spec joined = records
   leave_parent(edit records, child)
   prove every panel, was in old records {
     records[panel].children == replaced(was.children, child, successor)
   } by {
     if panel == parent {
-      prove lists_children(old records, panel) and lists_children(joined, panel)
       takes_its_place(records[panel].children, was.children, child, successor)
-    } else {
-      prove not was.children.has(child) and records[panel].children == was.children
     }
   }
 }
@@ -869,6 +865,7 @@ inline fn PanelHeap.drop_links(edit self, panel: u32) {
   targets = @records[panel].links.take()
   proof links_replaced(@records, old @records, panel)
   for at, target in targets {
+    // Only the targets' counts change, and those still to come have one that nothing holds.
     invariant @is_counted() and @is_letting_go(old self, panel)
     invariant every each in 0..@all().size {
       @script_counts(each) == (old self).script_counts(each) + count_in(targets[at..], each)

@@ -138,13 +138,11 @@ pub fn summarize(heap: ScriptHeap, held: [u32]) -> Summary {
   roots = heap.roots.keys()
   max_passes = if entries.is_empty() { none } else { max_passes_with_entries }
   var condensed = shrink(condense(heap.properties.references, boundary, roots), max_passes)
-  prove condensed.is_exact(heap.rows(), boundary, roots)
   prove every object in boundary {
     any_reaches_by_edges(heap.rows(), roots, object) == heap.roots_reach_by_edges(object)
   }
 
   nodes = objects.regroup(condensed.boundary_nodes)
-  proof groups_line_up(objects, nodes)
   Summary {
     root_node: condensed.root_node(),
     graph: take condensed.graph,

@@ -101,6 +101,7 @@ proof fn summary_misses_nothing(script: ScriptHeap, summary: Summary, held: [u32
   prove every to, object in summary.objects {
     if is_kept_object(script, summary, nodes, object) { nodes[summary.nodes[to]] }
   } by {
+    // A way between objects is one between their nodes, and no edge leaves the flagged nodes.
     if nodes[summary.root_node] { spreads(rows, summary.root_node, nodes) }
     prove every node in summary.nodes {
       if nodes[node] and reaches_by_edges(rows, node, summary.nodes[to]) {
@@ -223,6 +224,8 @@ proof fn objects_reach_alike(
   objects = reached_with_entries(heap, entries, [held[from]])
   reached_is_whole(heap, entries, [held[from]])
   summary_adds_nothing(script, summary, held, objects, false)
+
+  // So that choice has every node that's reached.
   has_what_is_reached(
     rows,
     by_nodes(summary.entries),
@@ -256,6 +259,8 @@ proof fn roots_reach_alike(
   objects = reached_with_entries(heap, entries, script.roots.keys())
   reached_is_whole(heap, entries, script.roots.keys())
   summary_adds_nothing(script, summary, held, objects, true)
+
+  // That choice of nodes is whole, so it has every node that's reached.
   has_what_is_reached(
     rows,
     by_nodes(summary.entries),

@@ -170,11 +170,6 @@ proof fn takes_its_place(children: [u32], was: [u32], child: u32, successor: u32
   require lacks_newest(children, inserted(was, at, successor), child)
 
   claim children == replaced(was, child, successor)
-
-  joined = inserted(was, at, successor)
-  prove joined[at + 1] == child
-  prove every i, each in joined { each != child or i == at + 1 }
-  prove children == joined.without(at + 1)
 }
 
 // In a list with no repeats, the newest of an item is all of it.

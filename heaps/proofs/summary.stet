@@ -1,4 +1,4 @@
-// Why the summary has the right node for each object, and just the entries that matter.
+// What the proof of `summarize` needs to know of its groups, and of the entries that matter.
 
 part of summary
 
@@ -10,25 +10,6 @@ spec fn Groups.has_same_sizes(self, other: Groups) -> Bool {
     and @keys.size == other.keys.size
     and @values.size == other.values.size
     and @wrappers.size == other.wrappers.size
-}
-
-// Each of these objects is somewhere among all the objects, and its node is at the same position.
-spec fn line_up(objects: [u32], nodes: [u32], all_objects: [u32], all_nodes: [u32]) -> Bool {
-  objects.size == nodes.size and every at, object in objects {
-    any flat, each in all_objects { each == object and all_nodes.get(flat) == nodes[at] }
-  }
-}
-
-proof fn groups_line_up(objects: Groups, nodes: Groups) {
-  all_objects = objects.all()
-  all_nodes = nodes.all()
-
-  require nodes.has_same_sizes(objects)
-
-  claim line_up(objects.maps, nodes.maps, all_objects, all_nodes)
-  claim line_up(objects.keys, nodes.keys, all_objects, all_nodes)
-  claim line_up(objects.values, nodes.values, all_objects, all_nodes)
-  claim line_up(objects.wrappers, nodes.wrappers, all_objects, all_nodes)
 }
 
 // The same entries matter if their maps, keys and values are taken for boundary objects.
